@@ -1,0 +1,58 @@
+// Decision tables as their users write them, and what they mean.
+
+// One column of a table, and every value that it can have.
+pub data Field { name: Text, choices: List<Text> }
+
+// What a row asks of one field.
+pub type Cell = anything | one_of(List<Text>)
+
+// A row has one cell for each field, and matches an input if all of its cells accept it.
+pub data Row { cells: List<Cell>, outcome: Text }
+
+// The order of the rows means nothing. Each item of `impossible` has one cell for each field, and
+// matches inputs that can never occur.
+pub data Table { fields: List<Field>, rows: List<Row>, impossible: List<List<Cell>> = [] }
+
+// Reads a cell as a spreadsheet would spell it: "*" is anything, and "eu|uk" is either choice.
+// Nothing is trimmed. For a choice that is "*" or has a "|" in it, write `:one_of` yourself.
+pub fn Cell.parse(text: Str) -> Cell {
+  if text == "*" { :anything } else { :one_of(text.split('|').map(choice => copy choice)) }
+}
+
+// Reads each text with `Cell.parse`.
+pub fn cells(texts: [Text]) -> List<Cell> { texts.map(text => Cell.parse(text)) }
+
+Cell is Shown {
+  fn text(self) -> Text {
+    match self {
+      :anything => "*"
+      :one_of(choices) => choices.join("|")
+    }
+  }
+}
+
+pub fn Cell.accepts(self, choice: Str) -> Bool {
+  match self {
+    :anything => true
+    :one_of(choices) => choices.has(choice)
+  }
+}
+
+// Whether each cell accepts the input's choice for its field.
+pub fn matches(pattern: [Cell], input: [Text]) -> Bool {
+  pattern.size == input.size and every at in 0..input.size { pattern[at].accepts(input[at]) }
+}
+
+// Whether the input has one of each field's choices, and isn't declared impossible.
+pub fn Table.is_possible(self, input: [Text]) -> Bool {
+  input.size == @fields.size
+    and every at in 0..input.size { @fields[at].choices.has(input[at]) }
+    and not @impossible.any(pattern => matches(pattern, input))
+}
+
+// Returns the outcome of the first row that matches, or none if there's no such row or the input
+// isn't possible.
+pub fn Table.outcome_of(self, input: [Text]) -> Text? {
+  if not @is_possible(input) { return none }
+  @rows.first_where(row => matches(row.cells, input))?.outcome
+}
