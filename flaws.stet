@@ -1,0 +1,66 @@
+// Finds mistakes in how a table is written.
+
+import ./tables { Cell, Field, Table }
+
+// A position in the table's `rows` or in its `impossible`, counted from 0.
+pub type Place = row(Size) | impossible(Size)
+
+// An unknown or repeated choice is most likely a typo, which would silently cost some inputs their
+// outcome. An empty cell could be meant as anything or as nothing.
+pub type Flaw =
+  | no_choices(field: Text)
+  | repeated_choice(field: Text, choice: Text)
+  | wrong_cell_count(place: Place, expected: Size, found: Size)
+  | empty_cell(place: Place, field: Text)
+  | unknown_choice(place: Place, field: Text, choice: Text)
+
+Place is Shown {
+  fn text(self) -> Text {
+    match self {
+      :row(at) => "rows[{at}]"
+      :impossible(at) => "impossible[{at}]"
+    }
+  }
+}
+
+Flaw is Shown {
+  fn text(self) -> Text {
+    match self {
+      :no_choices(field) => "{field} has no choices"
+      :repeated_choice(field, choice) => "{field} lists the choice \"{choice}\" twice"
+      :wrong_cell_count(place, expected, found) =>
+        "{place} has {found.with_noun("cell", "cells")}, but needs {expected}"
+      :empty_cell(place, field) => "{place} lists no choice for {field}"
+      :unknown_choice(place, field, choice) =>
+        "{place} has \"{choice}\", which isn't a choice of {field}"
+    }
+  }
+}
+
+// Fails with the first flaw, looking at the fields, the rows and then the impossible combinations.
+pub fn check(table: Table) {
+  for field in table.fields { check_field(field) }
+  for at, row in table.rows { check_pattern(table.fields, row.cells, :row(at)) }
+  for at, pattern in table.impossible { check_pattern(table.fields, pattern, :impossible(at)) }
+}
+
+fn check_field(field: Field) {
+  if field.choices.is_empty() { fail Flaw.no_choices(field.name) }
+  for at, choice in field.choices {
+    if field.choices[..at].has(choice) { fail Flaw.repeated_choice(field.name, choice) }
+  }
+}
+
+fn check_pattern(fields: [Field], pattern: [Cell], place: Place) {
+  if pattern.size != fields.size { fail Flaw.wrong_cell_count(place, fields.size, pattern.size) }
+
+  for at, cell in pattern { check_cell(fields[at], cell, place) }
+}
+
+fn check_cell(field: Field, cell: Cell, place: Place) {
+  :one_of(choices) = cell else return
+  if choices.is_empty() { fail Flaw.empty_cell(place, field.name) }
+  for choice in choices {
+    if not field.choices.has(choice) { fail Flaw.unknown_choice(place, field.name, choice) }
+  }
+}
