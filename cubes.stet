@@ -1,0 +1,81 @@
+// A cube is a row without its names: for each field, a set of the positions of its choices. It
+// stands for every input that can be made by picking one from each set.
+
+import bitset { BitSet }
+
+// The position of one choice for each field.
+pub type Point = List<Size>
+
+// A cube never changes, so its copies share one list.
+pub type Cube { sets: Frozen<List<BitSet>> }
+
+pub fn Cube.new(take sets: List<BitSet>) -> Cube { Cube { sets: Frozen.of(sets) } }
+
+// The number of fields.
+pub fn Cube.width(self) -> Size { @sets.size }
+
+pub fn Cube.choices(self, field: Size) -> read BitSet { @sets[field] }
+
+pub fn Cube.allows(self, field: Size, choice: Size) -> Bool { @sets[field].has(choice) }
+
+// Returns the point with the first choice in each field, or none if the cube is empty.
+pub fn Cube.first_point(self) -> Point? {
+  var point = List<Size>()
+  for field in 0..@width() { point.push(try @sets[field].first_from(0)) }
+  point
+}
+
+// Whether the two cubes have a point in common.
+pub fn Cube.meets(self, other: Cube) -> Bool {
+  @width() == other.width()
+    and every field in 0..@width() { @sets[field].has_any(other.sets[field]) }
+}
+
+// Returns the first field in which this cube has a choice that the other lacks.
+pub fn Cube.first_field_outside(self, other: Cube) -> Size? {
+  require @width() == other.width()
+
+  for field in 0..@width() {
+    if not other.sets[field].has_all(@sets[field]) { return field }
+  }
+
+  none
+}
+
+// Counts the fields in which this cube has a choice that the other lacks.
+pub fn Cube.count_fields_outside(self, other: Cube) -> Size {
+  require @width() == other.width()
+
+  var count = 0
+  for field in 0..@width() { count += Int(not other.sets[field].has_all(@sets[field])) }
+  count
+}
+
+// Returns the same cube with other choices for one field.
+pub fn Cube.with_choices(self, field: Size, take choices: BitSet) -> Cube {
+  var sets = copy @sets.value
+  sets[field] = choices
+  Cube(sets)
+}
+
+// Returns the part of the cube that has this choice for this field.
+pub fn Cube.slice(self, field: Size, choice: Size) -> Cube {
+  @with_choices(field, BitSet.of([choice]))
+}
+
+// Returns the points that are in both cubes.
+pub fn Cube.intersection(self, other: Cube) -> Cube {
+  require @width() == other.width()
+
+  var sets = copy @sets.value
+  for field in 0..@width() { sets[field].retain_all(other.sets[field]) }
+  Cube(sets)
+}
+
+// Returns the choices of either cube in one field, and those of both in the others. Each of its
+// points is in one of the two.
+pub fn Cube.consensus(self, other: Cube, field: Size) -> Cube {
+  var either = copy @sets[field]
+  either.add_all(other.sets[field])
+  @intersection(other).with_choices(field, either)
+}
