@@ -16,6 +16,11 @@ pub fn find_gap(region: Cube, cubes: [Cube]) -> Point? {
 
 pub fn is_covered(region: Cube, cubes: [Cube]) -> Bool { find_gap(region, cubes) is none }
 
+// Returns a point that's in both cubes and isn't impossible, if there is one.
+pub fn shared_point(a: Cube, b: Cube, impossible: [Cube]) -> Point? {
+  if a.meets(b) { find_gap(a.intersection(b), impossible) } else { none }
+}
+
 // Returns the cubes that have a point in the region.
 pub fn near(region: Cube, cubes: [Cube]) -> List<Cube> { cubes.filter(cube => cube.meets(region)) }
 

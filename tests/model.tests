@@ -1,0 +1,33 @@
+// What a table means, worked out by trying every input. It calls none of the package's code.
+
+import shrinker { Cell, Field, Row, Table }
+
+pub fn all_inputs(fields: [Field]) -> List<List<Text>> {
+  var inputs: List<List<Text>> = [[]]
+  for field in fields {
+    inputs = inputs.flat_map(start => field.choices.map(choice => start + [choice]))
+  }
+
+  inputs
+}
+
+pub fn fits(pattern: [Cell], input: [Text]) -> Bool {
+  for at, cell in pattern {
+    if cell is :one_of(choices) and not choices.has(input[at]) { return false }
+  }
+
+  true
+}
+
+pub fn possible_inputs(table: Table) -> List<List<Text>> {
+  all_inputs(table.fields).filter(input => not table.impossible.any(cells => fits(cells, input)))
+}
+
+// The outcomes of all the rows that match.
+pub fn outcomes(rows: [Row], input: [Text]) -> Set<Text> {
+  Set.of(rows.filter(row => fits(row.cells, input)).map(row => row.outcome))
+}
+
+pub fn is_contradictory(table: Table) -> Bool {
+  possible_inputs(table).any(input => outcomes(table.rows, input).size > 1)
+}

@@ -1,0 +1,51 @@
+// Tables for the tests to work on.
+
+import random { Rng }
+import shrinker { Cell, Field, Row, Table, cells }
+
+// Fields named f0, f1 and so on, whose choices are "0", "1" and so on.
+pub fn numbered_fields(sizes: [Size]) -> List<Field> {
+  List.filled_by(sizes.size, at => {
+    Field { name: "f{at}", choices: List.filled_by(sizes[at], n => "{n}") }
+  })
+}
+
+// Reads cells such as "0 * 1|2".
+pub fn pattern(text: Str) -> List<Cell> { cells(text.words().map(word => copy word)) }
+
+// Reads rows such as "0 * 1|2 = yes".
+pub fn table_of(sizes: [Size], rows: [Text], impossible: [Text] = []) -> Table {
+  Table {
+    fields: numbered_fields(sizes),
+    rows: rows.map(text => {
+      (before, after) = text.cut('=')
+      Row { cells: pattern(before), outcome: (after else panic("no outcome")).trim() }
+    }),
+    impossible: impossible.map(text => pattern(text)),
+  }
+}
+
+fn random_pattern(edit rng: Rng, fields: [Field], wideness: F64) -> List<Cell> {
+  fields.map(field => {
+    if not rng.chance(wideness) { return Cell.one_of(rng.sample(field.choices, 1)) }
+    if rng.chance(0.5) { return Cell.anything }
+    Cell.one_of(rng.sample(field.choices, Size(rng.between(1, field.choices.size))))
+  })
+}
+
+// A table of up to five fields, whose rows may overlap and may contradict each other.
+pub fn random_table(seed: Int, max_rows: Size) -> Table {
+  var rng = random.new(seed)
+  fields = numbered_fields(List.filled_by(rng.between(0, 5), _ => Size(rng.between(1, 4))))
+  wideness = rng.float() * 0.7
+  outcome_count = rng.between(1, 3)
+  rows = List.filled_by(rng.between(0, max_rows), _ => {
+    Row {
+      cells: random_pattern(edit rng, fields, wideness),
+      outcome: "o{rng.below(outcome_count)}",
+    }
+  })
+
+  impossible = List.filled_by(rng.between(0, 4), _ => random_pattern(edit rng, fields, 0.5))
+  Table { fields, rows, impossible }
+}
