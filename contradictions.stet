@@ -2,7 +2,7 @@
 
 import ./encoding { Encoded, input_of }
 import ./gaps { shared_point }
-import ./tables { Table }
+import ./tables { Field }
 
 // Two rows, by their positions in the table, that give different outcomes to one possible input.
 // The input has a choice for each field.
@@ -24,19 +24,18 @@ Contradiction is Shown {
 }
 
 // Fails at the first row that contradicts an earlier one.
-pub fn check(table: Table, encoded: Encoded) {
-  for second, row in table.rows {
-    for first, earlier in table.rows[..second] {
-      if earlier.outcome == row.outcome { continue }
-      point =
-        shared_point(encoded.rows[first], encoded.rows[second], encoded.impossible) else continue
+pub fn check(fields: [Field], encoded: Encoded) {
+  for second, later in encoded.rules {
+    for first, earlier in encoded.rules[..second] {
+      if earlier.outcome == later.outcome { continue }
+      point = shared_point(earlier.cube, later.cube, encoded.impossible) else continue
       fail Contradiction {
         first_row: first,
         first_outcome: earlier.outcome,
         second_row: second,
-        second_outcome: row.outcome,
-        field_names: table.fields.map(field => field.name),
-        input: input_of(table.fields, point),
+        second_outcome: later.outcome,
+        field_names: fields.map(field => field.name),
+        input: input_of(fields, point),
       }
     }
   }

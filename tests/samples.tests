@@ -2,6 +2,7 @@
 
 import random { Rng }
 import shrinker { Cell, Field, Row, Table, cells }
+import ./model { is_contradictory }
 
 // Fields named f0, f1 and so on, whose choices are "0", "1" and so on.
 pub fn numbered_fields(sizes: [Size]) -> List<Field> {
@@ -48,4 +49,20 @@ pub fn random_table(seed: Int, max_rows: Size) -> Table {
 
   impossible = List.filled_by(rng.between(0, 4), _ => random_pattern(edit rng, fields, 0.5))
   Table { fields, rows, impossible }
+}
+
+// The same, without the rows that contradict earlier ones.
+pub fn consistent_table(seed: Int, max_rows: Size) -> Table {
+  var table = random_table(seed, max_rows)
+  for row in replace(edit table.rows, []) {
+    table.rows.push(row)
+    if is_contradictory(table) { _ = table.rows.pop() }
+  }
+
+  table
+}
+
+// Spells rows as `table_of` reads them.
+pub fn spell(rows: [Row]) -> List<Text> {
+  rows.map(row => "{row.cells.map(cell => "{cell}").join(" ")} = {row.outcome}")
 }
