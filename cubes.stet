@@ -18,6 +18,10 @@ pub fn Cube.choices(self, field: Size) -> read BitSet { @sets[field] }
 
 pub fn Cube.allows(self, field: Size, choice: Size) -> Bool { @sets[field].has(choice) }
 
+pub fn Cube.count_choices(self) -> Int { @sets.value.sum(set => set.count()) }
+
+pub fn Cube.choice_lists(self) -> List<List<Size>> { @sets.value.map(set => set.list()) }
+
 // Returns the point with the first choice in each field, or none if the cube is empty.
 pub fn Cube.first_point(self) -> Point? {
   var point = List<Size>()
@@ -29,6 +33,25 @@ pub fn Cube.first_point(self) -> Point? {
 pub fn Cube.meets(self, other: Cube) -> Bool {
   @width() == other.width()
     and every field in 0..@width() { @sets[field].has_any(other.sets[field]) }
+}
+
+// Whether the two cubes meet, or are kept apart by just one field.
+pub fn Cube.touches(self, other: Cube) -> Bool {
+  require @width() == other.width()
+
+  var is_apart = false
+  for field in 0..@width() {
+    if @sets[field].has_any(other.sets[field]) { continue }
+    if is_apart { return false }
+    is_apart = true
+  }
+
+  true
+}
+
+// Whether this cube has all of the other's choices.
+pub fn Cube.contains(self, other: Cube) -> Bool {
+  @width() == other.width() and other.first_field_outside(self) is none
 }
 
 // Returns the first field in which this cube has a choice that the other lacks.
@@ -69,6 +92,15 @@ pub fn Cube.intersection(self, other: Cube) -> Cube {
 
   var sets = copy @sets.value
   for field in 0..@width() { sets[field].retain_all(other.sets[field]) }
+  Cube(sets)
+}
+
+// Returns the smallest cube that contains both.
+pub fn Cube.hull(self, other: Cube) -> Cube {
+  require @width() == other.width()
+
+  var sets = copy @sets.value
+  for field in 0..@width() { sets[field].add_all(other.sets[field]) }
   Cube(sets)
 }
 

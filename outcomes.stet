@@ -1,8 +1,10 @@
 // Shrinks the rows of each outcome apart from the others.
 
 import ./cubes { Cube }
-import ./encoding { Rule }
-import ./pruning { Needed, prune }
+import ./encoding { Encoded, Rule }
+import ./gaps { shared_point }
+import ./minimizing { minimize }
+import ./pruning { Needed }
 
 pub data NewRule { needed: Needed, outcome: Text }
 
@@ -12,9 +14,19 @@ pub fn shrink_each(rules: [Rule], impossible: [Cube]) -> List<NewRule> {
   while not rest.is_empty() {
     outcome = rest[0].outcome
     cubes = rest.filter(rule => rule.outcome == outcome).map(rule => rule.cube)
-    shrunk.append(prune(cubes, impossible).map(needed => NewRule { needed, outcome }))
+    shrunk.append(minimize(cubes, impossible).map(needed => NewRule { needed, outcome }))
     rest.retain(rule => rule.outcome != outcome)
   }
 
   shrunk
+}
+
+// Returns the positions of the original rows that share a possible point with the cube.
+pub fn sources_of(cube: Cube, original: Encoded) -> List<Size> {
+  var sources = List<Size>()
+  for at, rule in original.rules {
+    if shared_point(cube, rule.cube, original.impossible) is not none { sources.push(at) }
+  }
+
+  sources
 }

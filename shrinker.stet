@@ -25,9 +25,14 @@ pub fn check(table: Table) fails Flaw | Contradiction {
   contradictions.check(table.fields, encoding.encode(table))
 }
 
-// The shorter table has the same fields and impossible combinations as the original. For each of
-// its rows, `examples` has a possible input that no other row matches.
-pub data Shrunk { table: Table, examples: List<List<Text>> }
+pub data Shrunk {
+  // The shorter table, with the same fields and impossible combinations as the original.
+  table: Table,
+  // For each new row, the positions of the original rows that share a possible input with it.
+  sources: List<List<Size>>,
+  // For each new row, a possible input that no other new row matches.
+  examples: List<List<Text>>,
+}
 
 // Returns a table that treats every possible input the same, and has no row to spare.
 pub fn shrink(table: Table) -> Shrunk fails Flaw | Contradiction {
@@ -43,6 +48,7 @@ pub fn shrink(table: Table) -> Shrunk fails Flaw | Contradiction {
 
   Shrunk {
     table: Table { fields: table.fields, rows, impossible: table.impossible },
+    sources: rules.map(rule => outcomes.sources_of(rule.needed.cube, encoded)),
     examples: rules.map(rule => encoding.input_of(table.fields, rule.needed.witness)),
   }
 }

@@ -28,6 +28,12 @@ pub fn outcomes(rows: [Row], input: [Text]) -> Set<Text> {
   Set.of(rows.filter(row => fits(row.cells, input)).map(row => row.outcome))
 }
 
+// The positions of the rows that match one of the inputs.
+pub fn rows_matching(rows: [Row], inputs: [List<Text>]) -> List<Size> {
+  positions = List.filled_by(rows.size, at => Size(at))
+  positions.filter(at => inputs.any(input => fits(rows[at].cells, input)))
+}
+
 pub fn is_contradictory(table: Table) -> Bool {
   possible_inputs(table).any(input => outcomes(table.rows, input).size > 1)
 }

@@ -2,7 +2,7 @@
 
 import random { Rng }
 import shrinker { Cell, Field, Row, Table, cells }
-import ./model { is_contradictory }
+import ./model { all_inputs, is_contradictory }
 
 // Fields named f0, f1 and so on, whose choices are "0", "1" and so on.
 pub fn numbered_fields(sizes: [Size]) -> List<Field> {
@@ -65,4 +65,26 @@ pub fn consistent_table(seed: Int, max_rows: Size) -> Table {
 // Spells rows as `table_of` reads them.
 pub fn spell(rows: [Row]) -> List<Text> {
   rows.map(row => "{row.cells.map(cell => "{cell}").join(" ")} = {row.outcome}")
+}
+
+// A table that has a row for each input that `decide` gives an outcome, as a spreadsheet would.
+pub fn spelled_out(sizes: [Size], decide: fn([Text]) -> Text?) -> Table {
+  fields = numbered_fields(sizes)
+  rows =
+    all_inputs(fields).filter_map(input => Row { cells: cells(input), outcome: try decide(input) })
+  Table { fields, rows }
+}
+
+// A spelled-out table with no pattern to its outcomes, and with some inputs missing or impossible.
+pub fn noisy_table(seed: Int, sizes: [Size]) -> Table {
+  var rng = random.new(seed)
+  var table = spelled_out(sizes, _ => match rng.below(10) {
+    0 => none
+    1..=3 => "rare"
+    else => "common"
+  })
+
+  table.impossible =
+    List.filled_by(rng.between(0, 3), _ => random_pattern(edit rng, table.fields, 0.5))
+  table
 }

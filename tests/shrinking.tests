@@ -1,6 +1,6 @@
 import shrinker { Contradiction, Flaw, Table, shrink }
-import ./model { fits, outcomes, possible_inputs }
-import ./samples { consistent_table, spell, table_of }
+import ./model { fits, outcomes, possible_inputs, rows_matching }
+import ./samples { consistent_table, noisy_table, spell, spelled_out, table_of }
 
 fn expect_rules_hold(table: Table) {
   shrunk = shrink(table)
@@ -16,11 +16,18 @@ fn expect_rules_hold(table: Table) {
     expect rows.count(row => fits(row.cells, example)) == 1
   }
 
+  expect shrunk.sources
+    == rows.map(row => rows_matching(table.rows, inputs.filter(input => fits(row.cells, input))))
+
   shrinker.check(shrunk.table)
 }
 
 test "the rules hold for tables whose rows overlap" (seed: Int) {
   expect_rules_hold(consistent_table(seed, 16))
+}
+
+test "the rules hold for tables that spell out each input" (seed: Int) {
+  expect_rules_hold(noisy_table(seed, [2, 3, 4, 2]))
 }
 
 test "a table that check refuses isn't shrunk" {
@@ -40,4 +47,28 @@ test "a table with no rows or no possible input shrinks to nothing" {
 
 test "a table with no fields has one input" {
   expect spell(shrink(table_of([], ["= yes", "= yes"])).table.rows) == [" = yes"]
+}
+
+test "an original row is behind each new row that it shares a possible input with" {
+  rows: List<Text> = ["0 * = yes", "* 0 = yes", "1 0 = yes", "1 1 = no", "2 0 = yes"]
+  shrunk = shrink(table_of([3, 2], rows, ["2 0"]))
+  expect spell(shrunk.table.rows) == ["0 * = yes", "* 0 = yes", "1 1 = no"]
+  expect shrunk.sources == [[0, 1], [0, 1, 2], [3]]
+}
+
+test "specific cases merge into general rows" {
+  table =
+    spelled_out([3, 4, 2], input => if input[0] == "1" and input[1] != "2" { "yes" } else { "no" })
+  expect spell(shrink(table).table.rows) == ["* 2 * = no", "0|2 * * = no", "1 0|1|3 * = yes"]
+}
+
+test "an impossible input is used to merge rows, but one with no outcome isn't" {
+  rows: List<Text> = ["0 0 = yes", "0 1 = yes", "1 0 = yes"]
+  expect spell(shrink(table_of([2, 2], rows)).table.rows) == ["0 * = yes", "* 0 = yes"]
+  expect spell(shrink(table_of([2, 2], rows, ["1 1"])).table.rows) == ["* * = yes"]
+}
+
+test "a field may have more choices than a word has bits" {
+  table = spelled_out([200, 2], input => if input[0] is "3" | "64" | "199" { "yes" } else { none })
+  expect spell(shrink(table).table.rows) == ["3|64|199 * = yes"]
 }

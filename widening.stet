@@ -1,0 +1,66 @@
+// Makes cubes as large as they can be, merging in their neighbors where that's possible.
+
+import bitset { BitSet }
+import ./cubes { Cube }
+import ./gaps { is_covered, near }
+
+// Widens each cube in turn, and leaves out those that a wider one has swallowed.
+pub fn widen_all(cubes: [Cube], impossible: [Cube]) -> List<Cube> {
+  allowed = cubes + impossible
+  var widened = List<Cube>(), waiting = cubes.reversed()
+  while waiting.pop() is some(cube) {
+    wide = widen(cube, allowed, waiting)
+    waiting.retain(other => not wide.contains(other))
+    widened.push(wide)
+  }
+
+  widened
+}
+
+// Grows the cube within `allowed`, first toward the others, and then wherever there's still room.
+fn widen(cube: Cube, allowed: [Cube], others: [Cube]) -> Cube {
+  reach = reach_of(cube, allowed)
+  var wide = cube, room = near(reach, allowed)
+  var targets = others.filter(other => reach.contains(other))
+  targets.sort_by(other => other.count_fields_outside(cube))
+  for target in targets {
+    if not wide.contains(target) { grow(edit wide, edit room, wide.hull(target)) }
+  }
+
+  for field in 0..reach.width() {
+    for choice in reach.choices(field).list() {
+      if not wide.allows(field, choice) {
+        grow(edit wide, edit room, wide.hull(wide.slice(field, choice)))
+      }
+    }
+  }
+
+  wide
+}
+
+// Replaces the cube with the wider one if there's room for it. The wider one then stands in for the
+// parts of the room that it contains, so that later searches needn't go through those again.
+fn grow(edit cube: Cube, edit room: List<Cube>, take wider: Cube) {
+  if not is_covered(wider, room) { return }
+  room.retain(part => not wider.contains(part))
+  room.push(wider)
+  cube = wider
+}
+
+// Adds every choice that the cube could take on if it took no other. It can't grow beyond that.
+fn reach_of(cube: Cube, allowed: [Cube]) -> Cube {
+  var reach = cube
+  touching = allowed.filter(other => cube.touches(other))
+  for field in 0..cube.width() {
+    var offered = BitSet.new(), choices = copy cube.choices(field)
+    for other in touching { offered.add_all(other.choices(field)) }
+    offered.remove_all(choices)
+    for choice in offered.list() {
+      if is_covered(cube.slice(field, choice), touching) { choices.add(choice) }
+    }
+
+    reach = reach.with_choices(field, choices)
+  }
+
+  reach
+}
