@@ -1,15 +1,32 @@
 // Finds a short list of cubes that has the same possible points as a long one.
 
+import random
 import ./cubes { Cube }
 import ./gaps { is_covered }
+import ./narrowing { narrow_all }
 import ./pruning { Needed, prune }
 import ./widening { widen_all }
+
+// The search ends after this many rounds in a row that save nothing.
+const patience = 8
 
 // The result is sorted by its choices, field by field.
 pub fn minimize(cubes: [Cube], impossible: [Cube]) -> List<Needed> {
   // A cube with no possible point would only draw the others toward it.
   possible = cubes.filter(cube => not is_covered(cube, impossible))
-  cover = widen_and_prune(possible.sorted_by(cube => -cube.count_choices()), impossible)
+  var cover = widen_and_prune(possible.sorted_by(cube => -cube.count_choices()), impossible)
+
+  // Each round takes the cubes in a new order. The seed is fixed, so that the result is too.
+  var rng = random.new(0), rounds_left = patience
+  while rounds_left > 0 {
+    decreases (cover.size, rounds_left)
+
+    size_before = cover.size
+    rng.shuffle(edit cover)
+    cover = widen_and_prune(narrow_all(cover, impossible), impossible)
+    rounds_left = if cover.size < size_before { patience } else { rounds_left - 1 }
+  }
+
   prune(cover.sorted_by(cube => cube.choice_lists()), impossible)
 }
 

@@ -72,3 +72,9 @@ test "a field may have more choices than a word has bits" {
   table = spelled_out([200, 2], input => if input[0] is "3" | "64" | "199" { "yes" } else { none })
   expect spell(shrink(table).table.rows) == ["3|64|199 * = yes"]
 }
+
+test "narrowing escapes an arrangement in which no row can be widened or discarded" {
+  table = table_of([2, 2, 2], ["0 0 * = yes", "0 * 0 = yes", "1 1 * = yes", "1 * 1 = yes"])
+  expect shrink(table).table.rows.size == 3
+  expect_rules_hold(table)
+}
