@@ -22,11 +22,11 @@ pub fn Cube.count_choices(self) -> Int { @sets.value.sum(set => set.count()) }
 
 pub fn Cube.choice_lists(self) -> List<List<Size>> { @sets.value.map(set => set.list()) }
 
-// Returns the point with the first choice in each field, or none if the cube is empty.
-pub fn Cube.first_point(self) -> Point? {
-  var point = List<Size>()
-  for field in 0..@width() { point.push(try @sets[field].first_from(0)) }
-  point
+pub fn Cube.is_empty(self) -> Bool { @sets.value.any(set => set.first_from(0) is none) }
+
+// Returns the point with the first choice in each field. The cube mustn't be empty.
+pub fn Cube.first_point(self) -> Point {
+  @sets.value.map(set => set.first_from(0) else panic("an empty cube has no point"))
 }
 
 // Whether the two cubes have a point in common.

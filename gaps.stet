@@ -1,15 +1,21 @@
 // Answers the one question that everything else is built on: do some cubes cover a region, and if
-// not, which point do they miss? It never lists the points, of which there may be far too many.
+// not, what do they miss? It never lists the points, of which there may be far too many.
 
 import ./cubes { Cube, Point }
 
 // `covered` holds a cube that contains the region, and is all covered too.
-type Finding = gap(Point) | covered(Cube)
+type Finding = gap(Cube) | covered(Cube)
 
-// Returns a point of the region that's in none of the cubes, if there is one.
-pub fn find_gap(region: Cube, cubes: [Cube]) -> Point? {
-  match search(region, near(region, cubes)) {
-    :gap(point) => point
+// `distance` counts the fields in which the region has a choice that the cube lacks. It only steers
+// the search, so it can't make an answer wrong.
+data Candidate { cube: Cube, distance: Int }
+
+// Returns a part of the region that none of the cubes meets, if there is one. It isn't empty.
+pub fn find_gap(region: Cube, cubes: [Cube]) -> Cube? {
+  candidates =
+    near(region, cubes).map(cube => Candidate { cube, distance: region.count_fields_outside(cube) })
+  match search(region, candidates) {
+    :gap(gap) => gap
     :covered(_) => none
   }
 }
@@ -18,27 +24,33 @@ pub fn is_covered(region: Cube, cubes: [Cube]) -> Bool { find_gap(region, cubes)
 
 // Returns a point that's in both cubes and isn't impossible, if there is one.
 pub fn shared_point(a: Cube, b: Cube, impossible: [Cube]) -> Point? {
-  if a.meets(b) { find_gap(a.intersection(b), impossible) } else { none }
+  if a.meets(b) { find_gap(a.intersection(b), impossible)?.first_point() } else { none }
 }
 
 // Returns the cubes that have a point in the region.
 pub fn near(region: Cube, cubes: [Cube]) -> List<Cube> { cubes.filter(cube => cube.meets(region)) }
 
-// Every cube has to meet the region. Each level of the recursion fixes the choice for one field.
-fn search(region: Cube, cubes: [Cube]) -> Finding {
-  closest = cubes.min_by(cube => region.count_fields_outside(cube)) else {
-    return if region.first_point() is some(point) { :gap(point) } else { :covered(region) }
+// Every candidate has to meet the region. Each level of the recursion fixes one field's choice.
+fn search(region: Cube, candidates: [Candidate]) -> Finding {
+  closest = candidates.min_by(candidate => candidate.distance)?.cube else {
+    return if region.is_empty() { :covered(region) } else { :gap(region) }
   }
 
   field = region.first_field_outside(closest) else return :covered(closest)
 
+  // A gap is likelier where the closest cube is absent.
+  choices = region.choices(field).list().sorted_by(choice => closest.allows(field, choice))
+
   // Each covered slice yields a larger covered cube, which often takes in other slices too. Without
   // that, every field that has nothing to do with the answer could double the work.
   var covered: Cube? = none
-  for choice in region.choices(field).list() {
+  for choice in choices {
     if covered is some(known) and known.allows(field, choice) { continue }
-    match search(region.slice(field, choice), cubes.filter(cube => cube.allows(field, choice))) {
-      :gap(point) => return :gap(point)
+    match search(
+      region.slice(field, choice),
+      candidates_in_slice(region, field, choice, candidates),
+    ) {
+      :gap(gap) => return :gap(gap)
       :covered(part) => {
         if part.choices(field).has_all(region.choices(field)) { return :covered(part) }
         covered = if covered is some(known) { known.consensus(part, field) } else { part }
@@ -47,4 +59,20 @@ fn search(region: Cube, cubes: [Cube]) -> Finding {
   }
 
   :covered(covered else region)
+}
+
+fn candidates_in_slice(
+  region: Cube,
+  field: Size,
+  choice: Size,
+  candidates: [Candidate],
+) -> List<Candidate> {
+  var left = List<Candidate>()
+  for candidate in candidates {
+    if not candidate.cube.allows(field, choice) { continue }
+    was_outside = not candidate.cube.choices(field).has_all(region.choices(field))
+    left.push(Candidate { cube: candidate.cube, distance: candidate.distance - Int(was_outside) })
+  }
+
+  left
 }

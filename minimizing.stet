@@ -23,7 +23,11 @@ pub fn minimize(cubes: [Cube], impossible: [Cube]) -> List<Needed> {
 
     size_before = cover.size
     rng.shuffle(edit cover)
-    cover = widen_and_prune(narrow_all(cover, impossible), impossible)
+    narrowed = narrow_all(cover, impossible)
+
+    // If no cube could give way, none could in another order either.
+    if count_choices(narrowed) == count_choices(cover) { break }
+    cover = widen_and_prune(narrowed, impossible)
     rounds_left = if cover.size < size_before { patience } else { rounds_left - 1 }
   }
 
@@ -34,3 +38,5 @@ fn widen_and_prune(cubes: [Cube], impossible: [Cube]) -> List<Cube> {
   smallest_first = widen_all(cubes, impossible).sorted_by(cube => cube.count_choices())
   prune(smallest_first, impossible).map(needed => needed.cube)
 }
+
+fn count_choices(cubes: [Cube]) -> Int { cubes.sum(cube => cube.count_choices()) }

@@ -10,8 +10,8 @@ pub data Needed { cube: Cube, witness: Point }
 pub fn prune(cubes: [Cube], impossible: [Cube]) -> List<Needed> {
   var kept = List<Needed>(), settled = copy impossible
   for at, cube in cubes {
-    if find_gap(cube, near(cube, settled) + near(cube, cubes[at + 1..])) is some(witness) {
-      kept.push(Needed { cube, witness })
+    if find_gap(cube, near(cube, settled) + near(cube, cubes[at + 1..])) is some(gap) {
+      kept.push(Needed { cube, witness: gap.first_point() })
       settled.push(cube)
     }
   }

@@ -1,0 +1,78 @@
+// Times the package on tables of several shapes, and prints how far each one shrinks.
+
+import random { Rng }
+import shrinker { Cell, Field, Row, Table }
+
+fn numbered_fields(sizes: [Size]) -> List<Field> {
+  List.filled_by(sizes.size, at => Field {
+    name: "f{at}",
+    choices: List.filled_by(sizes[at], n => "{n}"),
+  })
+}
+
+// A table with a row for every input.
+fn spelled_out(sizes: [Size], decide: fn([Int]) -> Int) -> Table {
+  var inputs: List<List<Int>> = [[]]
+  for size in sizes {
+    inputs = inputs.flat_map(start => List.filled_by(size, n => start + [n]))
+  }
+
+  rows = inputs.map(input => Row {
+    cells: input.map(n => Cell.one_of(["{n}"])),
+    outcome: "{decide(input)}",
+  })
+
+  Table { fields: numbered_fields(sizes), rows }
+}
+
+// A few rules on the first four fields.
+fn policy(input: [Int]) -> Int {
+  if input[0] % 3 == 0 and input[1] > 0 { return 0 }
+  if input[2] == 1 or input[3] == input[1] { return 1 }
+  2 + input[0] % 2
+}
+
+// Cells for fields of three choices, of which only a few ask anything.
+fn sparse_pattern(edit rng: Rng, width: Size, conditions: Size) -> List<Cell> {
+  var pattern = List.filled(width, Cell.anything)
+  for field in rng.sample(List.filled_by(width, n => n), conditions) {
+    pattern[field] = :one_of(["{rng.below(3)}"])
+  }
+
+  pattern
+}
+
+fn sparse(edit rng: Rng, width: Size, row_count: Size, conditions: Size) -> Table {
+  Table {
+    fields: numbered_fields(List.filled(width, Size(3))),
+    rows: List.filled_by(row_count, _ => Row {
+      cells: sparse_pattern(edit rng, width, conditions),
+      outcome: "yes",
+    }),
+    impossible: List.filled_by(20, _ => sparse_pattern(edit rng, width, 2)),
+  }
+}
+
+fn time(label: Str, table: Table) {
+  start = Clock.monotonic()
+  shrunk = shrinker.shrink(table)
+  elapsed = Clock.monotonic() - start
+  Console.print("{label}: {table.rows.size} rows to {shrunk.table.rows.size} in {elapsed.ms()} ms")
+}
+
+fn main() {
+  var rng = random.new(1)
+  time("policy", spelled_out([4, 4, 3, 4, 5], policy))
+  time("noise", spelled_out([4, 4, 3, 4, 5], _ => rng.below(3)))
+  time("policy", spelled_out([4, 4, 3, 4, 5, 5, 2], policy))
+  time("noise", spelled_out([4, 4, 3, 4, 5, 5, 2], _ => rng.below(3)))
+  time("250 choices", spelled_out([250, 4, 3, 4], policy))
+  time("one field", spelled_out([3000], input => input[0] % 3))
+  time("parity", spelled_out(List.filled(12, Size(2)), input => input.sum() % 2))
+  time(
+    "three to six of nine",
+    spelled_out(List.filled(9, Size(2)), input => Int(3 <= input.sum() <= 6)),
+  )
+  time("40 fields", sparse(edit rng, 40, 300, 5))
+  time("40 fields", sparse(edit rng, 40, 300, 3))
+}
