@@ -26,7 +26,8 @@ pub fn table_of(sizes: [Size], rows: [Text], impossible: [Text] = []) -> Table {
   }
 }
 
-fn random_pattern(edit rng: Rng, fields: [Field], wideness: F64) -> List<Cell> {
+// `wideness` is the chance that a cell isn't just one choice.
+pub fn random_pattern(edit rng: Rng, fields: [Field], wideness: F64) -> List<Cell> {
   fields.map(field => {
     if not rng.chance(wideness) { return Cell.one_of(rng.sample(field.choices, 1)) }
     if rng.chance(0.5) { return Cell.anything }

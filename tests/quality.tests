@@ -1,0 +1,91 @@
+// How close the result comes to the shortest table that there is.
+
+import random
+import shrinker { Cell, Table, shrink }
+import ./model { fits, outcomes, possible_inputs }
+import ./samples { consistent_table, noisy_table, numbered_fields, random_pattern, spelled_out }
+
+// Every pattern that can be written for the table's fields.
+fn all_patterns(table: Table) -> List<List<Cell>> {
+  var patterns: List<List<Cell>> = [[]]
+  for field in table.fields {
+    var subsets: List<List<Text>> = [[]]
+    for choice in field.choices { subsets.append(subsets.map(subset => subset + [choice])) }
+    patterns = patterns.flat_map(start => subsets[1..].map(subset => start + [Cell.one_of(subset)]))
+  }
+
+  patterns
+}
+
+// A bit for each of at most 64 inputs.
+fn mask_of(inputs: [List<Text>], is_in: fn([Text]) -> Bool) -> u64 {
+  var mask: u64 = 0
+  for at, input in inputs {
+    if is_in(input) { mask |= u64(1) << at }
+  }
+
+  mask
+}
+
+fn can_cover(wanted: u64, masks: [u64], count: Int) -> Bool {
+  if wanted == 0 { return true }
+  if count == 0 { return false }
+  first = u64(1) << wanted.trailing_zeros()
+  masks.any(mask => (mask & first) != 0 and can_cover(wanted & ~mask, masks, count - 1))
+}
+
+fn fewest_rows(table: Table) -> Int {
+  inputs = possible_inputs(table)
+  patterns = all_patterns(table)
+  masks = Set.of(patterns.map(cells => mask_of(inputs, input => fits(cells, input)))).keys()
+  var total = 0
+  for outcome in Set.of(table.rows.map(row => row.outcome)) {
+    wanted = mask_of(inputs, input => outcomes(table.rows, input).has(outcome))
+    usable = masks.filter(mask => (mask & ~wanted) == 0)
+    largest = usable.filter(mask => not usable.any(other => other != mask and (mask & ~other) == 0))
+    var count = 0
+    while not can_cover(wanted, largest, count) { count += 1 }
+    total += count
+  }
+
+  total
+}
+
+test "small tables come within 2% of their fewest rows, all told" {
+  var found = 0, fewest = 0
+  for seed in 0..100 {
+    table = noisy_table(seed, [3, 4, 2, 2])
+    found += shrink(table).table.rows.size
+    fewest += fewest_rows(table)
+  }
+
+  expect fewest <= found and found * 100 <= fewest * 102
+}
+
+test "no cell of the result could take another choice" (seed: Int) {
+  table = each(consistent_table(seed, 16), noisy_table(seed, [2, 3, 4]))
+  inputs = possible_inputs(table)
+  for row in shrink(table).table.rows {
+    for at, cell in row.cells {
+      :one_of(choices) = cell else continue
+      expect choices.size < table.fields[at].choices.size
+      for extra in table.fields[at].choices.filter(choice => not choices.has(choice)) {
+        var wider = copy row.cells
+        wider[at] = :one_of(choices + [extra])
+        expect inputs.any(
+          input => fits(wider, input) and not outcomes(table.rows, input).has(row.outcome)
+        )
+      }
+    }
+  }
+}
+
+// The search doesn't promise the fewest rows, so this has fixed seeds.
+test "a dozen rows that were spelled out in hundreds come back as no more" {
+  var rng = random.new(each(0..50))
+  sizes: List<Size> = [4, 4, 3, 4, 5]
+  hidden = List.filled_by(12, _ => random_pattern(edit rng, numbered_fields(sizes), 0.7))
+  table =
+    spelled_out(sizes, input => if hidden.any(cells => fits(cells, input)) { "yes" } else { none })
+  expect shrink(table).table.rows.size <= 12
+}
