@@ -22,15 +22,30 @@ pub fn Cube.count_choices(self) -> Int { @sets.value.sum(set => set.count()) }
 
 pub fn Cube.choice_lists(self) -> List<List<Size>> { @sets.value.map(set => set.list()) }
 
-pub fn Cube.is_empty(self) -> Bool { @sets.value.any(set => set.first_from(0) is none) }
+pub fn Cube.is_empty(self) -> Bool {
+  claim result == not @is_inhabited()
+  claim if result {
+    every point: Point { not @has(point) }
+  }
 
-// Returns the point with the first choice in each field. The cube mustn't be empty.
+  @sets.value.any(set => set.first_from(0) is none)
+}
+
+// Returns the point with the first choice in each field.
 pub fn Cube.first_point(self) -> Point {
+  proved require @is_inhabited()
+  claim @has(result)
+
   @sets.value.map(set => set.first_from(0) else panic("an empty cube has no point"))
 }
 
 // Whether the two cubes have a point in common.
 pub fn Cube.meets(self, other: Cube) -> Bool {
+  claim if result { @width() == other.width() }
+  claim every point: Point {
+    if @has(point) and other.has(point) { result }
+  }
+
   @width() == other.width()
     and every field in 0..@width() { @sets[field].has_any(other.sets[field]) }
 }
@@ -51,12 +66,15 @@ pub fn Cube.touches(self, other: Cube) -> Bool {
 
 // Whether this cube has all of the other's choices.
 pub fn Cube.contains(self, other: Cube) -> Bool {
+  claim if result { @includes(other) }
+
   @width() == other.width() and other.first_field_outside(self) is none
 }
 
 // Returns the first field in which this cube has a choice that the other lacks.
 pub fn Cube.first_field_outside(self, other: Cube) -> Size? {
   require @width() == other.width()
+  claim if result is some(field) { field < @width() } else { other.includes(self) }
 
   for field in 0..@width() {
     if not other.sets[field].has_all(@sets[field]) { return field }
@@ -76,6 +94,14 @@ pub fn Cube.count_fields_outside(self, other: Cube) -> Size {
 
 // Returns the same cube with other choices for one field.
 pub fn Cube.with_choices(self, field: Size, take choices: BitSet) -> Cube {
+  require field < @width()
+  claim result.width() == @width()
+  claim every at in 0..@width() {
+    every n: Size {
+      result.allows(at, n) == if at == field { (old choices).has(n) } else { @allows(at, n) }
+    }
+  }
+
   var sets = copy @sets.value
   sets[field] = choices
   Cube(sets)
@@ -83,12 +109,28 @@ pub fn Cube.with_choices(self, field: Size, take choices: BitSet) -> Cube {
 
 // Returns the part of the cube that has this choice for this field.
 pub fn Cube.slice(self, field: Size, choice: Size) -> Cube {
+  require field < @width()
+  claim result.width() == @width()
+  claim every at in 0..@width() {
+    every n: Size {
+      result.allows(at, n) == if at == field { n == choice } else { @allows(at, n) }
+    }
+  }
+
   @with_choices(field, BitSet.of([choice]))
 }
 
 // Returns the points that are in both cubes.
 pub fn Cube.intersection(self, other: Cube) -> Cube {
   require @width() == other.width()
+  claim result.width() == @width()
+  claim every at in 0..@width() {
+    every n: Size {
+      result.allows(at, n) == (@allows(at, n) and other.allows(at, n))
+    }
+  }
+
+  claim every point: Point { result.has(point) == (@has(point) and other.has(point)) }
 
   var sets = copy @sets.value
   for field in 0..@width() { sets[field].retain_all(other.sets[field]) }
@@ -98,16 +140,62 @@ pub fn Cube.intersection(self, other: Cube) -> Cube {
 // Returns the smallest cube that contains both.
 pub fn Cube.hull(self, other: Cube) -> Cube {
   require @width() == other.width()
+  claim result.width() == @width()
+  claim every at in 0..@width() {
+    every n: Size {
+      result.allows(at, n) == (@allows(at, n) or other.allows(at, n))
+    }
+  }
 
   var sets = copy @sets.value
   for field in 0..@width() { sets[field].add_all(other.sets[field]) }
   Cube(sets)
 }
 
-// Returns the choices of either cube in one field, and those of both in the others. Each of its
-// points is in one of the two.
+// Returns the choices of either cube in one field, and those of both in the others.
 pub fn Cube.consensus(self, other: Cube, field: Size) -> Cube {
+  require @width() == other.width(), field < @width()
+  claim result.width() == @width()
+  claim every at in 0..@width() {
+    every n: Size {
+      result.allows(at, n)
+        == if at == field {
+          @allows(at, n) or other.allows(at, n)
+        } else {
+          @allows(at, n) and other.allows(at, n)
+        }
+    }
+  }
+
+  claim every point: Point {
+    if result.has(point) { @has(point) or other.has(point) }
+  }
+
   var either = copy @sets[field]
   either.add_all(other.sets[field])
   @intersection(other).with_choices(field, either)
+}
+
+// The claims are written in these terms.
+
+pub spec fn Cube.has(self, point: [Size]) -> Bool {
+  point.size == @width() and every field in 0..@width() { @allows(field, point[field]) }
+}
+
+pub spec fn Cube.is_inhabited(self) -> Bool {
+  every field in 0..@width() {
+    any choice: Size { @allows(field, choice) }
+  }
+}
+
+pub spec fn Cube.includes(self, other: Cube) -> Bool {
+  @width() == other.width() and every field in 0..@width() {
+    every choice: Size {
+      if other.allows(field, choice) { @allows(field, choice) }
+    }
+  }
+}
+
+pub spec fn covers(cubes: [Cube], point: [Size]) -> Bool {
+  any cube in cubes { cube.has(point) }
 }

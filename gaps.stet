@@ -1,7 +1,7 @@
 // Answers the one question that everything else is built on: do some cubes cover a region, and if
 // not, what do they miss? It never lists the points, of which there may be far too many.
 
-import ./cubes { Cube, Point }
+import ./cubes { Cube, Point, covers }
 
 // `covered` holds a cube that contains the region, and is all covered too.
 type Finding = gap(Cube) | covered(Cube)
@@ -12,6 +12,14 @@ data Candidate { cube: Cube, distance: Int }
 
 // Returns a part of the region that none of the cubes meets, if there is one. It isn't empty.
 pub fn find_gap(region: Cube, cubes: [Cube]) -> Cube? {
+  claim if result is some(gap) {
+    gap.is_inhabited() and region.includes(gap) and every point: Point {
+      if gap.has(point) { not covers(cubes, point) }
+    }
+  } else {
+    is_within(region, cubes)
+  }
+
   candidates =
     near(region, cubes).map(cube => Candidate { cube, distance: region.count_fields_outside(cube) })
   match search(region, candidates) {
@@ -20,18 +28,52 @@ pub fn find_gap(region: Cube, cubes: [Cube]) -> Cube? {
   }
 }
 
-pub fn is_covered(region: Cube, cubes: [Cube]) -> Bool { find_gap(region, cubes) is none }
+pub fn is_covered(region: Cube, cubes: [Cube]) -> Bool {
+  claim if result { is_within(region, cubes) }
+
+  find_gap(region, cubes) is none
+}
 
 // Returns a point that's in both cubes and isn't impossible, if there is one.
 pub fn shared_point(a: Cube, b: Cube, impossible: [Cube]) -> Point? {
+  claim if result is some(point) {
+    a.has(point) and b.has(point) and not covers(impossible, point)
+  }
+
+  claim if result is none {
+    every point: Point {
+      if a.has(point) and b.has(point) { covers(impossible, point) }
+    }
+  }
+
   if a.meets(b) { find_gap(a.intersection(b), impossible)?.first_point() } else { none }
 }
 
 // Returns the cubes that have a point in the region.
-pub fn near(region: Cube, cubes: [Cube]) -> List<Cube> { cubes.filter(cube => cube.meets(region)) }
+pub fn near(region: Cube, cubes: [Cube]) -> List<Cube> {
+  claim every cube in result { cube.width() == region.width() }
+  claim every point: Point {
+    if covers(result, point) { covers(cubes, point) }
+  }
+
+  claim every point: Point {
+    if region.has(point) { covers(result, point) == covers(cubes, point) }
+  }
+
+  cubes.filter(cube => cube.meets(region))
+}
 
 // Every candidate has to meet the region. Each level of the recursion fixes one field's choice.
 fn search(region: Cube, candidates: [Candidate]) -> Finding {
+  claim match result {
+    :gap(gap) => gap.is_inhabited() and region.includes(gap) and every point: Point {
+      if gap.has(point) { not any_has(candidates, point) }
+    }
+    :covered(cube) => cube.includes(region) and every point: Point {
+      if cube.has(point) { any_has(candidates, point) }
+    }
+  }
+
   closest = candidates.min_by(candidate => candidate.distance)?.cube else {
     return if region.is_empty() { :covered(region) } else { :gap(region) }
   }
@@ -44,7 +86,17 @@ fn search(region: Cube, candidates: [Candidate]) -> Finding {
   // Each covered slice yields a larger covered cube, which often takes in other slices too. Without
   // that, every field that has nothing to do with the answer could double the work.
   var covered: Cube? = none
-  for choice in choices {
+  for at, choice in choices {
+    invariant if covered is some(known) {
+      includes_apart_from(field, known, region)
+        and (every done in choices[..at] { known.allows(field, done) })
+        and every point: Point {
+          if known.has(point) { any_has(candidates, point) }
+        }
+    } else {
+      at == 0
+    }
+
     if covered is some(known) and known.allows(field, choice) { continue }
     match search(
       region.slice(field, choice),
@@ -67,12 +119,50 @@ fn candidates_in_slice(
   choice: Size,
   candidates: [Candidate],
 ) -> List<Candidate> {
+  claim every point: Point {
+    if any_has(result, point) { any_has(candidates, point) }
+  }
+
+  claim every point: Point {
+    if field < point.size and point[field] == choice and any_has(candidates, point) {
+      any_has(result, point)
+    }
+  }
+
   var left = List<Candidate>()
-  for candidate in candidates {
+  for at, candidate in candidates {
+    invariant every point: Point {
+      if any_has(left, point) { any_has(candidates, point) }
+    }
+
+    invariant every point: Point {
+      if field < point.size and point[field] == choice and any_has(candidates[..at], point) {
+        any_has(left, point)
+      }
+    }
+
     if not candidate.cube.allows(field, choice) { continue }
     was_outside = not candidate.cube.choices(field).has_all(region.choices(field))
     left.push(Candidate { cube: candidate.cube, distance: candidate.distance - Int(was_outside) })
   }
 
   left
+}
+
+pub spec fn is_within(region: Cube, cubes: [Cube]) -> Bool {
+  every point: Point {
+    if region.has(point) { covers(cubes, point) }
+  }
+}
+
+spec fn any_has(candidates: [Candidate], point: [Size]) -> Bool {
+  any candidate in candidates { candidate.cube.has(point) }
+}
+
+spec fn includes_apart_from(field: Size, outer: Cube, inner: Cube) -> Bool {
+  outer.width() == inner.width() and every other in 0..inner.width() {
+    every choice: Size {
+      if other != field and inner.allows(other, choice) { outer.allows(other, choice) }
+    }
+  }
 }
