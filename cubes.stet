@@ -199,3 +199,10 @@ pub spec fn Cube.includes(self, other: Cube) -> Bool {
 pub spec fn covers(cubes: [Cube], point: [Size]) -> Bool {
   any cube in cubes { cube.has(point) }
 }
+
+// Whether the two lists have the same points, leaving aside those that are impossible.
+pub spec fn agree(a: [Cube], b: [Cube], impossible: [Cube]) -> Bool {
+  every point: Point {
+    covers(impossible, point) or covers(a, point) == covers(b, point)
+  }
+}

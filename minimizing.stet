@@ -1,10 +1,10 @@
 // Finds a short list of cubes that has the same possible points as a long one.
 
 import random
-import ./cubes { Cube }
+import ./cubes { Cube, agree }
 import ./gaps { is_covered }
 import ./narrowing { narrow_all }
-import ./pruning { Needed, prune }
+import ./pruning { Needed, are_all_needed, cubes_of, prune }
 import ./widening { widen_all }
 
 // The search ends after this many rounds in a row that save nothing.
@@ -12,6 +12,10 @@ const patience = 8
 
 // The result is sorted by its choices, field by field.
 pub fn minimize(cubes: [Cube], impossible: [Cube]) -> List<Needed> {
+  claim result.size <= cubes.size
+  claim agree(cubes_of(result), cubes, impossible)
+  claim are_all_needed(result, impossible)
+
   // A cube with no possible point would only draw the others toward it.
   possible = cubes.filter(cube => not is_covered(cube, impossible))
   var cover = widen_and_prune(possible.sorted_by(cube => -cube.count_choices()), impossible)
@@ -20,6 +24,7 @@ pub fn minimize(cubes: [Cube], impossible: [Cube]) -> List<Needed> {
   var rng = random.new(0), rounds_left = patience
   while rounds_left > 0 {
     decreases (cover.size, rounds_left)
+    invariant cover.size <= cubes.size and agree(cover, cubes, impossible)
 
     size_before = cover.size
     rng.shuffle(edit cover)
@@ -35,6 +40,9 @@ pub fn minimize(cubes: [Cube], impossible: [Cube]) -> List<Needed> {
 }
 
 fn widen_and_prune(cubes: [Cube], impossible: [Cube]) -> List<Cube> {
+  claim result.size <= cubes.size
+  claim agree(result, cubes, impossible)
+
   smallest_first = widen_all(cubes, impossible).sorted_by(cube => cube.count_choices())
   prune(smallest_first, impossible).map(needed => needed.cube)
 }

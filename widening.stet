@@ -1,14 +1,26 @@
 // Makes cubes as large as they can be, merging in their neighbors where that's possible.
 
 import bitset { BitSet }
-import ./cubes { Cube }
-import ./gaps { is_covered, near }
+import ./cubes { Cube, Point, agree, covers }
+import ./gaps { is_covered, is_within, near }
 
 // Widens each cube in turn, and leaves out those that a wider one has swallowed.
 pub fn widen_all(cubes: [Cube], impossible: [Cube]) -> List<Cube> {
+  claim result.size <= cubes.size
+  claim agree(result, cubes, impossible)
+
   allowed = cubes + impossible
   var widened = List<Cube>(), waiting = cubes.reversed()
   while waiting.pop() is some(cube) {
+    invariant widened.size + waiting.size <= cubes.size
+    invariant every point: Point {
+      if covers(widened, point) or covers(waiting, point) { covers(allowed, point) }
+    }
+
+    invariant every point: Point {
+      if covers(cubes, point) { covers(widened, point) or covers(waiting, point) }
+    }
+
     wide = widen(cube, allowed, waiting)
     waiting.retain(other => not wide.contains(other))
     widened.push(wide)
@@ -19,16 +31,34 @@ pub fn widen_all(cubes: [Cube], impossible: [Cube]) -> List<Cube> {
 
 // Grows the cube within `allowed`, first toward the others, and then wherever there's still room.
 fn widen(cube: Cube, allowed: [Cube], others: [Cube]) -> Cube {
+  proved require is_within(cube, allowed)
+  claim result.includes(cube) and is_within(result, allowed)
+
   reach = reach_of(cube, allowed)
   var wide = cube, room = near(reach, allowed)
   var targets = others.filter(other => reach.contains(other))
   targets.sort_by(other => other.count_fields_outside(cube))
   for target in targets {
+    invariant wide.includes(cube) and is_within(wide, allowed)
+    invariant every point: Point {
+      if covers(room, point) { covers(allowed, point) }
+    }
+
     if not wide.contains(target) { grow(edit wide, edit room, wide.hull(target)) }
   }
 
   for field in 0..reach.width() {
+    invariant wide.includes(cube) and is_within(wide, allowed)
+    invariant every point: Point {
+      if covers(room, point) { covers(allowed, point) }
+    }
+
     for choice in reach.choices(field).list() {
+      invariant wide.includes(cube) and is_within(wide, allowed)
+      invariant every point: Point {
+        if covers(room, point) { covers(allowed, point) }
+      }
+
       if not wide.allows(field, choice) {
         grow(edit wide, edit room, wide.hull(wide.slice(field, choice)))
       }
@@ -41,6 +71,11 @@ fn widen(cube: Cube, allowed: [Cube], others: [Cube]) -> Cube {
 // Replaces the cube with the wider one if there's room for it. The wider one then stands in for the
 // parts of the room that it contains, so that later searches needn't go through those again.
 fn grow(edit cube: Cube, edit room: List<Cube>, take wider: Cube) {
+  claim identical(cube, old cube) or identical(cube, old wider) and is_within(cube, old room)
+  claim every point: Point {
+    if covers(room, point) { covers(old room, point) }
+  }
+
   if not is_covered(wider, room) { return }
   room.retain(part => not wider.contains(part))
   room.push(wider)
