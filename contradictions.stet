@@ -1,8 +1,8 @@
 // Finds rows that give one possible input two outcomes.
 
-import ./encoding { Encoded, input_of }
+import ./encoding { Encoded, encodes, input_of }
 import ./gaps { shared_point }
-import ./tables { Field }
+import ./tables { Table }
 
 // Two rows, by their positions in the table, that give different outcomes to one possible input.
 // The input has a choice for each field.
@@ -24,7 +24,11 @@ Contradiction is Shown {
 }
 
 // Fails at the first row that contradicts an earlier one.
-pub fn check(fields: [Field], encoded: Encoded) {
+pub fn check(table: Table, encoded: Encoded) {
+  proved require encodes(encoded, table)
+  claim if succeeds { encoded.is_consistent() }
+  claim if fails Contradiction(found) { found.is_real(table) }
+
   for second, later in encoded.rules {
     for first, earlier in encoded.rules[..second] {
       if earlier.outcome == later.outcome { continue }
@@ -34,9 +38,17 @@ pub fn check(fields: [Field], encoded: Encoded) {
         first_outcome: earlier.outcome,
         second_row: second,
         second_outcome: later.outcome,
-        field_names: fields.map(field => field.name),
-        input: input_of(fields, point),
+        field_names: table.fields.map(field => field.name),
+        input: input_of(table.fields, point),
       }
     }
   }
+}
+
+pub spec fn Contradiction.is_real(self, table: Table) -> Bool {
+  @first_row < @second_row < table.rows.size
+    and table.overlap_at(table.rows[@first_row], table.rows[@second_row], @input)
+    and @first_outcome == table.rows[@first_row].outcome
+    and @second_outcome == table.rows[@second_row].outcome
+    and @first_outcome != @second_outcome
 }

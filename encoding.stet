@@ -1,16 +1,18 @@
 // Converts between a table's names and a cube's positions.
 
 import bitset { BitSet }
-import ./cubes { Cube, Point }
-import ./tables { Cell, Field, Table }
+import ./cubes { Cube, Point, covers }
+import ./tables { Cell, Field, Table, matches }
 
 pub data Rule { cube: Cube, outcome: Text }
 
 // A table's rows and impossible combinations as cubes, in the same order.
 pub data Encoded { rules: List<Rule>, impossible: List<Cube> }
 
-// The table mustn't have a flaw.
 pub fn encode(table: Table) -> Encoded {
+  proved require table.is_well_formed()
+  claim encodes(result, table)
+
   Encoded {
     rules: table.rows.map(row => Rule {
       cube: cube_of(table.fields, row.cells),
@@ -22,11 +24,19 @@ pub fn encode(table: Table) -> Encoded {
 
 fn cube_of(fields: [Field], pattern: [Cell]) -> Cube {
   require pattern.size == fields.size
+  claim mirrors(fields, result, pattern)
+  claim every point: Point {
+    if result.has(point) { is_in_range(fields, point) }
+  }
 
   Cube(List.filled_by(fields.size, at => positions_of(fields[at], pattern[at])))
 }
 
 fn positions_of(field: Field, cell: Cell) -> BitSet {
+  claim every at: Size {
+    result.has(at) == (at < field.choices.size and cell.accepts(field.choices[at]))
+  }
+
   var positions = BitSet.new()
   for at, choice in field.choices {
     if cell.accepts(choice) { positions.add(at) }
@@ -38,11 +48,16 @@ fn positions_of(field: Field, cell: Cell) -> BitSet {
 // A cell lists its choices in the field's order, or is `:anything` if it has them all.
 pub fn pattern_of(fields: [Field], cube: Cube) -> List<Cell> {
   require cube.width() == fields.size
+  proved require every field in fields { field.is_well_formed() }
+  claim mirrors(fields, cube, result)
 
   List.filled_by(fields.size, at => cell_of(fields[at], cube.choices(at)))
 }
 
 fn cell_of(field: Field, positions: BitSet) -> Cell {
+  proved require field.is_well_formed()
+  claim every at, choice in field.choices { result.accepts(choice) == positions.has(at) }
+
   var choices = List<Text>()
   for at, choice in field.choices {
     if positions.has(at) { choices.push(choice) }
@@ -53,6 +68,71 @@ fn cell_of(field: Field, positions: BitSet) -> Cell {
 
 pub fn input_of(fields: [Field], point: Point) -> List<Text> {
   require point.size == fields.size
+  claim spells(fields, point, result)
 
   List.filled_by(fields.size, at => fields[at].choices[point[at]])
+}
+
+// The claims are written in these terms.
+
+pub spec fn is_in_range(fields: [Field], point: [Size]) -> Bool {
+  point.size == fields.size and every at, field in fields { point[at] < field.choices.size }
+}
+
+// Whether the input has the names of the point's choices.
+pub spec fn spells(fields: [Field], point: [Size], input: [Text]) -> Bool {
+  is_in_range(fields, point)
+    and input.size == fields.size
+    and every at, field in fields { field.choices[point[at]] == input[at] }
+}
+
+// Whether the cube has just the points whose inputs the pattern matches.
+pub spec fn mirrors(fields: [Field], cube: Cube, pattern: [Cell]) -> Bool {
+  every point: Point {
+    every input: List<Text> {
+      if spells(fields, point, input) { cube.has(point) == matches(pattern, input) }
+    }
+  }
+}
+
+pub spec fn encodes(encoded: Encoded, table: Table) -> Bool {
+  encoded.rules.size == table.rows.size
+    and (every at, rule in encoded.rules {
+      rule.outcome == table.rows[at].outcome
+        and mirrors(table.fields, rule.cube, table.rows[at].cells)
+        and every point: Point {
+          if rule.cube.has(point) { is_in_range(table.fields, point) }
+        }
+    })
+    and every point: Point {
+      every input: List<Text> {
+        if spells(table.fields, point, input) {
+          table.is_possible(input) == not covers(encoded.impossible, point)
+        }
+      }
+    }
+}
+
+pub spec fn Encoded.is_consistent(self) -> Bool {
+  every second, later in @rules {
+    every first in 0..second {
+      @rules[first].outcome == later.outcome or every point: Point {
+        if @rules[first].cube.has(point) and later.cube.has(point) { covers(@impossible, point) }
+      }
+    }
+  }
+}
+
+// Every possible input has a point, so what holds of all points holds of all such inputs.
+pub proof fn has_point(table: Table, input: List<Text>) {
+  require table.is_possible(input)
+  claim any point: Point { spells(table.fields, point, input) }
+
+  prove spells(table.fields, point_of(table.fields, input), input)
+}
+
+spec fn point_of(fields: [Field], input: [Text]) -> [Size] {
+  require input.size == fields.size
+
+  range_list(0, fields.size).map(at => fields[at].choices.find(input[at]) else 0)
 }

@@ -1,6 +1,6 @@
 // Finds mistakes in how a table is written.
 
-import ./tables { Cell, Field, Table }
+import ./tables { Cell, Field, Table, suits }
 
 // A position in the table's `rows` or in its `impossible`, counted from 0.
 pub type Place = row(Size) | impossible(Size)
@@ -39,12 +39,16 @@ Flaw is Shown {
 
 // Fails with the first flaw, looking at the fields, the rows and then the impossible combinations.
 pub fn check(table: Table) {
+  claim succeeds == table.is_well_formed()
+
   for field in table.fields { check_field(field) }
   for at, row in table.rows { check_pattern(table.fields, row.cells, :row(at)) }
   for at, pattern in table.impossible { check_pattern(table.fields, pattern, :impossible(at)) }
 }
 
 fn check_field(field: Field) {
+  claim succeeds == field.is_well_formed()
+
   if field.choices.is_empty() { fail Flaw.no_choices(field.name) }
   for at, choice in field.choices {
     if field.choices[..at].has(choice) { fail Flaw.repeated_choice(field.name, choice) }
@@ -52,6 +56,8 @@ fn check_field(field: Field) {
 }
 
 fn check_pattern(fields: [Field], pattern: [Cell], place: Place) {
+  claim succeeds == suits(pattern, fields)
+
   if pattern.size != fields.size { fail Flaw.wrong_cell_count(place, fields.size, pattern.size) }
 
   for at, cell in pattern { check_cell(fields[at], cell, place) }

@@ -21,8 +21,31 @@ pub fn cells(texts: [Text]) -> List<Cell> { tables.cells(texts) }
 
 // Fails if the table is written wrongly, or gives some possible input two outcomes.
 pub fn check(table: Table) fails Flaw | Contradiction {
+  claim succeeds == (table.is_well_formed() and table.is_consistent())
+  claim (fails Flaw(_)) == not table.is_well_formed()
+  claim if fails Contradiction(found) { found.is_real(table) }
+
+  _ = encode_checked(table)
+}
+
+fn encode_checked(table: Table) -> encoding.Encoded {
+  claim succeeds == (table.is_well_formed() and table.is_consistent())
+  claim (fails Flaw(_)) == not table.is_well_formed()
+  claim if fails Contradiction(found) { found.is_real(table) }
+  claim if succeeds { encoding.encodes(result, table) and result.is_consistent() }
+
   flaws.check(table)
-  contradictions.check(table.fields, encoding.encode(table))
+  encoded = encoding.encode(table)
+  contradictions.check(table, encoded)
+  prove every input: List<Text> {
+    if table.is_possible(input) {
+      any point: List<Size> { encoding.spells(table.fields, point, input) }
+    }
+  } by {
+    encoding.has_point(table, input)
+  }
+
+  encoded
 }
 
 pub data Shrunk {
@@ -36,10 +59,7 @@ pub data Shrunk {
 
 // Returns a table that treats every possible input the same, and has no row to spare.
 pub fn shrink(table: Table) -> Shrunk fails Flaw | Contradiction {
-  flaws.check(table)
-  encoded = encoding.encode(table)
-  contradictions.check(table.fields, encoded)
-
+  encoded = encode_checked(table)
   rules = outcomes.shrink_each(encoded.rules, encoded.impossible)
   rows = rules.map(rule => Row {
     cells: encoding.pattern_of(table.fields, rule.needed.cube),

@@ -32,6 +32,9 @@ Cell is Shown {
 }
 
 pub fn Cell.accepts(self, choice: Str) -> Bool {
+  claim result
+    == (self is :anything or self is :one_of(listed) and any one in listed { one == choice })
+
   match self {
     :anything => true
     :one_of(choices) => choices.has(choice)
@@ -55,4 +58,42 @@ pub fn Table.is_possible(self, input: [Text]) -> Bool {
 pub fn Table.outcome_of(self, input: [Text]) -> Text? {
   if not @is_possible(input) { return none }
   @rows.first_where(row => matches(row.cells, input))?.outcome
+}
+
+// The claims are written in these terms.
+
+pub spec fn Table.is_well_formed(self) -> Bool {
+  (every field in @fields { field.is_well_formed() })
+    and (every row in @rows { suits(row.cells, @fields) })
+    and every pattern in @impossible { suits(pattern, @fields) }
+}
+
+pub spec fn Field.is_well_formed(self) -> Bool {
+  @choices.size > 0 and every at, choice in @choices {
+    every earlier in 0..at { @choices[earlier] != choice }
+  }
+}
+
+pub spec fn suits(pattern: [Cell], fields: [Field]) -> Bool {
+  pattern.size == fields.size and every at, cell in pattern {
+    if cell is :one_of(choices) {
+      choices.size > 0 and every choice in choices { fields[at].choices.has(choice) }
+    }
+  }
+}
+
+// Whether both rows match the input, and it's possible.
+pub spec fn Table.overlap_at(self, a: Row, b: Row, input: [Text]) -> Bool {
+  @is_possible(input) and matches(a.cells, input) and matches(b.cells, input)
+}
+
+// Whether no possible input has two outcomes.
+pub spec fn Table.is_consistent(self) -> Bool {
+  every input: List<Text> {
+    every a in @rows {
+      every b in @rows {
+        if @overlap_at(a, b, input) { a.outcome == b.outcome }
+      }
+    }
+  }
 }
