@@ -136,3 +136,10 @@ spec fn point_of(fields: [Field], input: [Text]) -> [Size] {
 
   range_list(0, fields.size).map(at => fields[at].choices.find(input[at]) else 0)
 }
+
+pub proof fn has_input(fields: [Field], point: Point) {
+  require is_in_range(fields, point)
+  claim any input: List<Text> { spells(fields, point, input) }
+
+  prove spells(fields, point, range_list(0, fields.size).map(at => fields[at].choices[point[at]]))
+}

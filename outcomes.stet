@@ -1,32 +1,138 @@
 // Shrinks the rows of each outcome apart from the others.
 
-import ./cubes { Cube }
+import ./cubes { Cube, Point, covers }
 import ./encoding { Encoded, Rule }
 import ./gaps { shared_point }
 import ./minimizing { minimize }
-import ./pruning { Needed }
+import ./pruning { Needed, cubes_of }
 
 pub data NewRule { needed: Needed, outcome: Text }
 
 // The outcomes stay in the order in which they first appear.
 pub fn shrink_each(rules: [Rule], impossible: [Cube]) -> List<NewRule> {
+  claim result.size <= rules.size
+  claim every point: Point {
+    every outcome: Text {
+      covers(impossible, point)
+        or new_rules_give(result, point, outcome) == rules_give(rules, point, outcome)
+    }
+  }
+
+  claim have_witnesses(result, impossible)
+
   var shrunk = List<NewRule>(), rest = copy rules
   while not rest.is_empty() {
+    decreases rest.size
+    invariant shrunk.size + rest.size <= rules.size
+    invariant every point: Point {
+      every given: Text {
+        covers(impossible, point)
+          or rules_give(rules, point, given)
+            == (new_rules_give(shrunk, point, given) or rules_give(rest, point, given))
+      }
+    }
+
+    invariant have_witnesses(shrunk, impossible)
+    invariant every done in shrunk {
+      every rule in rest { done.outcome != rule.outcome }
+    }
+
     outcome = rest[0].outcome
-    cubes = rest.filter(rule => rule.outcome == outcome).map(rule => rule.cube)
-    shrunk.append(minimize(cubes, impossible).map(needed => NewRule { needed, outcome }))
-    rest.retain(rule => rule.outcome != outcome)
+    kept = minimize(take_outcome(edit rest, outcome), impossible)
+    add_outcome(edit shrunk, kept, outcome)
   }
 
   shrunk
 }
 
+// Removes the rules that have this outcome, and returns their cubes.
+fn take_outcome(edit rules: List<Rule>, outcome: Str) -> List<Cube> {
+  claim result.size + rules.size == old rules.size
+  claim if any rule in old rules { rule.outcome == outcome } { result.size > 0 }
+  claim every rule in rules {
+    rule.outcome != outcome and any before in old rules { before.outcome == rule.outcome }
+  }
+
+  claim every point: Point {
+    covers(result, point) == rules_give(old rules, point, outcome)
+  }
+
+  claim every point: Point {
+    every other: Text {
+      rules_give(rules, point, other) == (other != outcome and rules_give(old rules, point, other))
+    }
+  }
+
+  var taken = List<Cube>(), left = List<Rule>()
+  for rule in rules {
+    if rule.outcome == outcome { taken.push(rule.cube) } else { left.push(rule) }
+  }
+
+  rules = left
+  taken
+}
+
+fn add_outcome(edit rules: List<NewRule>, kept: [Needed], outcome: Str) {
+  claim rules.size == old rules.size + kept.size
+  claim every at, rule in rules {
+    if at < old rules.size {
+      identical(rule, (old rules)[at])
+    } else {
+      rule.outcome == outcome and identical(rule.needed, kept[at - old rules.size])
+    }
+  }
+
+  claim every point: Point {
+    every given: Text {
+      new_rules_give(rules, point, given)
+        == (new_rules_give(old rules, point, given)
+          or given == outcome and covers(cubes_of(kept), point))
+    }
+  }
+
+  for needed in kept { rules.push(NewRule { needed, outcome }) }
+}
+
 // Returns the positions of the original rows that share a possible point with the cube.
 pub fn sources_of(cube: Cube, original: Encoded) -> List<Size> {
+  claim every at in result { at < original.rules.size }
+  claim every at, rule in original.rules {
+    result.has(at) == share_a_point(cube, rule.cube, original.impossible)
+  }
+
+  claim every at in 1..result.size { result[at - 1] < result[at] }
+
   var sources = List<Size>()
   for at, rule in original.rules {
     if shared_point(cube, rule.cube, original.impossible) is not none { sources.push(at) }
   }
 
   sources
+}
+
+// The claims are written in these terms.
+
+pub spec fn rules_give(rules: [Rule], point: [Size], outcome: Str) -> Bool {
+  any rule in rules { rule.outcome == outcome and rule.cube.has(point) }
+}
+
+pub spec fn new_rules_give(rules: [NewRule], point: [Size], outcome: Str) -> Bool {
+  any rule in rules { rule.outcome == outcome and rule.needed.cube.has(point) }
+}
+
+// Whether each rule's witness is possible, and is in no other rule that has its outcome.
+pub spec fn have_witnesses(rules: [NewRule], impossible: [Cube]) -> Bool {
+  every at, rule in rules {
+    not covers(impossible, rule.needed.witness) and every other_at, other in rules {
+      if other.outcome == rule.outcome {
+        other.needed.cube.has(rule.needed.witness) == (other_at == at)
+      }
+    }
+  }
+}
+
+pub spec fn share_a_point(a: Cube, b: Cube, impossible: [Cube]) -> Bool {
+  any point: Point {
+    a.has(point) and b.has(point) and not covers(impossible, point)
+  }
 }

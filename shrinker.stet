@@ -2,6 +2,8 @@
 
 pub module
 
+part proofs/shrinker
+
 import ./contradictions
 import ./encoding
 import ./flaws
@@ -59,6 +61,24 @@ pub data Shrunk {
 
 // Returns a table that treats every possible input the same, and has no row to spare.
 pub fn shrink(table: Table) -> Shrunk fails Flaw | Contradiction {
+  claim succeeds == (table.is_well_formed() and table.is_consistent())
+  claim (fails Flaw(_)) == not table.is_well_formed()
+  claim if fails Contradiction(found) { found.is_real(table) }
+
+  // Every input keeps its outcome or its lack of one, whichever of the new rows is read first.
+  claim if succeeds {
+    result.table.is_consistent()
+      and every input: List<Text> { result.table.outcome_of(input) == table.outcome_of(input) }
+  }
+
+  claim if succeeds {
+    result.table.fields == table.fields and result.table.impossible == table.impossible
+  }
+
+  claim if succeeds { result.table.rows.size <= table.rows.size }
+  claim if succeeds { result.has_no_spare_row() }
+  claim if succeeds { result.has_sources_in(table) }
+
   encoded = encode_checked(table)
   rules = outcomes.shrink_each(encoded.rules, encoded.impossible)
   rows = rules.map(rule => Row {
@@ -66,9 +86,32 @@ pub fn shrink(table: Table) -> Shrunk fails Flaw | Contradiction {
     outcome: rule.outcome,
   })
 
-  Shrunk {
+  shrunk = Shrunk {
     table: Table { fields: table.fields, rows, impossible: table.impossible },
     sources: rules.map(rule => outcomes.sources_of(rule.needed.cube, encoded)),
     examples: rules.map(rule => encoding.input_of(table.fields, rule.needed.witness)),
+  }
+
+  proof decoding_keeps_the_rules(table, encoded, rules, shrunk)
+  shrunk
+}
+
+// Whether each row is the only one to match its example, which would lose its outcome without it.
+pub spec fn Shrunk.has_no_spare_row(self) -> Bool {
+  @examples.size == @table.rows.size and every at, example in @examples {
+    @table.is_possible(example)
+      and every other, row in @table.rows { tables.matches(row.cells, example) == (other == at) }
+  }
+}
+
+// Whether each row's sources are, in order, the original rows that share a possible input with it.
+pub spec fn Shrunk.has_sources_in(self, original: Table) -> Bool {
+  @sources.size == @table.rows.size and every at, sources in @sources {
+    (every source in sources { source < original.rows.size })
+      and (every next in 1..sources.size { sources[next - 1] < sources[next] })
+      and every source, row in original.rows {
+        sources.has(source)
+          == any input: List<Text> { original.overlap_at(@table.rows[at], row, input) }
+      }
   }
 }

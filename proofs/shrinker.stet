@@ -1,0 +1,150 @@
+// Carries what's proved of cubes over to the tables that users see.
+
+part of shrinker
+
+import ../cubes { Point, covers }
+import ../encoding { Encoded, mirrors, spells }
+import ../outcomes { NewRule, have_witnesses, new_rules_give, rules_give, share_a_point }
+
+// What `shrink` knows about the new rows, from the claims of the functions that it calls.
+spec fn is_decoded(table: Table, encoded: Encoded, rules: [NewRule], rows: [Row]) -> Bool {
+  encoding.encodes(encoded, table)
+    and encoded.is_consistent()
+    and rows.size == rules.size
+    and (every at, rule in rules {
+      rows[at].outcome == rule.outcome and mirrors(table.fields, rule.needed.cube, rows[at].cells)
+    })
+    and every point: Point {
+      every outcome: Text {
+        covers(encoded.impossible, point)
+          or new_rules_give(rules, point, outcome) == rules_give(encoded.rules, point, outcome)
+      }
+    }
+}
+
+// Whether each row of the first list that matches has one in the second with the same outcome.
+spec fn is_echoed(rows: [Row], others: [Row], input: [Text]) -> Bool {
+  every row in rows {
+    if tables.matches(row.cells, input) {
+      any other in others {
+        tables.matches(other.cells, input) and other.outcome == row.outcome
+      }
+    }
+  }
+}
+
+proof fn rows_echo(
+  table: Table,
+  encoded: Encoded,
+  rules: [NewRule],
+  rows: [Row],
+  input: List<Text>,
+) {
+  require is_decoded(table, encoded, rules, rows), table.is_possible(input)
+  claim is_echoed(rows, table.rows, input) and is_echoed(table.rows, rows, input)
+
+  encoding.has_point(table, input)
+  prove every point: Point {
+    if spells(table.fields, point, input) {
+      is_echoed(rows, table.rows, input) and is_echoed(table.rows, rows, input)
+    }
+  } by {
+    prove not covers(encoded.impossible, point)
+    prove every at, rule in rules {
+      rule.needed.cube.has(point) == tables.matches(rows[at].cells, input)
+    }
+
+    prove every at, rule in encoded.rules {
+      rule.cube.has(point) == tables.matches(table.rows[at].cells, input)
+    }
+
+    prove every rule in rules {
+      if rule.needed.cube.has(point) {
+        new_rules_give(rules, point, rule.outcome)
+          and rules_give(encoded.rules, point, rule.outcome)
+      }
+    }
+
+    prove every rule in encoded.rules {
+      if rule.cube.has(point) {
+        rules_give(encoded.rules, point, rule.outcome)
+          and new_rules_give(rules, point, rule.outcome)
+      }
+    }
+  }
+}
+
+proof fn echoes_agree(table: Table, shorter: Table, input: List<Text>) {
+  require table.is_consistent(),
+    shorter.fields == table.fields,
+    shorter.impossible == table.impossible
+  require if table.is_possible(input) {
+    is_echoed(shorter.rows, table.rows, input) and is_echoed(table.rows, shorter.rows, input)
+  }
+
+  claim shorter.is_possible(input) == table.is_possible(input)
+  claim shorter.outcome_of(input) == table.outcome_of(input)
+  claim every a in shorter.rows {
+    every b in shorter.rows {
+      if shorter.overlap_at(a, b, input) { a.outcome == b.outcome }
+    }
+  }
+}
+
+proof fn overlaps_mirror(table: Table, encoded: Encoded, cube: cubes.Cube, row: Row, source: Size) {
+  require encoding.encodes(encoded, table),
+    mirrors(table.fields, cube, row.cells),
+    source < table.rows.size
+  claim share_a_point(cube, encoded.rules[source].cube, encoded.impossible)
+    == any input: List<Text> { table.overlap_at(row, table.rows[source], input) }
+
+  prove every input: List<Text> {
+    if table.overlap_at(row, table.rows[source], input) {
+      share_a_point(cube, encoded.rules[source].cube, encoded.impossible)
+    }
+  } by {
+    encoding.has_point(table, input)
+  }
+
+  prove every point: Point {
+    if cube.has(point)
+        and encoded.rules[source].cube.has(point)
+        and not covers(encoded.impossible, point) {
+      any input: List<Text> { table.overlap_at(row, table.rows[source], input) }
+    }
+  } by {
+    encoding.has_input(table.fields, point)
+  }
+}
+
+proof fn decoding_keeps_the_rules(
+  table: Table,
+  encoded: Encoded,
+  rules: [NewRule],
+  shrunk: Shrunk,
+) {
+  require table.is_consistent(), is_decoded(table, encoded, rules, shrunk.table.rows)
+  require shrunk.table.fields == table.fields, shrunk.table.impossible == table.impossible
+  claim shrunk.table.is_consistent()
+  claim every input: List<Text> { shrunk.table.outcome_of(input) == table.outcome_of(input) }
+  claim every at, rule in rules {
+    every source, original in encoded.rules {
+      share_a_point(rule.needed.cube, original.cube, encoded.impossible) == any input: List<Text> {
+        table.overlap_at(shrunk.table.rows[at], table.rows[source], input)
+      }
+    }
+  } by {
+    overlaps_mirror(table, encoded, rule.needed.cube, shrunk.table.rows[at], source)
+  }
+
+  prove every input: List<Text> {
+    shrunk.table.outcome_of(input) == table.outcome_of(input) and every a in shrunk.table.rows {
+      every b in shrunk.table.rows {
+        if shrunk.table.overlap_at(a, b, input) { a.outcome == b.outcome }
+      }
+    }
+  } by {
+    if table.is_possible(input) { rows_echo(table, encoded, rules, shrunk.table.rows, input) }
+    echoes_agree(table, shrunk.table, input)
+  }
+}
