@@ -41,7 +41,7 @@ pub fn Cube.first_point(self) -> Point {
 
 // Whether the two cubes have a point in common.
 pub fn Cube.meets(self, other: Cube) -> Bool {
-  claim if result { @width() == other.width() }
+  claim if result { @overlaps(other) }
   claim every point: Point {
     if @has(point) and other.has(point) { result }
   }
@@ -74,7 +74,12 @@ pub fn Cube.contains(self, other: Cube) -> Bool {
 // Returns the first field in which this cube has a choice that the other lacks.
 pub fn Cube.first_field_outside(self, other: Cube) -> Size? {
   require @width() == other.width()
-  claim if result is some(field) { field < @width() } else { other.includes(self) }
+  claim if result is some(field) {
+    field < @width()
+      and any choice: Size { @allows(field, choice) and not other.allows(field, choice) }
+  } else {
+    other.includes(self)
+  }
 
   for field in 0..@width() {
     if not other.sets[field].has_all(@sets[field]) { return field }
@@ -185,6 +190,12 @@ pub spec fn Cube.has(self, point: [Size]) -> Bool {
 pub spec fn Cube.is_inhabited(self) -> Bool {
   every field in 0..@width() {
     any choice: Size { @allows(field, choice) }
+  }
+}
+
+pub spec fn Cube.overlaps(self, other: Cube) -> Bool {
+  @width() == other.width() and every field in 0..@width() {
+    any choice: Size { @allows(field, choice) and other.allows(field, choice) }
   }
 }
 

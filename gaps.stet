@@ -1,6 +1,8 @@
 // Answers the one question that everything else is built on: do some cubes cover a region, and if
 // not, what do they miss? It never lists the points, of which there may be far too many.
 
+part proofs/gaps
+
 import ./cubes { Cube, Point, covers }
 
 // `covered` holds a cube that contains the region, and is all covered too.
@@ -51,7 +53,7 @@ pub fn shared_point(a: Cube, b: Cube, impossible: [Cube]) -> Point? {
 
 // Returns the cubes that have a point in the region.
 pub fn near(region: Cube, cubes: [Cube]) -> List<Cube> {
-  claim every cube in result { cube.width() == region.width() }
+  claim every cube in result { cube.overlaps(region) }
   claim every point: Point {
     if covers(result, point) { covers(cubes, point) }
   }
@@ -63,8 +65,11 @@ pub fn near(region: Cube, cubes: [Cube]) -> List<Cube> {
   cubes.filter(cube => cube.meets(region))
 }
 
-// Every candidate has to meet the region. Each level of the recursion fixes one field's choice.
+// Each level of the recursion fixes one field's choice.
 fn search(region: Cube, candidates: [Candidate]) -> Finding {
+  proved require every candidate in candidates { candidate.cube.overlaps(region) }
+  decreases count_open_fields(region, region.width())
+  claim terminates
   claim match result {
     :gap(gap) => gap.is_inhabited() and region.includes(gap) and every point: Point {
       if gap.has(point) { not any_has(candidates, point) }
@@ -98,10 +103,11 @@ fn search(region: Cube, candidates: [Candidate]) -> Finding {
     }
 
     if covered is some(known) and known.allows(field, choice) { continue }
-    match search(
-      region.slice(field, choice),
-      candidates_in_slice(region, field, choice, candidates),
-    ) {
+    slice = region.slice(field, choice)
+    proof slicing_closes_a_field(region, slice, field, region.width())
+
+    // allow(deep-input): the depth is at most the number of fields.
+    match search(slice, candidates_in_slice(region, field, choice, candidates)) {
       :gap(gap) => return :gap(gap)
       :covered(part) => {
         if part.choices(field).has_all(region.choices(field)) { return :covered(part) }
@@ -119,6 +125,11 @@ fn candidates_in_slice(
   choice: Size,
   candidates: [Candidate],
 ) -> List<Candidate> {
+  claim every kept in result {
+    kept.cube.allows(field, choice)
+      and any candidate in candidates { identical(candidate.cube, kept.cube) }
+  }
+
   claim every point: Point {
     if any_has(result, point) { any_has(candidates, point) }
   }

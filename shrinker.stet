@@ -78,6 +78,7 @@ pub fn shrink(table: Table) -> Shrunk fails Flaw | Contradiction {
   claim if succeeds { result.table.rows.size <= table.rows.size }
   claim if succeeds { result.has_no_spare_row() }
   claim if succeeds { result.has_sources_in(table) }
+  claim terminates
 
   encoded = encode_checked(table)
   rules = outcomes.shrink_each(encoded.rules, encoded.impossible)
