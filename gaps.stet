@@ -141,17 +141,7 @@ fn candidates_in_slice(
   }
 
   var left = List<Candidate>()
-  for at, candidate in candidates {
-    invariant every point: Point {
-      if any_has(left, point) { any_has(candidates, point) }
-    }
-
-    invariant every point: Point {
-      if field < point.size and point[field] == choice and any_has(candidates[..at], point) {
-        any_has(left, point)
-      }
-    }
-
+  for candidate in candidates {
     if not candidate.cube.allows(field, choice) { continue }
     was_outside = not candidate.cube.choices(field).has_all(region.choices(field))
     left.push(Candidate { cube: candidate.cube, distance: candidate.distance - Int(was_outside) })

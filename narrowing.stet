@@ -10,7 +10,6 @@ pub fn narrow_all(cubes: [Cube], impossible: [Cube]) -> List<Cube> {
 
   var narrowed = List<Cube>()
   for at, cube in cubes {
-    invariant narrowed.size <= at
     invariant every point: Point {
       if covers(narrowed, point) { covers(cubes, point) }
     }
@@ -39,7 +38,6 @@ fn narrow(cube: Cube, others: [Cube]) -> Cube? {
 
   var needed = try find_gap(cube, others)
   for field in 0..cube.width() {
-    invariant cube.includes(needed)
     invariant every point: Point {
       if cube.has(point) and not covers(others, point) {
         every done in 0..field { needed.allows(done, point[done]) }

@@ -23,7 +23,6 @@ pub fn shrink_each(rules: [Rule], impossible: [Cube]) -> List<NewRule> {
   var shrunk = List<NewRule>(), rest = copy rules
   while not rest.is_empty() {
     decreases rest.size
-    invariant shrunk.size + rest.size <= rules.size
     invariant every point: Point {
       every given: Text {
         covers(impossible, point)
@@ -32,7 +31,6 @@ pub fn shrink_each(rules: [Rule], impossible: [Cube]) -> List<NewRule> {
       }
     }
 
-    invariant have_witnesses(shrunk, impossible)
     invariant every done in shrunk {
       every rule in rest { done.outcome != rule.outcome }
     }

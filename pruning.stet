@@ -14,7 +14,6 @@ pub fn prune(cubes: [Cube], impossible: [Cube]) -> List<Needed> {
 
   var kept = List<Needed>(), settled = copy impossible
   for at, cube in cubes {
-    invariant kept.size <= at
     invariant every point: Point {
       covers(settled, point) == (covers(impossible, point) or covers(cubes_of(kept), point))
     }

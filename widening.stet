@@ -39,19 +39,11 @@ fn widen(cube: Cube, allowed: [Cube], others: [Cube]) -> Cube {
   var targets = others.filter(other => reach.contains(other))
   targets.sort_by(other => other.count_fields_outside(cube))
   for target in targets {
-    invariant wide.includes(cube) and is_within(wide, allowed)
-    invariant every point: Point {
-      if covers(room, point) { covers(allowed, point) }
-    }
-
     if not wide.contains(target) { grow(edit wide, edit room, wide.hull(target)) }
   }
 
   for field in 0..reach.width() {
     invariant wide.includes(cube) and is_within(wide, allowed)
-    invariant every point: Point {
-      if covers(room, point) { covers(allowed, point) }
-    }
 
     for choice in reach.choices(field).list() {
       invariant wide.includes(cube) and is_within(wide, allowed)

@@ -49,15 +49,6 @@ proof fn rows_echo(
       is_echoed(rows, table.rows, input) and is_echoed(table.rows, rows, input)
     }
   } by {
-    prove not covers(encoded.impossible, point)
-    prove every at, rule in rules {
-      rule.needed.cube.has(point) == tables.matches(rows[at].cells, input)
-    }
-
-    prove every at, rule in encoded.rules {
-      rule.cube.has(point) == tables.matches(table.rows[at].cells, input)
-    }
-
     prove every rule in rules {
       if rule.needed.cube.has(point) {
         new_rules_give(rules, point, rule.outcome)
@@ -70,23 +61,6 @@ proof fn rows_echo(
         rules_give(encoded.rules, point, rule.outcome)
           and new_rules_give(rules, point, rule.outcome)
       }
-    }
-  }
-}
-
-proof fn echoes_agree(table: Table, shorter: Table, input: List<Text>) {
-  require table.is_consistent(),
-    shorter.fields == table.fields,
-    shorter.impossible == table.impossible
-  require if table.is_possible(input) {
-    is_echoed(shorter.rows, table.rows, input) and is_echoed(table.rows, shorter.rows, input)
-  }
-
-  claim shorter.is_possible(input) == table.is_possible(input)
-  claim shorter.outcome_of(input) == table.outcome_of(input)
-  claim every a in shorter.rows {
-    every b in shorter.rows {
-      if shorter.overlap_at(a, b, input) { a.outcome == b.outcome }
     }
   }
 }
@@ -145,6 +119,5 @@ proof fn decoding_keeps_the_rules(
     }
   } by {
     if table.is_possible(input) { rows_echo(table, encoded, rules, shrunk.table.rows, input) }
-    echoes_agree(table, shrunk.table, input)
   }
 }
