@@ -78,3 +78,21 @@ test "narrowing escapes an arrangement in which no row can be widened or discard
   expect shrink(table).table.rows.size == 3
   expect_rules_hold(table)
 }
+
+test "a table may have far more inputs than could be listed" {
+  sizes = List.filled(500, Size(2))
+  zeros = "0 ".repeat(499)
+  table = table_of(sizes, ["{zeros}0 = yes", "{zeros}1 = yes", "1 {"* ".repeat(499)}= no"])
+  shrunk = shrink(table)
+  expect spell(shrunk.table.rows) == ["{zeros}* = yes", "1 {"* ".repeat(499)}= no"]
+  expect shrunk.sources == [[0, 1], [2]]
+}
+
+test "outcomes are compared exactly, and the empty text is one" {
+  table = table_of([4], ["0 = yes", "1 = Yes", "2 =", "3 = yes"])
+  expect spell(shrink(table).table.rows) == ["0|3 = yes", "1 = Yes", "2 = "]
+}
+
+test "a result can be shrunk again" (seed: Int) {
+  expect_rules_hold(shrink(noisy_table(seed, [2, 3, 4])).table)
+}
