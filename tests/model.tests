@@ -34,6 +34,11 @@ pub fn rows_matching(rows: [Row], inputs: [List<Text>]) -> List<Size> {
   positions.filter(at => inputs.any(input => fits(rows[at].cells, input)))
 }
 
+// Whether the two rows give different outcomes to one of the inputs.
+pub fn disagree(a: Row, b: Row, inputs: [List<Text>]) -> Bool {
+  a.outcome != b.outcome and inputs.any(input => fits(a.cells, input) and fits(b.cells, input))
+}
+
 pub fn is_contradictory(table: Table) -> Bool {
   possible_inputs(table).any(input => outcomes(table.rows, input).size > 1)
 }

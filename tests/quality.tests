@@ -3,7 +3,9 @@
 import random
 import shrinker { Cell, Table, shrink }
 import ./model { fits, outcomes, possible_inputs }
-import ./samples { consistent_table, noisy_table, numbered_fields, random_pattern, spelled_out }
+import ./samples {
+  Shape, consistent_table, noisy_table, numbered_fields, random_pattern, spelled_out,
+}
 
 // Every pattern that can be written for the table's fields.
 fn all_patterns(table: Table) -> List<List<Cell>> {
@@ -62,8 +64,7 @@ test "small tables come within 2% of their fewest rows, all told" {
   expect fewest <= found and found * 100 <= fewest * 102
 }
 
-test "no cell of the result could take another choice" (seed: Int) {
-  table = each(consistent_table(seed, 16), noisy_table(seed, [2, 3, 4]))
+fn expect_no_cell_could_grow(table: Table) {
   inputs = possible_inputs(table)
   for row in shrink(table).table.rows {
     for at, cell in row.cells {
@@ -78,6 +79,14 @@ test "no cell of the result could take another choice" (seed: Int) {
       }
     }
   }
+}
+
+test "no cell of the result could take another choice" (seed: Int) {
+  expect_no_cell_could_grow(consistent_table(seed, 16, each(Shape.all)))
+}
+
+test "nor could one that comes from a spelled-out table" (seed: Int) {
+  expect_no_cell_could_grow(noisy_table(seed, [2, 3, 4]))
 }
 
 // The search doesn't promise the fewest rows, so this has fixed seeds.

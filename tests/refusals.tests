@@ -1,6 +1,6 @@
 import shrinker { Contradiction, Flaw, check }
 import ./model { fits, is_contradictory, possible_inputs }
-import ./samples { random_table, table_of }
+import ./samples { Shape, random_table, table_of }
 
 test "a flaw is reported before any contradiction" {
   table = table_of([2], ["0 = yes", "0 = no", "7 = no"])
@@ -25,7 +25,7 @@ test "rows may overlap where they agree, or where no input is possible" {
 }
 
 test "a table is refused exactly when it's contradictory" (seed: Int) {
-  table = random_table(seed, 8)
+  table = random_table(seed, 8, each(Shape.all))
   check(table) catch Contradiction(found) {
     (first, second) = (table.rows[found.first_row], table.rows[found.second_row])
     expect possible_inputs(table).has(found.input)

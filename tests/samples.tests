@@ -2,7 +2,7 @@
 
 import random { Rng }
 import shrinker { Cell, Field, Row, Table, cells }
-import ./model { all_inputs, is_contradictory }
+import ./model { all_inputs, disagree, possible_inputs }
 
 // Fields named f0, f1 and so on, whose choices are "0", "1" and so on.
 pub fn numbered_fields(sizes: [Size]) -> List<Field> {
@@ -35,29 +35,80 @@ pub fn random_pattern(edit rng: Rng, fields: [Field], wideness: F64) -> List<Cel
   })
 }
 
-// A table of up to five fields, whose rows may overlap and may contradict each other.
-pub fn random_table(seed: Int, max_rows: Size) -> Table {
+// The kinds of table that are drawn. Each has few enough inputs for the model to try them all.
+pub type Shape =
+  | small  // Up to five fields of up to four choices.
+  | long   // Six to nine fields.
+  | wide   // One field has more choices than a word has bits, and some inputs are impossible.
+  | odd    // Names are easy to confuse, fields share theirs, and cells repeat their choices.
+
+const odd_names: List<Text> = ["", " ", "*", "a", "A", "a ", "a|A", "\u{e9}", "e\u{301}"]
+
+fn random_fields(edit rng: Rng, shape: Shape) -> List<Field> {
+  match shape {
+    :small => numbered_fields(List.filled_by(rng.between(0, 5), _ => Size(rng.between(1, 4))))
+    :long => numbered_fields(List.filled(rng.between(6, 9), Size(2)))
+    :wide => {
+      var sizes = List.filled_by(rng.between(0, 2), _ => Size(rng.between(2, 3)))
+      sizes.push(Size(64 * rng.between(1, 2) + rng.between(1, 8)))
+      rng.shuffle(edit sizes)
+      numbered_fields(sizes)
+    }
+    :odd => List.filled_by(rng.between(1, 3), _ => {
+      Field { name: "same", choices: rng.sample(odd_names, Size(rng.between(2, 6))) }
+    })
+  }
+}
+
+// A position that's often at the edge of a word.
+fn random_position(edit rng: Rng, size: Size) -> Int {
+  edges: List<Int> = [0, 63, 64, 127, 128, size - 1]
+  if rng.chance(0.5) { rng.below(size) } else { rng.sample(edges.filter(at => at < size), 1)[0] }
+}
+
+fn random_cells(edit rng: Rng, fields: [Field], wideness: F64, shape: Shape) -> List<Cell> {
+  var drawn = random_pattern(edit rng, fields, wideness)
+  for at, field in fields {
+    // Runs of choices overlap often, and end in different words, which random subsets don't.
+    if field.choices.size > 64 and rng.chance(0.7) {
+      a = random_position(edit rng, field.choices.size)
+      b = random_position(edit rng, field.choices.size)
+      drawn[at] = :one_of(copy field.choices[min(a, b)..max(a, b) + 1])
+    }
+
+    if shape is :odd and drawn[at] is :one_of(choices) and rng.chance(0.5) {
+      drawn[at] = :one_of(choices + rng.sample(choices, Size(rng.between(1, choices.size))))
+    }
+  }
+
+  drawn
+}
+
+// A table whose rows may overlap and may contradict each other.
+pub fn random_table(seed: Int, max_rows: Size, shape: Shape) -> Table {
   var rng = random.new(seed)
-  fields = numbered_fields(List.filled_by(rng.between(0, 5), _ => Size(rng.between(1, 4))))
-  wideness = rng.float() * 0.7
+  fields = random_fields(edit rng, shape)
+  wideness = rng.float() * 0.7 + if shape is :long { 0.3 } else { 0.0 }
   outcome_count = rng.between(1, 3)
   rows = List.filled_by(rng.between(0, max_rows), _ => {
-    Row {
-      cells: random_pattern(edit rng, fields, wideness),
-      outcome: "o{rng.below(outcome_count)}",
-    }
+    drawn = random_cells(edit rng, fields, wideness, shape)
+    outcome = rng.below(outcome_count)
+    Row { cells: drawn, outcome: if shape is :odd { odd_names[outcome] } else { "o{outcome}" } }
   })
 
-  impossible = List.filled_by(rng.between(0, 4), _ => random_pattern(edit rng, fields, 0.5))
+  impossible = List.filled_by(rng.between(Int(shape is :wide), 4), _ => {
+    random_cells(edit rng, fields, if shape is :long { 0.8 } else { 0.5 }, shape)
+  })
+
   Table { fields, rows, impossible }
 }
 
 // The same, without the rows that contradict earlier ones.
-pub fn consistent_table(seed: Int, max_rows: Size) -> Table {
-  var table = random_table(seed, max_rows)
+pub fn consistent_table(seed: Int, max_rows: Size, shape: Shape) -> Table {
+  var table = random_table(seed, max_rows, shape)
+  inputs = possible_inputs(table)
   for row in replace(edit table.rows, []) {
-    table.rows.push(row)
-    if is_contradictory(table) { _ = table.rows.pop() }
+    if not table.rows.any(earlier => disagree(earlier, row, inputs)) { table.rows.push(row) }
   }
 
   table

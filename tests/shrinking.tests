@@ -1,6 +1,6 @@
 import shrinker { Contradiction, Flaw, Table, shrink }
 import ./model { fits, outcomes, possible_inputs, rows_matching }
-import ./samples { consistent_table, noisy_table, spell, spelled_out, table_of }
+import ./samples { Shape, consistent_table, noisy_table, spell, spelled_out, table_of }
 
 fn expect_rules_hold(table: Table) {
   shrunk = shrink(table)
@@ -23,7 +23,7 @@ fn expect_rules_hold(table: Table) {
 }
 
 test "the rules hold for tables whose rows overlap" (seed: Int) {
-  expect_rules_hold(consistent_table(seed, 16))
+  expect_rules_hold(consistent_table(seed, 16, each(Shape.all)))
 }
 
 test "the rules hold for tables that spell out each input" (seed: Int) {
@@ -71,6 +71,13 @@ test "an impossible input is used to merge rows, but one with no outcome isn't" 
 test "a field may have more choices than a word has bits" {
   table = spelled_out([200, 2], input => if input[0] is "3" | "64" | "199" { "yes" } else { none })
   expect spell(shrink(table).table.rows) == ["3|64|199 * = yes"]
+}
+
+test "impossible choices in other words are used to merge rows" {
+  rows: List<Text> = ["3|64 0 = yes", "3|199 1 = yes", "128 0 = no"]
+  table = table_of([200, 2], rows, ["199 0", "63|64 1"])
+  expect spell(shrink(table).table.rows) == ["3|64|199 * = yes", "128|199 0 = no"]
+  expect_rules_hold(table)
 }
 
 test "narrowing escapes an arrangement in which no row can be widened or discarded" {
