@@ -43,11 +43,15 @@ pub fn Cell.accepts(self, choice: Str) -> Bool {
 
 // Whether each cell accepts the input's choice for its field.
 pub fn matches(pattern: [Cell], input: [Text]) -> Bool {
+  claim result == not rules_out(pattern, input)
+
   pattern.size == input.size and every at in 0..input.size { pattern[at].accepts(input[at]) }
 }
 
 // Whether the input has one of each field's choices, and isn't declared impossible.
 pub fn Table.is_possible(self, input: [Text]) -> Bool {
+  claim result == @can_occur(input)
+
   input.size == @fields.size
     and every at in 0..input.size { @fields[at].choices.has(input[at]) }
     and not @impossible.any(pattern => matches(pattern, input))
@@ -56,11 +60,37 @@ pub fn Table.is_possible(self, input: [Text]) -> Bool {
 // Returns the outcome of the first row that matches, or none if there's no such row or the input
 // isn't possible.
 pub fn Table.outcome_of(self, input: [Text]) -> Text? {
+  claim (result is none)
+    == (not @can_occur(input) or every row in @rows { rules_out(row.cells, input) })
+  claim every at, row in @rows {
+    if @can_occur(input)
+        and not rules_out(row.cells, input)
+        and every earlier in 0..at { rules_out(@rows[earlier].cells, input) } {
+      result == row.outcome
+    }
+  }
+
   if not @is_possible(input) { return none }
   @rows.first_where(row => matches(row.cells, input))?.outcome
 }
 
 // The claims are written in these terms.
+
+// This and `can_occur` say what the lookups mean without calling them, so that a slip in a lookup
+// can't also change the claims that are stated by it.
+pub spec fn rules_out(pattern: [Cell], input: [Text]) -> Bool {
+  pattern.size != input.size or any at in 0..input.size {
+    pattern[at] is :one_of(listed) and every one in listed { one != input[at] }
+  }
+}
+
+pub spec fn Table.can_occur(self, input: [Text]) -> Bool {
+  input.size == @fields.size
+    and (every at, field in @fields {
+      any choice in field.choices { choice == input[at] }
+    })
+    and every pattern in @impossible { rules_out(pattern, input) }
+}
 
 pub spec fn Table.is_well_formed(self) -> Bool {
   (every field in @fields { field.is_well_formed() })

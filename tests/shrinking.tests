@@ -8,7 +8,11 @@ fn expect_rules_hold(table: Table) {
   inputs = possible_inputs(table)
   expect shrunk.table.fields == table.fields and shrunk.table.impossible == table.impossible
   expect rows.size <= table.rows.size
-  for input in inputs { expect outcomes(rows, input) == outcomes(table.rows, input) }
+  for input in inputs {
+    wanted = outcomes(table.rows, input)
+    expect outcomes(rows, input) == wanted
+    expect shrunk.table.outcome_of(input) == wanted.keys().first()
+  }
 
   expect shrunk.examples.size == rows.size
   for at, example in shrunk.examples {
