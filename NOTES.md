@@ -21,5 +21,5 @@
 - A cell that has all of its field's choices comes back as `:anything`. Others list theirs in the field's order.
 - New rows are grouped by outcome, in the order that the outcomes first appear, and then sorted by the positions of their choices.
 - The same table always gives the same result, but reordering its rows may give another.
-- A flaw is reported before any contradiction. The contradiction that's reported is that of the first row to contradict an earlier one.
+- A flaw is reported before any contradiction. The contradiction that's reported is that of the first row to contradict an earlier one, with the first row that it contradicts.
 - A table may have no rows, or no fields. With no fields it has one input, the empty list.

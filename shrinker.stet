@@ -25,7 +25,7 @@ pub fn cells(texts: [Text]) -> List<Cell> { tables.cells(texts) }
 pub fn check(table: Table) fails Flaw | Contradiction {
   claim succeeds == (table.is_well_formed() and table.is_consistent())
   claim (fails Flaw(_)) == not table.is_well_formed()
-  claim if fails Contradiction(found) { found.is_real(table) }
+  claim if fails Contradiction(found) { found.is_real(table) and found.is_first(table) }
 
   _ = encode_checked(table)
 }
@@ -33,7 +33,7 @@ pub fn check(table: Table) fails Flaw | Contradiction {
 fn encode_checked(table: Table) -> encoding.Encoded {
   claim succeeds == (table.is_well_formed() and table.is_consistent())
   claim (fails Flaw(_)) == not table.is_well_formed()
-  claim if fails Contradiction(found) { found.is_real(table) }
+  claim if fails Contradiction(found) { found.is_real(table) and found.is_first(table) }
   claim if succeeds { encoding.encodes(result, table) and result.is_consistent() }
 
   flaws.check(table)
@@ -63,7 +63,7 @@ pub data Shrunk {
 pub fn shrink(table: Table) -> Shrunk fails Flaw | Contradiction {
   claim succeeds == (table.is_well_formed() and table.is_consistent())
   claim (fails Flaw(_)) == not table.is_well_formed()
-  claim if fails Contradiction(found) { found.is_real(table) }
+  claim if fails Contradiction(found) { found.is_real(table) and found.is_first(table) }
 
   // Every input keeps its outcome or its lack of one, whichever of the new rows is read first.
   claim if succeeds {

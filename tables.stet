@@ -117,6 +117,11 @@ pub spec fn Table.overlap_at(self, a: Row, b: Row, input: [Text]) -> Bool {
   @is_possible(input) and matches(a.cells, input) and matches(b.cells, input)
 }
 
+// Whether the rows have the same outcome, or no possible input in common.
+pub spec fn Table.are_compatible(self, a: Row, b: Row) -> Bool {
+  a.outcome == b.outcome or every input: List<Text> { not @overlap_at(a, b, input) }
+}
+
 // Whether no possible input has two outcomes.
 pub spec fn Table.is_consistent(self) -> Bool {
   every input: List<Text> {

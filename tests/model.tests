@@ -39,6 +39,19 @@ pub fn disagree(a: Row, b: Row, inputs: [List<Text>]) -> Bool {
   a.outcome != b.outcome and inputs.any(input => fits(a.cells, input) and fits(b.cells, input))
 }
 
+// Each pair of rows that contradict each other, as the later one's position and the earlier one's.
+pub fn contradicting_pairs(table: Table) -> List<(Size, Size)> {
+  inputs = possible_inputs(table)
+  var pairs = List<(Size, Size)>()
+  for later, a in table.rows {
+    for earlier, b in table.rows {
+      if earlier < later and disagree(a, b, inputs) { pairs.push((later, earlier)) }
+    }
+  }
+
+  pairs
+}
+
 pub fn is_contradictory(table: Table) -> Bool {
   possible_inputs(table).any(input => outcomes(table.rows, input).size > 1)
 }

@@ -1,10 +1,30 @@
-import shrinker { Contradiction, Flaw, check }
-import ./model { fits, is_contradictory, possible_inputs }
+import shrinker { Contradiction, Flaw, check, shrink }
+import ./model { contradicting_pairs, fits, is_contradictory, possible_inputs }
 import ./samples { Shape, random_table, table_of }
 
 test "a flaw is reported before any contradiction" {
   table = table_of([2], ["0 = yes", "0 = no", "7 = no"])
   expect check(table) fails Flaw.unknown_choice(:row(2), "f0", "7")
+}
+
+test "flaws are reported from the fields, the rows and the impossible combinations, in that order" {
+  var table = table_of([0, 2], ["* 0", "7 8|9", "*"].map(text => "{text} = yes"), ["* 5", "*"])
+  table.fields[1].choices.push("0")
+  expect check(table) fails Flaw.no_choices("f0")
+  table.fields[0].choices.push("0")
+  expect check(table) fails Flaw.repeated_choice("f1", "0")
+  table.fields[1].choices.truncate(2)
+  expect check(table) fails Flaw.unknown_choice(:row(1), "f0", "7")
+  table.fields[0].choices.push("7")
+  expect check(table) fails Flaw.unknown_choice(:row(1), "f1", "8")
+  table.fields[1].choices.append(["8", "9"])
+  expect check(table) fails Flaw.wrong_cell_count(:row(2), 2, 1)
+  table.rows.truncate(2)
+  expect check(table) fails Flaw.unknown_choice(:impossible(0), "f1", "5")
+  table.fields[1].choices.push("5")
+  expect check(table) fails Flaw.wrong_cell_count(:impossible(1), 2, 1)
+  table.impossible.truncate(1)
+  expect check(table) succeeds
 }
 
 test "contradictory rows are refused with a possible input that they both match" {
@@ -17,6 +37,11 @@ test "contradictory rows are refused with a possible input that they both match"
   }
 
   expect message == `rows[1] gives "yes" but rows[2] gives "no" for (f0=2, f1=1)`
+}
+
+test "the first row to contradict an earlier one is reported, with the first that it contradicts" {
+  table = table_of([3], ["0 = yes", "1 = yes", "2 = maybe", "1|2 = no", "0 = no"])
+  expect check(table) fails Contradiction { first_row: 1, second_row: 3, .. }
 }
 
 test "rows may overlap where they agree, or where no input is possible" {
@@ -32,6 +57,9 @@ test "a table is refused exactly when it's contradictory" (seed: Int) {
     expect fits(first.cells, found.input) and fits(second.cells, found.input)
     expect first.outcome == found.first_outcome and second.outcome == found.second_outcome
     expect first.outcome != second.outcome
+    expect contradicting_pairs(table).min() == (found.second_row, found.first_row)
+    expect found.field_names == table.fields.map(field => field.name)
+    expect shrink(table) fails Contradiction(again) and again == found
     return
   }
 
