@@ -12,6 +12,7 @@
 4. No row can be removed from the result without some possible input losing its outcome.
 5. Contradictory rows are refused, with a possible input that really gets both outcomes. A well-formed table without a contradiction is never refused.
 6. Each new row names exactly the original rows that are behind it.
+7. The result has no flaw and no contradiction, so it can be checked or shrunk again.
 
 ## Other rules
 - Names, choices and outcomes are compared exactly, with no trimming or folding of case. The empty text is an outcome like any other.

@@ -2,7 +2,7 @@
 
 import bitset { BitSet }
 import ./cubes { Cube, Point, covers }
-import ./tables { Cell, Field, Table, matches }
+import ./tables { Cell, Field, Table, is_tidy, matches, suits }
 
 pub data Rule { cube: Cube, outcome: Text }
 
@@ -50,6 +50,10 @@ pub fn pattern_of(fields: [Field], cube: Cube) -> List<Cell> {
   require cube.width() == fields.size
   proved require every field in fields { field.is_well_formed() }
   claim mirrors(fields, cube, result)
+  claim is_tidy(result, fields)
+  claim every point: Point {
+    if cube.has(point) and is_in_range(fields, point) { suits(result, fields) }
+  }
 
   List.filled_by(fields.size, at => cell_of(fields[at], cube.choices(at)))
 }
@@ -57,13 +61,25 @@ pub fn pattern_of(fields: [Field], cube: Cube) -> List<Cell> {
 fn cell_of(field: Field, positions: BitSet) -> Cell {
   proved require field.is_well_formed()
   claim every at, choice in field.choices { result.accepts(choice) == positions.has(at) }
+  claim result.is_tidy(field)
+  claim if result is :one_of(listed) {
+    every choice in listed { field.choices.has(choice) }
+  }
 
   var choices = List<Text>()
   for at, choice in field.choices {
+    invariant choices == field.choices[..at].filter(one => is_picked(field, positions, one))
+
+    prove is_picked(field, positions, choice) == positions.has(at)
     if positions.has(at) { choices.push(choice) }
   }
 
+  proof filter_same(field.choices, one => is_picked(field, positions, one), one => choices.has(one))
   if choices.size == field.choices.size { :anything } else { :one_of(choices) }
+}
+
+spec fn is_picked(field: Field, positions: BitSet, choice: Str) -> Bool {
+  any at in 0..field.choices.size { positions.has(at) and field.choices[at] == choice }
 }
 
 pub fn input_of(fields: [Field], point: Point) -> List<Text> {

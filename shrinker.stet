@@ -75,6 +75,12 @@ pub fn shrink(table: Table) -> Shrunk fails Flaw | Contradiction {
     result.table.fields == table.fields and result.table.impossible == table.impossible
   }
 
+  // With its consistency, this means that the result can be checked or shrunk again.
+  claim if succeeds { result.table.is_well_formed() }
+  claim if succeeds {
+    every row in result.table.rows { tables.is_tidy(row.cells, table.fields) }
+  }
+
   claim if succeeds { result.table.rows.size <= table.rows.size }
   claim if succeeds { result.has_no_spare_row() }
   claim if succeeds { result.has_sources_in(table) }

@@ -112,6 +112,18 @@ pub spec fn suits(pattern: [Cell], fields: [Field]) -> Bool {
   }
 }
 
+// Whether each cell is `:anything` if it has all of its field's choices, and otherwise lists them
+// once each, in the field's order.
+pub spec fn is_tidy(pattern: [Cell], fields: [Field]) -> Bool {
+  pattern.size == fields.size and every at, cell in pattern { cell.is_tidy(fields[at]) }
+}
+
+pub spec fn Cell.is_tidy(self, field: Field) -> Bool {
+  if self is :one_of(listed) {
+    listed.size < field.choices.size and listed == field.choices.filter(one => listed.has(one))
+  }
+}
+
 // Whether both rows match the input, and it's possible.
 pub spec fn Table.overlap_at(self, a: Row, b: Row, input: [Text]) -> Bool {
   @is_possible(input) and matches(a.cells, input) and matches(b.cells, input)

@@ -1,4 +1,4 @@
-import shrinker { Contradiction, Flaw, Table, shrink }
+import shrinker { Contradiction, Field, Flaw, Row, Table, shrink }
 import ./model { fits, outcomes, possible_inputs, rows_matching }
 import ./samples { Shape, consistent_table, noisy_table, spell, spelled_out, table_of }
 
@@ -24,6 +24,16 @@ fn expect_rules_hold(table: Table) {
     == rows.map(row => rows_matching(table.rows, inputs.filter(input => fits(row.cells, input))))
 
   shrinker.check(shrunk.table)
+  for row in rows { expect_tidy(row, table.fields) }
+}
+
+fn expect_tidy(row: Row, fields: [Field]) {
+  for at, cell in row.cells {
+    :one_of(listed) = cell else continue
+    positions = listed.map(choice => fields[at].choices.find(choice) else panic("unknown choice"))
+    expect 0 < positions.size < fields[at].choices.size
+    expect every next in 1..positions.size { positions[next - 1] < positions[next] }
+  }
 }
 
 test "the rules hold for tables whose rows overlap" (seed: Int) {
@@ -102,6 +112,12 @@ test "a table may have far more inputs than could be listed" {
 test "outcomes are compared exactly, and the empty text is one" {
   table = table_of([4], ["0 = yes", "1 = Yes", "2 =", "3 = yes"])
   expect spell(shrink(table).table.rows) == ["0|3 = yes", "1 = Yes", "2 = "]
+}
+
+test "a cell lists each choice once, in the field's order" {
+  var table = table_of([4], ["1|0|1 = yes", "3 = yes", "2|2 = no"])
+  table.fields[0].choices = ["3", "0", "2", "1"]
+  expect spell(shrink(table).table.rows) == ["3|0|1 = yes", "2 = no"]
 }
 
 test "a result can be shrunk again" (seed: Int) {
