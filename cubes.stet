@@ -14,11 +14,20 @@ pub fn Cube.new(take sets: List<BitSet>) -> Cube { Cube { sets: Frozen.of(sets) 
 // The number of fields.
 pub fn Cube.width(self) -> Size { @sets.size }
 
-pub fn Cube.choices(self, field: Size) -> read BitSet { @sets[field] }
+pub fn Cube.choices(self, field: Size) -> read BitSet {
+  require field < @width()
 
-pub fn Cube.allows(self, field: Size, choice: Size) -> Bool { @sets[field].has(choice) }
+  @sets[field]
+}
 
-pub fn Cube.count_choices(self) -> Int { @sets.value.sum(set => set.count()) }
+pub fn Cube.allows(self, field: Size, choice: Size) -> Bool {
+  require field < @width()
+
+  @sets[field].has(choice)
+}
+
+// An i128 has room for the sum of any list of sizes.
+pub fn Cube.count_choices(self) -> i128 { @sets.value.sum(set => i128(set.count())) }
 
 pub fn Cube.choice_lists(self) -> List<List<Size>> { @sets.value.map(set => set.list()) }
 
@@ -36,7 +45,7 @@ pub fn Cube.first_point(self) -> Point {
   proved require @is_inhabited()
   claim @has(result)
 
-  @sets.value.map(set => set.first_from(0) else panic("an empty cube has no point"))
+  @sets.value.map(set => set.first_from(0) else never)
 }
 
 // Whether the two cubes have a point in common.
@@ -209,6 +218,24 @@ pub spec fn Cube.includes(self, other: Cube) -> Bool {
 
 pub spec fn covers(cubes: [Cube], point: [Size]) -> Bool {
   any cube in cubes { cube.has(point) }
+}
+
+pub spec fn have_width(cubes: [Cube], width: Size) -> Bool {
+  every cube in cubes { cube.width() == width }
+}
+
+// Whether the cubes are as wide as each other, and as the impossible ones.
+pub spec fn line_up(cubes: [Cube], impossible: [Cube]) -> Bool {
+  every cube in cubes {
+    have_width(cubes, cube.width()) and have_width(impossible, cube.width())
+  }
+}
+
+// Whether each new cube is as wide as one of those that it was made from.
+pub spec fn keep_width(made: [Cube], sources: [Cube]) -> Bool {
+  every cube in made {
+    any source in sources { source.width() == cube.width() }
+  }
 }
 
 // Whether the two lists have the same points, leaving aside those that are impossible.

@@ -1,7 +1,7 @@
 // Converts between a table's names and a cube's positions.
 
 import bitset { BitSet }
-import ./cubes { Cube, Point, covers }
+import ./cubes { Cube, Point, covers, have_width }
 import ./tables { Cell, Field, Table, is_tidy, matches, suits }
 
 pub data Rule { cube: Cube, outcome: Text }
@@ -24,6 +24,7 @@ pub fn encode(table: Table) -> Encoded {
 
 fn cube_of(fields: [Field], pattern: [Cell]) -> Cube {
   require pattern.size == fields.size
+  claim result.width() == fields.size
   claim mirrors(fields, result, pattern)
   claim every point: Point {
     if result.has(point) { is_in_range(fields, point) }
@@ -84,6 +85,7 @@ spec fn is_picked(field: Field, positions: BitSet, choice: Str) -> Bool {
 
 pub fn input_of(fields: [Field], point: Point) -> List<Text> {
   require point.size == fields.size
+  proved require is_in_range(fields, point)
   claim spells(fields, point, result)
 
   List.filled_by(fields.size, at => fields[at].choices[point[at]])
@@ -113,8 +115,10 @@ pub spec fn mirrors(fields: [Field], cube: Cube, pattern: [Cell]) -> Bool {
 
 pub spec fn encodes(encoded: Encoded, table: Table) -> Bool {
   encoded.rules.size == table.rows.size
+    and have_width(encoded.impossible, table.fields.size)
     and (every at, rule in encoded.rules {
       rule.outcome == table.rows[at].outcome
+        and rule.cube.width() == table.fields.size
         and mirrors(table.fields, rule.cube, table.rows[at].cells)
         and every point: Point {
           if rule.cube.has(point) { is_in_range(table.fields, point) }

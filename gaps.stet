@@ -22,8 +22,18 @@ pub fn find_gap(region: Cube, cubes: [Cube]) -> Cube? {
     is_within(region, cubes)
   }
 
-  candidates =
-    near(region, cubes).map(cube => Candidate { cube, distance: region.count_fields_outside(cube) })
+  // This doesn't call `near`, since `stet add` couldn't then prove that the widths agree.
+  var candidates = List<Candidate>()
+  for at, cube in cubes {
+    invariant every point: Point {
+      if region.has(point) { any_has(candidates, point) == covers(cubes[..at], point) }
+    }
+
+    if cube.meets(region) {
+      candidates.push(Candidate { cube, distance: region.count_fields_outside(cube) })
+    }
+  }
+
   match search(region, candidates) {
     :gap(gap) => gap
     :covered(_) => none
@@ -68,6 +78,12 @@ pub fn near(region: Cube, cubes: [Cube]) -> List<Cube> {
 // Each level of the recursion fixes one field's choice.
 fn search(region: Cube, candidates: [Candidate]) -> Finding {
   proved require every candidate in candidates { candidate.cube.overlaps(region) }
+
+  // A distance drops by at most one for each field that's fixed, so it can't overflow.
+  proved require every candidate in candidates {
+    candidate.distance >= count_open_fields(region, region.width()) - region.width()
+  }
+
   decreases count_open_fields(region, region.width())
   claim terminates
   claim match result {
@@ -125,9 +141,15 @@ fn candidates_in_slice(
   choice: Size,
   candidates: [Candidate],
 ) -> List<Candidate> {
+  require field < region.width()
+  proved require every candidate in candidates {
+    candidate.cube.width() == region.width() and candidate.distance >= -region.width()
+  }
+
   claim every kept in result {
-    kept.cube.allows(field, choice)
-      and any candidate in candidates { identical(candidate.cube, kept.cube) }
+    kept.cube.allows(field, choice) and any candidate in candidates {
+      identical(candidate.cube, kept.cube) and kept.distance >= candidate.distance - 1
+    }
   }
 
   claim every point: Point {

@@ -1,7 +1,7 @@
 // Finds a short list of cubes that has the same possible points as a long one.
 
 import random
-import ./cubes { Cube, agree }
+import ./cubes { Cube, agree, keep_width, line_up }
 import ./gaps { is_covered }
 import ./narrowing { narrow_all }
 import ./pruning { Needed, are_all_needed, cubes_of, prune }
@@ -12,6 +12,7 @@ const patience = 8
 
 // The result is sorted by its choices, field by field.
 pub fn minimize(cubes: [Cube], impossible: [Cube]) -> List<Needed> {
+  proved require line_up(cubes, impossible)
   claim result.size <= cubes.size
   claim agree(cubes_of(result), cubes, impossible)
   claim are_all_needed(result, impossible)
@@ -25,13 +26,14 @@ pub fn minimize(cubes: [Cube], impossible: [Cube]) -> List<Needed> {
   while rounds_left > 0 {
     decreases (cover.size, rounds_left)
     invariant cover.size <= cubes.size and agree(cover, cubes, impossible)
+    invariant keep_width(cover, cubes)
 
     size_before = cover.size
     rng.shuffle(edit cover)
     narrowed = narrow_all(cover, impossible)
 
     // If no cube could give way, none could in another order either.
-    if count_choices(narrowed) == count_choices(cover) { break }
+    if not has_given_way(narrowed, cover) { break }
     cover = widen_and_prune(narrowed, impossible)
     rounds_left = if cover.size < size_before { patience } else { rounds_left - 1 }
   }
@@ -40,6 +42,8 @@ pub fn minimize(cubes: [Cube], impossible: [Cube]) -> List<Needed> {
 }
 
 fn widen_and_prune(cubes: [Cube], impossible: [Cube]) -> List<Cube> {
+  proved require line_up(cubes, impossible)
+  claim keep_width(result, cubes)
   claim result.size <= cubes.size
   claim agree(result, cubes, impossible)
 
@@ -47,4 +51,7 @@ fn widen_and_prune(cubes: [Cube], impossible: [Cube]) -> List<Cube> {
   prune(smallest_first, impossible).map(needed => needed.cube)
 }
 
-fn count_choices(cubes: [Cube]) -> Int { cubes.sum(cube => cube.count_choices()) }
+// Narrowing keeps the cubes in their order.
+fn has_given_way(narrowed: [Cube], cover: [Cube]) -> Bool {
+  narrowed.size != cover.size or any at in 0..cover.size { not narrowed[at].contains(cover[at]) }
+}

@@ -1,12 +1,13 @@
 // Makes cubes as small as they can be, so that they can be widened again in other directions.
 
-import ./cubes { Cube, Point, agree, covers }
+import ./cubes { Cube, Point, agree, covers, keep_width }
 import ./gaps { find_gap, near }
 
 // Narrows each cube in turn to what the others don't cover.
 pub fn narrow_all(cubes: [Cube], impossible: [Cube]) -> List<Cube> {
   claim result.size <= cubes.size
   claim agree(result, cubes, impossible)
+  claim keep_width(result, cubes)
 
   var narrowed = List<Cube>()
   for at, cube in cubes {

@@ -1,6 +1,6 @@
 // Shrinks the rows of each outcome apart from the others.
 
-import ./cubes { Cube, Point, covers }
+import ./cubes { Cube, Point, covers, have_width }
 import ./encoding { Encoded, Rule }
 import ./gaps { shared_point }
 import ./minimizing { minimize }
@@ -10,6 +10,7 @@ pub data NewRule { needed: Needed, outcome: Text }
 
 // The outcomes stay in the order in which they first appear.
 pub fn shrink_each(rules: [Rule], impossible: [Cube]) -> List<NewRule> {
+  proved require rules_line_up(rules, impossible)
   claim result.size <= rules.size
   claim every point: Point {
     every outcome: Text {
@@ -23,6 +24,10 @@ pub fn shrink_each(rules: [Rule], impossible: [Cube]) -> List<NewRule> {
   var shrunk = List<NewRule>(), rest = copy rules
   while not rest.is_empty() {
     decreases rest.size
+    invariant every rule in rest {
+      any original in rules { identical(original, rule) }
+    }
+
     invariant every point: Point {
       every given: Text {
         covers(impossible, point)
@@ -46,9 +51,13 @@ pub fn shrink_each(rules: [Rule], impossible: [Cube]) -> List<NewRule> {
 // Removes the rules that have this outcome, and returns their cubes.
 fn take_outcome(edit rules: List<Rule>, outcome: Str) -> List<Cube> {
   claim result.size + rules.size == old rules.size
+  claim every cube in result {
+    any before in old rules { identical(before.cube, cube) }
+  }
+
   claim if any rule in old rules { rule.outcome == outcome } { result.size > 0 }
   claim every rule in rules {
-    rule.outcome != outcome and any before in old rules { before.outcome == rule.outcome }
+    rule.outcome != outcome and any before in old rules { identical(before, rule) }
   }
 
   claim every point: Point {
@@ -109,6 +118,14 @@ pub fn sources_of(cube: Cube, original: Encoded) -> List<Size> {
 }
 
 // The claims are written in these terms.
+
+// Whether the rules are as wide as each other, and as the impossible cubes.
+pub spec fn rules_line_up(rules: [Rule], impossible: [Cube]) -> Bool {
+  every rule in rules {
+    have_width(impossible, rule.cube.width())
+      and every other in rules { other.cube.width() == rule.cube.width() }
+  }
+}
 
 pub spec fn rules_give(rules: [Rule], point: [Size], outcome: Str) -> Bool {
   any rule in rules { rule.outcome == outcome and rule.cube.has(point) }

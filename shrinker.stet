@@ -2,6 +2,8 @@
 
 pub module
 
+must only panic explicitly
+
 part proofs/shrinker
 
 import ./contradictions
@@ -19,13 +21,19 @@ pub type Place = flaws.Place
 pub type Contradiction = contradictions.Contradiction
 
 // Reads a row's cells as a spreadsheet would spell them: "*" is anything, and "eu|uk" is either.
-pub fn cells(texts: [Text]) -> List<Cell> { tables.cells(texts) }
+pub fn cells(texts: [Text]) -> List<Cell> {
+  claim never panics
+
+  tables.cells(texts)
+}
 
 // Fails if the table is written wrongly, or gives some possible input two outcomes.
 pub fn check(table: Table) fails Flaw | Contradiction {
   claim succeeds == (table.is_well_formed() and table.is_consistent())
   claim (fails Flaw(_)) == not table.is_well_formed()
   claim if fails Contradiction(found) { found.is_real(table) and found.is_first(table) }
+  claim terminates
+  claim never panics except ["deep recursion"]
 
   _ = encode_checked(table)
 }
@@ -85,9 +93,11 @@ pub fn shrink(table: Table) -> Shrunk fails Flaw | Contradiction {
   claim if succeeds { result.has_no_spare_row() }
   claim if succeeds { result.has_sources_in(table) }
   claim terminates
+  claim never panics except ["deep recursion"]
 
   encoded = encode_checked(table)
   rules = outcomes.shrink_each(encoded.rules, encoded.impossible)
+  proof witnesses_are_in_range(table, encoded, rules)
   rows = rules.map(rule => Row {
     cells: encoding.pattern_of(table.fields, rule.needed.cube),
     outcome: rule.outcome,

@@ -51,6 +51,7 @@ pub fn matches(pattern: [Cell], input: [Text]) -> Bool {
 // Whether the input has one of each field's choices, and isn't declared impossible.
 pub fn Table.is_possible(self, input: [Text]) -> Bool {
   claim result == @can_occur(input)
+  claim never panics
 
   input.size == @fields.size
     and every at in 0..input.size { @fields[at].choices.has(input[at]) }
@@ -69,6 +70,8 @@ pub fn Table.outcome_of(self, input: [Text]) -> Text? {
       result == row.outcome
     }
   }
+
+  claim never panics
 
   if not @is_possible(input) { return none }
   @rows.first_where(row => matches(row.cells, input))?.outcome

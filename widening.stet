@@ -1,18 +1,21 @@
 // Makes cubes as large as they can be, merging in their neighbors where that's possible.
 
 import bitset { BitSet }
-import ./cubes { Cube, Point, agree, covers }
+import ./cubes { Cube, Point, agree, covers, have_width, keep_width, line_up }
 import ./gaps { is_covered, is_within, near }
 
 // Widens each cube in turn, and leaves out those that a wider one has swallowed.
 pub fn widen_all(cubes: [Cube], impossible: [Cube]) -> List<Cube> {
+  proved require line_up(cubes, impossible)
   claim result.size <= cubes.size
   claim agree(result, cubes, impossible)
+  claim keep_width(result, cubes)
 
   allowed = cubes + impossible
   var widened = List<Cube>(), waiting = cubes.reversed()
   while waiting.pop() is some(cube) {
     invariant widened.size + waiting.size <= cubes.size
+    invariant keep_width(widened, cubes) and keep_width(waiting, cubes)
     invariant every point: Point {
       if covers(widened, point) or covers(waiting, point) { covers(allowed, point) }
     }
@@ -31,7 +34,7 @@ pub fn widen_all(cubes: [Cube], impossible: [Cube]) -> List<Cube> {
 
 // Grows the cube within `allowed`, first toward the others, and then wherever there's still room.
 fn widen(cube: Cube, allowed: [Cube], others: [Cube]) -> Cube {
-  proved require is_within(cube, allowed)
+  proved require is_within(cube, allowed) and have_width(allowed, cube.width())
   claim result.includes(cube) and is_within(result, allowed)
 
   reach = reach_of(cube, allowed)
@@ -76,6 +79,9 @@ fn grow(edit cube: Cube, edit room: List<Cube>, take wider: Cube) {
 
 // Adds every choice that the cube could take on if it took no other. It can't grow beyond that.
 fn reach_of(cube: Cube, allowed: [Cube]) -> Cube {
+  proved require have_width(allowed, cube.width())
+  claim result.width() == cube.width()
+
   var reach = cube
   touching = allowed.filter(other => cube.touches(other))
   for field in 0..cube.width() {

@@ -11,7 +11,7 @@ spec fn is_open(region: Cube, field: Int) -> Bool {
 }
 
 spec fn count_open_fields(region: Cube, end: Int) -> Int {
-  claim result >= 0
+  claim 0 <= result <= max(end, 0)
 
   if end <= 0 {
     0

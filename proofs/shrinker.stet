@@ -22,6 +22,25 @@ spec fn is_decoded(table: Table, encoded: Encoded, rules: [NewRule], rows: [Row]
     }
 }
 
+// A witness is possible, so some original row has it too.
+proof fn witnesses_are_in_range(table: Table, encoded: Encoded, rules: [NewRule]) {
+  require encoding.encodes(encoded, table), have_witnesses(rules, encoded.impossible)
+  require every point: Point {
+    every outcome: Text {
+      covers(encoded.impossible, point)
+        or new_rules_give(rules, point, outcome) == rules_give(encoded.rules, point, outcome)
+    }
+  }
+
+  claim every rule in rules {
+    rule.needed.cube.has(rule.needed.witness)
+      and encoding.is_in_range(table.fields, rule.needed.witness)
+  } by {
+    prove new_rules_give(rules, rule.needed.witness, rule.outcome)
+    prove rules_give(encoded.rules, rule.needed.witness, rule.outcome)
+  }
+}
+
 // Whether each row of the first list that matches has one in the second with the same outcome.
 spec fn is_echoed(rows: [Row], others: [Row], input: [Text]) -> Bool {
   every row in rows {
