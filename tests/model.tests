@@ -55,3 +55,15 @@ pub fn contradicting_pairs(table: Table) -> List<(Size, Size)> {
 pub fn is_contradictory(table: Table) -> Bool {
   possible_inputs(table).any(input => outcomes(table.rows, input).size > 1)
 }
+
+// What new rows are sorted by: the first row with their outcome, and their choices' positions.
+pub fn place_in_order(table: Table, row: Row) -> (Size, List<List<Size>>) {
+  first = table.rows.find_where(other => other.outcome == row.outcome) else panic("a new outcome")
+  var lists = List<List<Size>>()
+  for at, field in table.fields {
+    positions = List.filled_by(field.choices.size, n => Size(n))
+    lists.push(positions.filter(n => fits([row.cells[at]], [field.choices[n]])))
+  }
+
+  (first, lists)
+}

@@ -1,5 +1,5 @@
 import shrinker { Contradiction, Field, Flaw, Row, Table, shrink }
-import ./model { fits, outcomes, possible_inputs, rows_matching }
+import ./model { fits, outcomes, place_in_order, possible_inputs, rows_matching }
 import ./samples { Shape, consistent_table, noisy_table, spell, spelled_out, table_of }
 
 fn expect_rules_hold(table: Table) {
@@ -25,6 +25,7 @@ fn expect_rules_hold(table: Table) {
 
   shrinker.check(shrunk.table)
   for row in rows { expect_tidy(row, table.fields) }
+  expect rows.map(row => place_in_order(table, row)).is_sorted()
 }
 
 fn expect_tidy(row: Row, fields: [Field]) {
@@ -118,6 +119,16 @@ test "a cell lists each choice once, in the field's order" {
   var table = table_of([4], ["1|0|1 = yes", "3 = yes", "2|2 = no"])
   table.fields[0].choices = ["3", "0", "2", "1"]
   expect spell(shrink(table).table.rows) == ["3|0|1 = yes", "2 = no"]
+}
+
+test "an outcome's place is that of its first row, even if that row is dropped" {
+  table = table_of([4], ["3 = z", "2 = a", "1 = m", "0 = z"], ["3"])
+  expect spell(shrink(table).table.rows) == ["0|3 = z", "2|3 = a", "1|3 = m"]
+}
+
+test "rows are sorted by the positions of their choices, and not by their names" {
+  table = table_of([11, 3], ["10 0 = yes", "9 1 = yes", "2 2 = yes"])
+  expect spell(shrink(table).table.rows) == ["2 2 = yes", "9 1 = yes", "10 0 = yes"]
 }
 
 test "a result can be shrunk again" (seed: Int) {
