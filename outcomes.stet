@@ -20,6 +20,7 @@ pub fn shrink_each(rules: [Rule], impossible: [Cube]) -> List<NewRule> {
   }
 
   claim have_witnesses(result, impossible)
+  claim are_grouped(result, rules)
 
   var shrunk = List<NewRule>(), rest = copy rules
   while not rest.is_empty() {
@@ -37,10 +38,25 @@ pub fn shrink_each(rules: [Rule], impossible: [Cube]) -> List<NewRule> {
     }
 
     invariant every done in shrunk {
-      every rule in rest { done.outcome != rule.outcome }
+      every rule in rest { comes_first(rules, done.outcome, rule.outcome) }
+    }
+
+    invariant are_grouped(shrunk, rules)
+    invariant every a in rest {
+      every b in rest {
+        if comes_first(rest, a.outcome, b.outcome) { comes_first(rules, a.outcome, b.outcome) }
+      }
     }
 
     outcome = rest[0].outcome
+    prove every rule in rest {
+      rule.outcome == outcome or comes_first(rest, outcome, rule.outcome)
+    }
+
+    prove every rule in rest {
+      rule.outcome == outcome or comes_first(rules, outcome, rule.outcome)
+    }
+
     kept = minimize(take_outcome(edit rest, outcome), impossible)
     add_outcome(edit shrunk, kept, outcome)
   }
@@ -70,8 +86,24 @@ fn take_outcome(edit rules: List<Rule>, outcome: Str) -> List<Cube> {
     }
   }
 
+  claim every a: Text {
+    every b: Text {
+      if b != outcome and comes_first(rules, a, b) { comes_first(old rules, a, b) }
+    }
+  }
+
   var taken = List<Cube>(), left = List<Rule>()
-  for rule in rules {
+  for at, rule in rules {
+    invariant every seen in rules[..at] {
+      seen.outcome == outcome or any kept in left { kept.outcome == seen.outcome }
+    }
+
+    invariant every a: Text {
+      every b: Text {
+        if b != outcome and comes_first(left, a, b) { comes_first(rules, a, b) }
+      }
+    }
+
     if rule.outcome == outcome { taken.push(rule.cube) } else { left.push(rule) }
   }
 
@@ -124,6 +156,23 @@ pub spec fn rules_line_up(rules: [Rule], impossible: [Cube]) -> Bool {
   every rule in rules {
     have_width(impossible, rule.cube.width())
       and every other in rules { other.cube.width() == rule.cube.width() }
+  }
+}
+
+// Whether some rule has the outcome `a` before any has `b`.
+pub spec fn comes_first(rules: [Rule], a: Str, b: Str) -> Bool {
+  any at in 0..rules.size {
+    rules[at].outcome == a and every earlier in 0..at + 1 { rules[earlier].outcome != b }
+  }
+}
+
+// Whether the new rules are grouped by outcome, in the order of the original ones.
+pub spec fn are_grouped(made: [NewRule], original: [Rule]) -> Bool {
+  every at, later in made {
+    every earlier in 0..at {
+      made[earlier].outcome == later.outcome
+        or comes_first(original, made[earlier].outcome, later.outcome)
+    }
   }
 }
 

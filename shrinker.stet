@@ -92,6 +92,7 @@ pub fn shrink(table: Table) -> Shrunk fails Flaw | Contradiction {
   claim if succeeds { result.table.rows.size <= table.rows.size }
   claim if succeeds { result.has_no_spare_row() }
   claim if succeeds { result.has_sources_in(table) }
+  claim if succeeds { result.table.is_grouped_like(table) }
   claim terminates
   claim never panics except ["deep recursion"]
 
@@ -110,6 +111,7 @@ pub fn shrink(table: Table) -> Shrunk fails Flaw | Contradiction {
   }
 
   proof decoding_keeps_the_rules(table, encoded, rules, shrunk)
+  proof decoding_keeps_the_groups(table, encoded, rules, shrunk.table)
   shrunk
 }
 

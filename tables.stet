@@ -147,3 +147,20 @@ pub spec fn Table.is_consistent(self) -> Bool {
     }
   }
 }
+
+// Whether the rows are grouped by outcome, in the order that the original first has those.
+pub spec fn Table.is_grouped_like(self, original: Table) -> Bool {
+  every at, later in @rows {
+    every earlier in 0..at {
+      @rows[earlier].outcome == later.outcome
+        or original.lists_first(@rows[earlier].outcome, later.outcome)
+    }
+  }
+}
+
+// Whether some row has the outcome `a` before any has `b`.
+pub spec fn Table.lists_first(self, a: Str, b: Str) -> Bool {
+  any at in 0..@rows.size {
+    @rows[at].outcome == a and every earlier in 0..at + 1 { @rows[earlier].outcome != b }
+  }
+}

@@ -140,3 +140,16 @@ proof fn decoding_keeps_the_rules(
     if table.is_possible(input) { rows_echo(table, encoded, rules, shrunk.table.rows, input) }
   }
 }
+
+proof fn decoding_keeps_the_groups(table: Table, encoded: Encoded, rules: [NewRule], short: Table) {
+  require encoding.encodes(encoded, table), outcomes.are_grouped(rules, encoded.rules)
+  require short.rows.size == rules.size
+  require every at, rule in rules { short.rows[at].outcome == rule.outcome }
+  claim short.is_grouped_like(table)
+
+  prove every a: Text {
+    every b: Text {
+      if outcomes.comes_first(encoded.rules, a, b) { table.lists_first(a, b) }
+    }
+  }
+}
