@@ -1,0 +1,76 @@
+// Runs tables that are too large for an ordinary test through the built package.
+
+import shrinker { Cell, Contradiction, Field, Row, Table }
+
+type Wrong { what: Text }
+
+Wrong is Shown {
+  fn text(self) -> Text { @what }
+}
+
+fn numbered_fields(sizes: [Size]) -> List<Field> {
+  List.filled_by(sizes.size, at => Field {
+    name: "f{at}",
+    choices: List.filled_by(sizes[at], n => "{n}"),
+  })
+}
+
+// An export of 12,000 rows, with a field of 250 choices and some impossible combinations.
+fn check_long_export() {
+  inputs: List<List<Text>> =
+    List.filled_by(12_000, n => ["{n / 48}", "{n / 12 % 4}", "{n / 4 % 3}", "{n % 4}"])
+  rows = List.filled_by(inputs.size, n => Row {
+    cells: shrinker.cells(inputs[n]),
+    outcome: if n / 48 % 3 == 0 { "third" } else if n % 4 == n / 12 % 4 { "same" } else { "other" },
+  })
+
+  impossible: List<List<Cell>> = [
+    shrinker.cells(["63|64|249", "*", "*", "*"]),
+    shrinker.cells(["*", "3", "*", "0"]),
+  ]
+  short = shrinker.shrink(Table { fields: numbered_fields([250, 4, 3, 4]), rows, impossible }).table
+  if short.rows.size > 9 {
+    fail Wrong { what: "the export still has {short.rows.size} rows" }
+  }
+
+  for n, input in inputs {
+    is_impossible = input[0] is "63" | "64" | "249" or input[1] == "3" and input[3] == "0"
+    wanted: Text? = if is_impossible { none } else { rows[n].outcome }
+    if short.outcome_of(input) != wanted { fail Wrong { what: "{input} changed its outcome" } }
+  }
+}
+
+// The search recurses once for each field here, since each impossible combination rules out the
+// inputs whose first 1 is in that field. That leaves one possible input, which is all zeros.
+fn staircase(depth: Size, outcomes: [Text]) -> Table {
+  Table {
+    fields: numbered_fields(List.filled(depth, Size(2))),
+    rows: outcomes.map(outcome => Row { cells: List.filled(depth, Cell.anything), outcome }),
+    impossible: List.filled_by(depth, first => List.filled_by(depth, at => {
+      if at > first { Cell.anything } else { Cell.one_of(["{Int(at == first)}"]) }
+    })),
+  }
+}
+
+fn check_deep_refusal() {
+  shrinker.check(staircase(1000, ["yes", "no"])) catch Contradiction(found) {
+    if found.input == List.filled(1000, Text("0")) { return }
+  }
+
+  fail Wrong { what: "the deep search missed the one possible input" }
+}
+
+// Shrinking this takes time that grows with the cube of the depth, so it's shallower.
+fn check_deep_shrinking() {
+  table = staircase(100, ["yes", "yes"])
+  shrunk = shrinker.shrink(table)
+  if shrunk.table.rows != table.rows[..1] or shrunk.examples != [List.filled(100, Text("0"))] {
+    fail Wrong { what: "the staircase didn't shrink to one row of stars" }
+  }
+}
+
+fn main() {
+  check_long_export()
+  check_deep_refusal()
+  check_deep_shrinking()
+}
