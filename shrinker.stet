@@ -68,7 +68,8 @@ pub data Shrunk {
 }
 
 // Returns a table that treats every possible input the same, and has no row to spare.
-pub fn shrink(table: Table) -> Shrunk fails Flaw | Contradiction {
+// It can't reach the clock or a source of chance, so the same table always gives the same result.
+pub fn shrink(table: Table) -> Shrunk fails Flaw | Contradiction uses nothing {
   claim succeeds == (table.is_well_formed() and table.is_consistent())
   claim (fails Flaw(_)) == not table.is_well_formed()
   claim if fails Contradiction(found) { found.is_real(table) and found.is_first(table) }

@@ -18,6 +18,24 @@ test "a cell is read and shown as a spreadsheet spells it" {
   expect "{Cell.parse(text)}" == text
 }
 
+test "only a lone star is anything, and nothing is trimmed or dropped" {
+  expect cells([" *", "*|eu", "eu | uk", "eu|", "|", ""]) == [
+    :one_of([" *"]),
+    :one_of(["*", "eu"]),
+    :one_of(["eu ", " uk"]),
+    :one_of(["eu", ""]),
+    :one_of(["", ""]),
+    :one_of([""]),
+  ]
+}
+
+test "any text is read as a cell that's shown the same way" (text: Text) {
+  cell = Cell.parse(text)
+  expect "{cell}" == text
+  expect (cell is :anything) == (text == "*")
+  if cell is :one_of(choices) { expect choices.size == text.count("|") + 1 }
+}
+
 test "an input gets the outcome of the row that matches it" {
   expect shipping().outcome_of(["pro", "us"]) == "express"
   expect shipping().outcome_of(["free", "uk"]) == "standard"
