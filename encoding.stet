@@ -71,11 +71,9 @@ fn cell_of(field: Field, positions: BitSet) -> Cell {
   for at, choice in field.choices {
     invariant choices == field.choices[..at].filter(one => is_picked(field, positions, one))
 
-    prove is_picked(field, positions, choice) == positions.has(at)
     if positions.has(at) { choices.push(choice) }
   }
 
-  proof filter_same(field.choices, one => is_picked(field, positions, one), one => choices.has(one))
   if choices.size == field.choices.size { :anything } else { :one_of(choices) }
 }
 

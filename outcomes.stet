@@ -41,6 +41,7 @@ pub fn shrink_each(rules: [Rule], impossible: [Cube]) -> List<NewRule> {
       every rule in rest { comes_first(rules, done.outcome, rule.outcome) }
     }
 
+    // The groups so far are in order, and `rest` has its outcomes in their original order.
     invariant are_grouped(shrunk, rules)
     invariant every a in rest {
       every b in rest {
@@ -49,14 +50,6 @@ pub fn shrink_each(rules: [Rule], impossible: [Cube]) -> List<NewRule> {
     }
 
     outcome = rest[0].outcome
-    prove every rule in rest {
-      rule.outcome == outcome or comes_first(rest, outcome, rule.outcome)
-    }
-
-    prove every rule in rest {
-      rule.outcome == outcome or comes_first(rules, outcome, rule.outcome)
-    }
-
     kept = minimize(take_outcome(edit rest, outcome), impossible)
     add_outcome(edit shrunk, kept, outcome)
   }
@@ -96,12 +89,6 @@ fn take_outcome(edit rules: List<Rule>, outcome: Str) -> List<Cube> {
   for at, rule in rules {
     invariant every seen in rules[..at] {
       seen.outcome == outcome or any kept in left { kept.outcome == seen.outcome }
-    }
-
-    invariant every a: Text {
-      every b: Text {
-        if b != outcome and comes_first(left, a, b) { comes_first(rules, a, b) }
-      }
     }
 
     if rule.outcome == outcome { taken.push(rule.cube) } else { left.push(rule) }

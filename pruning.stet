@@ -27,6 +27,7 @@ pub fn prune(cubes: [Cube], impossible: [Cube]) -> List<Needed> {
       if covers(cubes, point) { covers(settled, point) or covers(cubes[at..], point) }
     }
 
+    // A cube that's kept stays needed, since none of those still to come has its witness.
     invariant are_all_needed(kept, impossible)
     invariant every needed in kept { not covers(cubes[at..], needed.witness) }
 

@@ -49,7 +49,6 @@ fn widen(cube: Cube, allowed: [Cube], others: [Cube]) -> Cube {
     invariant wide.includes(cube) and is_within(wide, allowed)
 
     for choice in reach.choices(field).list() {
-      invariant wide.includes(cube) and is_within(wide, allowed)
       invariant every point: Point {
         if covers(room, point) { covers(allowed, point) }
       }

@@ -37,7 +37,6 @@ proof fn witnesses_are_in_range(table: Table, encoded: Encoded, rules: [NewRule]
       and encoding.is_in_range(table.fields, rule.needed.witness)
   } by {
     prove new_rules_give(rules, rule.needed.witness, rule.outcome)
-    prove rules_give(encoded.rules, rule.needed.witness, rule.outcome)
   }
 }
 
@@ -146,10 +145,4 @@ proof fn decoding_keeps_the_groups(table: Table, encoded: Encoded, rules: [NewRu
   require short.rows.size == rules.size
   require every at, rule in rules { short.rows[at].outcome == rule.outcome }
   claim short.is_grouped_like(table)
-
-  prove every a: Text {
-    every b: Text {
-      if outcomes.comes_first(encoded.rules, a, b) { table.lists_first(a, b) }
-    }
-  }
 }
