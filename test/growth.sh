@@ -1,0 +1,23 @@
+#!/bin/sh
+# Checks how fast the work grows with the table. It's counted and not timed, so the result is the
+# same on any machine. The tables are in tests/growth.tests.
+set -eu
+
+status=0
+
+# Fails unless the second case of the expression takes at most this many times the first's work.
+expect_growth() {
+  stet eval tests/growth.tests --cost --for 2m "$2" | awk -v most="$1" -v line="$2" '
+    $1 == "cost" { for (at = 2; at <= NF; at++) if ($at == "units") work[++cases] = $(at - 1) }
+    /PANIC|TOO LONG|=> fails/ { print; is_broken = 1 }
+    END {
+      if (is_broken || cases != 2) { print line ": not measured"; exit 1 }
+      printf "%s: %.1f times the work, and the limit is %d\n", line, work[2] / work[1], most
+      exit work[2] > most * work[1]
+    }' || status=1
+}
+
+# Four times the rows may take 16 times the work, and a little more for their extra choices.
+expect_growth 20 'rows_left(round_trips(each(20, 40)))'
+
+exit $status
