@@ -19,5 +19,10 @@ expect_growth() {
 
 # Four times the rows may take 16 times the work, and a little more for their extra choices.
 expect_growth 20 'rows_left(round_trips(each(20, 40)))'
+for percent in 0 2 5 15 50; do
+  expect_growth 20 "rows_left(with_exceptions(List.filled(2, Size(each(30, 60))), $percent))"
+  expect_growth 20 "rows_left(with_exceptions([Size(each(4, 16)), 5, 5, 4], $percent))"
+  expect_growth 20 "rows_left(with_exceptions(List.filled(each(9, 11), Size(2)), $percent))"
+done
 
 exit $status
