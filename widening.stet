@@ -2,7 +2,7 @@
 
 import bitset { BitSet }
 import ./cubes { Cube, Point, agree, covers, have_width, keep_width, line_up }
-import ./gaps { is_covered, is_within, near }
+import ./gaps { find_gap, is_covered, is_within, near }
 
 // Widens each cube in turn, and leaves out those that a wider one has swallowed.
 pub fn widen_all(cubes: [Cube], impossible: [Cube]) -> List<Cube> {
@@ -38,11 +38,11 @@ fn widen(cube: Cube, allowed: [Cube], others: [Cube]) -> Cube {
   claim result.includes(cube) and is_within(result, allowed)
 
   reach = reach_of(cube, allowed)
-  var wide = cube, room = near(reach, allowed)
+  var wide = cube, room = near(reach, allowed), gaps = List<Cube>()
   var targets = others.filter(other => reach.contains(other))
   targets.sort_by(other => other.count_fields_outside(cube))
   for target in targets {
-    if not wide.contains(target) { grow(edit wide, edit room, wide.hull(target)) }
+    if not wide.contains(target) { grow(edit wide, edit room, edit gaps, wide.hull(target)) }
   }
 
   for field in 0..reach.width() {
@@ -54,7 +54,7 @@ fn widen(cube: Cube, allowed: [Cube], others: [Cube]) -> Cube {
       }
 
       if not wide.allows(field, choice) {
-        grow(edit wide, edit room, wide.hull(wide.slice(field, choice)))
+        grow(edit wide, edit room, edit gaps, wide.hull(wide.slice(field, choice)))
       }
     }
   }
@@ -64,13 +64,19 @@ fn widen(cube: Cube, allowed: [Cube], others: [Cube]) -> Cube {
 
 // Replaces the cube with the wider one if there's room for it. The wider one then stands in for the
 // parts of the room that it contains, so that later searches needn't go through those again.
-fn grow(edit cube: Cube, edit room: List<Cube>, take wider: Cube) {
+// Most tries fail, and at the same few gaps, so those are kept to save searching for them again.
+fn grow(edit cube: Cube, edit room: List<Cube>, edit gaps: List<Cube>, take wider: Cube) {
   claim identical(cube, old cube) or identical(cube, old wider) and is_within(cube, old room)
   claim every point: Point {
     if covers(room, point) { covers(old room, point) }
   }
 
-  if not is_covered(wider, room) { return }
+  if gaps.any(gap => gap.meets(wider)) { return }
+  if find_gap(wider, room) is some(gap) {
+    gaps.push(gap)
+    return
+  }
+
   room.retain(part => not wider.contains(part))
   room.push(wider)
   cube = wider

@@ -75,4 +75,5 @@ fn main() {
   )
   time("40 fields", sparse(edit rng, 40, 300, 5))
   time("40 fields", sparse(edit rng, 40, 300, 3))
+  time("exceptions", spelled_out([100, 100], _ => Int(rng.below(20) == 0)))
 }
