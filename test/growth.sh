@@ -25,4 +25,7 @@ for percent in 0 2 5 15 50; do
   expect_growth 20 "rows_left(with_exceptions(List.filled(each(9, 11), Size(2)), $percent))"
 done
 
+# With the same rows, four times the choices should take about four times the work.
+expect_growth 6 'rows_left(postal_zones(each(500, 2000)))'
+
 exit $status

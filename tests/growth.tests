@@ -1,8 +1,8 @@
 // Tables that come in several sizes, for test/growth.sh to measure.
 
 import random
-import shrinker { Table, shrink }
-import ./samples { spelled_out }
+import shrinker { Row, Table, shrink }
+import ./samples { numbered_fields, spelled_out }
 
 // Whether a trip starts and ends in the same place, spelled out for every pair of places.
 fn round_trips(places: Size) -> Table {
@@ -15,6 +15,17 @@ fn with_exceptions(sizes: [Size], percent: Int) -> Table {
   spelled_out(sizes, _ => if rng.below(100) < percent { "exception" } else { "usual" })
 }
 
+// Ten rows, which each list a tenth of the postcodes.
+fn postal_zones(postcodes: Size) -> Table {
+  fields = numbered_fields([postcodes])
+  var rows = List<Row>()
+  for zone in fields[0].choices.chunks(postcodes / 10) {
+    rows.push(Row { cells: [:one_of(copy zone)], outcome: "rate {rows.size % 3}" })
+  }
+
+  Table { fields, rows }
+}
+
 fn rows_left(table: Table) -> Size { shrink(table).table.rows.size }
 
 test "round trips need two rows for each place" { expect rows_left(round_trips(8)) <= 16 }
@@ -22,3 +33,5 @@ test "round trips need two rows for each place" { expect rows_left(round_trips(8
 test "an export without exceptions needs one row" {
   expect rows_left(with_exceptions([4, 3, 2], 0)) == 1
 }
+
+test "zones with the same rate are merged" { expect rows_left(postal_zones(100)) == 3 }
