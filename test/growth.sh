@@ -25,7 +25,9 @@ for percent in 0 2 5 15 50; do
   expect_growth 20 "rows_left(with_exceptions(List.filled(each(9, 11), Size(2)), $percent))"
 done
 
-# With the same rows, four times the choices should take about four times the work.
+# With the same rows, four times the choices should take about four times the work. Copying a bit
+# set for each choice adds a square, but that only shows in a field of many thousands.
 expect_growth 6 'rows_left(postal_zones(each(500, 2000)))'
+expect_growth 6 'shrink_long_fields(each(100, 400))'
 
 exit $status

@@ -1,8 +1,8 @@
 // Tables that come in several sizes, for test/growth.sh to measure.
 
 import random
-import shrinker { Row, Table, shrink }
-import ./samples { numbered_fields, spelled_out }
+import shrinker { Cell, Row, Table, shrink }
+import ./samples { consistent_table, numbered_fields, spelled_out }
 
 // Whether a trip starts and ends in the same place, spelled out for every pair of places.
 fn round_trips(places: Size) -> Table {
@@ -26,6 +26,31 @@ fn postal_zones(postcodes: Size) -> Table {
   Table { fields, rows }
 }
 
+fn copies_of(choices: [Text], count: Size) -> List<Text> {
+  choices.flat_map(choice => List.filled_by(count, n => "{choice}.{n}"))
+}
+
+fn stretch_cells(pattern: [Cell], long: Size, count: Size) -> List<Cell> {
+  var stretched = copy pattern
+  if pattern[long] is :one_of(listed) { stretched[long] = :one_of(copies_of(listed, count)) }
+  stretched
+}
+
+// A small drawn table, with one field in which each choice becomes this many that are all alike.
+fn with_long_field(seed: Int, count: Size) -> Table {
+  var table = consistent_table(seed, 8, :small)
+  if table.fields.is_empty() { return table }
+  long = Size(seed % table.fields.size)
+  table.fields[long].choices = copies_of(table.fields[long].choices, count)
+  for edit row in table.rows { row.cells = stretch_cells(row.cells, long, count) }
+  for edit pattern in table.impossible { pattern = stretch_cells(pattern, long, count) }
+  table
+}
+
+fn shrink_long_fields(count: Size) -> Int {
+  List.filled_by(40, seed => rows_left(with_long_field(seed, count))).sum()
+}
+
 fn rows_left(table: Table) -> Size { shrink(table).table.rows.size }
 
 test "round trips need two rows for each place" { expect rows_left(round_trips(8)) <= 16 }
@@ -35,3 +60,7 @@ test "an export without exceptions needs one row" {
 }
 
 test "zones with the same rate are merged" { expect rows_left(postal_zones(100)) == 3 }
+
+test "choices that are all alike cost no more rows" {
+  expect shrink_long_fields(3) == shrink_long_fields(1)
+}
