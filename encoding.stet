@@ -9,38 +9,64 @@ pub data Rule { cube: Cube, outcome: Text }
 // A table's rows and impossible combinations as cubes, in the same order.
 pub data Encoded { rules: List<Rule>, impossible: List<Cube> }
 
+// The position of each of a field's choices, of which there may be too many to search the list.
+type Index = Map<Text, Size>
+
 pub fn encode(table: Table) -> Encoded {
   proved require table.is_well_formed()
   claim encodes(result, table)
 
+  indexes = table.fields.map(field => index_of(field))
   Encoded {
     rules: table.rows.map(row => Rule {
-      cube: cube_of(table.fields, row.cells),
+      cube: cube_of(table.fields, indexes, row.cells),
       outcome: row.outcome,
     }),
-    impossible: table.impossible.map(pattern => cube_of(table.fields, pattern)),
+    impossible: table.impossible.map(pattern => cube_of(table.fields, indexes, pattern)),
   }
 }
 
-fn cube_of(fields: [Field], pattern: [Cell]) -> Cube {
-  require pattern.size == fields.size
+fn index_of(field: Field) -> Index {
+  proved require field.is_well_formed()
+  claim is_index_of(result, field)
+
+  var index = Map<Text, Size>()
+  for at, choice in field.choices { index[choice] = at }
+  index
+}
+
+fn cube_of(fields: [Field], indexes: [Index], pattern: [Cell]) -> Cube {
+  proved require suits(pattern, fields) and indexes.size == fields.size
+  proved require every at, field in fields { is_index_of(indexes[at], field) }
   claim result.width() == fields.size
   claim mirrors(fields, result, pattern)
   claim every point: Point {
     if result.has(point) { is_in_range(fields, point) }
   }
 
-  Cube(List.filled_by(fields.size, at => positions_of(fields[at], pattern[at])))
+  Cube(List.filled_by(fields.size, at => positions_of(fields[at], indexes[at], pattern[at])))
 }
 
-fn positions_of(field: Field, cell: Cell) -> BitSet {
+fn positions_of(field: Field, index: Index, cell: Cell) -> BitSet {
+  proved require is_index_of(index, field)
+  proved require if cell is :one_of(listed) {
+    every choice in listed { field.choices.has(choice) }
+  }
+
   claim every at: Size {
     result.has(at) == (at < field.choices.size and cell.accepts(field.choices[at]))
   }
 
   var positions = BitSet.new()
-  for at, choice in field.choices {
-    if cell.accepts(choice) { positions.add(at) }
+  match cell {
+    :anything => for at in 0..field.choices.size { positions.add(at) }
+    :one_of(listed) => for done, choice in listed {
+      invariant every at: Size {
+        positions.has(at) == (at < field.choices.size and listed[..done].has(field.choices[at]))
+      }
+
+      positions.add(index.get(choice) else never)
+    }
   }
 
   positions
@@ -90,6 +116,10 @@ pub fn input_of(fields: [Field], point: Point) -> List<Text> {
 }
 
 // The claims are written in these terms.
+
+spec fn is_index_of(index: Index, field: Field) -> Bool {
+  every at, choice in field.choices { index.get(choice) == at }
+}
 
 pub spec fn is_in_range(fields: [Field], point: [Size]) -> Bool {
   point.size == fields.size and every at, field in fields { point[at] < field.choices.size }

@@ -42,31 +42,41 @@ pub fn check(table: Table) {
   claim succeeds == table.is_well_formed()
 
   for field in table.fields { check_field(field) }
-  for at, row in table.rows { check_pattern(table.fields, row.cells, :row(at)) }
-  for at, pattern in table.impossible { check_pattern(table.fields, pattern, :impossible(at)) }
+
+  known = table.fields.map(field => Set.of(field.choices))
+  for at, row in table.rows { check_pattern(table.fields, known, row.cells, :row(at)) }
+  for at, pattern in table.impossible {
+    check_pattern(table.fields, known, pattern, :impossible(at))
+  }
 }
 
 fn check_field(field: Field) {
   claim succeeds == field.is_well_formed()
 
   if field.choices.is_empty() { fail Flaw.no_choices(field.name) }
-  for at, choice in field.choices {
-    if field.choices[..at].has(choice) { fail Flaw.repeated_choice(field.name, choice) }
+  var seen = Set<Text>()
+  for choice in field.choices {
+    if not seen.add(choice) { fail Flaw.repeated_choice(field.name, choice) }
   }
 }
 
-fn check_pattern(fields: [Field], pattern: [Cell], place: Place) {
+// `known` has each field's choices, of which there may be too many to search the list.
+fn check_pattern(fields: [Field], known: [Set<Text>], pattern: [Cell], place: Place) {
+  proved require known.size == fields.size and every at, field in fields {
+    every choice: Text { known[at].has(choice) == field.choices.has(choice) }
+  }
+
   claim succeeds == suits(pattern, fields)
 
   if pattern.size != fields.size { fail Flaw.wrong_cell_count(place, fields.size, pattern.size) }
 
-  for at, cell in pattern { check_cell(fields[at], cell, place) }
+  for at, cell in pattern { check_cell(fields[at], known[at], cell, place) }
 }
 
-fn check_cell(field: Field, cell: Cell, place: Place) {
+fn check_cell(field: Field, known: Set<Text>, cell: Cell, place: Place) {
   :one_of(choices) = cell else return
   if choices.is_empty() { fail Flaw.empty_cell(place, field.name) }
   for choice in choices {
-    if not field.choices.has(choice) { fail Flaw.unknown_choice(place, field.name, choice) }
+    if not known.has(choice) { fail Flaw.unknown_choice(place, field.name, choice) }
   }
 }

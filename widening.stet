@@ -42,44 +42,44 @@ fn widen(cube: Cube, allowed: [Cube], others: [Cube]) -> Cube {
   var targets = others.filter(other => reach.contains(other))
   targets.sort_by(other => other.count_fields_outside(cube))
   for target in targets {
-    if not wide.contains(target) { grow(edit wide, edit room, edit gaps, wide.hull(target)) }
+    invariant wide.includes(cube) and is_within(wide, allowed)
+    invariant every point: Point {
+      if covers(room, point) { covers(allowed, point) }
+    }
+
+    if wide.contains(target) { continue }
+    wider = wide.hull(target)
+    if not has_room(wider, room, edit gaps) { continue }
+
+    // It stands in for the parts that it contains, so later searches needn't go through those.
+    room.retain(part => not wider.contains(part))
+    room.push(wider)
+    wide = wider
   }
 
   for field in 0..reach.width() {
     invariant wide.includes(cube) and is_within(wide, allowed)
 
     for choice in reach.choices(field).list() {
-      invariant every point: Point {
-        if covers(room, point) { covers(allowed, point) }
-      }
+      invariant wide.includes(cube) and is_within(wide, allowed)
 
-      if not wide.allows(field, choice) {
-        grow(edit wide, edit room, edit gaps, wide.hull(wide.slice(field, choice)))
-      }
+      if wide.allows(field, choice) { continue }
+      extra = wide.slice(field, choice)
+      if has_room(extra, room, edit gaps) { wide = wide.consensus(extra, field) }
     }
   }
 
   wide
 }
 
-// Replaces the cube with the wider one if there's room for it. The wider one then stands in for the
-// parts of the room that it contains, so that later searches needn't go through those again.
 // Most tries fail, and at the same few gaps, so those are kept to save searching for them again.
-fn grow(edit cube: Cube, edit room: List<Cube>, edit gaps: List<Cube>, take wider: Cube) {
-  claim identical(cube, old cube) or identical(cube, old wider) and is_within(cube, old room)
-  claim every point: Point {
-    if covers(room, point) { covers(old room, point) }
-  }
+fn has_room(cube: Cube, room: [Cube], edit gaps: List<Cube>) -> Bool {
+  claim if result { is_within(cube, room) }
 
-  if gaps.any(gap => gap.meets(wider)) { return }
-  if find_gap(wider, room) is some(gap) {
-    gaps.push(gap)
-    return
-  }
-
-  room.retain(part => not wider.contains(part))
-  room.push(wider)
-  cube = wider
+  if gaps.any(gap => gap.meets(cube)) { return false }
+  gap = find_gap(cube, room) else return true
+  gaps.push(gap)
+  false
 }
 
 // Adds every choice that the cube could take on if it took no other. It can't grow beyond that.
