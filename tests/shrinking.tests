@@ -134,3 +134,12 @@ test "rows are sorted by the positions of their choices, and not by their names"
 test "a result can be shrunk again" (seed: Int) {
   expect_rules_hold(shrink(noisy_table(seed, [2, 3, 4])).table)
 }
+
+test "a row for the choice * isn't printed like a row for any choice" {
+  table = Table {
+    fields: [Field { name: "rating", choices: ["*", "**", "***"] }],
+    rows: [Row { cells: [:one_of(["*"])], outcome: "refund" }],
+  }
+
+  expect spell(shrink(table).table.rows) != ["* = refund"]
+}
