@@ -42,7 +42,7 @@ pub type Shape =
   | wide   // One field has more choices than a word has bits, and some inputs are impossible.
   | odd    // Names are easy to confuse, fields share theirs, and cells repeat their choices.
 
-const odd_names: List<Text> = ["", " ", "*", "a", "A", "a ", "a|A", "\u{e9}", "e\u{301}"]
+pub const odd_names: List<Text> = ["", " ", "*", "a", "A", "a ", "a|A", "\u{e9}", "e\u{301}"]
 
 fn random_fields(edit rng: Rng, shape: Shape) -> List<Field> {
   match shape {
