@@ -22,11 +22,15 @@ pub fn Cell.parse(text: Str) -> Cell {
 // Reads each text with `Cell.parse`.
 pub fn cells(texts: [Text]) -> List<Cell> { texts.map(text => Cell.parse(text)) }
 
+// A choice that would be read as anything, or as several choices, is put in quotes. They're single
+// ones, since a CSV reader would take double ones off again.
 Cell is Shown {
   fn text(self) -> Text {
     match self {
       :anything => "*"
-      :one_of(choices) => choices.join("|")
+      :one_of(choices) if choices == ["*"] => "'*'"
+      :one_of(choices) =>
+        choices.map(choice => if choice.has('|') { "'{choice}'" } else { copy choice }).join("|")
     }
   }
 }

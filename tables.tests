@@ -29,6 +29,10 @@ test "only a lone star is anything, and nothing is trimmed or dropped" {
   ]
 }
 
+test "a choice that has a bar in it is shown in quotes" {
+  expect "{Cell.one_of(["eu|uk", "us"])}" == "'eu|uk'|us"
+}
+
 test "any text is read as a cell that's shown the same way" (text: Text) {
   cell = Cell.parse(text)
   expect "{cell}" == text

@@ -141,5 +141,5 @@ test "a row for the choice * isn't printed like a row for any choice" {
     rows: [Row { cells: [:one_of(["*"])], outcome: "refund" }],
   }
 
-  expect spell(shrink(table).table.rows) != ["* = refund"]
+  expect spell(shrink(table).table.rows) == ["'*' = refund"]
 }
