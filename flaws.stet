@@ -40,6 +40,7 @@ Flaw is Shown {
 // Fails with the first flaw, looking at the fields, the rows and then the impossible combinations.
 pub fn check(table: Table) {
   claim succeeds == table.is_well_formed()
+  claim if fails Flaw(found) { found.is_real(table) }
 
   for field in table.fields { check_field(field) }
 
@@ -52,10 +53,13 @@ pub fn check(table: Table) {
 
 fn check_field(field: Field) {
   claim succeeds == field.is_well_formed()
+  claim if fails Flaw(found) { found.is_in_field(field) }
 
   if field.choices.is_empty() { fail Flaw.no_choices(field.name) }
   var seen = Set<Text>()
-  for choice in field.choices {
+  for at, choice in field.choices {
+    invariant every one: Text { seen.has(one) == field.choices[..at].has(one) }
+
     if not seen.add(choice) { fail Flaw.repeated_choice(field.name, choice) }
   }
 }
@@ -67,6 +71,7 @@ fn check_pattern(fields: [Field], known: [Set<Text>], pattern: [Cell], place: Pl
   }
 
   claim succeeds == suits(pattern, fields)
+  claim if fails Flaw(found) { found.is_in_pattern(fields, pattern, place) }
 
   if pattern.size != fields.size { fail Flaw.wrong_cell_count(place, fields.size, pattern.size) }
 
@@ -78,5 +83,45 @@ fn check_cell(field: Field, known: Set<Text>, cell: Cell, place: Place) {
   if choices.is_empty() { fail Flaw.empty_cell(place, field.name) }
   for choice in choices {
     if not known.has(choice) { fail Flaw.unknown_choice(place, field.name, choice) }
+  }
+}
+
+// Whether the table has this flaw, in the place and the field that it names.
+pub spec fn Flaw.is_real(self, table: Table) -> Bool {
+  (any field in table.fields { @is_in_field(field) })
+    or (any at, row in table.rows { @is_in_pattern(table.fields, row.cells, :row(at)) })
+    or any at, pattern in table.impossible {
+      @is_in_pattern(table.fields, pattern, :impossible(at))
+    }
+}
+
+spec fn Flaw.is_in_field(self, field: Field) -> Bool {
+  match self {
+    :no_choices(name) => name == field.name and field.choices.size == 0
+    :repeated_choice(name, choice) => name == field.name
+      and any at, one in field.choices { one == choice and field.choices[..at].has(choice) }
+    else => false
+  }
+}
+
+spec fn Flaw.is_in_pattern(self, fields: [Field], pattern: [Cell], place: Place) -> Bool {
+  if pattern.size != fields.size {
+    self is :wrong_cell_count(named, expected, found)
+      and named == place
+      and expected == fields.size
+      and found == pattern.size
+  } else {
+    any at, cell in pattern {
+      cell is :one_of(listed) and @is_in_list(fields[at], listed, place)
+    }
+  }
+}
+
+spec fn Flaw.is_in_list(self, field: Field, listed: [Text], place: Place) -> Bool {
+  match self {
+    :empty_cell(named, name) => named == place and name == field.name and listed.size == 0
+    :unknown_choice(named, name, choice) =>
+      named == place and name == field.name and listed.has(choice) and not field.choices.has(choice)
+    else => false
   }
 }

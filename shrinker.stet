@@ -31,6 +31,7 @@ pub fn cells(texts: [Text]) -> List<Cell> {
 pub fn check(table: Table) fails Flaw | Contradiction {
   claim succeeds == (table.is_well_formed() and table.is_consistent())
   claim (fails Flaw(_)) == not table.is_well_formed()
+  claim if fails Flaw(found) { found.is_real(table) }
   claim if fails Contradiction(found) { found.is_real(table) and found.is_first(table) }
   claim terminates
   claim never panics except ["deep recursion"]
@@ -41,6 +42,7 @@ pub fn check(table: Table) fails Flaw | Contradiction {
 fn encode_checked(table: Table) -> encoding.Encoded {
   claim succeeds == (table.is_well_formed() and table.is_consistent())
   claim (fails Flaw(_)) == not table.is_well_formed()
+  claim if fails Flaw(found) { found.is_real(table) }
   claim if fails Contradiction(found) { found.is_real(table) and found.is_first(table) }
   claim if succeeds { encoding.encodes(result, table) and result.is_consistent() }
 
@@ -72,6 +74,7 @@ pub data Shrunk {
 pub fn shrink(table: Table) -> Shrunk fails Flaw | Contradiction uses nothing {
   claim succeeds == (table.is_well_formed() and table.is_consistent())
   claim (fails Flaw(_)) == not table.is_well_formed()
+  claim if fails Flaw(found) { found.is_real(table) }
   claim if fails Contradiction(found) { found.is_real(table) and found.is_first(table) }
 
   // Every input keeps its outcome or its lack of one, whichever of the new rows is read first.
