@@ -132,7 +132,7 @@ fn search(region: Cube, candidates: [Candidate]) -> Finding {
     }
   }
 
-  :covered(covered else region)
+  :covered(covered else never)
 }
 
 fn candidates_in_slice(
