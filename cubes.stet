@@ -62,9 +62,20 @@ pub fn Cube.meets(self, other: Cube) -> Bool {
 // Whether the two cubes meet, or are kept apart by just one field.
 pub fn Cube.touches(self, other: Cube) -> Bool {
   require @width() == other.width()
+  claim every free: Size {
+    every point: Point {
+      if @has_apart_from(free, point) and other.has(point) { result }
+    }
+  }
 
   var is_apart = false
   for field in 0..@width() {
+    invariant every free: Size {
+      every point: Point {
+        if is_apart and @has_apart_from(free, point) and other.has(point) { free < field }
+      }
+    }
+
     if @sets[field].has_any(other.sets[field]) { continue }
     if is_apart { return false }
     is_apart = true
@@ -196,6 +207,27 @@ pub spec fn Cube.has(self, point: [Size]) -> Bool {
   point.size == @width() and every field in 0..@width() { @allows(field, point[field]) }
 }
 
+pub spec fn Cube.has_apart_from(self, free: Size, point: [Size]) -> Bool {
+  point.size == @width()
+    and every field in 0..@width() { field == free or @allows(field, point[field]) }
+}
+
+// Whether the cube would gain only allowed points if it took this choice for this field.
+pub spec fn Cube.could_take(self, field: Size, choice: Size, allowed: [Cube]) -> Bool {
+  field < @width() and every point: Point {
+    if @has_apart_from(field, point) and point[field] == choice { covers(allowed, point) }
+  }
+}
+
+// Whether the cube already has every choice that it could take.
+pub spec fn Cube.is_widest(self, allowed: [Cube]) -> Bool {
+  every field in 0..@width() {
+    every choice: Size {
+      if @could_take(field, choice, allowed) { @allows(field, choice) }
+    }
+  }
+}
+
 pub spec fn Cube.is_inhabited(self) -> Bool {
   every field in 0..@width() {
     any choice: Size { @allows(field, choice) }
@@ -243,4 +275,34 @@ pub spec fn agree(a: [Cube], b: [Cube], impossible: [Cube]) -> Bool {
   every point: Point {
     covers(impossible, point) or covers(a, point) == covers(b, point)
   }
+}
+
+// Whether no new cube could take another choice, and still have only these points.
+pub spec fn are_widest(made: [Cube], cubes: [Cube], impossible: [Cube]) -> Bool {
+  every cube in made { cube.is_widest(cubes + impossible) }
+}
+
+pub proof fn are_widest_either_way(made: [Cube], a: [Cube], b: [Cube], impossible: [Cube]) {
+  require agree(a, b, impossible), are_widest(made, a, impossible)
+  claim are_widest(made, b, impossible)
+
+  prove every point: Point {
+    covers(a + impossible, point) == covers(b + impossible, point)
+  }
+}
+
+pub proof fn has_a_point(cube: Cube) {
+  require cube.is_inhabited()
+  claim any point: Point { cube.has(point) }
+
+  prove cube.has(cube.first_point())
+}
+
+pub proof fn have_a_common_point(a: Cube, b: Cube) {
+  require a.overlaps(b)
+  claim any point: Point { a.has(point) and b.has(point) }
+
+  prove a.intersection(b).is_inhabited()
+
+  has_a_point(a.intersection(b))
 }

@@ -3,7 +3,7 @@
 
 part proofs/gaps
 
-import ./cubes { Cube, Point, covers }
+import ./cubes { Cube, Point, covers, has_a_point }
 
 // `covered` holds a cube that contains the region, and is all covered too.
 type Finding = gap(Cube) | covered(Cube)
@@ -41,9 +41,12 @@ pub fn find_gap(region: Cube, cubes: [Cube]) -> Cube? {
 }
 
 pub fn is_covered(region: Cube, cubes: [Cube]) -> Bool {
-  claim if result { is_within(region, cubes) }
+  claim result == is_within(region, cubes)
+  claim result or region.is_inhabited()
 
-  find_gap(region, cubes) is none
+  gap = find_gap(region, cubes) else return true
+  proof has_a_point(gap)
+  false
 }
 
 // Returns a point that's in both cubes and isn't impossible, if there is one.

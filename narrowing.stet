@@ -8,6 +8,7 @@ pub fn narrow_all(cubes: [Cube], impossible: [Cube]) -> List<Cube> {
   claim result.size <= cubes.size
   claim agree(result, cubes, impossible)
   claim keep_width(result, cubes)
+  claim every cube in result { cube.is_inhabited() }
 
   var narrowed = List<Cube>()
   for at, cube in cubes {
@@ -30,7 +31,7 @@ pub fn narrow_all(cubes: [Cube], impossible: [Cube]) -> List<Cube> {
 
 // Returns the smallest cube around the points that the others miss, or none if they miss none.
 fn narrow(cube: Cube, others: [Cube]) -> Cube? {
-  claim if result is some(needed) { cube.includes(needed) }
+  claim if result is some(needed) { cube.includes(needed) and needed.is_inhabited() }
   claim every point: Point {
     if cube.has(point) and not covers(others, point) {
       result is some(needed) and needed.has(point)
@@ -47,7 +48,7 @@ fn narrow(cube: Cube, others: [Cube]) -> Cube? {
 
     choices = cube.choices(field).list()
     for at, choice in choices {
-      invariant cube.includes(needed)
+      invariant cube.includes(needed) and needed.is_inhabited()
       invariant every point: Point {
         if cube.has(point) and not covers(others, point) {
           (every done in 0..field { needed.allows(done, point[done]) })

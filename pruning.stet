@@ -1,6 +1,6 @@
 // Discards the cubes that others cover.
 
-import ./cubes { Cube, Point, agree, covers, keep_width }
+import ./cubes { Cube, Point, agree, covers }
 import ./gaps { find_gap, near }
 
 // A cube that has to stay, and a possible point that no other cube has.
@@ -11,7 +11,9 @@ pub fn prune(cubes: [Cube], impossible: [Cube]) -> List<Needed> {
   claim result.size <= cubes.size
   claim agree(cubes_of(result), cubes, impossible)
   claim are_all_needed(result, impossible)
-  claim keep_width(cubes_of(result), cubes)
+  claim every needed in result {
+    any cube in cubes { identical(cube, needed.cube) }
+  }
 
   var kept = List<Needed>(), settled = copy impossible
   for at, cube in cubes {

@@ -1,0 +1,56 @@
+// Why a widened cube can't take another choice.
+
+part of widening
+
+proof fn narrower_could_take_more(wide: Cube, narrow: Cube, allowed: [Cube]) {
+  require wide.includes(narrow)
+  claim every field in 0..wide.width() {
+    every choice: Size {
+      if wide.could_take(field, choice, allowed) { narrow.could_take(field, choice, allowed) }
+    }
+  }
+}
+
+proof fn stays_widest(cube: Cube, wide: Cube, reach: Cube, room: [Cube], allowed: [Cube]) {
+  require wide.includes(cube), reach.includes(wide)
+  require every point: Point {
+    if reach.has(point) { covers(room, point) == covers(allowed, point) }
+  }
+
+  require every field in 0..cube.width() {
+    every choice: Size {
+      if cube.could_take(field, choice, allowed) { reach.allows(field, choice) }
+    }
+  }
+
+  require every field in 0..reach.width() {
+    every choice: Size {
+      if reach.allows(field, choice) and wide.could_take(field, choice, room) {
+        wide.allows(field, choice)
+      }
+    }
+  }
+
+  claim wide.is_widest(allowed)
+
+  narrower_could_take_more(wide, cube, allowed)
+  prove every field in 0..reach.width() {
+    every choice: Size {
+      if wide.could_take(field, choice, allowed) {
+        reach.allows(field, choice) and wide.could_take(field, choice, room)
+      }
+    }
+  }
+}
+
+proof fn some_cube_offers(cube: Cube, field: Size, choice: Size, allowed: [Cube]) {
+  require cube.is_inhabited(),
+    cube.could_take(field, choice, allowed),
+    have_width(allowed, cube.width())
+  claim any other in allowed { other.allows(field, choice) }
+
+  first = cube.first_point()
+  point = range_list(0, cube.width()).map(at => if at == field { choice } else { first[at] })
+  prove cube.has_apart_from(field, point) and point[field] == choice
+  prove covers(allowed, point)
+}
