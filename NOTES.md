@@ -13,12 +13,13 @@
 5. Contradictory rows are refused, with a possible input that really gets both outcomes. A well-formed table without a contradiction is never refused.
 6. Each new row names exactly the original rows that are behind it.
 7. The result has no flaw and no contradiction, so it can be checked or shrunk again.
+8. No cell of a new row could take another choice without changing what some possible input gets.
 
 ## Other rules
 - Names, choices and outcomes are compared exactly, with no trimming or folding of case. The empty text is an outcome like any other.
 - Two fields may have the same name, since cells go by position. A cell may list a choice twice.
 - A row that matches no possible input is dropped, and is behind no new row.
-- A new row is as wide as it can be, so a cell may list a choice that's impossible with the rest of its row.
+- Since a new row is as wide as it can be, a cell may list a choice that's impossible with the rest of its row.
 - A cell that has all of its field's choices comes back as `:anything`. Others list theirs in the field's order.
 - New rows are grouped by outcome, in the order that the outcomes first appear, and then sorted by the positions of their choices.
 - The same table always gives the same result, but reordering its rows may give another.

@@ -77,6 +77,7 @@ pub fn pattern_of(fields: [Field], cube: Cube) -> List<Cell> {
   require cube.width() == fields.size
   proved require every field in fields { field.is_well_formed() }
   claim mirrors(fields, cube, result)
+  claim lists_the_same(fields, cube, result)
   claim is_tidy(result, fields)
   claim every point: Point {
     if cube.has(point) and is_in_range(fields, point) { suits(result, fields) }
@@ -141,9 +142,19 @@ pub spec fn mirrors(fields: [Field], cube: Cube, pattern: [Cell]) -> Bool {
   }
 }
 
+// Whether the cube and the pattern have the same choices for each field.
+pub spec fn lists_the_same(fields: [Field], cube: Cube, pattern: [Cell]) -> Bool {
+  pattern.size == fields.size == cube.width() and every at, field in fields {
+    every n, choice in field.choices { pattern[at].accepts(choice) == cube.allows(at, n) }
+  }
+}
+
 pub spec fn encodes(encoded: Encoded, table: Table) -> Bool {
   encoded.rules.size == table.rows.size
     and have_width(encoded.impossible, table.fields.size)
+    and (every point: Point {
+      if covers(encoded.impossible, point) { is_in_range(table.fields, point) }
+    })
     and (every at, rule in encoded.rules {
       rule.outcome == table.rows[at].outcome
         and rule.cube.width() == table.fields.size

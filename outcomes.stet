@@ -21,6 +21,7 @@ pub fn shrink_each(rules: [Rule], impossible: [Cube]) -> List<NewRule> {
 
   claim have_witnesses(result, impossible)
   claim are_grouped(result, rules)
+  claim every made in result { is_widest(made.needed.cube, made.outcome, rules, impossible) }
 
   var shrunk = List<NewRule>(), rest = copy rules
   while not rest.is_empty() {
@@ -37,6 +38,13 @@ pub fn shrink_each(rules: [Rule], impossible: [Cube]) -> List<NewRule> {
       }
     }
 
+    invariant every done in shrunk { is_widest(done.needed.cube, done.outcome, rules, impossible) }
+    invariant every left in rest {
+      every point: Point {
+        rules_give(rest, point, left.outcome) == rules_give(rules, point, left.outcome)
+      }
+    }
+
     invariant every done in shrunk {
       every rule in rest { comes_first(rules, done.outcome, rule.outcome) }
     }
@@ -50,7 +58,12 @@ pub fn shrink_each(rules: [Rule], impossible: [Cube]) -> List<NewRule> {
     }
 
     outcome = rest[0].outcome
-    kept = minimize(take_outcome(edit rest, outcome), impossible)
+    taken = take_outcome(edit rest, outcome)
+    kept = minimize(taken, impossible)
+    prove every needed in kept { is_widest(needed.cube, outcome, rules, impossible) } by {
+      is_widest_for_its_outcome(needed.cube, taken, outcome, rules, impossible)
+    }
+
     add_outcome(edit shrunk, kept, outcome)
   }
 
@@ -160,6 +173,36 @@ pub spec fn are_grouped(made: [NewRule], original: [Rule]) -> Bool {
       made[earlier].outcome == later.outcome
         or comes_first(original, made[earlier].outcome, later.outcome)
     }
+  }
+}
+
+// Whether each choice that the cube lacks would add a possible point that lacks this outcome.
+pub spec fn is_widest(cube: Cube, outcome: Str, rules: [Rule], impossible: [Cube]) -> Bool {
+  every field in 0..cube.width() {
+    every choice: Size {
+      cube.allows(field, choice) or any point: Point {
+        cube.has_apart_from(field, point)
+          and point[field] == choice
+          and not covers(impossible, point)
+          and not rules_give(rules, point, outcome)
+      }
+    }
+  }
+}
+
+proof fn is_widest_for_its_outcome(
+  cube: Cube,
+  taken: [Cube],
+  outcome: Str,
+  rules: [Rule],
+  impossible: [Cube],
+) {
+  require cube.is_widest(taken + impossible)
+  require every point: Point { covers(taken, point) == rules_give(rules, point, outcome) }
+  claim is_widest(cube, outcome, rules, impossible)
+
+  prove every point: Point {
+    covers(taken + impossible, point) == (covers(taken, point) or covers(impossible, point))
   }
 }
 

@@ -95,6 +95,10 @@ pub fn shrink(table: Table) -> Shrunk fails Flaw | Contradiction uses nothing {
 
   claim if succeeds { result.table.rows.size <= table.rows.size }
   claim if succeeds { result.has_no_spare_row() }
+  claim if succeeds {
+    every row in result.table.rows { table.is_widest(row) }
+  }
+
   claim if succeeds { result.has_sources_in(table) }
   claim if succeeds { result.table.is_grouped_like(table) }
   claim terminates
@@ -116,6 +120,10 @@ pub fn shrink(table: Table) -> Shrunk fails Flaw | Contradiction uses nothing {
 
   proof decoding_keeps_the_rules(table, encoded, rules, shrunk)
   proof decoding_keeps_the_groups(table, encoded, rules, shrunk.table)
+  prove every at, row in shrunk.table.rows { table.is_widest(row) } by {
+    decoding_keeps_it_widest(table, encoded, rules[at], row)
+  }
+
   shrunk
 }
 

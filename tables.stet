@@ -152,6 +152,26 @@ pub spec fn Table.is_consistent(self) -> Bool {
   }
 }
 
+// Whether each choice that a cell lacks would make its row match a possible input that has another
+// outcome, or none.
+pub spec fn Table.is_widest(self, row: Row) -> Bool {
+  every at, field in @fields {
+    every choice in field.choices {
+      row.cells.get(at) is some(cell) and cell.accepts(choice) or any input: List<Text> {
+        @is_possible(input)
+          and input[at] == choice
+          and matches_apart_from(at, row.cells, input)
+          and @outcome_of(input) != row.outcome
+      }
+    }
+  }
+}
+
+pub spec fn matches_apart_from(free: Size, pattern: [Cell], input: [Text]) -> Bool {
+  pattern.size == input.size
+    and every at in 0..input.size { at == free or pattern[at].accepts(input[at]) }
+}
+
 // Whether the rows are grouped by outcome, in the order that the original first has those.
 pub spec fn Table.is_grouped_like(self, original: Table) -> Bool {
   every at, later in @rows {

@@ -146,3 +146,69 @@ proof fn decoding_keeps_the_groups(table: Table, encoded: Encoded, rules: [NewRu
   require every at, rule in rules { short.rows[at].outcome == rule.outcome }
   claim short.is_grouped_like(table)
 }
+
+// A cube's points are all in range, so with its witness, each of its choices is too.
+proof fn choices_are_in_range(fields: [Field], cube: cubes.Cube, witness: Point) {
+  require cube.has(witness)
+  require every point: Point {
+    if cube.has(point) { encoding.is_in_range(fields, point) }
+  }
+
+  claim cube.width() == fields.size and every at, field in fields {
+    every choice: Size {
+      if cube.allows(at, choice) { choice < field.choices.size }
+    }
+  }
+
+  prove every at, field in fields {
+    every choice: Size {
+      if cube.allows(at, choice) { choice < field.choices.size }
+    }
+  } by {
+    point =
+      range_list(0, witness.size).map(other => if other == at { choice } else { witness[other] })
+    prove cube.has(point)
+    prove point[at] == choice
+  }
+}
+
+proof fn decoding_keeps_it_widest(table: Table, encoded: Encoded, rule: NewRule, row: Row) {
+  require encoding.encodes(encoded, table), row.outcome == rule.outcome
+  require encoding.lists_the_same(table.fields, rule.needed.cube, row.cells)
+  require outcomes.is_widest(rule.needed.cube, rule.outcome, encoded.rules, encoded.impossible)
+  require rule.needed.cube.has(rule.needed.witness)
+  require every point: Point {
+    if rule.needed.cube.has(point) {
+      covers(encoded.impossible, point) or rules_give(encoded.rules, point, rule.outcome)
+    }
+  }
+
+  claim table.is_widest(row)
+
+  choices_are_in_range(table.fields, rule.needed.cube, rule.needed.witness)
+  prove every at, field in table.fields {
+    every point: Point {
+      if rule.needed.cube.has_apart_from(at, point)
+          and point[at] < field.choices.size
+          and not covers(encoded.impossible, point)
+          and not rules_give(encoded.rules, point, rule.outcome) {
+        any input: List<Text> {
+          table.is_possible(input)
+            and input[at] == field.choices[point[at]]
+            and tables.matches_apart_from(at, row.cells, input)
+            and table.outcome_of(input) != row.outcome
+        }
+      }
+    }
+  } by {
+    prove encoding.is_in_range(table.fields, point)
+    encoding.has_input(table.fields, point)
+    prove every input: List<Text> {
+      if spells(table.fields, point, input) {
+        table.is_possible(input)
+          and tables.matches_apart_from(at, row.cells, input)
+          and table.outcome_of(input) != row.outcome
+      }
+    }
+  }
+}
