@@ -285,10 +285,6 @@ pub spec fn are_widest(made: [Cube], cubes: [Cube], impossible: [Cube]) -> Bool 
 pub proof fn are_widest_either_way(made: [Cube], a: [Cube], b: [Cube], impossible: [Cube]) {
   require agree(a, b, impossible), are_widest(made, a, impossible)
   claim are_widest(made, b, impossible)
-
-  prove every point: Point {
-    covers(a + impossible, point) == covers(b + impossible, point)
-  }
 }
 
 pub proof fn has_a_point(cube: Cube) {
@@ -301,8 +297,6 @@ pub proof fn has_a_point(cube: Cube) {
 pub proof fn have_a_common_point(a: Cube, b: Cube) {
   require a.overlaps(b)
   claim any point: Point { a.has(point) and b.has(point) }
-
-  prove a.intersection(b).is_inhabited()
 
   has_a_point(a.intersection(b))
 }

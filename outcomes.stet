@@ -38,7 +38,6 @@ pub fn shrink_each(rules: [Rule], impossible: [Cube]) -> List<NewRule> {
       }
     }
 
-    invariant every done in shrunk { is_widest(done.needed.cube, done.outcome, rules, impossible) }
     invariant every left in rest {
       every point: Point {
         rules_give(rest, point, left.outcome) == rules_give(rules, point, left.outcome)
@@ -200,10 +199,6 @@ proof fn is_widest_for_its_outcome(
   require cube.is_widest(taken + impossible)
   require every point: Point { covers(taken, point) == rules_give(rules, point, outcome) }
   claim is_widest(cube, outcome, rules, impossible)
-
-  prove every point: Point {
-    covers(taken + impossible, point) == (covers(taken, point) or covers(impossible, point))
-  }
 }
 
 pub spec fn rules_give(rules: [Rule], point: [Size], outcome: Str) -> Bool {

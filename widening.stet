@@ -20,7 +20,6 @@ pub fn widen_all(cubes: [Cube], impossible: [Cube]) -> List<Cube> {
   allowed = cubes + impossible
   var widened = List<Cube>(), waiting = cubes.reversed()
   while waiting.pop() is some(cube) {
-    invariant widened.size + waiting.size <= cubes.size
     invariant every left in waiting { left.is_inhabited() }
     invariant every done in widened { done.is_widest(allowed) }
     invariant keep_width(widened, cubes) and keep_width(waiting, cubes)
@@ -52,8 +51,6 @@ fn widen(cube: Cube, allowed: [Cube], others: [Cube]) -> Cube {
   var targets = others.filter(other => reach.contains(other))
   targets.sort_by(other => other.count_fields_outside(cube))
   for target in targets {
-    invariant wide.includes(cube) and reach.includes(wide) and is_within(wide, allowed)
-    invariant are_outside(gaps, room)
     invariant every point: Point {
       if reach.has(point) { covers(room, point) == covers(allowed, point) }
     }
@@ -90,7 +87,8 @@ fn fill(cube: Cube, reach: Cube, room: [Cube], edit gaps: List<Cube>) -> Cube {
   var wide = cube
   for field in 0..reach.width() {
     invariant wide.includes(cube) and reach.includes(wide) and is_within(wide, room)
-    invariant are_outside(gaps, room)
+
+    // One pass is enough, since a choice that had no room has none once the cube is wider.
     invariant every done in 0..field {
       every n: Size {
         if reach.allows(done, n) and wide.could_take(done, n, room) { wide.allows(done, n) }
@@ -100,12 +98,6 @@ fn fill(cube: Cube, reach: Cube, room: [Cube], edit gaps: List<Cube>) -> Cube {
     choices = reach.choices(field).list()
     for at, choice in choices {
       invariant wide.includes(cube) and reach.includes(wide) and is_within(wide, room)
-      invariant are_outside(gaps, room)
-      invariant every done in 0..field {
-        every n: Size {
-          if reach.allows(done, n) and wide.could_take(done, n, room) { wide.allows(done, n) }
-        }
-      }
 
       invariant every n in choices[..at] {
         if wide.could_take(field, n, room) { wide.allows(field, n) }

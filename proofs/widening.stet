@@ -32,15 +32,6 @@ proof fn stays_widest(cube: Cube, wide: Cube, reach: Cube, room: [Cube], allowed
   }
 
   claim wide.is_widest(allowed)
-
-  narrower_could_take_more(wide, cube, allowed)
-  prove every field in 0..reach.width() {
-    every choice: Size {
-      if wide.could_take(field, choice, allowed) {
-        reach.allows(field, choice) and wide.could_take(field, choice, room)
-      }
-    }
-  }
 }
 
 proof fn some_cube_offers(cube: Cube, field: Size, choice: Size, allowed: [Cube]) {
