@@ -4,6 +4,8 @@
 - **Does the order of the rows matter?** The spec refuses contradictory rows, so it's taken not to: there's no "first match wins". A table that relies on its order is refused.
 - **Do two rows contradict each other if they disagree only on impossible inputs?** Taken as no, since those inputs never occur. The shorter table may overlap there too.
 - **Which rows are "behind" a new row?** Taken as every original row that shares a possible input with it. So one original row can be behind several new ones.
+- **Should a call give up after some amount of work?** The spec sets no limit, so there's none, and a small table with many interlocking impossible combinations can take minutes or more (see the README's times). The alternative is a budget that the caller passes, with a failure when it runs out.
+- **Should `cells` have an escape for `*` and `|`?** It has none, so it reads `*` as anything even if the field has a choice `*`, and such a choice has to be written as `:one_of`. An escape would let every printed cell be read back, but would change how some texts are read today.
 
 ## Rules that must always hold
 1. Every possible input keeps its outcome.

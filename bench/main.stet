@@ -53,6 +53,39 @@ fn sparse(edit rng: Rng, width: Size, row_count: Size, conditions: Size) -> Tabl
   }
 }
 
+// A row for each yes-or-no field, which gives the outcome if that one is set.
+fn any_flag(width: Size) -> Table {
+  rows = List.filled_by(width, flag => Row {
+    cells: List.filled_by(width, at => if at == flag { Cell.one_of(["1"]) } else { Cell.anything }),
+    outcome: "review",
+  })
+
+  Table { fields: numbered_fields(List.filled(width, Size(2))), rows }
+}
+
+// It's impossible for a field to be less than the one before it. One row is for a first field
+// that's high, and one for a last field that's low.
+fn rising(width: Size) -> Table {
+  fields = numbered_fields(List.filled(width, Size(2 * width)))
+  choices = fields[0].choices
+  var impossible = List<List<Cell>>()
+  for at in 1..width {
+    for n in 1..choices.size {
+      var pattern = List.filled(width, Cell.anything)
+      pattern[at - 1] = :one_of([choices[n]])
+      pattern[at] = :one_of(copy choices[..n])
+      impossible.push(pattern)
+    }
+  }
+
+  others = List.filled(width - 1, Cell.anything)
+  rows: List<Row> = [
+    Row { cells: [Cell.one_of(copy choices[width..])] + others, outcome: "high" },
+    Row { cells: others + [Cell.one_of(copy choices[..width])], outcome: "low" },
+  ]
+  Table { fields, rows, impossible }
+}
+
 fn time(label: Str, table: Table) {
   start = Clock.monotonic()
   shrunk = shrinker.shrink(table)
@@ -76,4 +109,7 @@ fn main() {
   time("40 fields", sparse(edit rng, 40, 300, 5))
   time("40 fields", sparse(edit rng, 40, 300, 3))
   time("exceptions", spelled_out([100, 100], _ => Int(rng.below(20) == 0)))
+  time("100 flags", any_flag(100))
+  time("10 rising fields", rising(10))
+  time("12 rising fields", rising(12))
 }
