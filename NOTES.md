@@ -1,29 +1,33 @@
 # Notes
 
 ## Open questions
-- **Does the order of the rows matter?** The spec refuses contradictory rows, so it's taken not to: there's no "first match wins". A table that relies on its order is refused.
-- **Do two rows contradict each other if they disagree only on impossible inputs?** Taken as no, since those inputs never occur. The shorter table may overlap there too.
-- **Which rows are "behind" a new row?** Taken as every original row that shares a possible input with it. So one original row can be behind several new ones.
-- **Should a call give up after some amount of work?** The spec sets no limit, so there's none, and a small table with many interlocking impossible combinations can take minutes or more (see the README's times). The alternative is a budget that the caller passes, with a failure when it runs out.
-- **Should `cells` have an escape for `*` and `|`?** It has none, so it reads `*` as anything even if the field has a choice `*`, and such a choice has to be written as `:one_of`. An escape would let every printed cell be read back, but would change how some texts are read today.
+- **Is it enough that old programs build unless they take a `Table` or a `Shrunk` apart in full?** The mark and the list of rows that never apply are new fields, with defaults, so code that builds or reads those records is unaffected. But Stet refuses a pattern such as `Shrunk { table, sources, examples } = …` once its record gains a field, until it ends in `..`. A result can't list more without a new field, so this is taken as acceptable.
 
 ## Rules that must always hold
-1. Every possible input keeps its outcome.
+In an ordered table, a possible input is *decided* by the first row that matches it. In a plain table, it's decided by every row that matches it.
+
+1. Every possible input keeps its outcome, when each table is read in its own way.
 2. A possible input that had no outcome still has none.
-3. The result never has more rows than the original.
-4. No row can be removed from the result without some possible input losing its outcome.
-5. Contradictory rows are refused, with a possible input that really gets both outcomes. A well-formed table without a contradiction is never refused.
-6. Each new row names exactly the original rows that are behind it.
-7. The result has no flaw and no contradiction, so it can be checked or shrunk again.
+3. The result never has more rows than the original. An ordered result of a plain table has no more than its plain result.
+4. No row can be removed from the result without changing what some possible input gets. Each row's example is such an input, which it decides.
+5. Contradictory rows of a plain table are refused, with a possible input that really gets both outcomes, even if an ordered result is asked for. The rows of an ordered table never contradict each other. A well-formed table without a contradiction is never refused.
+6. Behind a new row are exactly the original rows that decide some input that it decides, in ascending order. So one original row can be behind several new ones.
+7. The result has no flaw and no contradiction, so it can be checked or shrunk again. It's ordered if the original was, or if that was asked for, and is otherwise plain.
 8. No cell of a new row could take another choice without changing what some possible input gets.
+9. Every result lists exactly the original rows that decide no possible input, in ascending order.
 
 ## Other rules
+- The order of a plain table's rows means nothing.
+- Rows that disagree only on impossible inputs don't contradict each other. The shorter table may overlap there too.
+- A call has no work budget, and never gives up.
+- `cells` has no escape, so it reads `*` as anything even if the field has a choice `*`.
 - Names, choices and outcomes are compared exactly, with no trimming or folding of case. The empty text is an outcome like any other.
 - Two fields may have the same name, since cells go by position. A cell may list a choice twice.
-- A row that matches no possible input is dropped, and is behind no new row.
-- Since a new row is as wide as it can be, a cell may list a choice that's impossible with the rest of its row.
+- A row that decides no possible input is behind no new row. A flaw in it is still refused.
+- Since a new row is as wide as it can be, a cell may list a choice that's impossible with the rest of its row, or that an earlier row of an ordered result always takes.
 - A cell that has all of its field's choices comes back as `:anything`. Others list theirs in the field's order.
-- New rows are grouped by outcome, in the order that the outcomes first appear, and then sorted by the positions of their choices.
+- The rows of a plain result are grouped by outcome, in the order that the outcomes first appear, and then sorted by the positions of their choices.
+- The rows of an ordered result may be in any order, even if the original was already as short as it could be.
 - The same table always gives the same result, but reordering its rows may give another.
 - A flaw is reported before any contradiction. The contradiction that's reported is that of the first row to contradict an earlier one, with the first row that it contradicts.
 - A table may have no rows, or no fields. With no fields it has one input, the empty list.
