@@ -6,6 +6,7 @@ must only panic explicitly
 
 part proofs/shrinker
 
+import bitset { BitSet }
 import ./contradictions
 import ./encoding
 import ./flaws
@@ -67,6 +68,8 @@ pub data Shrunk {
   sources: List<List<Size>>,
   // For each new row, a possible input that no other new row matches.
   examples: List<List<Text>>,
+  // The positions of the original rows that decide no possible input, in ascending order.
+  never_applying: List<Size> = [],
 }
 
 // Returns a table that treats every possible input the same, and has no row to spare.
@@ -112,10 +115,12 @@ pub fn shrink(table: Table) -> Shrunk fails Flaw | Contradiction uses nothing {
     outcome: rule.outcome,
   })
 
+  sources = rules.map(rule => outcomes.sources_of(rule.needed.cube, encoded))
   shrunk = Shrunk {
     table: Table { fields: table.fields, rows, impossible: table.impossible },
-    sources: rules.map(rule => outcomes.sources_of(rule.needed.cube, encoded)),
+    sources,
     examples: rules.map(rule => encoding.input_of(table.fields, rule.needed.witness)),
+    never_applying: rows_behind_none(sources, table.rows.size),
   }
 
   proof decoding_keeps_the_rules(table, encoded, rules, shrunk)
@@ -125,6 +130,21 @@ pub fn shrink(table: Table) -> Shrunk fails Flaw | Contradiction uses nothing {
   }
 
   shrunk
+}
+
+// An input that an original row decides is decided by some new row too, so the rows that never
+// apply are those that are behind none.
+fn rows_behind_none(sources: [List<Size>], row_count: Size) -> List<Size> {
+  var behind = BitSet.new(), left = List<Size>()
+  for positions in sources {
+    for at in positions { behind.add(at) }
+  }
+
+  for at in 0..row_count {
+    if not behind.has(at) { left.push(at) }
+  }
+
+  left
 }
 
 // Whether each row is the only one to match its example, which would lose its outcome without it.

@@ -23,6 +23,10 @@ fn expect_rules_hold(table: Table) {
   expect shrunk.sources
     == rows.map(row => rows_matching(table.rows, inputs.filter(input => fits(row.cells, input))))
 
+  applying = rows_matching(table.rows, inputs)
+  expect shrunk.never_applying
+    == List.filled_by(table.rows.size, at => Size(at)).filter(at => not applying.has(at))
+
   shrinker.check(shrunk.table)
   for row in rows { expect_tidy(row, table.fields) }
   expect rows.map(row => place_in_order(table, row)).is_sorted()
@@ -69,6 +73,11 @@ test "an original row is behind each new row that it shares a possible input wit
   shrunk = shrink(table_of([3, 2], rows, ["2 0"]))
   expect spell(shrunk.table.rows) == ["0 * = yes", "* 0 = yes", "1 1 = no"]
   expect shrunk.sources == [[0, 1], [0, 1, 2], [3]]
+}
+
+test "a row never applies if all that it matches is impossible, but a repeated row does apply" {
+  rows: List<Text> = ["2 0 = no", "0 * = yes", "0 * = yes", "1|2 0 = no", "2 * = yes"]
+  expect shrink(table_of([3, 2], rows, ["2 *"])).never_applying == [0, 4]
 }
 
 test "specific cases merge into general rows" {
