@@ -7,7 +7,7 @@ import ./tables { Cell, Field, Table, is_tidy, matches, suits }
 pub data Rule { cube: Cube, outcome: Text }
 
 // A table's rows and impossible combinations as cubes, in the same order.
-pub data Encoded { rules: List<Rule>, impossible: List<Cube> }
+pub data Encoded { rules: List<Rule>, impossible: List<Cube>, is_ordered: Bool }
 
 // The position of each of a field's choices, of which there may be too many to search the list.
 type Index = Map<Text, Size>
@@ -23,6 +23,7 @@ pub fn encode(table: Table) -> Encoded {
       outcome: row.outcome,
     }),
     impossible: table.impossible.map(pattern => cube_of(table.fields, indexes, pattern)),
+    is_ordered: table.is_ordered,
   }
 }
 
@@ -151,6 +152,7 @@ pub spec fn lists_the_same(fields: [Field], cube: Cube, pattern: [Cell]) -> Bool
 
 pub spec fn encodes(encoded: Encoded, table: Table) -> Bool {
   encoded.rules.size == table.rows.size
+    and encoded.is_ordered == table.is_ordered
     and have_width(encoded.impossible, table.fields.size)
     and (every point: Point {
       if covers(encoded.impossible, point) { is_in_range(table.fields, point) }
@@ -173,7 +175,7 @@ pub spec fn encodes(encoded: Encoded, table: Table) -> Bool {
 }
 
 pub spec fn Encoded.is_consistent(self) -> Bool {
-  every second, later in @rules {
+  @is_ordered or every second, later in @rules {
     every first in 0..second {
       @rules[first].outcome == later.outcome or every point: Point {
         if @rules[first].cube.has(point) and later.cube.has(point) { covers(@impossible, point) }

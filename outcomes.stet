@@ -2,7 +2,7 @@
 
 import ./cubes { Cube, Point, covers, have_width }
 import ./encoding { Encoded, Rule }
-import ./gaps { shared_point }
+import ./gaps { near, shared_point }
 import ./minimizing { minimize }
 import ./pruning { Needed, cubes_of }
 
@@ -131,18 +131,20 @@ fn add_outcome(edit rules: List<NewRule>, kept: [Needed], outcome: Str) {
   for needed in kept { rules.push(NewRule { needed, outcome }) }
 }
 
-// Returns the positions of the original rows that share a possible point with the cube.
-pub fn sources_of(cube: Cube, original: Encoded) -> List<Size> {
+// Returns the positions of the original rows that decide a point of the cube that isn't taken.
+pub fn sources_of(cube: Cube, taken: [Cube], original: Encoded) -> List<Size> {
   claim every at in result { at < original.rules.size }
   claim every at, rule in original.rules {
-    result.has(at) == share_a_point(cube, rule.cube, original.impossible)
+    if not original.is_ordered { result.has(at) == share_a_point(cube, rule.cube, taken) }
   }
 
   claim every at in 1..result.size { result[at - 1] < result[at] }
 
-  var sources = List<Size>()
+  var sources = List<Size>(), settled = near(cube, taken)
   for at, rule in original.rules {
-    if shared_point(cube, rule.cube, original.impossible) is not none { sources.push(at) }
+    if shared_point(cube, rule.cube, settled) is none { continue }
+    sources.push(at)
+    if original.is_ordered { settled.push(rule.cube) }
   }
 
   sources

@@ -10,6 +10,8 @@ import bitset { BitSet }
 import ./contradictions
 import ./encoding
 import ./flaws
+import ./ordered/mismatches { taken_before }
+import ./ordered/pruning { find_witness, prune }
 import ./outcomes
 import ./tables
 
@@ -49,7 +51,7 @@ fn encode_checked(table: Table) -> encoding.Encoded {
 
   flaws.check(table)
   encoded = encoding.encode(table)
-  contradictions.check(table, encoded)
+  if not table.is_ordered { contradictions.check(table, encoded) }
   prove every input: List<Text> {
     if table.is_possible(input) {
       any point: List<Size> { encoding.spells(table.fields, point, input) }
@@ -64,15 +66,17 @@ fn encode_checked(table: Table) -> encoding.Encoded {
 pub data Shrunk {
   // The shorter table, with the same fields and impossible combinations as the original.
   table: Table,
-  // For each new row, the positions of the original rows that share a possible input with it.
+  // For each new row, the positions of the original rows that decide an input that it decides.
   sources: List<List<Size>>,
-  // For each new row, a possible input that no other new row matches.
+  // For each new row, a possible input that it decides, and that would get another outcome or none
+  // without it.
   examples: List<List<Text>>,
   // The positions of the original rows that decide no possible input, in ascending order.
   never_applying: List<Size> = [],
 }
 
-// Returns a table that treats every possible input the same, and has no row to spare.
+// Returns a table that treats every possible input the same, and has no row to spare. It's
+// ordered if the original is.
 // It can't reach the clock or a source of chance, so the same table always gives the same result.
 pub fn shrink(table: Table) -> Shrunk fails Flaw | Contradiction uses nothing {
   claim succeeds == (table.is_well_formed() and table.is_consistent())
@@ -97,15 +101,17 @@ pub fn shrink(table: Table) -> Shrunk fails Flaw | Contradiction uses nothing {
   }
 
   claim if succeeds { result.table.rows.size <= table.rows.size }
-  claim if succeeds { result.has_no_spare_row() }
-  claim if succeeds {
+  claim if succeeds and not table.is_ordered { result.has_no_spare_row() }
+  claim if succeeds and not table.is_ordered {
     every row in result.table.rows { table.is_widest(row) }
   }
 
-  claim if succeeds { result.has_sources_in(table) }
-  claim if succeeds { result.table.is_grouped_like(table) }
+  claim if succeeds and not table.is_ordered { result.has_sources_in(table) }
+  claim if succeeds and not table.is_ordered { result.table.is_grouped_like(table) }
   claim terminates
   claim never panics except ["deep recursion"]
+
+  if table.is_ordered { return shrink_ordered(table) }
 
   encoded = encode_checked(table)
   rules = outcomes.shrink_each(encoded.rules, encoded.impossible)
@@ -115,7 +121,7 @@ pub fn shrink(table: Table) -> Shrunk fails Flaw | Contradiction uses nothing {
     outcome: rule.outcome,
   })
 
-  sources = rules.map(rule => outcomes.sources_of(rule.needed.cube, encoded))
+  sources = rules.map(rule => outcomes.sources_of(rule.needed.cube, encoded.impossible, encoded))
   shrunk = Shrunk {
     table: Table { fields: table.fields, rows, impossible: table.impossible },
     sources,
@@ -130,6 +136,30 @@ pub fn shrink(table: Table) -> Shrunk fails Flaw | Contradiction uses nothing {
   }
 
   shrunk
+}
+
+fn shrink_ordered(table: Table) -> Shrunk fails Flaw | Contradiction uses nothing {
+  encoded = encode_checked(table)
+  rules = prune(encoded.rules, encoded.impossible)
+  rows = rules.map(rule => Row {
+    cells: encoding.pattern_of(table.fields, rule.cube),
+    outcome: rule.outcome,
+  })
+
+  sources = List.filled_by(rules.size, at => {
+    outcomes.sources_of(rules[at].cube, taken_before(at, rules, encoded.impossible), encoded)
+  })
+
+  examples = List.filled_by(rules.size, at => {
+    encoding.input_of(table.fields, find_witness(at, rules, encoded.impossible) else never)
+  })
+
+  Shrunk {
+    table: Table { fields: table.fields, rows, impossible: table.impossible, is_ordered: true },
+    sources,
+    examples,
+    never_applying: rows_behind_none(sources, table.rows.size),
+  }
 }
 
 // An input that an original row decides is decided by some new row too, so the rows that never

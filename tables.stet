@@ -9,9 +9,15 @@ pub type Cell = anything | one_of(List<Text>)
 // A row has one cell for each field, and matches an input if all of its cells accept it.
 pub data Row { cells: List<Cell>, outcome: Text }
 
-// The order of the rows means nothing. Each item of `impossible` has one cell for each field, and
-// matches inputs that can never occur.
-pub data Table { fields: List<Field>, rows: List<Row>, impossible: List<List<Cell>> = [] }
+pub data Table {
+  fields: List<Field>,
+  rows: List<Row>,
+  // Each of these has one cell for each field, and matches inputs that can never occur.
+  impossible: List<List<Cell>> = [],
+  // In an ordered table, the first row that matches a possible input decides it. In a plain one,
+  // every row that matches does, so they have to agree and their order means nothing.
+  is_ordered: Bool = false,
+}
 
 // Reads a cell as a spreadsheet would spell it: "*" is anything, and "eu|uk" is either choice.
 // Nothing is trimmed. For a choice that is "*" or has a "|" in it, write `:one_of` yourself.
@@ -143,7 +149,7 @@ pub spec fn Table.are_compatible(self, a: Row, b: Row) -> Bool {
 
 // Whether no possible input has two outcomes.
 pub spec fn Table.is_consistent(self) -> Bool {
-  every input: List<Text> {
+  @is_ordered or every input: List<Text> {
     every a in @rows {
       every b in @rows {
         if @overlap_at(a, b, input) { a.outcome == b.outcome }

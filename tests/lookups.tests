@@ -12,7 +12,7 @@ fn expect_refused(table: Table, input: [Text]) {
 
 // The rows may contradict each other, and then the first one that matches decides.
 test "each input is looked up as the model says" (seed: Int) {
-  table = random_table(seed, 8, each(Shape.all))
+  table = Table { ..random_table(seed, 8, each(Shape.all)), is_ordered: each(false, true) }
   possible = Set.of(possible_inputs(table))
   for input in all_inputs(table.fields) {
     if not possible.has(input) {

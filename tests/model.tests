@@ -67,3 +67,23 @@ pub fn place_in_order(table: Table, row: Row) -> (Size, List<List<Size>>) {
 
   (first, lists)
 }
+
+// The positions of the rows that decide a possible input.
+pub fn deciders(table: Table, input: [Text]) -> List<Size> {
+  matching = rows_matching(table.rows, [copy input])
+  if table.is_ordered { copy matching.first_items(1) } else { matching }
+}
+
+// What a possible input gets from rows that are read in order.
+pub fn first_outcome(rows: [Row], input: [Text]) -> Text? {
+  rows.first_where(row => fits(row.cells, input))?.outcome
+}
+
+pub fn expect_tidy(row: Row, fields: [Field]) {
+  for at, cell in row.cells {
+    :one_of(listed) = cell else continue
+    positions = listed.map(choice => fields[at].choices.find(choice) else panic("unknown choice"))
+    expect 0 < positions.size < fields[at].choices.size
+    expect every next in 1..positions.size { positions[next - 1] < positions[next] }
+  }
+}

@@ -26,6 +26,8 @@ pub fn table_of(sizes: [Size], rows: [Text], impossible: [Text] = []) -> Table {
   }
 }
 
+pub fn as_ordered(table: Table) -> Table { Table { ..table, is_ordered: true } }
+
 // `wideness` is the chance that a cell isn't just one choice.
 pub fn random_pattern(edit rng: Rng, fields: [Field], wideness: F64) -> List<Cell> {
   fields.map(field => {

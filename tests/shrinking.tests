@@ -1,5 +1,5 @@
 import shrinker { Contradiction, Field, Flaw, Row, Table, shrink }
-import ./model { fits, outcomes, place_in_order, possible_inputs, rows_matching }
+import ./model { expect_tidy, fits, outcomes, place_in_order, possible_inputs, rows_matching }
 import ./samples { Shape, consistent_table, noisy_table, spell, spelled_out, table_of }
 
 fn expect_rules_hold(table: Table) {
@@ -7,6 +7,7 @@ fn expect_rules_hold(table: Table) {
   rows = shrunk.table.rows
   inputs = possible_inputs(table)
   expect shrunk.table.fields == table.fields and shrunk.table.impossible == table.impossible
+  expect not shrunk.table.is_ordered
   expect rows.size <= table.rows.size
   for input in inputs {
     wanted = outcomes(table.rows, input)
@@ -30,15 +31,6 @@ fn expect_rules_hold(table: Table) {
   shrinker.check(shrunk.table)
   for row in rows { expect_tidy(row, table.fields) }
   expect rows.map(row => place_in_order(table, row)).is_sorted()
-}
-
-fn expect_tidy(row: Row, fields: [Field]) {
-  for at, cell in row.cells {
-    :one_of(listed) = cell else continue
-    positions = listed.map(choice => fields[at].choices.find(choice) else panic("unknown choice"))
-    expect 0 < positions.size < fields[at].choices.size
-    expect every next in 1..positions.size { positions[next - 1] < positions[next] }
-  }
 }
 
 test "the rules hold for tables whose rows overlap" (seed: Int) {

@@ -1,0 +1,71 @@
+// Ordered results, compared with the model on drawn tables.
+
+import shrinker { Shrunk, Table, check, shrink }
+import ./model { deciders, expect_tidy, first_outcome, possible_inputs }
+import ./samples { Shape, as_ordered, noisy_table, random_table, spell, table_of }
+
+fn expect_rules_hold(table: Table, shrunk: Shrunk) {
+  rows = shrunk.table.rows
+  inputs = possible_inputs(table)
+  expect shrunk.table == Table { ..table, rows, is_ordered: true }
+  expect rows.size <= table.rows.size
+  check(shrunk.table)
+  for row in rows { expect_tidy(row, table.fields) }
+  for input in inputs {
+    expect first_outcome(rows, input) == first_outcome(table.rows, input)
+    expect shrunk.table.outcome_of(input) == first_outcome(table.rows, input)
+  }
+
+  expect shrunk.examples.size == rows.size
+  for at, example in shrunk.examples {
+    expect inputs.has(example) and deciders(shrunk.table, example) == [at]
+    expect first_outcome(rows[..at] + rows[at + 1..], example) != rows[at].outcome
+  }
+
+  expect_sources(table, shrunk, inputs)
+}
+
+fn expect_sources(table: Table, shrunk: Shrunk, inputs: [List<Text>]) {
+  var behind = shrunk.table.rows.map(_ => Set<Size>())
+  var idle = List.filled_by(table.rows.size, at => Size(at))
+  for input in inputs {
+    originals = deciders(table, input)
+    for at in deciders(shrunk.table, input) { behind[at].extend(originals) }
+    idle.retain(at => not originals.has(at))
+  }
+
+  expect shrunk.sources == behind.map(positions => positions.keys().sorted())
+  expect shrunk.never_applying == idle
+}
+
+test "the rules hold for ordered tables whose rows overlap" (seed: Int) {
+  table = as_ordered(random_table(seed, 16, each(Shape.all)))
+  expect_rules_hold(table, shrink(table))
+}
+
+test "the rules hold for ordered tables that spell out each input" (seed: Int) {
+  table = as_ordered(noisy_table(seed, [2, 3, 4, 2]))
+  expect_rules_hold(table, shrink(table))
+}
+
+test "an ordered result can be shrunk again" (seed: Int) {
+  once = shrink(as_ordered(random_table(seed, 16, :small))).table
+  expect_rules_hold(once, shrink(once))
+  expect shrink(once).never_applying.is_empty()
+}
+
+test "a row that several earlier ones hide between them never applies" {
+  table = as_ordered(table_of([3, 2], ["0 * = a", "1 0 = b", "0|1 * = c", "* * = d"], ["1 1"]))
+  expect shrink(table).never_applying == [2]
+}
+
+test "an ordered table with no fields has one input, which its first row decides" {
+  shrunk = shrink(as_ordered(table_of([], ["= yes", "= no", "= yes"])))
+  expect spell(shrunk.table.rows) == [" = yes"]
+  expect shrunk.sources == [[0]] and shrunk.never_applying == [1, 2]
+}
+
+test "no row applies if no input is possible" {
+  shrunk = shrink(as_ordered(table_of([2], ["0 = yes", "* = no"], ["*"])))
+  expect shrunk.table.rows.is_empty() and shrunk.never_applying == [0, 1]
+}
