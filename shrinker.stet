@@ -10,8 +10,9 @@ import bitset { BitSet }
 import ./contradictions
 import ./encoding
 import ./flaws
+import ./ordered/minimizing { minimize_in_order }
 import ./ordered/mismatches { taken_before }
-import ./ordered/pruning { find_witness, prune }
+import ./ordered/pruning { find_witness }
 import ./outcomes
 import ./tables
 
@@ -140,7 +141,7 @@ pub fn shrink(table: Table) -> Shrunk fails Flaw | Contradiction uses nothing {
 
 fn shrink_ordered(table: Table) -> Shrunk fails Flaw | Contradiction uses nothing {
   encoded = encode_checked(table)
-  rules = prune(encoded.rules, encoded.impossible)
+  rules = minimize_in_order(encoded.rules, encoded.impossible)
   rows = rules.map(rule => Row {
     cells: encoding.pattern_of(table.fields, rule.cube),
     outcome: rule.outcome,

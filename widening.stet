@@ -134,7 +134,7 @@ fn has_room(cube: Cube, room: [Cube], edit gaps: List<Cube>) -> Bool {
 }
 
 // Adds every choice that the cube could take on if it took no other. It can't grow beyond that.
-fn reach_of(cube: Cube, allowed: [Cube]) -> Cube {
+pub fn reach_of(cube: Cube, allowed: [Cube]) -> Cube {
   proved require have_width(allowed, cube.width()) and cube.is_inhabited()
   claim result.includes(cube)
   claim every field in 0..cube.width() {

@@ -1,7 +1,7 @@
 // Ordered results, compared with the model on drawn tables.
 
 import shrinker { Shrunk, Table, check, shrink }
-import ./model { deciders, expect_tidy, first_outcome, possible_inputs }
+import ./model { deciders, expect_tidy, first_outcome, fits, possible_inputs }
 import ./samples { Shape, as_ordered, noisy_table, random_table, spell, table_of }
 
 fn expect_rules_hold(table: Table, shrunk: Shrunk) {
@@ -23,6 +23,26 @@ fn expect_rules_hold(table: Table, shrunk: Shrunk) {
   }
 
   expect_sources(table, shrunk, inputs)
+  expect_no_cell_could_grow(shrunk.table, inputs)
+}
+
+fn expect_no_cell_could_grow(table: Table, inputs: [List<Text>]) {
+  for at, row in table.rows {
+    // These are the inputs that would change their outcome if the row matched them.
+    at_risk = inputs.filter(input => {
+      first_outcome(table.rows[..at], input) is none
+        and first_outcome(table.rows, input) != row.outcome
+    })
+
+    for field, cell in row.cells {
+      :one_of(listed) = cell else continue
+      for extra in table.fields[field].choices.filter(choice => not listed.has(choice)) {
+        var wider = copy row.cells
+        wider[field] = :one_of(listed + [extra])
+        expect at_risk.any(input => fits(wider, input))
+      }
+    }
+  }
 }
 
 fn expect_sources(table: Table, shrunk: Shrunk, inputs: [List<Text>]) {

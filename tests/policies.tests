@@ -1,6 +1,6 @@
 // Worked examples of policies that put their exceptions first.
 
-import shrinker { Contradiction, Field, Flaw, Table, check, shrink }
+import shrinker { Contradiction, Field, Flaw, Shrunk, Table, check, shrink }
 import ./samples { as_ordered, spell, table_of }
 
 fn shipping(rows: [Text], impossible: [Text] = []) -> Table {
@@ -9,6 +9,11 @@ fn shipping(rows: [Text], impossible: [Text] = []) -> Table {
     Field { name: "speed", choices: ["normal", "express"] },
   ]
   Table { ..table_of([], rows, impossible), fields }
+}
+
+fn with_sources(shrunk: Shrunk) -> List<Text> {
+  rows = spell(shrunk.table.rows)
+  List.filled_by(rows.size, at => "{rows[at]} from {shrunk.sources[at]}")
 }
 
 const overlapping: List<Text> = [
@@ -22,7 +27,14 @@ test "the first row that matches decides an input of an ordered table" {
   table = as_ordered(shipping(overlapping))
   expect check(table) succeeds
   expect table.outcome_of(["pro", "express"]) == "waive"
-  expect shrink(table).never_applying == [1]
+}
+
+test "rows are merged past one that never applies" {
+  shrunk = shrink(as_ordered(shipping(overlapping)))
+  expect shrunk.never_applying == [1]
+  described = with_sources(shrunk)
+  expect described == ["plus|pro * = waive from [0, 2]", "* * = charge from [3]"]
+    or described == ["free * = charge from [3]", "* * = waive from [0, 2]"]
 }
 
 test "the same rows contradict each other in a plain table" {
