@@ -139,9 +139,11 @@ pub fn shrink(table: Table) -> Shrunk fails Flaw | Contradiction uses nothing {
   shrunk
 }
 
-fn shrink_ordered(table: Table) -> Shrunk fails Flaw | Contradiction uses nothing {
+// Does the same, but returns an ordered table even for a plain one, which is still refused if it
+// has a contradiction.
+pub fn shrink_ordered(table: Table) -> Shrunk fails Flaw | Contradiction uses nothing {
   encoded = encode_checked(table)
-  rules = minimize_in_order(encoded.rules, encoded.impossible)
+  rules = minimize_in_order(starting_rules(encoded), encoded.impossible)
   rows = rules.map(rule => Row {
     cells: encoding.pattern_of(table.fields, rule.cube),
     outcome: rule.outcome,
@@ -161,6 +163,14 @@ fn shrink_ordered(table: Table) -> Shrunk fails Flaw | Contradiction uses nothin
     examples,
     never_applying: rows_behind_none(sources, table.rows.size),
   }
+}
+
+// A plain result means the same when it's read in order, and a search that starts from it can't end
+// up with more rows.
+fn starting_rules(encoded: encoding.Encoded) -> List<encoding.Rule> {
+  if encoded.is_ordered { return encoded.rules }
+  outcomes.shrink_each(encoded.rules, encoded.impossible)
+    .map(rule => encoding.Rule { cube: rule.needed.cube, outcome: rule.outcome })
 }
 
 // An input that an original row decides is decided by some new row too, so the rows that never

@@ -1,8 +1,8 @@
 // Ordered results, compared with the model on drawn tables.
 
-import shrinker { Shrunk, Table, check, shrink }
+import shrinker { Shrunk, Table, check, shrink, shrink_ordered }
 import ./model { deciders, expect_tidy, first_outcome, fits, possible_inputs }
-import ./samples { Shape, as_ordered, noisy_table, random_table, spell, table_of }
+import ./samples { Shape, as_ordered, consistent_table, noisy_table, random_table, spell, table_of }
 
 fn expect_rules_hold(table: Table, shrunk: Shrunk) {
   rows = shrunk.table.rows
@@ -66,6 +66,25 @@ test "the rules hold for ordered tables whose rows overlap" (seed: Int) {
 test "the rules hold for ordered tables that spell out each input" (seed: Int) {
   table = as_ordered(noisy_table(seed, [2, 3, 4, 2]))
   expect_rules_hold(table, shrink(table))
+}
+
+fn expect_rules_hold_for_plain(table: Table) {
+  shrunk = shrink_ordered(table)
+  expect_rules_hold(table, shrunk)
+  expect shrunk.table.rows.size <= shrink(table).table.rows.size
+}
+
+test "the rules hold for the ordered results of plain tables whose rows overlap" (seed: Int) {
+  expect_rules_hold_for_plain(consistent_table(seed, 16, each(Shape.all)))
+}
+
+test "the rules hold for the ordered results of plain tables that are spelled out" (seed: Int) {
+  expect_rules_hold_for_plain(noisy_table(seed, [2, 3, 4, 2]))
+}
+
+test "both calls give an ordered table the same result" (seed: Int) {
+  table = as_ordered(random_table(seed, 16, :small))
+  expect shrink_ordered(table) == shrink(table)
 }
 
 test "an ordered result can be shrunk again" (seed: Int) {

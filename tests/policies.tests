@@ -1,6 +1,7 @@
 // Worked examples of policies that put their exceptions first.
 
-import shrinker { Contradiction, Field, Flaw, Shrunk, Table, check, shrink }
+import shrinker { Contradiction, Field, Flaw, Shrunk, Table, check, shrink, shrink_ordered }
+import ./model { fits }
 import ./samples { as_ordered, spell, table_of }
 
 fn shipping(rows: [Text], impossible: [Text] = []) -> Table {
@@ -14,6 +15,21 @@ fn shipping(rows: [Text], impossible: [Text] = []) -> Table {
 fn with_sources(shrunk: Shrunk) -> List<Text> {
   rows = spell(shrunk.table.rows)
   List.filled_by(rows.size, at => "{rows[at]} from {shrunk.sources[at]}")
+}
+
+const exported: List<Text> = [
+  "free normal = waive",
+  "free express = charge",
+  "plus normal = waive",
+  "plus express = waive",
+  "pro normal = waive",
+  "pro express = waive",
+]
+
+test "no row matches an input that had no outcome, not even the last" {
+  rows = shrink_ordered(shipping(exported[..5])).table.rows
+  expect rows.size == 3
+  expect not rows.any(row => fits(row.cells, ["pro", "express"]))
 }
 
 const overlapping: List<Text> = [
@@ -41,6 +57,9 @@ test "the same rows contradict each other in a plain table" {
   expect shrink(shipping(overlapping)) fails Contradiction(found)
     and (found.first_row, found.second_row) == (0, 1)
     and found.input == ["pro", "express"]
+  expect shrink_ordered(shipping(overlapping)) fails Contradiction(again)
+    and (again.first_row, again.second_row) == (0, 1)
+    and again.input == ["pro", "express"]
 }
 
 test "a flaw is refused even in a row that's hidden" {

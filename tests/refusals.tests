@@ -1,4 +1,4 @@
-import shrinker { Contradiction, Flaw, check, shrink }
+import shrinker { Contradiction, Flaw, check, shrink, shrink_ordered }
 import ./model { contradicting_pairs, fits, is_contradictory, possible_inputs }
 import ./samples { Shape, random_table, table_of }
 
@@ -60,6 +60,7 @@ test "a table is refused exactly when it's contradictory" (seed: Int) {
     expect contradicting_pairs(table).min() == (found.second_row, found.first_row)
     expect found.field_names == table.fields.map(field => field.name)
     expect shrink(table) fails Contradiction(again) and again == found
+    expect shrink_ordered(table) fails Contradiction(in_order) and in_order == found
     return
   }
 
