@@ -1,6 +1,8 @@
 // Worked examples of policies that put their exceptions first.
 
-import shrinker { Contradiction, Field, Flaw, Shrunk, Table, check, shrink, shrink_ordered }
+import shrinker {
+  Cell, Contradiction, Field, Flaw, Row, Shrunk, Table, check, shrink, shrink_ordered,
+}
 import ./model { fits }
 import ./samples { as_ordered, spell, table_of }
 
@@ -25,6 +27,25 @@ const exported: List<Text> = [
   "pro normal = waive",
   "pro express = waive",
 ]
+
+test "an export comes back as its exception, and then everything else" {
+  plain = shrink(shipping(exported))
+  expect plain.table.rows.size == 3 and not plain.table.is_ordered
+  shrunk = shrink_ordered(shipping(exported))
+  expect shrunk.table.is_ordered
+  expect with_sources(shrunk)
+    == ["free express = charge from [1]", "* * = waive from [0, 2, 3, 4, 5]"]
+  expect plain.never_applying.is_empty() and shrunk.never_applying.is_empty()
+}
+
+test "an exception takes in an impossible input, whose own row never applies" {
+  table = shipping(exported, ["pro express"])
+  shrunk = shrink_ordered(table)
+  expect with_sources(shrunk)
+    == ["free|pro express = charge from [1]", "* * = waive from [0, 2, 3, 4]"]
+  expect shrunk.table.outcome_of(["pro", "express"]) is none
+  expect shrunk.never_applying == [5] and shrink(table).never_applying == [5]
+}
 
 test "no row matches an input that had no outcome, not even the last" {
   rows = shrink_ordered(shipping(exported[..5])).table.rows
@@ -78,4 +99,32 @@ test "rows go if they only kept inputs from a row that never applies" {
 
 test "an ordered table with no rows shrinks to one with no rows" {
   expect shrink(as_ordered(shipping([]))).table == as_ordered(shipping([]))
+}
+
+// In a plain table, "accept" would need 2^30 rows.
+fn thirty_pairs() -> Table {
+  fields = List.filled_by(60, at => Field { name: "f{at}", choices: ["no", "yes"] })
+  var rows = List.filled_by(30, pair => Row {
+    cells: List.filled_by(60, at => if at / 2 == pair {
+      Cell.one_of(["yes"])
+    } else {
+      Cell.anything
+    }),
+    outcome: "review",
+  })
+
+  rows.push(Row { cells: List.filled(60, Cell.anything), outcome: "accept" })
+  Table { fields, rows, is_ordered: true }
+}
+
+fn answers(is_yes: fn(Int) -> Bool) -> List<Text> {
+  List.filled_by(60, at => if is_yes(at) { "yes" } else { "no" })
+}
+
+test "a short ordered table is shrunk even if a plain one would be vast" {
+  shrunk = shrink(thirty_pairs())
+  expect shrunk.table.rows.size <= 31 and shrunk.never_applying.is_empty()
+  expect shrunk.table.outcome_of(answers(_ => false)) == "accept"
+  expect shrunk.table.outcome_of(answers(at => at % 2 == 0)) == "accept"
+  expect shrunk.table.outcome_of(answers(at => at >= 58)) == "review"
 }
