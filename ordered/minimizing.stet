@@ -4,6 +4,7 @@ import random { Rng }
 import ../cubes { Cube }
 import ../encoding { Rule }
 import ../gaps { is_covered }
+import ./exceptions { merge_behind_exception }
 import ./mismatches { find_mismatch }
 import ./narrowing { narrow_all }
 import ./pruning { prune }
@@ -45,6 +46,7 @@ fn rebuild(take waiting: List<Rule>, impossible: [Cube], edit rng: Rng) -> List<
       continue
     }
 
+    merge_behind_exception(edit waiting, taken)
     wide = widen_first(waiting, taken)
     placed.push(Rule { cube: wide, outcome: waiting.remove(0).outcome })
     taken.push(wide)

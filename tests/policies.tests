@@ -1,10 +1,10 @@
 // Worked examples of policies that put their exceptions first.
 
 import shrinker {
-  Cell, Contradiction, Field, Flaw, Row, Shrunk, Table, check, shrink, shrink_ordered,
+  Cell, Contradiction, Field, Flaw, Row, Shrunk, Table, cells, check, shrink, shrink_ordered,
 }
-import ./model { fits }
-import ./samples { as_ordered, spell, table_of }
+import ./model { all_inputs, first_outcome, fits, possible_inputs }
+import ./samples { as_ordered, spell, spelled_out_from, table_of }
 
 fn shipping(rows: [Text], impossible: [Text] = []) -> Table {
   fields: List<Field> = [
@@ -99,6 +99,52 @@ test "rows go if they only kept inputs from a row that never applies" {
 
 test "an ordered table with no rows shrinks to one with no rows" {
   expect shrink(as_ordered(shipping([]))).table == as_ordered(shipping([]))
+}
+
+test "an exception can have an exception of its own" {
+  fields = List.filled_by(3, at => Field { name: "f{at}", choices: ["1", "2", "3"] })
+  rows = all_inputs(fields).map(input => Row {
+    cells: cells(input),
+    outcome: if input.has("2") and not input.has("3") { "b" } else { "a" },
+  })
+
+  expect spell(shrink_ordered(Table { fields, rows }).table.rows)
+    == ["1|3 1|3 1|3 = a", "1|2 1|2 1|2 = b", "* * * = a"]
+}
+
+fn motor_insurance() -> Table {
+  fields: List<Field> = [
+    Field { name: "age", choices: ["u18", "18-24", "25-64", "65+"] },
+    Field { name: "licence", choices: ["none", "learner", "full"] },
+    Field { name: "claims", choices: ["0", "1", "2", "3+"] },
+    Field { name: "car", choices: ["small", "family", "sport", "van"] },
+    Field { name: "use", choices: ["private", "commute", "business"] },
+    Field { name: "area", choices: ["rural", "town", "city"] },
+  ]
+  rows: List<Text> = [
+    "* none * * * * = decline",
+    "* * 3+ * * * = decline",
+    "u18|18-24 * * sport * * = decline",
+    "* * 2 * * * = refer",
+    "* * * van business * = refer",
+    "* learner * * * * = high",
+    "* * * sport * city = high",
+    "25-64 * 0 * * * = low",
+    "* * * * * * = standard",
+  ]
+  impossible: List<Text> = ["u18 full * * * *", "* none 1|2|3+ * * *", "u18 * * * business *"]
+  Table { ..table_of([], rows, impossible), fields, is_ordered: true }
+}
+
+test "nine motor rules come back as no more, even after they're spelled out" {
+  policy = motor_insurance()
+  export = spelled_out_from(policy)
+  expect export.rows.size == 1092
+  short = shrink_ordered(each(policy, export, as_ordered(export))).table
+  expect short.rows.size <= 9
+  for input in possible_inputs(policy) {
+    expect short.outcome_of(input) == first_outcome(policy.rows, input)
+  }
 }
 
 // In a plain table, "accept" would need 2^30 rows.

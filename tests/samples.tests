@@ -2,7 +2,7 @@
 
 import random { Rng }
 import shrinker { Cell, Field, Row, Table, cells }
-import ./model { all_inputs, disagree, possible_inputs }
+import ./model { all_inputs, disagree, first_outcome, possible_inputs }
 
 // Fields named f0, f1 and so on, whose choices are "0", "1" and so on.
 pub fn numbered_fields(sizes: [Size]) -> List<Field> {
@@ -141,4 +141,14 @@ pub fn noisy_table(seed: Int, sizes: [Size]) -> Table {
   table.impossible =
     List.filled_by(rng.between(0, 3), _ => random_pattern(edit rng, table.fields, 0.5))
   table
+}
+
+// A plain table with a row for each possible input that an ordered one gives an outcome.
+pub fn spelled_out_from(policy: Table) -> Table {
+  rows = possible_inputs(policy).filter_map(input => Row {
+    cells: cells(input),
+    outcome: try first_outcome(policy.rows, input),
+  })
+
+  Table { fields: policy.fields, rows, impossible: policy.impossible }
 }
