@@ -10,24 +10,42 @@ import ./narrowing { narrow_all }
 import ./pruning { prune }
 import ./widening { widen_first }
 
-// The search ends after this many rounds in a row that save next to nothing.
-const patience = 16
+// An attempt ends after this many rounds in a row that save next to nothing.
+const patience = 8
 
-// A round has to save one rule in this many to count. A long list with no pattern to it would
-// otherwise go on losing a few for hundreds of rounds.
-const least_saving = 50
+const max_attempts = 4
 
-pub fn minimize_in_order(take rules: List<Rule>, impossible: [Cube]) -> List<Rule> {
+// In a list that's shorter than this, every rule that's saved is worth some more work. A long one
+// with no pattern to it would go on losing a few for hundreds of rounds.
+const short = 50
+
+pub fn minimize_in_order(rules: [Rule], impossible: [Cube]) -> List<Rule> {
   // The seed is fixed, so that the result is too.
-  var rng = random.new(0), rounds_left = patience
+  var rng = random.new(0)
+  var best = attempt(rules, impossible, edit rng)
+
+  // An early merge can lock in a poor order, and starting again escapes that more often than going
+  // on does. But if less than a quarter was saved, the rules were hardly cut up to begin with.
+  if best.size < short and 4 * best.size <= 3 * rules.size {
+    for _ in 1..max_attempts {
+      other = attempt(rules, impossible, edit rng)
+      if other.size < best.size { best = other }
+    }
+  }
+
+  prune(rebuild(best, impossible, edit rng), impossible)
+}
+
+fn attempt(take rules: List<Rule>, impossible: [Cube], edit rng: Rng) -> List<Rule> {
+  var rounds_left = patience
   while rounds_left > 0 and repeats_an_outcome(rules) {
     size_before = rules.size
     rules = narrow_all(rebuild(rules, impossible, edit rng), impossible)
     saved = size_before - rules.size
-    rounds_left = if saved > size_before / least_saving { patience } else { rounds_left - 1 }
+    rounds_left = if saved > size_before / short { patience } else { rounds_left - 1 }
   }
 
-  prune(rebuild(rules, impossible, edit rng), impossible)
+  rules
 }
 
 // If each outcome has just one rule, there's nothing to merge.

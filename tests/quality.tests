@@ -1,10 +1,11 @@
 // How close the result comes to the shortest table that there is.
 
 import random
-import shrinker { Cell, Table, shrink }
-import ./model { fits, outcomes, possible_inputs }
+import shrinker { Cell, Table, shrink, shrink_ordered }
+import ./model { first_outcome, fits, outcomes, possible_inputs }
 import ./samples {
-  Shape, consistent_table, noisy_table, numbered_fields, random_pattern, spelled_out,
+  Shape, consistent_table, noisy_table, numbered_fields, random_pattern, random_policy, spelled_out,
+  spelled_out_from,
 }
 
 // Every pattern that can be written for the table's fields.
@@ -97,4 +98,24 @@ test "a dozen rows that were spelled out in hundreds come back as no more" {
   table =
     spelled_out(sizes, input => if hidden.any(cells => fits(cells, input)) { "yes" } else { none })
   expect shrink(table).table.rows.size <= 12
+}
+
+// Some drawn rules make no difference, so they don't count.
+fn count_needed(policy: Table) -> Size {
+  inputs = possible_inputs(policy)
+  var rows = copy policy.rows
+  for at in reverse 0..rows.size {
+    others = rows[..at] + rows[at + 1..]
+    if inputs.all(input => first_outcome(others, input) == first_outcome(rows, input)) {
+      rows = others
+    }
+  }
+
+  rows.size
+}
+
+test "ten or twenty ordered rules that were spelled out come back as about that many" {
+  policy = random_policy(each(0..6), [4, 3, 4, 4, 3], each(10, 20), each(2, 5))
+  export = Table { ..spelled_out_from(policy), is_ordered: each(false, true) }
+  expect shrink_ordered(export).table.rows.size <= count_needed(policy) + 1
 }

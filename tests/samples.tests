@@ -152,3 +152,21 @@ pub fn spelled_out_from(policy: Table) -> Table {
 
   Table { fields: policy.fields, rows, impossible: policy.impossible }
 }
+
+// Ordered rules that each ask something of two to four fields. The last is for anything.
+pub fn random_policy(seed: Int, sizes: [Size], count: Size, outcome_count: Int) -> Table {
+  var rng = random.new(seed)
+  fields = numbered_fields(sizes)
+  rows = List.filled_by(count, at => {
+    var drawn = List.filled(fields.size, Cell.anything)
+    conditions = if at == count - 1 { 0 } else { rng.between(2, 4) }
+    for field in rng.sample(List.filled_by(fields.size, n => n), Size(conditions)) {
+      choices = fields[field].choices
+      drawn[field] = :one_of(rng.sample(choices, Size(rng.between(1, choices.size - 1))))
+    }
+
+    Row { cells: drawn, outcome: "o{rng.below(outcome_count)}" }
+  })
+
+  Table { fields, rows, is_ordered: true }
+}
