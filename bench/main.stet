@@ -86,14 +86,89 @@ fn rising(width: Size) -> Table {
   Table { fields, rows, impossible }
 }
 
-fn time(label: Str, table: Table) {
+// Ordered rules that each ask something of two to four fields. The last is for anything.
+fn drawn_rules(edit rng: Rng, sizes: [Size], count: Size, outcome_count: Int) -> Table {
+  fields = numbered_fields(sizes)
+  rows = List.filled_by(count, at => {
+    var cells = List.filled(fields.size, Cell.anything)
+    conditions = if at == count - 1 { 0 } else { min(rng.between(2, 4), fields.size) }
+    for field in rng.sample(List.filled_by(fields.size, n => n), Size(conditions)) {
+      choices = fields[field].choices
+      cells[field] = :one_of(rng.sample(choices, Size(rng.between(1, choices.size - 1))))
+    }
+
+    Row { cells, outcome: "{rng.below(outcome_count)}" }
+  })
+
+  Table { fields, rows, is_ordered: true }
+}
+
+// A row for each pair of yes-or-no fields, which applies if both are set, and one for anything.
+fn any_pair(pairs: Size) -> Table {
+  rows = List.filled_by(pairs + 1, pair => Row {
+    cells: List.filled_by(2 * pairs, at => if at / 2 == pair {
+      Cell.one_of(["1"])
+    } else {
+      Cell.anything
+    }),
+    outcome: if pair < pairs { "review" } else { "accept" },
+  })
+
+  Table { fields: numbered_fields(List.filled(2 * pairs, Size(2))), rows, is_ordered: true }
+}
+
+fn time(label: Str, table: Table, wants_order: Bool = false) {
   start = Clock.monotonic()
-  shrunk = shrinker.shrink(table)
+  shrunk = if wants_order { shrinker.shrink_ordered(table) } else { shrinker.shrink(table) }
   elapsed = Clock.monotonic() - start
   Console.print("{label}: {table.rows.size} rows to {shrunk.table.rows.size} in {elapsed.ms()} ms")
 }
 
-fn main() {
+// Spells out a hundred sets of drawn rules, and prints the means of what comes back.
+fn time_drawn_rules(sizes: [Size], count: Size, outcome_count: Int) {
+  var rng = random.new(1), applying = List<Int>(), plain = List<Int>(), ordered = List<Int>()
+  var times = List<Int>()
+  for _ in 0..100 {
+    rules = drawn_rules(edit rng, sizes, count, outcome_count)
+    export = spelled_out(sizes, input => {
+      rules.outcome_of(input.map(n => "{n}"))?.to_int() else panic("no outcome")
+    })
+
+    applying.push(count - shrinker.shrink(rules).never_applying.size)
+    plain.push(shrinker.shrink(export).table.rows.size)
+    start = Clock.monotonic()
+    ordered.push(shrinker.shrink_ordered(export).table.rows.size)
+    times.push((Clock.monotonic() - start).ms())
+  }
+
+  Console.print(
+    "{count} rules over {sizes} with {outcome_count} outcomes: {mean(applying)} apply, "
+      + "{mean(plain)} plain rows, {mean(ordered)} ordered (at most {ordered.max() else 0}) "
+      + "in {mean(times)} ms"
+  )
+}
+
+fn mean(numbers: [Int]) -> Text { (F64(numbers.sum()) / F64(numbers.size)).to_fixed(1) }
+
+fn time_ordered() {
+  for count in [Size(10), 20] {
+    time_drawn_rules([4, 3, 4, 4, 3, 3], count, 2)
+    time_drawn_rules([4, 3, 4, 4, 3, 3], count, 5)
+    time_drawn_rules(List.filled(12, Size(2)), count, 3)
+    time_drawn_rules([4, 4, 3, 4, 5, 5, 2], count, 5)
+  }
+
+  var rng = random.new(1)
+  time("30 pairs", any_pair(30))
+  time("60 pairs", any_pair(60))
+  time("20 rules over 40 fields", drawn_rules(edit rng, List.filled(40, Size(4)), 20, 4))
+  time("100 rules over 40 fields", drawn_rules(edit rng, List.filled(40, Size(4)), 100, 4))
+  time("20 rules and 4,000 choices", drawn_rules(edit rng, [4000, 5, 5, 4], 20, 4))
+  time("ordered noise", spelled_out([4, 4, 3, 4, 5], _ => rng.below(3)), wants_order: true)
+  time("ordered noise", spelled_out([4, 4, 3, 4, 5, 5, 2], _ => rng.below(3)), wants_order: true)
+}
+
+fn time_plain() {
   var rng = random.new(1)
   time("policy", spelled_out([4, 4, 3, 4, 5], policy))
   time("noise", spelled_out([4, 4, 3, 4, 5], _ => rng.below(3)))
@@ -112,4 +187,9 @@ fn main() {
   time("100 flags", any_flag(100))
   time("10 rising fields", rising(10))
   time("12 rising fields", rising(12))
+}
+
+fn main() {
+  time_plain()
+  time_ordered()
 }
