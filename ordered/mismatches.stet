@@ -5,17 +5,38 @@
 // Throughout this folder, `taken` holds the points that don't matter, since they're impossible or
 // an earlier rule has decided them.
 
-import ../cubes { Cube }
+import ../cubes { Cube, Point, covers }
 import ../encoding { Rule }
 import ../gaps { find_gap, near }
+import ./meaning { first_match, fits, is_mismatch, outcome_at }
 
 // `decider` is the position of the rule that decides all of the part, or none if no rule does.
 pub data Mismatch { part: Cube, decider: Size? }
 
 // Returns a part of the region that isn't taken, and that gets another outcome or none.
 pub fn find_mismatch(region: Cube, outcome: Str, rules: [Rule], taken: [Cube]) -> Mismatch? {
+  claim if result is some(found) {
+    found.part.is_inhabited() and region.includes(found.part) and every point: Point {
+      if found.part.has(point) {
+        is_mismatch(point, outcome, rules, taken)
+          and first_match(rules, point) == (found.decider else rules.size)
+      }
+    }
+  } else {
+    fits(region, outcome, rules, taken)
+  }
+
+  claim if result?.decider is some(at) { at < rules.size }
+
   var settled = near(region, taken)
   for at, rule in rules {
+    invariant every point: Point {
+      if region.has(point) {
+        covers(settled, point) == (covers(taken, point) or first_match(rules, point) < at)
+          and if covers(settled, point) { not is_mismatch(point, outcome, rules, taken) }
+      }
+    }
+
     if not rule.cube.meets(region) { continue }
     if rule.outcome == outcome {
       if rule.cube.contains(region) { return none }
@@ -31,11 +52,31 @@ pub fn find_mismatch(region: Cube, outcome: Str, rules: [Rule], taken: [Cube]) -
 // Returns what's impossible or decided before the rule at this position, as far as it meets that.
 pub fn taken_before(at: Size, rules: [Rule], impossible: [Cube]) -> List<Cube> {
   require at < rules.size
+  claim every point: Point {
+    if rules[at].cube.has(point) {
+      covers(result, point) == (covers(impossible, point) or first_match(rules, point) < at)
+    }
+  }
 
   var taken = near(rules[at].cube, impossible)
-  for earlier in rules[..at] {
+  for done, earlier in rules[..at] {
+    invariant every point: Point {
+      if rules[at].cube.has(point) {
+        covers(taken, point) == (covers(impossible, point) or first_match(rules, point) < done)
+      }
+    }
+
     if earlier.cube.meets(rules[at].cube) { taken.push(earlier.cube) }
   }
 
   taken
+}
+
+// Returns the rules that have a point in the region.
+pub fn rules_near(region: Cube, rules: [Rule]) -> List<Rule> {
+  claim every point: Point {
+    if region.has(point) { outcome_at(result, point) == outcome_at(rules, point) }
+  }
+
+  rules.filter(rule => rule.cube.meets(region))
 }

@@ -1,17 +1,32 @@
 // Makes rules as small as they can be, which frees them to move and to widen in other directions.
 
-import ../cubes { Cube }
+import ../cubes { Cube, Point }
 import ../encoding { Rule }
 import ../gaps { near }
-import ./mismatches { find_mismatch, taken_before }
+import ./meaning {
+  agree_in_order, first_match, is_mismatch, is_witness, outcome_at, removing_one, rules_keep_width,
+}
+import ./mismatches { find_mismatch, rules_near, taken_before }
 
 // Narrows each rule to where it makes a difference, and drops those that make none.
 pub fn narrow_all(take rules: List<Rule>, impossible: [Cube]) -> List<Rule> {
+  claim result.size <= old rules.size and rules_keep_width(result, old rules)
+  claim agree_in_order(result, old rules, impossible)
+
   for at in reverse 0..rules.size {
+    invariant at <= rules.size <= old rules.size and rules_keep_width(rules, old rules)
+    invariant agree_in_order(rules, old rules, impossible)
+
+    spec before = rules
     taken = taken_before(at, rules, impossible)
     match hull_of_mismatches(rules[at].cube, rules[at].outcome, rules[at + 1..], taken) {
       some(needed) => rules[at].cube = needed
       none => rules.remove(at)
+    }
+
+    proof removing_one(before, at)
+    prove agree_in_order(rules, before, impossible) by {
+      if rules.size == before.size { narrowing_one(before, rules, at, impossible) }
     }
   }
 
@@ -20,11 +35,34 @@ pub fn narrow_all(take rules: List<Rule>, impossible: [Cube]) -> List<Rule> {
 
 // Returns the smallest cube around all of the region's mismatches, or none if it has none.
 pub fn hull_of_mismatches(region: Cube, outcome: Str, rules: [Rule], taken: [Cube]) -> Cube? {
-  near_rules = rules.filter(rule => rule.cube.meets(region))
+  claim if result is some(hull) { region.includes(hull) }
+  claim every point: Point {
+    if region.has(point) and is_mismatch(point, outcome, rules, taken) {
+      result is some(hull) and hull.has(point)
+    }
+  }
+
+  near_rules = rules_near(region, rules)
   near_taken = near(region, taken)
   var hull = (try find_mismatch(region, outcome, near_rules, near_taken)).part
   for field in 0..region.width() {
-    for choice in region.choices(field).list() {
+    invariant region.includes(hull)
+    invariant every point: Point {
+      if region.has(point) and is_mismatch(point, outcome, near_rules, near_taken) {
+        every done in 0..field { hull.allows(done, point[done]) }
+      }
+    }
+
+    choices = region.choices(field).list()
+    for at, choice in choices {
+      invariant region.includes(hull)
+      invariant every point: Point {
+        if region.has(point) and is_mismatch(point, outcome, near_rules, near_taken) {
+          (every done in 0..field { hull.allows(done, point[done]) })
+            and if choices[..at].has(point[field]) { hull.allows(field, point[field]) }
+        }
+      }
+
       if hull.allows(field, choice) { continue }
       found =
         find_mismatch(region.slice(field, choice), outcome, near_rules, near_taken) else continue
@@ -33,4 +71,17 @@ pub fn hull_of_mismatches(region: Cube, outcome: Str, rules: [Rule], taken: [Cub
   }
 
   hull
+}
+
+proof fn narrowing_one(before: [Rule], after: [Rule], at: Size, impossible: [Cube]) {
+  require at < before.size == after.size, identical(after.without(at), before.without(at))
+  require before[at].cube.includes(after[at].cube), after[at].outcome == before[at].outcome
+  require every point: Point {
+    if is_witness(point, at, before, impossible) { after[at].cube.has(point) }
+  }
+
+  claim agree_in_order(after, before, impossible)
+
+  removing_one(before, at)
+  removing_one(after, at)
 }

@@ -1,0 +1,88 @@
+// What rules mean when they're read in order. This folder's claims are written in these terms.
+
+import ../cubes { Cube, Point, covers }
+import ../encoding { Rule }
+
+// The position of the first rule that has the point, or the number of rules if none has it.
+pub spec fn first_match(rules: [Rule], point: [Size]) -> Int {
+  opaque
+
+  claim 0 <= result <= rules.size
+  claim every at in 0..result { not rules[at].cube.has(point) }
+  claim result == rules.size or rules[result].cube.has(point)
+
+  rules.find_where(rule => rule.cube.has(point)) else rules.size
+}
+
+pub spec fn outcome_at(rules: [Rule], point: [Size]) -> Text? {
+  at = first_match(rules, point)
+  if at < rules.size { rules[at].outcome } else { none }
+}
+
+// Whether the two lists decide each point in the same way, leaving aside those that are taken.
+pub spec fn agree_in_order(a: [Rule], b: [Rule], taken: [Cube]) -> Bool {
+  every point: Point {
+    covers(taken, point) or outcome_at(a, point) == outcome_at(b, point)
+  }
+}
+
+pub spec fn is_mismatch(point: [Size], outcome: Str, rules: [Rule], taken: [Cube]) -> Bool {
+  not covers(taken, point) and outcome_at(rules, point) != outcome
+}
+
+// Whether a rule with this cube and outcome could go in front of the others, and change nothing.
+pub spec fn fits(cube: Cube, outcome: Str, rules: [Rule], taken: [Cube]) -> Bool {
+  every point: Point {
+    if cube.has(point) { not is_mismatch(point, outcome, rules, taken) }
+  }
+}
+
+// Whether the rule at this position decides the point, which would lose its outcome without it.
+pub spec fn is_witness(point: [Size], at: Int, rules: [Rule], impossible: [Cube]) -> Bool {
+  0 <= at < rules.size
+    and first_match(rules, point) == at
+    and is_mismatch(point, rules[at].outcome, rules[at + 1..], impossible)
+}
+
+pub spec fn is_needed(at: Int, rules: [Rule], impossible: [Cube]) -> Bool {
+  any point: Point { is_witness(point, at, rules, impossible) }
+}
+
+// Whether each choice that a cube lacks would make it decide a possible point to which the original
+// rules don't give its outcome.
+pub spec fn are_widest_in_order(rules: [Rule], original: [Rule], impossible: [Cube]) -> Bool {
+  every at in 0..rules.size { is_widest_at(at, rules, original, impossible) }
+}
+
+pub spec fn is_widest_at(at: Int, rules: [Rule], original: [Rule], impossible: [Cube]) -> Bool {
+  0 <= at < rules.size and every field in 0..rules[at].cube.width() {
+    every choice: Size {
+      rules[at].cube.allows(field, choice) or any point: Point {
+        rules[at].cube.has_apart_from(field, point)
+          and point[field] == choice
+          and first_match(rules, point) >= at
+          and is_mismatch(point, rules[at].outcome, original, impossible)
+      }
+    }
+  }
+}
+
+// Whether each new rule is as wide as one of those that it was made from.
+pub spec fn rules_keep_width(made: [Rule], sources: [Rule]) -> Bool {
+  every rule in made {
+    any source in sources { source.cube.width() == rule.cube.width() }
+  }
+}
+
+pub proof fn removing_one(rules: [Rule], at: Size) {
+  require at < rules.size
+  claim every point: Point {
+    if first_match(rules, point) == at {
+      outcome_at(rules.without(at), point) == outcome_at(rules[at + 1..], point)
+    } else {
+      outcome_at(rules.without(at), point) == outcome_at(rules, point)
+        and first_match(rules.without(at), point)
+          == first_match(rules, point) - Int(first_match(rules, point) > at)
+    }
+  }
+}
