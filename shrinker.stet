@@ -4,12 +4,13 @@ pub module
 
 must only panic explicitly
 
-part proofs/shrinker
+part proofs/shrinker, proofs/ordered
 
 import bitset { BitSet }
 import ./contradictions
 import ./encoding
 import ./flaws
+import ./ordered/meaning
 import ./ordered/minimizing { minimize_in_order }
 import ./ordered/mismatches { taken_before }
 import ./ordered/pruning { find_witness }
@@ -168,9 +169,16 @@ pub fn shrink_ordered(table: Table) -> Shrunk fails Flaw | Contradiction uses no
 // A plain result means the same when it's read in order, and a search that starts from it can't end
 // up with more rows.
 fn starting_rules(encoded: encoding.Encoded) -> List<encoding.Rule> {
+  proved require outcomes.rules_line_up(encoded.rules, encoded.impossible)
+    and encoded.is_consistent()
+  claim result.size <= encoded.rules.size and meaning.rules_keep_width(result, encoded.rules)
+  claim meaning.agree_in_order(result, encoded.rules, encoded.impossible)
+
   if encoded.is_ordered { return encoded.rules }
-  outcomes.shrink_each(encoded.rules, encoded.impossible)
-    .map(rule => encoding.Rule { cube: rule.needed.cube, outcome: rule.outcome })
+  plain = outcomes.shrink_each(encoded.rules, encoded.impossible)
+  rules = plain.map(rule => encoding.Rule { cube: rule.needed.cube, outcome: rule.outcome })
+  proof order_is_immaterial(encoded, plain, rules)
+  rules
 }
 
 // An input that an original row decides is decided by some new row too, so the rows that never

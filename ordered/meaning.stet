@@ -86,3 +86,10 @@ pub proof fn removing_one(rules: [Rule], at: Size) {
     }
   }
 }
+
+pub proof fn putting_in_front(first: Rule, rules: [Rule]) {
+  claim every point: Point {
+    outcome_at([first] + rules, point)
+      == if first.cube.has(point) { first.outcome } else { outcome_at(rules, point) }
+  }
+}

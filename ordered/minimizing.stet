@@ -1,14 +1,19 @@
 // Finds a short list of rules that decides every possible point as a long one does.
 
 import random { Rng }
-import ../cubes { Cube }
+import ../cubes { Cube, Point, covers, has_a_point }
 import ../encoding { Rule }
 import ../gaps { is_covered }
+import ../outcomes { rules_line_up }
 import ./exceptions { merge_behind_exception }
+import ./meaning {
+  agree_in_order, are_widest_in_order, first_match, fits, is_mismatch, is_needed, is_widest_at,
+  outcome_at, putting_in_front, removing_one, rules_keep_width,
+}
 import ./mismatches { find_mismatch }
 import ./narrowing { narrow_all }
 import ./pruning { prune }
-import ./widening { widen_first }
+import ./widening { could_take, widen_first }
 
 // An attempt ends after this many rounds in a row that save next to nothing.
 const patience = 8
@@ -20,6 +25,12 @@ const max_attempts = 4
 const short = 50
 
 pub fn minimize_in_order(rules: [Rule], impossible: [Cube]) -> List<Rule> {
+  proved require rules_line_up(rules, impossible)
+  claim result.size <= rules.size and rules_keep_width(result, rules)
+  claim agree_in_order(result, rules, impossible)
+  claim every at in 0..result.size { is_needed(at, result, impossible) }
+  claim are_widest_in_order(result, rules, impossible)
+
   // The seed is fixed, so that the result is too.
   var rng = random.new(0)
   var best = attempt(rules, impossible, edit rng)
@@ -28,17 +39,34 @@ pub fn minimize_in_order(rules: [Rule], impossible: [Cube]) -> List<Rule> {
   // on does. But if less than a quarter was saved, the rules were hardly cut up to begin with.
   if best.size < short and 4 * best.size <= 3 * rules.size {
     for _ in 1..max_attempts {
+      invariant best.size <= rules.size and rules_keep_width(best, rules)
+      invariant agree_in_order(best, rules, impossible)
+
       other = attempt(rules, impossible, edit rng)
       if other.size < best.size { best = other }
     }
   }
 
-  prune(rebuild(best, impossible, edit rng), impossible)
+  spec shortest = best
+  widened = rebuild(best, impossible, edit rng)
+  proof are_widest_either_way(widened, shortest, widened, impossible)
+  spec widest = widened
+  pruned = prune(widened, impossible)
+  proof are_widest_either_way(pruned, widest, rules, impossible)
+  pruned
 }
 
 fn attempt(take rules: List<Rule>, impossible: [Cube], edit rng: Rng) -> List<Rule> {
+  proved require rules_line_up(rules, impossible)
+  claim result.size <= old rules.size and rules_keep_width(result, old rules)
+  claim agree_in_order(result, old rules, impossible)
+
   var rounds_left = patience
   while rounds_left > 0 and repeats_an_outcome(rules) {
+    decreases (rules.size, rounds_left)
+    invariant rules.size <= old rules.size and rules_keep_width(rules, old rules)
+    invariant agree_in_order(rules, old rules, impossible)
+
     size_before = rules.size
     rules = narrow_all(rebuild(rules, impossible, edit rng), impossible)
     saved = size_before - rules.size
@@ -56,19 +84,39 @@ fn repeats_an_outcome(rules: [Rule]) -> Bool {
 // Builds a new list from the top, in a new order. Each rule is widened as it's placed, and those
 // that it then hides are dropped.
 fn rebuild(take waiting: List<Rule>, impossible: [Cube], edit rng: Rng) -> List<Rule> {
+  proved require rules_line_up(waiting, impossible)
+  claim result.size <= old waiting.size and rules_keep_width(result, old waiting)
+  claim agree_in_order(result, old waiting, impossible)
+  claim are_widest_in_order(result, old waiting, impossible)
+
   var placed = List<Rule>(), taken = copy impossible
   while not waiting.is_empty() {
+    decreases waiting.size
+    invariant placed.size + waiting.size <= old waiting.size
+    invariant rules_keep_width(placed, old waiting) and rules_keep_width(waiting, old waiting)
+    invariant rules_line_up(waiting, taken)
+    invariant is_started(placed, taken, old waiting, impossible)
+    invariant agree_in_order(waiting, old waiting, taken)
+    invariant are_widest_in_order(placed, old waiting, impossible)
+
     bring_forward(edit waiting, rng.below(waiting.size), taken)
     if is_covered(waiting[0].cube, taken) {
+      proof removing_one(waiting, 0)
       waiting.remove(0)
       continue
     }
 
     merge_behind_exception(edit waiting, taken)
     wide = widen_first(waiting, taken)
-    placed.push(Rule { cube: wide, outcome: waiting.remove(0).outcome })
+    next = Rule { cube: wide, outcome: waiting[0].outcome }
+    proof placing_one(placed, next, waiting, taken, old waiting, impossible)
+    placed.push(next)
     taken.push(wide)
+    spec before = waiting
     waiting.retain(rule => not wide.contains(rule.cube))
+    prove every point: Point {
+      wide.has(point) or outcome_at(waiting, point) == outcome_at(before, point)
+    }
   }
 
   placed
@@ -77,10 +125,75 @@ fn rebuild(take waiting: List<Rule>, impossible: [Cube], edit rng: Rng) -> List<
 // Moves the wanted rule to the front, or else an earlier one that has to stay ahead of it. So the
 // general rules, which wait for many others, tend to be placed last.
 fn bring_forward(edit rules: List<Rule>, wanted: Size, taken: [Cube]) {
+  require wanted < rules.size
+  claim rules.size == old rules.size and rules_keep_width(rules, old rules)
+  claim agree_in_order(rules, old rules, taken)
+
   var at = wanted
   while find_mismatch(rules[at].cube, rules[at].outcome, rules, taken) is some(found) {
+    decreases at
+    invariant at < rules.size
+
+    proof has_a_point(found.part)
     at = found.decider else never
   }
 
+  proof removing_one(rules, at)
+  proof putting_in_front(rules[at], rules.without(at))
   rules.insert(0, rules.remove(at))
+}
+
+// Whether the placed rules decide their points as the original ones do, and `taken` has just those
+// points and the impossible ones.
+spec fn is_started(placed: [Rule], taken: [Cube], original: [Rule], impossible: [Cube]) -> Bool {
+  every point: Point {
+    if first_match(placed, point) < placed.size {
+      covers(taken, point)
+        and (covers(impossible, point) or outcome_at(placed, point) == outcome_at(original, point))
+    } else {
+      covers(taken, point) == covers(impossible, point)
+    }
+  }
+}
+
+proof fn placing_one(
+  placed: [Rule],
+  next: Rule,
+  waiting: [Rule],
+  taken: [Cube],
+  original: [Rule],
+  impossible: [Cube],
+) {
+  require is_started(placed, taken, original, impossible), agree_in_order(waiting, original, taken)
+  require are_widest_in_order(placed, original, impossible)
+  require fits(next.cube, next.outcome, waiting, taken)
+  require every field in 0..next.cube.width() {
+    every choice: Size {
+      if could_take(next.cube, field, choice, next.outcome, waiting, taken) {
+        next.cube.allows(field, choice)
+      }
+    }
+  }
+
+  claim is_started(placed + [next], taken + [next.cube], original, impossible)
+  claim are_widest_in_order(placed + [next], original, impossible)
+
+  prove every point: Point {
+    first_match(placed + [next], point)
+      == if first_match(placed, point) < placed.size or next.cube.has(point) {
+        first_match(placed, point)
+      } else {
+        placed.size + 1
+      }
+  }
+
+  prove is_widest_at(placed.size, placed + [next], original, impossible)
+  prove every at in 0..placed.size { is_widest_at(at, placed + [next], original, impossible) } by {
+    prove is_widest_at(at, placed, original, impossible)
+  }
+}
+
+proof fn are_widest_either_way(made: [Rule], a: [Rule], b: [Rule], impossible: [Cube]) {
+  require agree_in_order(a, b, impossible), are_widest_in_order(made, a, impossible)
+  claim are_widest_in_order(made, b, impossible)
 }

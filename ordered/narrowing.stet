@@ -35,7 +35,7 @@ pub fn narrow_all(take rules: List<Rule>, impossible: [Cube]) -> List<Rule> {
 
 // Returns the smallest cube around all of the region's mismatches, or none if it has none.
 pub fn hull_of_mismatches(region: Cube, outcome: Str, rules: [Rule], taken: [Cube]) -> Cube? {
-  claim if result is some(hull) { region.includes(hull) }
+  claim if result is some(hull) { region.includes(hull) and hull.is_inhabited() }
   claim every point: Point {
     if region.has(point) and is_mismatch(point, outcome, rules, taken) {
       result is some(hull) and hull.has(point)
@@ -46,7 +46,7 @@ pub fn hull_of_mismatches(region: Cube, outcome: Str, rules: [Rule], taken: [Cub
   near_taken = near(region, taken)
   var hull = (try find_mismatch(region, outcome, near_rules, near_taken)).part
   for field in 0..region.width() {
-    invariant region.includes(hull)
+    invariant region.includes(hull) and hull.is_inhabited()
     invariant every point: Point {
       if region.has(point) and is_mismatch(point, outcome, near_rules, near_taken) {
         every done in 0..field { hull.allows(done, point[done]) }
@@ -55,7 +55,7 @@ pub fn hull_of_mismatches(region: Cube, outcome: Str, rules: [Rule], taken: [Cub
 
     choices = region.choices(field).list()
     for at, choice in choices {
-      invariant region.includes(hull)
+      invariant region.includes(hull) and hull.is_inhabited()
       invariant every point: Point {
         if region.has(point) and is_mismatch(point, outcome, near_rules, near_taken) {
           (every done in 0..field { hull.allows(done, point[done]) })
