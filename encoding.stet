@@ -174,6 +174,12 @@ pub spec fn encodes(encoded: Encoded, table: Table) -> Bool {
     }
 }
 
+pub spec fn Encoded.decides(self, at: Int, point: [Size]) -> Bool {
+  0 <= at < @rules.size
+    and @rules[at].cube.has(point)
+    and (not @is_ordered or every earlier in 0..at { not @rules[earlier].cube.has(point) })
+}
+
 pub spec fn Encoded.is_consistent(self) -> Bool {
   @is_ordered or every second, later in @rules {
     every first in 0..second {

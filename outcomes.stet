@@ -134,14 +134,24 @@ fn add_outcome(edit rules: List<NewRule>, kept: [Needed], outcome: Str) {
 // Returns the positions of the original rows that decide a point of the cube that isn't taken.
 pub fn sources_of(cube: Cube, taken: [Cube], original: Encoded) -> List<Size> {
   claim every at in result { at < original.rules.size }
-  claim every at, rule in original.rules {
-    if not original.is_ordered { result.has(at) == share_a_point(cube, rule.cube, taken) }
+  claim every at in 0..original.rules.size {
+    result.has(at) == is_behind(at, cube, taken, original)
   }
 
   claim every at in 1..result.size { result[at - 1] < result[at] }
 
   var sources = List<Size>(), settled = near(cube, taken)
   for at, rule in original.rules {
+    invariant every source in sources { source < at }
+    invariant every done in 0..at { sources.has(done) == is_behind(done, cube, taken, original) }
+    invariant every point: Point {
+      if cube.has(point) {
+        covers(settled, point)
+          == (covers(taken, point)
+            or original.is_ordered and any done in 0..at { original.rules[done].cube.has(point) })
+      }
+    }
+
     if shared_point(cube, rule.cube, settled) is none { continue }
     sources.push(at)
     if original.is_ordered { settled.push(rule.cube) }
@@ -222,8 +232,8 @@ pub spec fn have_witnesses(rules: [NewRule], impossible: [Cube]) -> Bool {
   }
 }
 
-pub spec fn share_a_point(a: Cube, b: Cube, impossible: [Cube]) -> Bool {
+pub spec fn is_behind(at: Int, cube: Cube, taken: [Cube], original: Encoded) -> Bool {
   any point: Point {
-    a.has(point) and b.has(point) and not covers(impossible, point)
+    cube.has(point) and not covers(taken, point) and original.decides(at, point)
   }
 }

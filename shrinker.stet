@@ -86,7 +86,8 @@ pub fn shrink(table: Table) -> Shrunk fails Flaw | Contradiction uses nothing {
   claim if fails Flaw(found) { found.is_real(table) }
   claim if fails Contradiction(found) { found.is_real(table) and found.is_first(table) }
 
-  // Every input keeps its outcome or its lack of one, whichever of the new rows is read first.
+  // Every input keeps its outcome or its lack of one. In a plain result, that's so whichever of the
+  // new rows is read first.
   claim if succeeds {
     result.table.is_consistent()
       and every input: List<Text> { result.table.outcome_of(input) == table.outcome_of(input) }
@@ -96,6 +97,8 @@ pub fn shrink(table: Table) -> Shrunk fails Flaw | Contradiction uses nothing {
     result.table.fields == table.fields and result.table.impossible == table.impossible
   }
 
+  claim if succeeds { result.table.is_ordered == table.is_ordered }
+
   // With its consistency, this means that the result can be checked or shrunk again.
   claim if succeeds { result.table.is_well_formed() }
   claim if succeeds {
@@ -103,12 +106,19 @@ pub fn shrink(table: Table) -> Shrunk fails Flaw | Contradiction uses nothing {
   }
 
   claim if succeeds { result.table.rows.size <= table.rows.size }
-  claim if succeeds and not table.is_ordered { result.has_no_spare_row() }
+  claim if succeeds { result.has_no_spare_row() }
   claim if succeeds and not table.is_ordered {
     every row in result.table.rows { table.is_widest(row) }
   }
 
-  claim if succeeds and not table.is_ordered { result.has_sources_in(table) }
+  claim if succeeds and table.is_ordered {
+    every at in 0..result.table.rows.size { result.table.is_widest_in_order(at) }
+  }
+
+  claim if succeeds {
+    result.has_sources_in(table) and result.lists_never_applying(table)
+  }
+
   claim if succeeds and not table.is_ordered { result.table.is_grouped_like(table) }
   claim terminates
   claim never panics except ["deep recursion"]
@@ -132,6 +142,7 @@ pub fn shrink(table: Table) -> Shrunk fails Flaw | Contradiction uses nothing {
   }
 
   proof decoding_keeps_the_rules(table, encoded, rules, shrunk)
+  proof unlisted_rows_never_apply(table, shrunk)
   proof decoding_keeps_the_groups(table, encoded, rules, shrunk.table)
   prove every at, row in shrunk.table.rows { table.is_widest(row) } by {
     decoding_keeps_it_widest(table, encoded, rules[at], row)
@@ -143,27 +154,81 @@ pub fn shrink(table: Table) -> Shrunk fails Flaw | Contradiction uses nothing {
 // Does the same, but returns an ordered table even for a plain one, which is still refused if it
 // has a contradiction.
 pub fn shrink_ordered(table: Table) -> Shrunk fails Flaw | Contradiction uses nothing {
+  claim succeeds == (table.is_well_formed() and table.is_consistent())
+  claim (fails Flaw(_)) == not table.is_well_formed()
+  claim if fails Flaw(found) { found.is_real(table) }
+  claim if fails Contradiction(found) { found.is_real(table) and found.is_first(table) }
+  claim if succeeds {
+    result.table.is_ordered
+      and every input: List<Text> { result.table.outcome_of(input) == table.outcome_of(input) }
+  }
+
+  claim if succeeds {
+    result.table.fields == table.fields and result.table.impossible == table.impossible
+  }
+
+  claim if succeeds { result.table.is_well_formed() }
+  claim if succeeds {
+    every row in result.table.rows { tables.is_tidy(row.cells, table.fields) }
+  }
+
+  claim if succeeds { result.table.rows.size <= table.rows.size }
+  claim if succeeds { result.has_no_spare_row() }
+  claim if succeeds {
+    every at in 0..result.table.rows.size { result.table.is_widest_in_order(at) }
+  }
+
+  claim if succeeds {
+    result.has_sources_in(table) and result.lists_never_applying(table)
+  }
+
+  claim terminates
+  claim never panics except ["deep recursion"]
+
   encoded = encode_checked(table)
-  rules = minimize_in_order(starting_rules(encoded), encoded.impossible)
-  rows = rules.map(rule => Row {
-    cells: encoding.pattern_of(table.fields, rule.cube),
-    outcome: rule.outcome,
-  })
+  start = starting_rules(encoded)
+  rules = minimize_in_order(start, encoded.impossible)
+  proof points_are_in_range(table, encoded, rules)
+  proof meaning.are_widest_either_way(rules, start, rules, encoded.impossible)
+  short_table = Table {
+    fields: table.fields,
+    rows: rules.map(rule => Row {
+      cells: encoding.pattern_of(table.fields, rule.cube),
+      outcome: rule.outcome,
+    }),
+    impossible: table.impossible,
+    is_ordered: true,
+  }
+
+  prove is_decoded_in_order(table, encoded, rules, short_table)
+  proof decoding_keeps_the_outcomes(table, encoded, rules, short_table)
+  prove every at in 0..rules.size { short_table.is_widest_in_order(at) } by {
+    decoding_keeps_it_widest_in_order(table, encoded, rules, short_table, at)
+  }
 
   sources = List.filled_by(rules.size, at => {
-    outcomes.sources_of(rules[at].cube, taken_before(at, rules, encoded.impossible), encoded)
+    taken = taken_before(at, rules, encoded.impossible)
+    behind = outcomes.sources_of(rules[at].cube, taken, encoded)
+    proof decoding_keeps_the_sources(table, encoded, rules, short_table, at, taken)
+    behind
   })
 
   examples = List.filled_by(rules.size, at => {
-    encoding.input_of(table.fields, find_witness(at, rules, encoded.impossible) else never)
+    witness = find_witness(at, rules, encoded.impossible) else never
+    example = encoding.input_of(table.fields, witness)
+    proof decoding_keeps_the_witness(table, encoded, rules, short_table, at, witness, example)
+    example
   })
 
-  Shrunk {
-    table: Table { fields: table.fields, rows, impossible: table.impossible, is_ordered: true },
+  shrunk = Shrunk {
+    table: short_table,
     sources,
     examples,
     never_applying: rows_behind_none(sources, table.rows.size),
   }
+
+  proof unlisted_rows_never_apply(table, shrunk)
+  shrunk
 }
 
 // A plain result means the same when it's read in order, and a search that starts from it can't end
@@ -184,34 +249,56 @@ fn starting_rules(encoded: encoding.Encoded) -> List<encoding.Rule> {
 // An input that an original row decides is decided by some new row too, so the rows that never
 // apply are those that are behind none.
 fn rows_behind_none(sources: [List<Size>], row_count: Size) -> List<Size> {
+  claim are_positions(result, row_count)
+  claim every at in 0..row_count {
+    result.has(at) == not any positions in sources { positions.has(at) }
+  }
+
   var behind = BitSet.new(), left = List<Size>()
-  for positions in sources {
-    for at in positions { behind.add(at) }
+  for done, positions in sources {
+    invariant every at: Size {
+      behind.has(at) == any seen in sources[..done] { seen.has(at) }
+    }
+
+    behind.add_all(BitSet.of(positions))
   }
 
   for at in 0..row_count {
+    invariant are_positions(left, at)
+    invariant every done in 0..at { left.has(done) == not behind.has(done) }
+
     if not behind.has(at) { left.push(at) }
   }
 
   left
 }
 
-// Whether each row is the only one to match its example, which would lose its outcome without it.
+// Whether each row decides its example, which would lose its outcome without it.
 pub spec fn Shrunk.has_no_spare_row(self) -> Bool {
-  @examples.size == @table.rows.size and every at, example in @examples {
-    @table.is_possible(example)
-      and every other, row in @table.rows { tables.matches(row.cells, example) == (other == at) }
+  @examples.size == @table.rows.size
+    and every at, example in @examples { @table.needs_row(at, example) }
+}
+
+// Whether each row's sources are, in order, the original rows that decide an input that it decides.
+pub spec fn Shrunk.has_sources_in(self, original: Table) -> Bool {
+  @sources.size == @table.rows.size and every at, sources in @sources {
+    are_positions(sources, original.rows.size) and every source in 0..original.rows.size {
+      sources.has(source) == any input: List<Text> {
+        @table.decides(at, input) and original.decides(source, input)
+      }
+    }
   }
 }
 
-// Whether each row's sources are, in order, the original rows that share a possible input with it.
-pub spec fn Shrunk.has_sources_in(self, original: Table) -> Bool {
-  @sources.size == @table.rows.size and every at, sources in @sources {
-    (every source in sources { source < original.rows.size })
-      and (every next in 1..sources.size { sources[next - 1] < sources[next] })
-      and every source, row in original.rows {
-        sources.has(source)
-          == any input: List<Text> { original.overlap_at(@table.rows[at], row, input) }
-      }
+// Whether `never_applying` has, in order, the original rows that decide no possible input.
+pub spec fn Shrunk.lists_never_applying(self, original: Table) -> Bool {
+  are_positions(@never_applying, original.rows.size) and every at in 0..original.rows.size {
+    @never_applying.has(at) == every input: List<Text> { not original.decides(at, input) }
   }
+}
+
+// Whether the numbers ascend, and are positions in a list of this size.
+pub spec fn are_positions(numbers: [Size], size: Int) -> Bool {
+  (every number in numbers { number < size })
+    and every next in 1..numbers.size { numbers[next - 1] < numbers[next] }
 }

@@ -137,6 +137,18 @@ pub spec fn Cell.is_tidy(self, field: Field) -> Bool {
   }
 }
 
+// Whether the input is possible, and the row at this position is one that decides it.
+pub spec fn Table.decides(self, at: Int, input: [Text]) -> Bool {
+  0 <= at < @rows.size
+    and @is_possible(input)
+    and matches(@rows[at].cells, input)
+    and (not @is_ordered or @passes_rows_before(at, input))
+}
+
+pub spec fn Table.passes_rows_before(self, end: Int, input: [Text]) -> Bool {
+  every at, row in @rows { at >= end or not matches(row.cells, input) }
+}
+
 // Whether both rows match the input, and it's possible.
 pub spec fn Table.overlap_at(self, a: Row, b: Row, input: [Text]) -> Bool {
   @is_possible(input) and matches(a.cells, input) and matches(b.cells, input)
@@ -169,6 +181,33 @@ pub spec fn Table.is_widest(self, row: Row) -> Bool {
           and matches_apart_from(at, row.cells, input)
           and @outcome_of(input) != row.outcome
       }
+    }
+  }
+}
+
+// The same for a row of an ordered table, where an input only counts if no earlier row takes it.
+pub spec fn Table.is_widest_in_order(self, position: Int) -> Bool {
+  @rows.get(position) is some(row) and every at, field in @fields {
+    every choice in field.choices {
+      row.cells.get(at) is some(cell) and cell.accepts(choice) or any input: List<Text> {
+        @is_possible(input)
+          and input[at] == choice
+          and matches_apart_from(at, row.cells, input)
+          and @passes_rows_before(position, input)
+          and @outcome_of(input) != row.outcome
+      }
+    }
+  }
+}
+
+// Whether the row at this position decides the input, which would get another outcome or none
+// without it. In a plain table, that means that no other row matches.
+pub spec fn Table.needs_row(self, at: Int, input: [Text]) -> Bool {
+  @decides(at, input) and every other, row in @rows {
+    if other != at and matches(row.cells, input) {
+      @is_ordered
+        and (row.outcome != @rows[at].outcome
+          or any between in at + 1..other { matches(@rows[between].cells, input) })
     }
   }
 }

@@ -93,3 +93,8 @@ pub proof fn putting_in_front(first: Rule, rules: [Rule]) {
       == if first.cube.has(point) { first.outcome } else { outcome_at(rules, point) }
   }
 }
+
+pub proof fn are_widest_either_way(made: [Rule], a: [Rule], b: [Rule], impossible: [Cube]) {
+  require agree_in_order(a, b, impossible), are_widest_in_order(made, a, impossible)
+  claim are_widest_in_order(made, b, impossible)
+}

@@ -7,8 +7,8 @@ import ../gaps { is_covered }
 import ../outcomes { rules_line_up }
 import ./exceptions { merge_behind_exception }
 import ./meaning {
-  agree_in_order, are_widest_in_order, first_match, fits, is_mismatch, is_needed, is_widest_at,
-  outcome_at, putting_in_front, removing_one, rules_keep_width,
+  agree_in_order, are_widest_either_way, are_widest_in_order, first_match, fits, is_mismatch,
+  is_needed, is_widest_at, outcome_at, putting_in_front, removing_one, rules_keep_width,
 }
 import ./mismatches { find_mismatch }
 import ./narrowing { narrow_all }
@@ -112,6 +112,8 @@ fn rebuild(take waiting: List<Rule>, impossible: [Cube], edit rng: Rng) -> List<
     proof placing_one(placed, next, waiting, taken, old waiting, impossible)
     placed.push(next)
     taken.push(wide)
+    proof removing_one(waiting, 0)
+    waiting.remove(0)
     spec before = waiting
     waiting.retain(rule => not wide.contains(rule.cube))
     prove every point: Point {
@@ -191,9 +193,4 @@ proof fn placing_one(
   prove every at in 0..placed.size { is_widest_at(at, placed + [next], original, impossible) } by {
     prove is_widest_at(at, placed, original, impossible)
   }
-}
-
-proof fn are_widest_either_way(made: [Rule], a: [Rule], b: [Rule], impossible: [Cube]) {
-  require agree_in_order(a, b, impossible), are_widest_in_order(made, a, impossible)
-  claim are_widest_in_order(made, b, impossible)
 }

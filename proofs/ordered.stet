@@ -3,7 +3,10 @@
 part of shrinker
 
 import ../encoding { Rule }
-import ../ordered/meaning { agree_in_order, first_match, outcome_at, rules_keep_width }
+import ../ordered/meaning {
+  agree_in_order, first_match, is_mismatch, is_needed, is_widest_at, is_witness, outcome_at,
+  rules_keep_width,
+}
 
 proof fn order_is_immaterial(encoded: Encoded, plain: [NewRule], rules: [Rule]) {
   require not encoded.is_ordered, encoded.is_consistent(), have_witnesses(plain, encoded.impossible)
@@ -39,6 +42,215 @@ proof fn order_is_immaterial(encoded: Encoded, plain: [NewRule], rules: [Rule]) 
     if outcome_at(encoded.rules, point) is some(outcome) {
       prove rules_give(encoded.rules, point, outcome)
       prove new_rules_give(plain, point, outcome)
+    }
+  }
+}
+
+// Whether each rule has the outcome and the inputs of the row at its position.
+spec fn stand_for(rules: [Rule], table: Table) -> Bool {
+  rules.size == table.rows.size and every at, rule in rules {
+    rule.outcome == table.rows[at].outcome
+      and mirrors(table.fields, rule.cube, table.rows[at].cells)
+  }
+}
+
+spec fn are_in_range(fields: [Field], rules: [Rule]) -> Bool {
+  every rule in rules {
+    every point: Point {
+      if rule.cube.has(point) { encoding.is_in_range(fields, point) }
+    }
+  }
+}
+
+// What `shrink_ordered` knows about the new rows, from the claims of the functions that it calls.
+spec fn is_decoded_in_order(table: Table, encoded: Encoded, rules: [Rule], short: Table) -> Bool {
+  encoding.encodes(encoded, table)
+    and agree_in_order(rules, encoded.rules, encoded.impossible)
+    and short.is_ordered
+    and short.fields == table.fields
+    and short.impossible == table.impossible
+    and stand_for(rules, short)
+    and are_in_range(table.fields, rules)
+    and every at, rule in rules {
+      encoding.lists_the_same(table.fields, rule.cube, short.rows[at].cells)
+    }
+}
+
+// A new rule's point is impossible, or else some original rule has it too.
+proof fn points_are_in_range(table: Table, encoded: Encoded, rules: [Rule]) {
+  require encoding.encodes(encoded, table), agree_in_order(rules, encoded.rules, encoded.impossible)
+  require every at in 0..rules.size { is_needed(at, rules, encoded.impossible) }
+  claim are_in_range(table.fields, rules)
+  claim every at, rule in rules {
+    any point: Point { rule.cube.has(point) }
+  } by {
+    prove is_needed(at, rules, encoded.impossible)
+  }
+
+  prove every rule in rules {
+    every point: Point {
+      if rule.cube.has(point) { encoding.is_in_range(table.fields, point) }
+    }
+  } by {
+    prove outcome_at(rules, point) is not none
+  }
+}
+
+proof fn lookups_mirror(table: Table, rules: [Rule], point: Point, input: List<Text>) {
+  require stand_for(rules, table), spells(table.fields, point, input)
+  claim every at, rule in rules {
+    tables.matches(table.rows[at].cells, input) == rule.cube.has(point)
+  }
+
+  claim every end in 0..rules.size {
+    table.passes_rows_before(end, input) == (first_match(rules, point) >= end)
+  }
+
+  claim if table.is_possible(input) { table.outcome_of(input) == outcome_at(rules, point) }
+
+  prove every at, rule in rules {
+    tables.matches(table.rows[at].cells, input) == rule.cube.has(point)
+  }
+
+  first = first_match(rules, point)
+  if first < rules.size { prove tables.matches(table.rows[first].cells, input) }
+}
+
+proof fn decoding_keeps_the_outcomes(table: Table, encoded: Encoded, rules: [Rule], short: Table) {
+  require is_decoded_in_order(table, encoded, rules, short)
+  claim every input: List<Text> { short.outcome_of(input) == table.outcome_of(input) } by {
+    prove short.is_possible(input) == table.is_possible(input)
+    if table.is_possible(input) {
+      encoding.has_point(table, input)
+      prove every point: Point {
+        if spells(table.fields, point, input) { short.outcome_of(input) == table.outcome_of(input) }
+      } by {
+        lookups_mirror(table, encoded.rules, point, input)
+        lookups_mirror(short, rules, point, input)
+      }
+    }
+  }
+}
+
+proof fn decoding_keeps_the_sources(
+  table: Table,
+  encoded: Encoded,
+  rules: [Rule],
+  short: Table,
+  at: Size,
+  taken: [cubes.Cube],
+) {
+  require is_decoded_in_order(table, encoded, rules, short), at < rules.size
+  require every point: Point {
+    if rules[at].cube.has(point) {
+      covers(taken, point) == (covers(encoded.impossible, point) or first_match(rules, point) < at)
+    }
+  }
+
+  claim every source in 0..table.rows.size {
+    is_behind(source, rules[at].cube, taken, encoded)
+      == any input: List<Text> { short.decides(at, input) and table.decides(source, input) }
+  }
+
+  prove every point: Point {
+    every input: List<Text> {
+      if spells(short.fields, point, input) {
+        short.decides(at, input) == (rules[at].cube.has(point) and not covers(taken, point))
+      }
+    }
+  } by {
+    lookups_mirror(short, rules, point, input)
+    prove short.is_possible(input) == table.is_possible(input)
+  }
+
+  prove every source in 0..table.rows.size {
+    is_behind(source, rules[at].cube, taken, encoded)
+      == any input: List<Text> { short.decides(at, input) and table.decides(source, input) }
+  } by {
+    sources_mirror(table, encoded, short, at, rules[at].cube, taken, source)
+  }
+}
+
+proof fn decoding_keeps_the_witness(
+  table: Table,
+  encoded: Encoded,
+  rules: [Rule],
+  short: Table,
+  at: Size,
+  witness: Point,
+  example: List<Text>,
+) {
+  require is_decoded_in_order(table, encoded, rules, short)
+  require is_witness(witness, at, rules, encoded.impossible), spells(table.fields, witness, example)
+  claim short.needs_row(at, example)
+
+  lookups_mirror(short, rules, witness, example)
+  prove short.is_possible(example) == table.is_possible(example)
+  next = at + 1 + first_match(rules[at + 1..], witness)
+  prove every other in at + 1..next { not rules[other].cube.has(witness) } by {
+    prove not rules[at + 1..][other - at - 1].cube.has(witness)
+  }
+
+  if next < rules.size {
+    prove tables.matches(short.rows[next].cells, example)
+      and short.rows[next].outcome != short.rows[at].outcome
+  }
+}
+
+proof fn decoding_keeps_it_widest_in_order(
+  table: Table,
+  encoded: Encoded,
+  rules: [Rule],
+  short: Table,
+  position: Size,
+) {
+  require is_decoded_in_order(table, encoded, rules, short)
+  require is_widest_at(position, rules, rules, encoded.impossible),
+    is_needed(position, rules, encoded.impossible)
+  claim short.is_widest_in_order(position)
+
+  cube = rules[position].cube
+  row = short.rows[position]
+  prove every witness: Point {
+    if is_witness(witness, position, rules, encoded.impossible) {
+      cube.width() == table.fields.size and every at, field in table.fields {
+        every choice: Size {
+          if cube.allows(at, choice) { choice < field.choices.size }
+        }
+      }
+    }
+  } by {
+    choices_are_in_range(table.fields, cube, witness)
+  }
+
+  prove every at, field in table.fields {
+    every point: Point {
+      if cube.has_apart_from(at, point)
+          and point[at] < field.choices.size
+          and first_match(rules, point) >= position
+          and is_mismatch(point, row.outcome, rules, encoded.impossible) {
+        any input: List<Text> {
+          short.is_possible(input)
+            and input[at] == field.choices[point[at]]
+            and tables.matches_apart_from(at, row.cells, input)
+            and short.passes_rows_before(position, input)
+            and short.outcome_of(input) != row.outcome
+        }
+      }
+    }
+  } by {
+    prove encoding.is_in_range(table.fields, point)
+    encoding.has_input(table.fields, point)
+    prove every input: List<Text> {
+      if spells(table.fields, point, input) {
+        short.is_possible(input)
+          and tables.matches_apart_from(at, row.cells, input)
+          and short.passes_rows_before(position, input)
+          and short.outcome_of(input) != row.outcome
+      }
+    } by {
+      lookups_mirror(short, rules, point, input)
+      prove short.is_possible(input) == table.is_possible(input)
     }
   }
 }

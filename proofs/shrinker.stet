@@ -4,11 +4,12 @@ part of shrinker
 
 import ../cubes { Point, covers }
 import ../encoding { Encoded, mirrors, spells }
-import ../outcomes { NewRule, have_witnesses, new_rules_give, rules_give, share_a_point }
+import ../outcomes { NewRule, have_witnesses, new_rules_give, rules_give, is_behind }
 
 // What `shrink` knows about the new rows, from the claims of the functions that it calls.
 spec fn is_decoded(table: Table, encoded: Encoded, rules: [NewRule], rows: [Row]) -> Bool {
   encoding.encodes(encoded, table)
+    and not encoded.is_ordered
     and encoded.is_consistent()
     and rows.size == rules.size
     and (every at, rule in rules {
@@ -83,29 +84,108 @@ proof fn rows_echo(
   }
 }
 
-proof fn overlaps_mirror(table: Table, encoded: Encoded, cube: cubes.Cube, row: Row, source: Size) {
+// Whether the row at this position decides just the inputs of the cube's points that aren't taken.
+spec fn decides_just(table: Table, at: Int, cube: cubes.Cube, taken: [cubes.Cube]) -> Bool {
+  every point: Point {
+    every input: List<Text> {
+      if spells(table.fields, point, input) {
+        table.decides(at, input) == (cube.has(point) and not covers(taken, point))
+      }
+    }
+  }
+}
+
+proof fn deciders_mirror(
+  table: Table,
+  encoded: Encoded,
+  at: Size,
+  point: Point,
+  input: List<Text>,
+) {
+  require encoding.encodes(encoded, table), spells(table.fields, point, input)
+  claim table.decides(at, input)
+    == (encoded.decides(at, point) and not covers(encoded.impossible, point))
+
+  prove every other, row in table.rows {
+    tables.matches(row.cells, input) == encoded.rules[other].cube.has(point)
+  }
+}
+
+proof fn sources_mirror(
+  table: Table,
+  encoded: Encoded,
+  short: Table,
+  at: Size,
+  cube: cubes.Cube,
+  taken: [cubes.Cube],
+  source: Size,
+) {
   require encoding.encodes(encoded, table),
-    mirrors(table.fields, cube, row.cells),
-    source < table.rows.size
-  claim share_a_point(cube, encoded.rules[source].cube, encoded.impossible)
-    == any input: List<Text> { table.overlap_at(row, table.rows[source], input) }
+    short.fields == table.fields,
+    short.impossible == table.impossible
+  require decides_just(short, at, cube, taken)
+  claim is_behind(source, cube, taken, encoded)
+    == any input: List<Text> { short.decides(at, input) and table.decides(source, input) }
 
   prove every input: List<Text> {
-    if table.overlap_at(row, table.rows[source], input) {
-      share_a_point(cube, encoded.rules[source].cube, encoded.impossible)
+    if short.decides(at, input) and table.decides(source, input) {
+      is_behind(source, cube, taken, encoded)
     }
   } by {
     encoding.has_point(table, input)
+    prove every point: Point {
+      if spells(table.fields, point, input) {
+        cube.has(point) and not covers(taken, point) and encoded.decides(source, point)
+      }
+    } by {
+      deciders_mirror(table, encoded, source, point, input)
+    }
   }
 
   prove every point: Point {
-    if cube.has(point)
-        and encoded.rules[source].cube.has(point)
-        and not covers(encoded.impossible, point) {
-      any input: List<Text> { table.overlap_at(row, table.rows[source], input) }
+    if cube.has(point) and not covers(taken, point) and encoded.decides(source, point) {
+      any input: List<Text> { short.decides(at, input) and table.decides(source, input) }
     }
   } by {
     encoding.has_input(table.fields, point)
+    prove every input: List<Text> {
+      if spells(table.fields, point, input) {
+        short.decides(at, input) and table.decides(source, input)
+      }
+    } by {
+      deciders_mirror(table, encoded, source, point, input)
+      prove short.is_possible(input) == table.is_possible(input)
+    }
+  }
+}
+
+proof fn has_a_decider(table: Table, input: List<Text>) {
+  claim (table.outcome_of(input) is not none)
+    == any at in 0..table.rows.size { table.decides(at, input) }
+
+  if table.rows.find_where(row => tables.matches(row.cells, input)) is some(first) {
+    prove table.decides(first, input) == table.is_possible(input)
+  }
+}
+
+proof fn unlisted_rows_never_apply(table: Table, shrunk: Shrunk) {
+  require shrunk.has_sources_in(table), are_positions(shrunk.never_applying, table.rows.size)
+  require every input: List<Text> { shrunk.table.outcome_of(input) == table.outcome_of(input) }
+  require every at in 0..table.rows.size {
+    shrunk.never_applying.has(at) == not any positions in shrunk.sources { positions.has(at) }
+  }
+
+  claim shrunk.lists_never_applying(table)
+
+  prove every at in 0..table.rows.size {
+    every input: List<Text> {
+      if table.decides(at, input) {
+        any positions in shrunk.sources { positions.has(at) }
+      }
+    }
+  } by {
+    has_a_decider(table, input)
+    has_a_decider(shrunk.table, input)
   }
 }
 
@@ -115,18 +195,20 @@ proof fn decoding_keeps_the_rules(
   rules: [NewRule],
   shrunk: Shrunk,
 ) {
+  require not table.is_ordered, not shrunk.table.is_ordered
   require table.is_consistent(), is_decoded(table, encoded, rules, shrunk.table.rows)
   require shrunk.table.fields == table.fields, shrunk.table.impossible == table.impossible
   claim shrunk.table.is_consistent()
   claim every input: List<Text> { shrunk.table.outcome_of(input) == table.outcome_of(input) }
   claim every at, rule in rules {
-    every source, original in encoded.rules {
-      share_a_point(rule.needed.cube, original.cube, encoded.impossible) == any input: List<Text> {
-        table.overlap_at(shrunk.table.rows[at], table.rows[source], input)
+    every source in 0..table.rows.size {
+      is_behind(source, rule.needed.cube, encoded.impossible, encoded) == any input: List<Text> {
+        shrunk.table.decides(at, input) and table.decides(source, input)
       }
     }
   } by {
-    overlaps_mirror(table, encoded, rule.needed.cube, shrunk.table.rows[at], source)
+    prove every input: List<Text> { shrunk.table.is_possible(input) == table.is_possible(input) }
+    sources_mirror(table, encoded, shrunk.table, at, rule.needed.cube, encoded.impossible, source)
   }
 
   prove every input: List<Text> {
