@@ -50,6 +50,7 @@ fn encode_checked(table: Table) -> encoding.Encoded {
   claim if fails Flaw(found) { found.is_real(table) }
   claim if fails Contradiction(found) { found.is_real(table) and found.is_first(table) }
   claim if succeeds { encoding.encodes(result, table) and result.is_consistent() }
+  claim if succeeds { identical(result, encoding.encode(table)) }
 
   flaws.check(table)
   encoded = encoding.encode(table)
@@ -106,6 +107,10 @@ pub fn shrink(table: Table) -> Shrunk fails Flaw | Contradiction uses nothing {
   }
 
   claim if succeeds { result.table.rows.size <= table.rows.size }
+  claim if succeeds and not table.is_ordered {
+    result.table.rows.size == shrink_plainly(encoding.encode(table)).size
+  }
+
   claim if succeeds { result.has_no_spare_row() }
   claim if succeeds and not table.is_ordered {
     every row in result.table.rows { table.is_widest(row) }
@@ -126,7 +131,7 @@ pub fn shrink(table: Table) -> Shrunk fails Flaw | Contradiction uses nothing {
   if table.is_ordered { return shrink_ordered(table) }
 
   encoded = encode_checked(table)
-  rules = outcomes.shrink_each(encoded.rules, encoded.impossible)
+  rules = shrink_plainly(encoded)
   proof witnesses_are_in_range(table, encoded, rules)
   rows = rules.map(rule => Row {
     cells: encoding.pattern_of(table.fields, rule.needed.cube),
@@ -173,6 +178,12 @@ pub fn shrink_ordered(table: Table) -> Shrunk fails Flaw | Contradiction uses no
   }
 
   claim if succeeds { result.table.rows.size <= table.rows.size }
+
+  // `shrink` claims that this is the size of the plain result.
+  claim if succeeds and not table.is_ordered {
+    result.table.rows.size <= shrink_plainly(encoding.encode(table)).size
+  }
+
   claim if succeeds { result.has_no_spare_row() }
   claim if succeeds {
     every at in 0..result.table.rows.size { result.table.is_widest_in_order(at) }
@@ -231,6 +242,12 @@ pub fn shrink_ordered(table: Table) -> Shrunk fails Flaw | Contradiction uses no
   shrunk
 }
 
+fn shrink_plainly(encoded: encoding.Encoded) -> List<outcomes.NewRule> {
+  proved require outcomes.rules_line_up(encoded.rules, encoded.impossible)
+
+  outcomes.shrink_each(encoded.rules, encoded.impossible)
+}
+
 // A plain result means the same when it's read in order, and a search that starts from it can't end
 // up with more rows.
 fn starting_rules(encoded: encoding.Encoded) -> List<encoding.Rule> {
@@ -238,9 +255,10 @@ fn starting_rules(encoded: encoding.Encoded) -> List<encoding.Rule> {
     and encoded.is_consistent()
   claim result.size <= encoded.rules.size and meaning.rules_keep_width(result, encoded.rules)
   claim meaning.agree_in_order(result, encoded.rules, encoded.impossible)
+  claim encoded.is_ordered or result.size == shrink_plainly(encoded).size
 
   if encoded.is_ordered { return encoded.rules }
-  plain = outcomes.shrink_each(encoded.rules, encoded.impossible)
+  plain = shrink_plainly(encoded)
   rules = plain.map(rule => encoding.Rule { cube: rule.needed.cube, outcome: rule.outcome })
   proof order_is_immaterial(encoded, plain, rules)
   rules
