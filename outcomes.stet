@@ -143,7 +143,6 @@ pub fn sources_of(cube: Cube, taken: [Cube], original: Encoded) -> List<Size> {
   var sources = List<Size>(), settled = near(cube, taken)
   for at, rule in original.rules {
     invariant every source in sources { source < at }
-    invariant every done in 0..at { sources.has(done) == is_behind(done, cube, taken, original) }
     invariant every point: Point {
       if cube.has(point) {
         covers(settled, point)

@@ -1,7 +1,7 @@
 // Turns two rules into one general rule and an exception to it. That saves nothing by itself, but
 // it can recover a rule that was cut into pieces, whose other pieces then merge in.
 
-import ../cubes { Cube, Point, has_a_point }
+import ../cubes { Cube, Point }
 import ../encoding { Rule }
 import ../outcomes { rules_line_up }
 import ./meaning {
@@ -23,11 +23,9 @@ pub fn merge_behind_exception(edit rules: List<Rule>, taken: [Cube]) {
   merged = Rule { cube: rules[0].cube.hull(rules[partner].cube), outcome: rules[0].outcome }
   exception = exception_to(merged, rules, taken) else return
   proof merging_changes_nothing(rules, partner, exception, merged, taken)
-  spec wanted = [exception] + ([merged] + rules.without(partner).without(0))
   rules.remove(partner)
   rules[0] = merged
   rules.insert(0, exception)
-  prove identical(rules, wanted)
 }
 
 fn nearest_to_first(rules: [Rule]) -> Size? {
@@ -37,8 +35,8 @@ fn nearest_to_first(rules: [Rule]) -> Size? {
     0 < at < rules.size and rules[at].outcome == rules[0].outcome
   }
 
-  List
-    .filled_by(rules.size, at => Size(at))
+  positions = List.filled_by(rules.size, at => Size(at))
+  positions
     .filter(at => at > 0 and rules[at].outcome == rules[0].outcome)
     .min_by(at => rules[at].cube.count_fields_outside(rules[0].cube))
 }

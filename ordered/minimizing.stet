@@ -7,8 +7,8 @@ import ../gaps { is_covered }
 import ../outcomes { rules_line_up }
 import ./exceptions { merge_behind_exception }
 import ./meaning {
-  agree_in_order, are_widest_either_way, are_widest_in_order, first_match, fits, is_mismatch,
-  is_needed, is_widest_at, outcome_at, putting_in_front, removing_one, rules_keep_width,
+  agree_in_order, are_widest_either_way, are_widest_in_order, first_match, fits, is_needed,
+  outcome_at, removing_one, rules_keep_width,
 }
 import ./mismatches { find_mismatch }
 import ./narrowing { narrow_all }
@@ -40,7 +40,6 @@ pub fn minimize_in_order(rules: [Rule], impossible: [Cube]) -> List<Rule> {
   if best.size < short and 4 * best.size <= 3 * rules.size {
     for _ in 1..max_attempts {
       invariant best.size <= rules.size and rules_keep_width(best, rules)
-      invariant agree_in_order(best, rules, impossible)
 
       other = attempt(rules, impossible, edit rng)
       if other.size < best.size { best = other }
@@ -50,10 +49,7 @@ pub fn minimize_in_order(rules: [Rule], impossible: [Cube]) -> List<Rule> {
   spec shortest = best
   widened = rebuild(best, impossible, edit rng)
   proof are_widest_either_way(widened, shortest, widened, impossible)
-  spec widest = widened
-  pruned = prune(widened, impossible)
-  proof are_widest_either_way(pruned, widest, rules, impossible)
-  pruned
+  prune(widened, impossible)
 }
 
 fn attempt(take rules: List<Rule>, impossible: [Cube], edit rng: Rng) -> List<Rule> {
@@ -64,8 +60,6 @@ fn attempt(take rules: List<Rule>, impossible: [Cube], edit rng: Rng) -> List<Ru
   var rounds_left = patience
   while rounds_left > 0 and repeats_an_outcome(rules) {
     decreases (rules.size, rounds_left)
-    invariant rules.size <= old rules.size and rules_keep_width(rules, old rules)
-    invariant agree_in_order(rules, old rules, impossible)
 
     size_before = rules.size
     rules = narrow_all(rebuild(rules, impossible, edit rng), impossible)
@@ -134,14 +128,11 @@ fn bring_forward(edit rules: List<Rule>, wanted: Size, taken: [Cube]) {
   var at = wanted
   while find_mismatch(rules[at].cube, rules[at].outcome, rules, taken) is some(found) {
     decreases at
-    invariant at < rules.size
 
     proof has_a_point(found.part)
     at = found.decider else never
   }
 
-  proof removing_one(rules, at)
-  proof putting_in_front(rules[at], rules.without(at))
   rules.insert(0, rules.remove(at))
 }
 
@@ -179,18 +170,4 @@ proof fn placing_one(
 
   claim is_started(placed + [next], taken + [next.cube], original, impossible)
   claim are_widest_in_order(placed + [next], original, impossible)
-
-  prove every point: Point {
-    first_match(placed + [next], point)
-      == if first_match(placed, point) < placed.size or next.cube.has(point) {
-        first_match(placed, point)
-      } else {
-        placed.size + 1
-      }
-  }
-
-  prove is_widest_at(placed.size, placed + [next], original, impossible)
-  prove every at in 0..placed.size { is_widest_at(at, placed + [next], original, impossible) } by {
-    prove is_widest_at(at, placed, original, impossible)
-  }
 }

@@ -3,9 +3,7 @@
 import ../cubes { Cube, Point }
 import ../encoding { Rule }
 import ../gaps { near }
-import ./meaning {
-  agree_in_order, first_match, is_mismatch, is_witness, outcome_at, removing_one, rules_keep_width,
-}
+import ./meaning { agree_in_order, is_mismatch, rules_keep_width }
 import ./mismatches { find_mismatch, rules_near, taken_before }
 
 // Narrows each rule to where it makes a difference, and drops those that make none.
@@ -14,19 +12,12 @@ pub fn narrow_all(take rules: List<Rule>, impossible: [Cube]) -> List<Rule> {
   claim agree_in_order(result, old rules, impossible)
 
   for at in reverse 0..rules.size {
-    invariant at <= rules.size <= old rules.size and rules_keep_width(rules, old rules)
     invariant agree_in_order(rules, old rules, impossible)
 
-    spec before = rules
     taken = taken_before(at, rules, impossible)
     match hull_of_mismatches(rules[at].cube, rules[at].outcome, rules[at + 1..], taken) {
       some(needed) => rules[at].cube = needed
       none => rules.remove(at)
-    }
-
-    proof removing_one(before, at)
-    prove agree_in_order(rules, before, impossible) by {
-      if rules.size == before.size { narrowing_one(before, rules, at, impossible) }
     }
   }
 
@@ -71,17 +62,4 @@ pub fn hull_of_mismatches(region: Cube, outcome: Str, rules: [Rule], taken: [Cub
   }
 
   hull
-}
-
-proof fn narrowing_one(before: [Rule], after: [Rule], at: Size, impossible: [Cube]) {
-  require at < before.size == after.size, identical(after.without(at), before.without(at))
-  require before[at].cube.includes(after[at].cube), after[at].outcome == before[at].outcome
-  require every point: Point {
-    if is_witness(point, at, before, impossible) { after[at].cube.has(point) }
-  }
-
-  claim agree_in_order(after, before, impossible)
-
-  removing_one(before, at)
-  removing_one(after, at)
 }

@@ -2,10 +2,7 @@
 
 import ../cubes { Cube, Point }
 import ../encoding { Rule }
-import ./meaning {
-  agree_in_order, are_widest_in_order, is_needed, is_witness, first_match, is_widest_at,
-  removing_one, rules_keep_width,
-}
+import ./meaning { agree_in_order, are_widest_in_order, is_needed, is_witness, rules_keep_width }
 import ./mismatches { find_mismatch, taken_before }
 
 // It starts from the end, since a rule may only be needed to keep points from a later one.
@@ -20,15 +17,10 @@ pub fn prune(take rules: List<Rule>, impossible: [Cube]) -> List<Rule> {
   claim rules_keep_width(result, old rules)
 
   for at in reverse 0..rules.size {
-    invariant at <= rules.size <= old rules.size and rules_keep_width(rules, old rules)
-    invariant agree_in_order(rules, old rules, impossible)
+    // Removing a rule only lets more points reach the later ones, so those stay needed.
     invariant every later in at..rules.size { is_needed(later, rules, impossible) }
-    invariant if are_widest_in_order(old rules, old rules, impossible) {
-      are_widest_in_order(rules, old rules, impossible)
-    }
 
     if find_witness(at, rules, impossible) is none {
-      proof removing_one(rules, at)
       proof later_ones_stay_needed(rules, at, impossible)
       proof others_stay_widest(rules, at, old rules, impossible)
       rules.remove(at)
@@ -55,32 +47,12 @@ pub fn find_witness(at: Size, rules: [Rule], impossible: [Cube]) -> Point? {
 proof fn later_ones_stay_needed(rules: [Rule], at: Size, impossible: [Cube]) {
   require at < rules.size
   require every later in at + 1..rules.size { is_needed(later, rules, impossible) }
-  claim every later in at..rules.size - 1 { is_needed(later, rules.without(at), impossible) } by {
-    removing_one(rules, at)
-    prove is_needed(later + 1, rules, impossible)
-    prove identical(rules.without(at)[later + 1..], rules[later + 2..])
-    prove every point: Point {
-      if is_witness(point, later + 1, rules, impossible) {
-        is_witness(point, later, rules.without(at), impossible)
-      }
-    }
-  }
+  claim every later in at..rules.size - 1 { is_needed(later, rules.without(at), impossible) }
 }
 
 proof fn others_stay_widest(rules: [Rule], at: Size, original: [Rule], impossible: [Cube]) {
   require at < rules.size
   claim if are_widest_in_order(rules, original, impossible) {
     are_widest_in_order(rules.without(at), original, impossible)
-  } by {
-    prove every other in 0..rules.size - 1 {
-      is_widest_at(other, rules.without(at), original, impossible)
-    } by {
-      prove is_widest_at(other + Int(other >= at), rules, original, impossible)
-      prove every point: Point {
-        if first_match(rules, point) >= other + Int(other >= at) {
-          first_match(rules.without(at), point) >= other
-        }
-      }
-    }
   }
 }

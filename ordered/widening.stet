@@ -5,7 +5,7 @@ import ../encoding { Rule }
 import ../gaps { near }
 import ../widening { reach_of }
 import ../outcomes { rules_line_up }
-import ./meaning { fits, is_mismatch, first_match, outcome_at }
+import ./meaning { fits, is_mismatch }
 import ./mismatches { find_mismatch, rules_near }
 
 // Grows the first rule's cube, first toward the others that have its outcome, and then wherever
@@ -76,7 +76,6 @@ fn fill(cube: Cube, reach: Cube, room: Room, edit known: List<Cube>) -> Cube {
   var wide = cube
   for field in 0..reach.width() {
     invariant wide.includes(cube) and reach.includes(wide) and room.holds(wide)
-    invariant room.lacks_all(known)
 
     // One pass is enough, since a choice that had no room has none once the cube is wider.
     invariant every done in 0..field {
@@ -88,7 +87,6 @@ fn fill(cube: Cube, reach: Cube, room: Room, edit known: List<Cube>) -> Cube {
     choices = reach.choices(field).list()
     for at, choice in choices {
       invariant wide.includes(cube) and reach.includes(wide) and room.holds(wide)
-      invariant room.lacks_all(known)
       invariant every done in 0..field {
         every n: Size {
           if reach.allows(done, n) and room.could_add(wide, done, n) { wide.allows(done, n) }

@@ -25,23 +25,15 @@ proof fn order_is_immaterial(encoded: Encoded, plain: [NewRule], rules: [Rule]) 
   claim agree_in_order(rules, encoded.rules, encoded.impossible)
   claim rules_keep_width(rules, encoded.rules)
 
-  prove every rule in plain { rules_give(encoded.rules, rule.needed.witness, rule.outcome) } by {
-    prove new_rules_give(plain, rule.needed.witness, rule.outcome)
-  }
-
   prove every point: Point {
     if not covers(encoded.impossible, point) {
       outcome_at(rules, point) == outcome_at(encoded.rules, point)
     }
   } by {
-    if outcome_at(rules, point) is some(outcome) {
-      prove new_rules_give(plain, point, outcome)
-      prove rules_give(encoded.rules, point, outcome)
-    }
+    if outcome_at(rules, point) is some(outcome) { prove new_rules_give(plain, point, outcome) }
 
     if outcome_at(encoded.rules, point) is some(outcome) {
       prove rules_give(encoded.rules, point, outcome)
-      prove new_rules_give(plain, point, outcome)
     }
   }
 }
@@ -86,14 +78,6 @@ proof fn points_are_in_range(table: Table, encoded: Encoded, rules: [Rule]) {
   } by {
     prove is_needed(at, rules, encoded.impossible)
   }
-
-  prove every rule in rules {
-    every point: Point {
-      if rule.cube.has(point) { encoding.is_in_range(table.fields, point) }
-    }
-  } by {
-    prove outcome_at(rules, point) is not none
-  }
 }
 
 proof fn lookups_mirror(table: Table, rules: [Rule], point: Point, input: List<Text>) {
@@ -107,19 +91,11 @@ proof fn lookups_mirror(table: Table, rules: [Rule], point: Point, input: List<T
   }
 
   claim if table.is_possible(input) { table.outcome_of(input) == outcome_at(rules, point) }
-
-  prove every at, rule in rules {
-    tables.matches(table.rows[at].cells, input) == rule.cube.has(point)
-  }
-
-  first = first_match(rules, point)
-  if first < rules.size { prove tables.matches(table.rows[first].cells, input) }
 }
 
 proof fn decoding_keeps_the_outcomes(table: Table, encoded: Encoded, rules: [Rule], short: Table) {
   require is_decoded_in_order(table, encoded, rules, short)
   claim every input: List<Text> { short.outcome_of(input) == table.outcome_of(input) } by {
-    prove short.is_possible(input) == table.is_possible(input)
     if table.is_possible(input) {
       encoding.has_point(table, input)
       prove every point: Point {
@@ -158,9 +134,6 @@ proof fn decoding_keeps_the_sources(
         short.decides(at, input) == (rules[at].cube.has(point) and not covers(taken, point))
       }
     }
-  } by {
-    lookups_mirror(short, rules, point, input)
-    prove short.is_possible(input) == table.is_possible(input)
   }
 
   prove every source in 0..table.rows.size {
@@ -185,16 +158,6 @@ proof fn decoding_keeps_the_witness(
   claim short.needs_row(at, example)
 
   lookups_mirror(short, rules, witness, example)
-  prove short.is_possible(example) == table.is_possible(example)
-  next = at + 1 + first_match(rules[at + 1..], witness)
-  prove every other in at + 1..next { not rules[other].cube.has(witness) } by {
-    prove not rules[at + 1..][other - at - 1].cube.has(witness)
-  }
-
-  if next < rules.size {
-    prove tables.matches(short.rows[next].cells, example)
-      and short.rows[next].outcome != short.rows[at].outcome
-  }
 }
 
 proof fn decoding_keeps_it_widest_in_order(

@@ -4,7 +4,7 @@ part of shrinker
 
 import ../cubes { Point, covers }
 import ../encoding { Encoded, mirrors, spells }
-import ../outcomes { NewRule, have_witnesses, new_rules_give, rules_give, is_behind }
+import ../outcomes { NewRule, have_witnesses, is_behind, new_rules_give, rules_give }
 
 // What `shrink` knows about the new rows, from the claims of the functions that it calls.
 spec fn is_decoded(table: Table, encoded: Encoded, rules: [NewRule], rows: [Row]) -> Bool {
@@ -95,22 +95,6 @@ spec fn decides_just(table: Table, at: Int, cube: cubes.Cube, taken: [cubes.Cube
   }
 }
 
-proof fn deciders_mirror(
-  table: Table,
-  encoded: Encoded,
-  at: Size,
-  point: Point,
-  input: List<Text>,
-) {
-  require encoding.encodes(encoded, table), spells(table.fields, point, input)
-  claim table.decides(at, input)
-    == (encoded.decides(at, point) and not covers(encoded.impossible, point))
-
-  prove every other, row in table.rows {
-    tables.matches(row.cells, input) == encoded.rules[other].cube.has(point)
-  }
-}
-
 proof fn sources_mirror(
   table: Table,
   encoded: Encoded,
@@ -133,13 +117,6 @@ proof fn sources_mirror(
     }
   } by {
     encoding.has_point(table, input)
-    prove every point: Point {
-      if spells(table.fields, point, input) {
-        cube.has(point) and not covers(taken, point) and encoded.decides(source, point)
-      }
-    } by {
-      deciders_mirror(table, encoded, source, point, input)
-    }
   }
 
   prove every point: Point {
@@ -148,24 +125,12 @@ proof fn sources_mirror(
     }
   } by {
     encoding.has_input(table.fields, point)
-    prove every input: List<Text> {
-      if spells(table.fields, point, input) {
-        short.decides(at, input) and table.decides(source, input)
-      }
-    } by {
-      deciders_mirror(table, encoded, source, point, input)
-      prove short.is_possible(input) == table.is_possible(input)
-    }
   }
 }
 
 proof fn has_a_decider(table: Table, input: List<Text>) {
   claim (table.outcome_of(input) is not none)
     == any at in 0..table.rows.size { table.decides(at, input) }
-
-  if table.rows.find_where(row => tables.matches(row.cells, input)) is some(first) {
-    prove table.decides(first, input) == table.is_possible(input)
-  }
 }
 
 proof fn unlisted_rows_never_apply(table: Table, shrunk: Shrunk) {
@@ -184,7 +149,6 @@ proof fn unlisted_rows_never_apply(table: Table, shrunk: Shrunk) {
       }
     }
   } by {
-    has_a_decider(table, input)
     has_a_decider(shrunk.table, input)
   }
 }
@@ -207,7 +171,6 @@ proof fn decoding_keeps_the_rules(
       }
     }
   } by {
-    prove every input: List<Text> { shrunk.table.is_possible(input) == table.is_possible(input) }
     sources_mirror(table, encoded, shrunk.table, at, rule.needed.cube, encoded.impossible, source)
   }
 
