@@ -47,7 +47,7 @@ pub fn widen_first(rules: [Rule], taken: [Cube]) -> Cube {
     if room.has_space_for(wider, edit known) { wide = wider }
   }
 
-  filled = fill(wide, reach, room, edit known)
+  filled = fill(wide, reach, room)
   prove every field in 0..filled.width() {
     every choice: Size {
       if could_take(filled, field, choice, outcome, rules, taken) { filled.allows(field, choice) }
@@ -61,9 +61,10 @@ pub fn widen_first(rules: [Rule], taken: [Cube]) -> Cube {
   filled
 }
 
-// Adds each choice of the reach for which there's room.
-fn fill(cube: Cube, reach: Cube, room: Room, edit known: List<Cube>) -> Cube {
-  proved require reach.includes(cube) and room.holds(cube) and room.lacks_all(known)
+// Adds each choice of the reach for which there's room. It keeps no mismatches, since one that
+// stops a choice says nothing about the field's others, of which there may be thousands.
+fn fill(cube: Cube, reach: Cube, room: Room) -> Cube {
+  proved require reach.includes(cube) and room.holds(cube)
   claim result.includes(cube) and reach.includes(result) and room.holds(result)
   claim every field in 0..reach.width() {
     every choice: Size {
@@ -99,7 +100,7 @@ fn fill(cube: Cube, reach: Cube, room: Room, edit known: List<Cube>) -> Cube {
 
       if wide.allows(field, choice) { continue }
       extra = wide.slice(field, choice)
-      if room.has_space_for(extra, edit known) {
+      if room.mismatch_in(extra) is none {
         wider = wide.consensus(extra, field)
         proof narrower_could_add_more(wider, wide, room)
         wide = wider
@@ -113,6 +114,15 @@ fn fill(cube: Cube, reach: Cube, room: Room, edit known: List<Cube>) -> Cube {
 // The points that a rule with this outcome may have.
 data Room { outcome: Text, rules: List<Rule>, taken: List<Cube> }
 
+fn Room.mismatch_in(self, cube: Cube) -> Cube? {
+  claim (result is none) == @holds(cube)
+  claim if result is some(part) { @lacks_all([part]) }
+
+  part = (try find_mismatch(cube, @outcome, @rules, @taken)).part
+  proof has_a_point(part)
+  part
+}
+
 // Most tries fail, and at the same few mismatches, so `known` keeps those to save searching again.
 fn Room.has_space_for(self, cube: Cube, edit known: List<Cube>) -> Bool {
   proved require @lacks_all(known)
@@ -124,9 +134,8 @@ fn Room.has_space_for(self, cube: Cube, edit known: List<Cube>) -> Bool {
     return false
   }
 
-  found = find_mismatch(cube, @outcome, @rules, @taken) else return true
-  proof has_a_point(found.part)
-  known.push(found.part)
+  found = @mismatch_in(cube) else return true
+  known.push(found)
   false
 }
 
