@@ -198,8 +198,10 @@ pub fn shrink_ordered(table: Table) -> Shrunk fails Flaw | Contradiction uses no
 
   encoded = encode_checked(table)
   start = starting_rules(encoded)
-  rules = minimize_in_order(start, encoded.impossible)
+  proof points_are_in_range(table, encoded, start)
+  rules = minimize_in_order(table.fields, start, encoded.impossible)
   proof points_are_in_range(table, encoded, rules)
+  proof needed_rules_have_points(rules, encoded.impossible)
   proof meaning.are_widest_either_way(rules, start, rules, encoded.impossible)
   short_table = Table {
     fields: table.fields,

@@ -1,7 +1,8 @@
 // What rules mean when they're read in order. This folder's claims are written in these terms.
 
 import ../cubes { Cube, Point, covers }
-import ../encoding { Rule }
+import ../encoding { Rule, is_in_range }
+import ../tables { Field }
 
 // The position of the first rule that has the point, or the number of rules if none has it.
 pub spec fn first_match(rules: [Rule], point: [Size]) -> Int {
@@ -63,6 +64,14 @@ pub spec fn is_widest_at(at: Int, rules: [Rule], original: [Rule], impossible: [
           and first_match(rules, point) >= at
           and is_mismatch(point, rules[at].outcome, original, impossible)
       }
+    }
+  }
+}
+
+pub spec fn are_in_range(fields: [Field], rules: [Rule]) -> Bool {
+  every rule in rules {
+    every point: Point {
+      if rule.cube.has(point) { is_in_range(fields, point) }
     }
   }
 }

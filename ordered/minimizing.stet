@@ -1,14 +1,16 @@
 // Finds a short list of rules that decides every possible point as a long one does.
 
 import random { Rng }
-import ../cubes { Cube, Point, covers, has_a_point }
+import ../cubes { Cube, Point, covers, has_a_point, have_width }
 import ../encoding { Rule }
 import ../gaps { is_covered }
 import ../outcomes { rules_line_up }
+import ../tables { Field }
 import ./exceptions { merge_behind_exception }
+import ./grouping { expanding_keeps_the_outcomes, group_choices }
 import ./meaning {
-  agree_in_order, are_widest_either_way, are_widest_in_order, first_match, fits, is_needed,
-  outcome_at, removing_one, rules_keep_width,
+  agree_in_order, are_in_range, are_widest_either_way, are_widest_in_order, first_match, fits,
+  is_needed, outcome_at, removing_one, rules_keep_width,
 }
 import ./mismatches { find_mismatch }
 import ./narrowing { narrow_all }
@@ -24,8 +26,9 @@ const max_attempts = 4
 // with no pattern to it would go on losing a few for hundreds of rounds.
 const short = 50
 
-pub fn minimize_in_order(rules: [Rule], impossible: [Cube]) -> List<Rule> {
-  proved require rules_line_up(rules, impossible)
+pub fn minimize_in_order(fields: [Field], rules: [Rule], impossible: [Cube]) -> List<Rule> {
+  proved require every rule in rules { rule.cube.width() == fields.size }
+  proved require have_width(impossible, fields.size) and are_in_range(fields, rules)
   claim result.size <= rules.size and rules_keep_width(result, rules)
   claim agree_in_order(result, rules, impossible)
   claim every at in 0..result.size { is_needed(at, result, impossible) }
@@ -33,23 +36,39 @@ pub fn minimize_in_order(rules: [Rule], impossible: [Cube]) -> List<Rule> {
 
   // The seed is fixed, so that the result is too.
   var rng = random.new(0)
+  grouping = group_choices(fields, rules.map(rule => rule.cube) + impossible)
+  condensed = grouping.condense.rules(rules)
+  condensed_impossible = impossible.map(cube => grouping.condense.cube(cube))
+  best = best_attempt(condensed, condensed_impossible, edit rng)
+  expanded = grouping.expand.rules(best)
+  proof expanding_keeps_the_outcomes(
+    fields, grouping, rules, impossible, condensed, condensed_impossible, best, expanded,
+  )
+
+  spec narrow = expanded
+  widened = rebuild(expanded, impossible, edit rng)
+  proof are_widest_either_way(widened, narrow, widened, impossible)
+  prune(widened, impossible)
+}
+
+fn best_attempt(rules: [Rule], impossible: [Cube], edit rng: Rng) -> List<Rule> {
+  proved require rules_line_up(rules, impossible)
+  claim result.size <= rules.size and rules_keep_width(result, rules)
+  claim agree_in_order(result, rules, impossible)
+
   var best = attempt(rules, impossible, edit rng)
 
   // An early merge can lock in a poor order, and starting again escapes that more often than going
   // on does. But if less than a quarter was saved, the rules were hardly cut up to begin with.
-  if best.size < short and 4 * best.size <= 3 * rules.size {
-    for _ in 1..max_attempts {
-      invariant best.size <= rules.size and rules_keep_width(best, rules)
+  if best.size >= short or 4 * best.size > 3 * rules.size { return best }
+  for _ in 1..max_attempts {
+    invariant best.size <= rules.size and rules_keep_width(best, rules)
 
-      other = attempt(rules, impossible, edit rng)
-      if other.size < best.size { best = other }
-    }
+    other = attempt(rules, impossible, edit rng)
+    if other.size < best.size { best = other }
   }
 
-  spec shortest = best
-  widened = rebuild(best, impossible, edit rng)
-  proof are_widest_either_way(widened, shortest, widened, impossible)
-  prune(widened, impossible)
+  best
 }
 
 fn attempt(take rules: List<Rule>, impossible: [Cube], edit rng: Rng) -> List<Rule> {

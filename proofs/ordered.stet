@@ -4,8 +4,8 @@ part of shrinker
 
 import ../encoding { Rule }
 import ../ordered/meaning {
-  agree_in_order, first_match, is_mismatch, is_needed, is_widest_at, is_witness, outcome_at,
-  rules_keep_width,
+  agree_in_order, are_in_range, first_match, is_mismatch, is_needed, is_widest_at, is_witness,
+  outcome_at, rules_keep_width,
 }
 
 proof fn order_is_immaterial(encoded: Encoded, plain: [NewRule], rules: [Rule]) {
@@ -46,14 +46,6 @@ spec fn stand_for(rules: [Rule], table: Table) -> Bool {
   }
 }
 
-spec fn are_in_range(fields: [Field], rules: [Rule]) -> Bool {
-  every rule in rules {
-    every point: Point {
-      if rule.cube.has(point) { encoding.is_in_range(fields, point) }
-    }
-  }
-}
-
 // What `shrink_ordered` knows about the new rows, from the claims of the functions that it calls.
 spec fn is_decoded_in_order(table: Table, encoded: Encoded, rules: [Rule], short: Table) -> Bool {
   encoding.encodes(encoded, table)
@@ -71,12 +63,15 @@ spec fn is_decoded_in_order(table: Table, encoded: Encoded, rules: [Rule], short
 // A new rule's point is impossible, or else some original rule has it too.
 proof fn points_are_in_range(table: Table, encoded: Encoded, rules: [Rule]) {
   require encoding.encodes(encoded, table), agree_in_order(rules, encoded.rules, encoded.impossible)
-  require every at in 0..rules.size { is_needed(at, rules, encoded.impossible) }
   claim are_in_range(table.fields, rules)
+}
+
+proof fn needed_rules_have_points(rules: [Rule], impossible: [cubes.Cube]) {
+  require every at in 0..rules.size { is_needed(at, rules, impossible) }
   claim every at, rule in rules {
     any point: Point { rule.cube.has(point) }
   } by {
-    prove is_needed(at, rules, encoded.impossible)
+    prove is_needed(at, rules, impossible)
   }
 }
 

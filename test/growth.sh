@@ -29,5 +29,9 @@ done
 # set for each choice adds a square, but that only shows in a field of many thousands.
 expect_growth 6 'rows_left(postal_zones(each(500, 2000)))'
 expect_growth 6 'shrink_long_fields(each(100, 400))'
+expect_growth 6 'shrink_long_ordered_fields(each(100, 400))'
+
+# Choices that are all alike are searched as one, so a hundred of each add just one pass over them.
+expect_growth 2 'shrink_long_ordered_fields(each(1, 100))'
 
 exit $status

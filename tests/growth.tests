@@ -2,7 +2,7 @@
 
 import random
 import shrinker { Cell, Row, Table, shrink }
-import ./samples { consistent_table, numbered_fields, spelled_out }
+import ./samples { consistent_table, numbered_fields, random_policy, spelled_out }
 
 // Whether a trip starts and ends in the same place, spelled out for every pair of places.
 fn round_trips(places: Size) -> Table {
@@ -36,9 +36,8 @@ fn stretch_cells(pattern: [Cell], long: Size, count: Size) -> List<Cell> {
   stretched
 }
 
-// A small drawn table, with one field in which each choice becomes this many that are all alike.
-fn with_long_field(seed: Int, count: Size) -> Table {
-  var table = consistent_table(seed, 8, :small)
+// Picks a field by the seed, and turns each of its choices into this many that are all alike.
+fn with_long_field(take table: Table, seed: Int, count: Size) -> Table {
   if table.fields.is_empty() { return table }
   long = Size(seed % table.fields.size)
   table.fields[long].choices = copies_of(table.fields[long].choices, count)
@@ -48,7 +47,20 @@ fn with_long_field(seed: Int, count: Size) -> Table {
 }
 
 fn shrink_long_fields(count: Size) -> Int {
-  List.filled_by(40, seed => rows_left(with_long_field(seed, count))).sum()
+  List
+    .filled_by(
+      40,
+      seed => rows_left(with_long_field(consistent_table(seed, 8, :small), seed, count)),
+    )
+    .sum()
+}
+
+fn shrink_long_ordered_fields(count: Size) -> Int {
+  List
+    .filled_by(5, seed => {
+      rows_left(with_long_field(random_policy(seed, [4, 3, 4, 4, 3], 20, 3), seed, count))
+    })
+    .sum()
 }
 
 fn rows_left(table: Table) -> Size { shrink(table).table.rows.size }
@@ -63,4 +75,5 @@ test "zones with the same rate are merged" { expect rows_left(postal_zones(100))
 
 test "choices that are all alike cost no more rows" {
   expect shrink_long_fields(3) == shrink_long_fields(1)
+  expect shrink_long_ordered_fields(3) == shrink_long_ordered_fields(1)
 }

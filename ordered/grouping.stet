@@ -1,0 +1,173 @@
+// The search tries each choice of each rule in every round. A few rules over a field of thousands
+// tell only a few kinds of choice apart, so it works on one choice of each kind.
+
+import bitset { BitSet }
+import ../cubes { Cube, Point, covers }
+import ../encoding { Rule, is_in_range }
+import ../tables { Field }
+import ./meaning { agree_in_order, are_in_range, outcome_at }
+
+// For each field, the old position of each new choice. Several may have the same one.
+pub data Numbering { positions: List<List<Size>> }
+
+// `condense` keeps the first choice of each group, and `expand` gives it back its others.
+pub data Grouping { condense: Numbering, expand: Numbering }
+
+data Groups { firsts: List<Size>, group_of: List<Size> }
+
+// Groups the choices that none of the cubes tells apart.
+pub fn group_choices(fields: [Field], cubes: [Cube]) -> Grouping {
+  proved require every cube in cubes { cube.width() == fields.size }
+  claim result.condense.positions.size == fields.size == result.expand.positions.size
+  claim every at, field in fields { result.expand.positions[at].size == field.choices.size }
+  claim every cube in cubes { result.preserves(cube) }
+
+  groups = List.filled_by(fields.size, at => groups_of(at, fields[at].choices.size, cubes))
+  Grouping {
+    condense: Numbering { positions: groups.map(each => each.firsts) },
+    expand: Numbering { positions: groups.map(each => each.group_of) },
+  }
+}
+
+fn groups_of(field: Size, choice_count: Size, cubes: [Cube]) -> Groups {
+  proved require every cube in cubes { field < cube.width() }
+  claim result.group_of.size == choice_count
+  claim every choice, group in result.group_of {
+    group < result.firsts.size and every cube in cubes {
+      cube.allows(field, result.firsts[group]) == cube.allows(field, choice)
+    }
+  }
+
+  var firsts = List<Size>(), group_of = List<Size>(), known = Map<List<Size>, Size>()
+  for choice in 0..choice_count {
+    invariant group_of.size == choice
+    invariant every holders, group in known {
+      group < firsts.size
+        and every at, cube in cubes { holders.has(at) == cube.allows(field, firsts[group]) }
+    }
+
+    invariant every done, group in group_of {
+      group < firsts.size and every cube in cubes {
+        cube.allows(field, firsts[group]) == cube.allows(field, done)
+      }
+    }
+
+    holders = cubes_allowing(field, choice, cubes)
+    if known.get(holders) is some(group) {
+      group_of.push(group)
+    } else {
+      known[holders] = firsts.size
+      group_of.push(firsts.size)
+      firsts.push(choice)
+    }
+  }
+
+  Groups { firsts, group_of }
+}
+
+fn cubes_allowing(field: Size, choice: Size, cubes: [Cube]) -> List<Size> {
+  proved require every cube in cubes { field < cube.width() }
+  claim every at, cube in cubes { result.has(at) == cube.allows(field, choice) }
+
+  var holders = List<Size>()
+  for at, cube in cubes {
+    if cube.allows(field, choice) { holders.push(at) }
+  }
+
+  holders
+}
+
+pub fn Numbering.cube(self, cube: Cube) -> Cube {
+  require cube.width() == @positions.size
+  claim @turns(cube, result)
+
+  Cube(List.filled_by(cube.width(), field => renumber(cube.choices(field), @positions[field])))
+}
+
+pub fn Numbering.rules(self, rules: [Rule]) -> List<Rule> {
+  proved require every rule in rules { rule.cube.width() == @positions.size }
+  claim @turns_rules(rules, result)
+
+  rules.map(rule => Rule { cube: @cube(rule.cube), outcome: rule.outcome })
+}
+
+fn renumber(choices: BitSet, positions: [Size]) -> BitSet {
+  claim every n: Size {
+    result.has(n) == (n < positions.size and choices.has(positions[n]))
+  }
+
+  var renumbered = BitSet.new()
+  for n, position in positions {
+    if choices.has(position) { renumbered.add(n) }
+  }
+
+  renumbered
+}
+
+// The claims are written in these terms.
+
+pub spec fn Numbering.turns(self, before: Cube, after: Cube) -> Bool {
+  before.width() == @positions.size == after.width() and every field, positions in @positions {
+    every n: Size {
+      after.allows(field, n) == (n < positions.size and before.allows(field, positions[n]))
+    }
+  }
+}
+
+pub spec fn Numbering.turns_rules(self, before: [Rule], after: [Rule]) -> Bool {
+  before.size == after.size and every at, rule in before {
+    @turns(rule.cube, after[at].cube) and rule.outcome == after[at].outcome
+  }
+}
+
+// Whether the cube treats each choice as it does the first of its group.
+pub spec fn Grouping.preserves(self, cube: Cube) -> Bool {
+  cube.width() == @condense.positions.size == @expand.positions.size
+    and every field, firsts in @condense.positions {
+      every choice, group in @expand.positions[field] {
+        group < firsts.size and cube.allows(field, firsts[group]) == cube.allows(field, choice)
+      }
+    }
+}
+
+// What holds between condensed rules still holds when they're expanded.
+pub proof fn expanding_keeps_the_outcomes(
+  fields: [Field],
+  grouping: Grouping,
+  rules: [Rule],
+  impossible: [Cube],
+  condensed: [Rule],
+  condensed_impossible: [Cube],
+  best: [Rule],
+  expanded: [Rule],
+) {
+  require grouping.expand.positions.size == fields.size
+  require every at, field in fields { grouping.expand.positions[at].size == field.choices.size }
+  require every rule in rules { grouping.preserves(rule.cube) },
+    every cube in impossible { grouping.preserves(cube) }
+  require are_in_range(fields, rules)
+  require grouping.condense.turns_rules(rules, condensed),
+    grouping.expand.turns_rules(best, expanded)
+  require condensed_impossible.size == impossible.size
+  require every at, cube in impossible { grouping.condense.turns(cube, condensed_impossible[at]) }
+  require agree_in_order(best, condensed, condensed_impossible)
+  claim agree_in_order(expanded, rules, impossible)
+
+  prove every point: Point {
+    covers(impossible, point) or outcome_at(expanded, point) == outcome_at(rules, point)
+  } by {
+    if is_in_range(fields, point) {
+      groups = range_list(0, fields.size).map(at => grouping.expand.positions[at][point[at]])
+      prove groups.size == point.size
+        and every at in 0..point.size { groups[at] == grouping.expand.positions[at][point[at]] }
+      prove every at, rule in rules { rule.cube.has(point) == condensed[at].cube.has(groups) }
+      prove every at, rule in best { rule.cube.has(groups) == expanded[at].cube.has(point) }
+      prove every at, cube in impossible { cube.has(point) == condensed_impossible[at].has(groups) }
+      prove outcome_at(rules, point) == outcome_at(condensed, groups)
+      prove outcome_at(expanded, point) == outcome_at(best, groups)
+      prove covers(impossible, point) == covers(condensed_impossible, groups)
+    } else {
+      prove every rule in expanded { not rule.cube.has(point) }
+    }
+  }
+}
