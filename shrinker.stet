@@ -4,7 +4,7 @@ pub module
 
 must only panic explicitly
 
-part proofs/shrinker, proofs/ordered
+part ordered/steps, proofs/shrinker, proofs/ordered
 
 import bitset { BitSet }
 import ./contradictions
@@ -44,7 +44,7 @@ pub fn check(table: Table) fails Flaw | Contradiction {
   _ = encode_checked(table)
 }
 
-fn encode_checked(table: Table) -> encoding.Encoded {
+fn encode_checked(table: Table) -> Encoded {
   claim succeeds == (table.is_well_formed() and table.is_consistent())
   claim (fails Flaw(_)) == not table.is_well_formed()
   claim if fails Flaw(found) { found.is_real(table) }
@@ -200,70 +200,18 @@ pub fn shrink_ordered(table: Table) -> Shrunk fails Flaw | Contradiction uses no
   start = starting_rules(encoded)
   proof points_are_in_range(table, encoded, start)
   rules = minimize_in_order(table.fields, start, encoded.impossible)
-  proof points_are_in_range(table, encoded, rules)
-  proof needed_rules_have_points(rules, encoded.impossible)
   proof meaning.are_widest_either_way(rules, start, rules, encoded.impossible)
-  short_table = Table {
-    fields: table.fields,
-    rows: rules.map(rule => Row {
-      cells: encoding.pattern_of(table.fields, rule.cube),
-      outcome: rule.outcome,
-    }),
-    impossible: table.impossible,
-    is_ordered: true,
-  }
-
-  prove is_decoded_in_order(table, encoded, rules, short_table)
-  proof decoding_keeps_the_outcomes(table, encoded, rules, short_table)
-  prove every at in 0..rules.size { short_table.is_widest_in_order(at) } by {
-    decoding_keeps_it_widest_in_order(table, encoded, rules, short_table, at)
-  }
-
-  sources = List.filled_by(rules.size, at => {
-    taken = taken_before(at, rules, encoded.impossible)
-    behind = outcomes.sources_of(rules[at].cube, taken, encoded)
-    proof decoding_keeps_the_sources(table, encoded, rules, short_table, at, taken)
-    behind
-  })
-
-  examples = List.filled_by(rules.size, at => {
-    witness = find_witness(at, rules, encoded.impossible) else never
-    example = encoding.input_of(table.fields, witness)
-    proof decoding_keeps_the_witness(table, encoded, rules, short_table, at, witness, example)
-    example
-  })
-
+  short = ordered_table(table, encoded, rules)
+  sources = ordered_sources(table, encoded, rules, short)
   shrunk = Shrunk {
-    table: short_table,
+    table: short,
     sources,
-    examples,
+    examples: ordered_examples(table, encoded, rules, short),
     never_applying: rows_behind_none(sources, table.rows.size),
   }
 
   proof unlisted_rows_never_apply(table, shrunk)
   shrunk
-}
-
-fn shrink_plainly(encoded: encoding.Encoded) -> List<outcomes.NewRule> {
-  proved require outcomes.rules_line_up(encoded.rules, encoded.impossible)
-
-  outcomes.shrink_each(encoded.rules, encoded.impossible)
-}
-
-// A plain result means the same when it's read in order, and a search that starts from it can't end
-// up with more rows.
-fn starting_rules(encoded: encoding.Encoded) -> List<encoding.Rule> {
-  proved require outcomes.rules_line_up(encoded.rules, encoded.impossible)
-    and encoded.is_consistent()
-  claim result.size <= encoded.rules.size and meaning.rules_keep_width(result, encoded.rules)
-  claim meaning.agree_in_order(result, encoded.rules, encoded.impossible)
-  claim encoded.is_ordered or result.size == shrink_plainly(encoded).size
-
-  if encoded.is_ordered { return encoded.rules }
-  plain = shrink_plainly(encoded)
-  rules = plain.map(rule => encoding.Rule { cube: rule.needed.cube, outcome: rule.outcome })
-  proof order_is_immaterial(encoded, plain, rules)
-  rules
 }
 
 // An input that an original row decides is decided by some new row too, so the rows that never
@@ -301,12 +249,14 @@ pub spec fn Shrunk.has_no_spare_row(self) -> Bool {
 
 // Whether each row's sources are, in order, the original rows that decide an input that it decides.
 pub spec fn Shrunk.has_sources_in(self, original: Table) -> Bool {
-  @sources.size == @table.rows.size and every at, sources in @sources {
-    are_positions(sources, original.rows.size) and every source in 0..original.rows.size {
-      sources.has(source) == any input: List<Text> {
-        @table.decides(at, input) and original.decides(source, input)
-      }
-    }
+  @sources.size == @table.rows.size
+    and every at, sources in @sources { are_sources_of(at, @table, sources, original) }
+}
+
+pub spec fn are_sources_of(at: Int, short: Table, sources: [Size], original: Table) -> Bool {
+  are_positions(sources, original.rows.size) and every source in 0..original.rows.size {
+    sources.has(source)
+      == any input: List<Text> { short.decides(at, input) and original.decides(source, input) }
   }
 }
 

@@ -1,0 +1,87 @@
+// The steps of `shrink_ordered` that come before and after the search.
+
+part of shrinker
+
+fn shrink_plainly(encoded: Encoded) -> List<outcomes.NewRule> {
+  proved require outcomes.rules_line_up(encoded.rules, encoded.impossible)
+
+  outcomes.shrink_each(encoded.rules, encoded.impossible)
+}
+
+// A plain result means the same when it's read in order, and a search that starts from it can't end
+// up with more rows.
+fn starting_rules(encoded: Encoded) -> List<Rule> {
+  proved require outcomes.rules_line_up(encoded.rules, encoded.impossible)
+    and encoded.is_consistent()
+  claim result.size <= encoded.rules.size and meaning.rules_keep_width(result, encoded.rules)
+  claim meaning.agree_in_order(result, encoded.rules, encoded.impossible)
+  claim encoded.is_ordered or result.size == shrink_plainly(encoded).size
+
+  if encoded.is_ordered { return encoded.rules }
+  plain = shrink_plainly(encoded)
+  rules = plain.map(rule => Rule { cube: rule.needed.cube, outcome: rule.outcome })
+  proof order_is_immaterial(encoded, plain, rules)
+  rules
+}
+
+fn ordered_table(table: Table, encoded: Encoded, rules: [Rule]) -> Table {
+  proved require table.is_well_formed() and encoding.encodes(encoded, table)
+  proved require agree_in_order(rules, encoded.rules, encoded.impossible)
+  proved require meaning.are_widest_in_order(rules, rules, encoded.impossible)
+  proved require every at in 0..rules.size { is_needed(at, rules, encoded.impossible) }
+  claim is_decoded_in_order(table, encoded, rules, result) and result.is_well_formed()
+  claim every row in result.rows { tables.is_tidy(row.cells, table.fields) }
+  claim every input: List<Text> { result.outcome_of(input) == table.outcome_of(input) }
+  claim every at in 0..rules.size { result.is_widest_in_order(at) }
+
+  proof points_are_in_range(table, encoded, rules)
+  proof needed_rules_have_points(rules, encoded.impossible)
+  rows = rules.map(rule => Row {
+    cells: encoding.pattern_of(table.fields, rule.cube),
+    outcome: rule.outcome,
+  })
+
+  short = Table { fields: table.fields, rows, impossible: table.impossible, is_ordered: true }
+  prove is_decoded_in_order(table, encoded, rules, short)
+  proof decoding_keeps_the_outcomes(table, encoded, rules, short)
+  prove every at in 0..rules.size { short.is_widest_in_order(at) } by {
+    decoding_keeps_it_widest_in_order(table, encoded, rules, short, at)
+  }
+
+  short
+}
+
+fn ordered_sources(
+  table: Table,
+  encoded: Encoded,
+  rules: [Rule],
+  short: Table,
+) -> List<List<Size>> {
+  proved require is_decoded_in_order(table, encoded, rules, short)
+  claim result.size == rules.size
+  claim every at, sources in result { are_sources_of(at, short, sources, table) }
+
+  List.filled_by(rules.size, at => {
+    taken = taken_before(at, rules, encoded.impossible)
+    proof decoding_keeps_the_sources(table, encoded, rules, short, at, taken)
+    outcomes.sources_of(rules[at].cube, taken, encoded)
+  })
+}
+
+fn ordered_examples(
+  table: Table,
+  encoded: Encoded,
+  rules: [Rule],
+  short: Table,
+) -> List<List<Text>> {
+  proved require is_decoded_in_order(table, encoded, rules, short)
+  proved require every at in 0..rules.size { is_needed(at, rules, encoded.impossible) }
+  claim result.size == rules.size and every at, example in result { short.needs_row(at, example) }
+
+  List.filled_by(rules.size, at => {
+    witness = find_witness(at, rules, encoded.impossible) else never
+    example = encoding.input_of(table.fields, witness)
+    proof decoding_keeps_the_witness(table, encoded, rules, short, at, witness, example)
+    example
+  })
+}
