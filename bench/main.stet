@@ -103,6 +103,17 @@ fn drawn_rules(edit rng: Rng, sizes: [Size], count: Size, outcome_count: Int) ->
   Table { fields, rows, is_ordered: true }
 }
 
+// Cuts each cell down to fifty choices.
+fn with_short_lists(take table: Table) -> Table {
+  for edit row in table.rows {
+    for edit cell in row.cells {
+      if edit cell is :one_of(listed) { listed.truncate(50) }
+    }
+  }
+
+  table
+}
+
 // A row for each pair of yes-or-no fields, which applies if both are set, and one for anything.
 fn any_pair(pairs: Size) -> Table {
   rows = List.filled_by(pairs + 1, pair => Row {
@@ -163,7 +174,11 @@ fn time_ordered() {
   time("60 pairs", any_pair(60))
   time("20 rules over 40 fields", drawn_rules(edit rng, List.filled(40, Size(4)), 20, 4))
   time("100 rules over 40 fields", drawn_rules(edit rng, List.filled(40, Size(4)), 100, 4))
-  time("20 rules and 4,000 choices", drawn_rules(edit rng, [4000, 5, 5, 4], 20, 4))
+  time("20 rules and 4 long fields", drawn_rules(edit rng, List.filled(4, Size(1000)), 20, 4))
+  time(
+    "20 rules and 40,000 choices",
+    with_short_lists(drawn_rules(edit rng, [40_000, 5, 5, 4], 20, 4)),
+  )
   time("ordered noise", spelled_out([4, 4, 3, 4, 5], _ => rng.below(3)), wants_order: true)
   time("ordered noise", spelled_out([4, 4, 3, 4, 5, 5, 2], _ => rng.below(3)), wants_order: true)
 }

@@ -16,7 +16,7 @@ fn numbered_fields(sizes: [Size]) -> List<Field> {
 }
 
 // An export of 12,000 rows, with a field of 250 choices and some impossible combinations.
-fn check_long_export() {
+fn check_long_export(is_ordered: Bool, wants_order: Bool) {
   inputs: List<List<Text>> =
     List.filled_by(12_000, n => ["{n / 48}", "{n / 12 % 4}", "{n / 4 % 3}", "{n % 4}"])
   rows = List.filled_by(inputs.size, n => Row {
@@ -28,8 +28,15 @@ fn check_long_export() {
     shrinker.cells(["63|64|249", "*", "*", "*"]),
     shrinker.cells(["*", "3", "*", "0"]),
   ]
-  short = shrinker.shrink(Table { fields: numbered_fields([250, 4, 3, 4]), rows, impossible }).table
-  if short.rows.size > 9 {
+  table = Table { fields: numbered_fields([250, 4, 3, 4]), rows, impossible, is_ordered }
+  short = if wants_order {
+    shrinker.shrink_ordered(table).table
+  } else {
+    shrinker.shrink(table).table
+  }
+
+  // In order, it takes one rule for the thirds, four for the same choices and one for the rest.
+  if short.rows.size > if short.is_ordered { 6 } else { 9 } {
     fail Wrong { what: "the export still has {short.rows.size} rows" }
   }
 
@@ -69,8 +76,35 @@ fn check_deep_shrinking() {
   }
 }
 
+// A row for each of 30 pairs of fields, and one for anything else, which is 2^30 plain rows.
+fn check_many_pairs() {
+  rows = List.filled_by(31, pair => Row {
+    cells: List.filled_by(60, at => if at / 2 == pair {
+      Cell.one_of(["1"])
+    } else {
+      Cell.anything
+    }),
+    outcome: if pair < 30 { "review" } else { "accept" },
+  })
+
+  start = Clock.monotonic()
+  shrunk = shrinker.shrink(Table {
+    fields: numbered_fields(List.filled(60, Size(2))),
+    rows,
+    is_ordered: true,
+  })
+
+  if Clock.monotonic() - start > 10s { fail Wrong { what: "the pairs took over ten seconds" } }
+  if shrunk.table.rows.size > 31 or not shrunk.never_applying.is_empty() {
+    fail Wrong { what: "the pairs came back as {shrunk.table.rows.size} rows" }
+  }
+}
+
 fn main() {
-  check_long_export()
+  check_long_export(is_ordered: false, wants_order: false)
+  check_long_export(is_ordered: false, wants_order: true)
+  check_long_export(is_ordered: true, wants_order: true)
+  check_many_pairs()
   check_deep_refusal()
   check_deep_shrinking()
 }
