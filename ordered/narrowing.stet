@@ -1,6 +1,7 @@
 // Makes rules as small as they can be, which frees them to move and to widen in other directions.
 
-import ../cubes { Cube, Point }
+import bitset { BitSet }
+import ../cubes { Cube, Point, has_a_point }
 import ../encoding { Rule }
 import ../gaps { near }
 import ./meaning { agree_in_order, is_mismatch, rules_keep_width }
@@ -36,6 +37,8 @@ pub fn hull_of_mismatches(region: Cube, outcome: Str, rules: [Rule], taken: [Cub
   near_rules = rules_near(region, rules)
   near_taken = near(region, taken)
   var hull = (try find_mismatch(region, outcome, near_rules, near_taken)).part
+  known = Cube(hull.first_point().map(choice => BitSet.of([choice])))
+  prove region.includes(known)
   for field in 0..region.width() {
     invariant region.includes(hull) and hull.is_inhabited()
     invariant every point: Point {
@@ -55,8 +58,12 @@ pub fn hull_of_mismatches(region: Cube, outcome: Str, rules: [Rule], taken: [Cub
       }
 
       if hull.allows(field, choice) { continue }
-      found =
-        find_mismatch(region.slice(field, choice), outcome, near_rules, near_taken) else continue
+
+      // A mismatch often lies right beside a known one, where it takes no search to find.
+      found = find_mismatch(known.slice(field, choice), outcome, near_rules, near_taken)
+        else find_mismatch(region.slice(field, choice), outcome, near_rules, near_taken)
+        else continue
+      prove found.part.allows(field, choice) by { has_a_point(found.part) }
       hull = hull.hull(found.part)
     }
   }
