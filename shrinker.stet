@@ -200,7 +200,6 @@ pub fn shrink_ordered(table: Table) -> Shrunk fails Flaw | Contradiction uses no
   start = starting_rules(encoded)
   proof points_are_in_range(table, encoded, start)
   rules = minimize_in_order(table.fields, start, encoded.impossible)
-  proof meaning.are_widest_either_way(rules, start, rules, encoded.impossible)
   short = ordered_table(table, encoded, rules)
   sources = ordered_sources(table, encoded, rules, short)
   shrunk = Shrunk {

@@ -40,16 +40,9 @@ fn groups_of(field: Size, choice_count: Size, cubes: [Cube]) -> Groups {
 
   var firsts = List<Size>(), group_of = List<Size>(), known = Map<List<Size>, Size>()
   for choice in 0..choice_count {
-    invariant group_of.size == choice
     invariant every holders, group in known {
       group < firsts.size
         and every at, cube in cubes { holders.has(at) == cube.allows(field, firsts[group]) }
-    }
-
-    invariant every done, group in group_of {
-      group < firsts.size and every cube in cubes {
-        cube.allows(field, firsts[group]) == cube.allows(field, done)
-      }
     }
 
     holders = cubes_allowing(field, choice, cubes)

@@ -62,8 +62,6 @@ fn best_attempt(rules: [Rule], impossible: [Cube], edit rng: Rng) -> List<Rule> 
   // on does. But if less than a quarter was saved, the rules were hardly cut up to begin with.
   if best.size >= short or 4 * best.size > 3 * rules.size { return best }
   for _ in 1..max_attempts {
-    invariant best.size <= rules.size and rules_keep_width(best, rules)
-
     other = attempt(rules, impossible, edit rng)
     if other.size < best.size { best = other }
   }

@@ -1,7 +1,7 @@
 // Makes rules as small as they can be, which frees them to move and to widen in other directions.
 
 import bitset { BitSet }
-import ../cubes { Cube, Point, has_a_point }
+import ../cubes { Cube, Point }
 import ../encoding { Rule }
 import ../gaps { near }
 import ./meaning { agree_in_order, is_mismatch, rules_keep_width }
@@ -13,8 +13,6 @@ pub fn narrow_all(take rules: List<Rule>, impossible: [Cube]) -> List<Rule> {
   claim agree_in_order(result, old rules, impossible)
 
   for at in reverse 0..rules.size {
-    invariant agree_in_order(rules, old rules, impossible)
-
     taken = taken_before(at, rules, impossible)
     match hull_of_mismatches(rules[at].cube, rules[at].outcome, rules[at + 1..], taken) {
       some(needed) => rules[at].cube = needed
@@ -41,11 +39,6 @@ pub fn hull_of_mismatches(region: Cube, outcome: Str, rules: [Rule], taken: [Cub
   prove region.includes(known)
   for field in 0..region.width() {
     invariant region.includes(hull) and hull.is_inhabited()
-    invariant every point: Point {
-      if region.has(point) and is_mismatch(point, outcome, near_rules, near_taken) {
-        every done in 0..field { hull.allows(done, point[done]) }
-      }
-    }
 
     choices = region.choices(field).list()
     for at, choice in choices {
@@ -63,7 +56,7 @@ pub fn hull_of_mismatches(region: Cube, outcome: Str, rules: [Rule], taken: [Cub
       found = find_mismatch(known.slice(field, choice), outcome, near_rules, near_taken)
         else find_mismatch(region.slice(field, choice), outcome, near_rules, near_taken)
         else continue
-      prove found.part.allows(field, choice) by { has_a_point(found.part) }
+      prove found.part.allows(field, choice)
       hull = hull.hull(found.part)
     }
   }

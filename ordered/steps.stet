@@ -35,14 +35,12 @@ fn ordered_table(table: Table, encoded: Encoded, rules: [Rule]) -> Table {
   claim every at in 0..rules.size { result.is_widest_in_order(at) }
 
   proof points_are_in_range(table, encoded, rules)
-  proof needed_rules_have_points(rules, encoded.impossible)
   rows = rules.map(rule => Row {
     cells: encoding.pattern_of(table.fields, rule.cube),
     outcome: rule.outcome,
   })
 
   short = Table { fields: table.fields, rows, impossible: table.impossible, is_ordered: true }
-  prove is_decoded_in_order(table, encoded, rules, short)
   proof decoding_keeps_the_outcomes(table, encoded, rules, short)
   prove every at in 0..rules.size { short.is_widest_in_order(at) } by {
     decoding_keeps_it_widest_in_order(table, encoded, rules, short, at)

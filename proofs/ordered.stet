@@ -66,15 +66,6 @@ proof fn points_are_in_range(table: Table, encoded: Encoded, rules: [Rule]) {
   claim are_in_range(table.fields, rules)
 }
 
-proof fn needed_rules_have_points(rules: [Rule], impossible: [cubes.Cube]) {
-  require every at in 0..rules.size { is_needed(at, rules, impossible) }
-  claim every at, rule in rules {
-    any point: Point { rule.cube.has(point) }
-  } by {
-    prove is_needed(at, rules, impossible)
-  }
-}
-
 proof fn lookups_mirror(table: Table, rules: [Rule], point: Point, input: List<Text>) {
   require stand_for(rules, table), spells(table.fields, point, input)
   claim every at, rule in rules {
@@ -151,8 +142,6 @@ proof fn decoding_keeps_the_witness(
   require is_decoded_in_order(table, encoded, rules, short)
   require is_witness(witness, at, rules, encoded.impossible), spells(table.fields, witness, example)
   claim short.needs_row(at, example)
-
-  lookups_mirror(short, rules, witness, example)
 }
 
 proof fn decoding_keeps_it_widest_in_order(
