@@ -205,7 +205,7 @@ pub fn shrink_ordered(table: Table) -> Shrunk fails Flaw | Contradiction uses no
   shrunk = Shrunk {
     table: short,
     sources,
-    examples: ordered_examples(table, encoded, rules, short),
+    examples: List.filled_by(rules.size, at => ordered_example(at, table, encoded, rules, short)),
     never_applying: rows_behind_none(sources, table.rows.size),
   }
 

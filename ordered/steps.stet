@@ -66,20 +66,19 @@ fn ordered_sources(
   })
 }
 
-fn ordered_examples(
+fn ordered_example(
+  at: Size,
   table: Table,
   encoded: Encoded,
   rules: [Rule],
   short: Table,
-) -> List<List<Text>> {
+) -> List<Text> {
   proved require is_decoded_in_order(table, encoded, rules, short)
-  proved require every at in 0..rules.size { is_needed(at, rules, encoded.impossible) }
-  claim result.size == rules.size and every at, example in result { short.needs_row(at, example) }
+  proved require is_needed(at, rules, encoded.impossible)
+  claim short.needs_row(at, result)
 
-  List.filled_by(rules.size, at => {
-    witness = find_witness(at, rules, encoded.impossible) else never
-    example = encoding.input_of(table.fields, witness)
-    proof decoding_keeps_the_witness(table, encoded, rules, short, at, witness, example)
-    example
-  })
+  witness = find_witness(at, rules, encoded.impossible) else never
+  example = encoding.input_of(table.fields, witness)
+  proof decoding_keeps_the_witness(table, encoded, rules, short, at, witness, example)
+  example
 }
