@@ -1,7 +1,10 @@
 # Notes
 
 ## Open questions
-- **Is it enough that old programs build unless they take a `Table` or a `Shrunk` apart in full?** The mark and the list of rows that never apply are new fields, with defaults, so code that builds or reads those records is unaffected. But Stet refuses a pattern such as `Shrunk { table, sources, examples } = …` once its record gains a field, until it ends in `..`. A result can't list more without a new field, so this is taken as acceptable.
+- **What should happen when a named "otherwise" would break a rule below?** The rule wins. The table isn't refused (rule 5), and comes back as it would with no name, with the reason in `why_no_otherwise`. Would you rather have a refusal in any of these three cases?
+  - Some possible input has no outcome, and the row would give it one (rule 2).
+  - Only rows that never apply give the name, so the row would decide nothing (rule 4).
+  - The table is ordered, and would come back with more rows than it has (rule 3). `free, express: charge` and `*, *: waive` would take three rows to end in "charge". "May be longer than it would be with no name" isn't taken to allow that. It's common when a short policy is asked to end in another outcome than its own, so **should rule 3 give way here?**
 
 ## Rules that must always hold
 In an ordered table, a possible input is *decided* by the first row that matches it. In a plain table, it's decided by every row that matches it.
@@ -10,11 +13,13 @@ In an ordered table, a possible input is *decided* by the first row that matches
 2. A possible input that had no outcome still has none.
 3. The result never has more rows than the original. An ordered result of a plain table has no more than its plain result.
 4. No row can be removed from the result without changing what some possible input gets. Each row's example is such an input, which it decides.
-5. Contradictory rows of a plain table are refused, with a possible input that really gets both outcomes, even if an ordered result is asked for. The rows of an ordered table never contradict each other. A well-formed table without a contradiction is never refused.
+5. Contradictory rows of a plain table are refused, with a possible input that really gets both outcomes, even if an ordered result is asked for. The rows of an ordered table never contradict each other. A well-formed table without a contradiction is never refused, unless the outcome that's named for "otherwise" is in none of its rows.
 6. Behind a new row are exactly the original rows that decide some input that it decides, in ascending order. So one original row can be behind several new ones.
 7. The result has no flaw and no contradiction, so it can be checked or shrunk again. It's ordered if the original was, or if that was asked for, and is otherwise plain.
 8. No cell of a new row could take another choice without changing what some possible input gets.
 9. Every result lists exactly the original rows that decide no possible input, in ascending order.
+10. If an outcome is named for "otherwise", the result ends with a row that accepts anything and gives it, or else says why it doesn't. The rules above hold either way.
+11. The same table, with the same name or with none, always gives the same result. A program that names no outcome gets the result that it got before there were names.
 
 ## Other rules
 - The order of a plain table's rows means nothing.
@@ -28,6 +33,7 @@ In an ordered table, a possible input is *decided* by the first row that matches
 - A cell that has all of its field's choices comes back as `:anything`. Others list theirs in the field's order.
 - The rows of a plain result are grouped by outcome, in the order that the outcomes first appear, and then sorted by the positions of their choices.
 - The rows of an ordered result may be in any order, even if the original was already as short as it could be.
-- The same table always gives the same result, but reordering its rows may give another.
-- A flaw is reported before any contradiction. The contradiction that's reported is that of the first row to contradict an earlier one, with the first row that it contradicts.
+- Reordering a table's rows may give another result.
+- A flaw is reported before any contradiction, and both before a name that no row gives. The contradiction that's reported is that of the first row to contradict an earlier one, with the first row that it contradicts.
+- Code that takes a `Table` or a `Shrunk` apart in full needs a `..` when those gain a field.
 - A table may have no rows, or no fields. With no fields it has one input, the empty list.
