@@ -199,18 +199,7 @@ pub fn shrink_ordered(table: Table) -> Shrunk fails Flaw | Contradiction uses no
   encoded = encode_checked(table)
   start = starting_rules(encoded)
   proof points_are_in_range(table, encoded, start)
-  rules = minimize_in_order(table.fields, start, encoded.impossible)
-  short = ordered_table(table, encoded, rules)
-  sources = ordered_sources(table, encoded, rules, short)
-  shrunk = Shrunk {
-    table: short,
-    sources,
-    examples: List.filled_by(rules.size, at => ordered_example(at, table, encoded, rules, short)),
-    never_applying: rows_behind_none(sources, table.rows.size),
-  }
-
-  proof unlisted_rows_never_apply(table, shrunk)
-  shrunk
+  ordered_result(table, encoded, minimize_in_order(table.fields, start, encoded.impossible))
 }
 
 // An input that an original row decides is decided by some new row too, so the rows that never

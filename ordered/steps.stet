@@ -24,6 +24,31 @@ fn starting_rules(encoded: Encoded) -> List<Rule> {
   rules
 }
 
+fn ordered_result(table: Table, encoded: Encoded, rules: [Rule]) -> Shrunk {
+  proved require table.is_well_formed() and encoding.encodes(encoded, table)
+  proved require agree_in_order(rules, encoded.rules, encoded.impossible)
+  proved require meaning.are_widest_in_order(rules, rules, encoded.impossible)
+  proved require every at in 0..rules.size { is_needed(at, rules, encoded.impossible) }
+  claim is_decoded_in_order(table, encoded, rules, result.table) and result.table.is_well_formed()
+  claim every row in result.table.rows { tables.is_tidy(row.cells, table.fields) }
+  claim every input: List<Text> { result.table.outcome_of(input) == table.outcome_of(input) }
+  claim every at in 0..rules.size { result.table.is_widest_in_order(at) }
+  claim result.has_no_spare_row()
+  claim result.has_sources_in(table) and result.lists_never_applying(table)
+
+  short = ordered_table(table, encoded, rules)
+  sources = ordered_sources(table, encoded, rules, short)
+  shrunk = Shrunk {
+    table: short,
+    sources,
+    examples: List.filled_by(rules.size, at => ordered_example(at, table, encoded, rules, short)),
+    never_applying: rows_behind_none(sources, table.rows.size),
+  }
+
+  proof unlisted_rows_never_apply(table, shrunk)
+  shrunk
+}
+
 fn ordered_table(table: Table, encoded: Encoded, rules: [Rule]) -> Table {
   proved require table.is_well_formed() and encoding.encodes(encoded, table)
   proved require agree_in_order(rules, encoded.rules, encoded.impossible)
