@@ -201,6 +201,19 @@ pub fn Cube.consensus(self, other: Cube, field: Size) -> Cube {
   @intersection(other).with_choices(field, either)
 }
 
+// Returns cubes, which may overlap, for the points that are in this one and not in the other.
+pub fn Cube.minus(self, other: Cube) -> List<Cube> {
+  if not @meets(other) { return [self] }
+  var pieces = List<Cube>()
+  for field in 0..@width() {
+    var outside = copy @sets[field]
+    outside.remove_all(other.sets[field])
+    if not outside.is_empty() { pieces.push(@with_choices(field, outside)) }
+  }
+
+  pieces
+}
+
 // The claims are written in these terms.
 
 pub spec fn Cube.has(self, point: [Size]) -> Bool {

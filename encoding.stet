@@ -27,6 +27,11 @@ pub fn encode(table: Table) -> Encoded {
   }
 }
 
+// Returns the cube of a row that accepts anything.
+pub fn whole_cube(fields: [Field]) -> Cube {
+  Cube(fields.map(field => BitSet.new().complement(field.choices.size)))
+}
+
 fn index_of(field: Field) -> Index {
   proved require field.is_well_formed()
   claim is_index_of(result, field)

@@ -10,9 +10,11 @@ import bitset { BitSet }
 import ./contradictions
 import ./encoding
 import ./flaws
+import ./obstacles
 import ./ordered/meaning
 import ./ordered/minimizing { minimize_in_order }
 import ./ordered/mismatches { taken_before }
+import ./ordered/otherwise { minimize_with_otherwise }
 import ./ordered/pruning { find_witness }
 import ./outcomes
 import ./tables
@@ -24,6 +26,8 @@ pub type Table = tables.Table
 pub type Flaw = flaws.Flaw
 pub type Place = flaws.Place
 pub type Contradiction = contradictions.Contradiction
+pub type UnknownOutcome = obstacles.UnknownOutcome
+pub type Obstacle = obstacles.Obstacle
 
 // Reads a row's cells as a spreadsheet would spell them: "*" is anything, and "eu|uk" is either.
 pub fn cells(texts: [Text]) -> List<Cell> {
@@ -76,6 +80,8 @@ pub data Shrunk {
   examples: List<List<Text>>,
   // The positions of the original rows that decide no possible input, in ascending order.
   never_applying: List<Size> = [],
+  // If an outcome was named for "otherwise", and the table doesn't end in it, this says why.
+  why_no_otherwise: Obstacle? = none,
 }
 
 // Returns a table that treats every possible input the same, and has no row to spare. It's
@@ -200,6 +206,30 @@ pub fn shrink_ordered(table: Table) -> Shrunk fails Flaw | Contradiction uses no
   start = starting_rules(encoded)
   proof points_are_in_range(table, encoded, start)
   ordered_result(table, encoded, minimize_in_order(table.fields, start, encoded.impossible))
+}
+
+// Does the same, and ends the result with a row that accepts anything and gives this outcome. Where
+// that row would break another rule, it returns what `shrink_ordered` does, with the reason in
+// `why_no_otherwise`.
+// It's a call of its own so that programs that name no outcome have no new failure to handle.
+pub fn shrink_with_otherwise(table: Table, outcome: Str) -> Shrunk
+    fails Flaw | Contradiction | UnknownOutcome uses nothing {
+  encoded = encode_checked(table)
+  if not table.rows.any(row => row.outcome == outcome) { fail UnknownOutcome { outcome } }
+
+  start = starting_rules(encoded)
+  otherwise = Rule { cube: encoding.whole_cube(table.fields), outcome }
+  obstacle = obstacles.find_obstacle(table.fields, otherwise, start, encoded.impossible)
+  if obstacle is none {
+    rules = rules_ending_in(otherwise, start, encoded)
+    if rules.size <= start.size { return ordered_result(table, encoded, rules) }
+  }
+
+  // The search with no name may come upon an ending that the other one missed.
+  var shrunk =
+    ordered_result(table, encoded, minimize_in_order(table.fields, start, encoded.impossible))
+  if not ends_in(shrunk.table, outcome) { shrunk.why_no_otherwise = obstacle else :too_long }
+  shrunk
 }
 
 // An input that an original row decides is decided by some new row too, so the rows that never

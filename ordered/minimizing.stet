@@ -93,8 +93,13 @@ fn repeats_an_outcome(rules: [Rule]) -> Bool {
 }
 
 // Builds a new list from the top, in a new order. Each rule is widened as it's placed, and those
-// that it then hides are dropped.
-fn rebuild(take waiting: List<Rule>, impossible: [Cube], edit rng: Rng) -> List<Rule> {
+// that it then hides are dropped. With `keeps_order`, none is moved or put behind an exception.
+pub fn rebuild(
+  take waiting: List<Rule>,
+  impossible: [Cube],
+  edit rng: Rng,
+  keeps_order: Bool = false,
+) -> List<Rule> {
   proved require rules_line_up(waiting, impossible)
   claim result.size <= old waiting.size and rules_keep_width(result, old waiting)
   claim agree_in_order(result, old waiting, impossible)
@@ -110,14 +115,14 @@ fn rebuild(take waiting: List<Rule>, impossible: [Cube], edit rng: Rng) -> List<
     invariant agree_in_order(waiting, old waiting, taken)
     invariant are_widest_in_order(placed, old waiting, impossible)
 
-    bring_forward(edit waiting, rng.below(waiting.size), taken)
+    if not keeps_order { bring_forward(edit waiting, rng.below(waiting.size), taken) }
     if is_covered(waiting[0].cube, taken) {
       proof removing_one(waiting, 0)
       waiting.remove(0)
       continue
     }
 
-    merge_behind_exception(edit waiting, taken)
+    if not keeps_order { merge_behind_exception(edit waiting, taken) }
     wide = widen_first(waiting, taken)
     next = Rule { cube: wide, outcome: waiting[0].outcome }
     proof placing_one(placed, next, waiting, taken, old waiting, impossible)

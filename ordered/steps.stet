@@ -1,4 +1,4 @@
-// The steps of `shrink_ordered` that come before and after the search.
+// The steps that come before and after the search for an ordered result.
 
 part of shrinker
 
@@ -22,6 +22,24 @@ fn starting_rules(encoded: Encoded) -> List<Rule> {
   rules = plain.map(rule => Rule { cube: rule.needed.cube, outcome: rule.outcome })
   proof order_is_immaterial(encoded, plain, rules)
   rules
+}
+
+// Since the order of plain rules means nothing, `otherwise` can stand for all that have its
+// outcome.
+fn rules_ending_in(otherwise: Rule, start: [Rule], encoded: Encoded) -> List<Rule> {
+  rules = if encoded.is_ordered {
+    copy start
+  } else {
+    start.filter(rule => rule.outcome != otherwise.outcome) + [otherwise]
+  }
+
+  minimize_with_otherwise(otherwise, rules, encoded.impossible)
+}
+
+fn ends_in(table: Table, outcome: Str) -> Bool {
+  table.rows.last() is some(row)
+    and row.outcome == outcome
+    and row.cells.all(cell => cell is :anything)
 }
 
 fn ordered_result(table: Table, encoded: Encoded, rules: [Rule]) -> Shrunk {

@@ -4,7 +4,7 @@ import shrinker { Shrunk, Table, check, shrink, shrink_ordered }
 import ./model { deciders, expect_tidy, first_outcome, fits, possible_inputs }
 import ./samples { Shape, as_ordered, consistent_table, noisy_table, random_table, spell, table_of }
 
-fn expect_rules_hold(table: Table, shrunk: Shrunk) {
+pub fn expect_rules_hold(table: Table, shrunk: Shrunk) {
   rows = shrunk.table.rows
   inputs = possible_inputs(table)
   expect shrunk.table == Table { ..table, rows, is_ordered: true }

@@ -6,7 +6,7 @@ import shrinker {
 import ./model { all_inputs, first_outcome, fits, possible_inputs }
 import ./samples { as_ordered, spell, spelled_out_from, table_of }
 
-fn shipping(rows: [Text], impossible: [Text] = []) -> Table {
+pub fn shipping(rows: [Text], impossible: [Text] = []) -> Table {
   fields: List<Field> = [
     Field { name: "plan", choices: ["free", "plus", "pro"] },
     Field { name: "speed", choices: ["normal", "express"] },
@@ -14,12 +14,12 @@ fn shipping(rows: [Text], impossible: [Text] = []) -> Table {
   Table { ..table_of([], rows, impossible), fields }
 }
 
-fn with_sources(shrunk: Shrunk) -> List<Text> {
+pub fn with_sources(shrunk: Shrunk) -> List<Text> {
   rows = spell(shrunk.table.rows)
   List.filled_by(rows.size, at => "{rows[at]} from {shrunk.sources[at]}")
 }
 
-const exported: List<Text> = [
+pub const exported: List<Text> = [
   "free normal = waive",
   "free express = charge",
   "plus normal = waive",
@@ -53,7 +53,7 @@ test "no row matches an input that had no outcome, not even the last" {
   expect not rows.any(row => fits(row.cells, ["pro", "express"]))
 }
 
-const overlapping: List<Text> = [
+pub const overlapping: List<Text> = [
   "pro * = waive",
   "pro express = charge",
   "plus * = waive",
@@ -101,18 +101,23 @@ test "an ordered table with no rows shrinks to one with no rows" {
   expect shrink(as_ordered(shipping([]))).table == as_ordered(shipping([]))
 }
 
-test "an exception can have an exception of its own" {
+// Of the 27 inputs, the seven that have no 3 and aren't all ones give "b".
+pub fn nested_exceptions() -> Table {
   fields = List.filled_by(3, at => Field { name: "f{at}", choices: ["1", "2", "3"] })
   rows = all_inputs(fields).map(input => Row {
     cells: cells(input),
     outcome: if input.has("2") and not input.has("3") { "b" } else { "a" },
   })
 
-  expect spell(shrink_ordered(Table { fields, rows }).table.rows)
+  Table { fields, rows }
+}
+
+test "an exception can have an exception of its own" {
+  expect spell(shrink_ordered(nested_exceptions()).table.rows)
     == ["1|3 1|3 1|3 = a", "1|2 1|2 1|2 = b", "* * * = a"]
 }
 
-fn motor_insurance() -> Table {
+pub fn motor_insurance() -> Table {
   fields: List<Field> = [
     Field { name: "age", choices: ["u18", "18-24", "25-64", "65+"] },
     Field { name: "licence", choices: ["none", "learner", "full"] },
@@ -148,7 +153,7 @@ test "nine motor rules come back as no more, even after they're spelled out" {
 }
 
 // In a plain table, "accept" would need 2^30 rows.
-fn thirty_pairs() -> Table {
+pub fn thirty_pairs() -> Table {
   fields = List.filled_by(60, at => Field { name: "f{at}", choices: ["no", "yes"] })
   var rows = List.filled_by(30, pair => Row {
     cells: List.filled_by(60, at => if at / 2 == pair {

@@ -146,7 +146,7 @@ pub fn noisy_table(seed: Int, sizes: [Size]) -> Table {
 // A plain table with a row for each possible input that an ordered one gives an outcome.
 pub fn spelled_out_from(policy: Table) -> Table {
   rows = possible_inputs(policy).filter_map(input => Row {
-    cells: cells(input),
+    cells: input.map(choice => Cell.one_of([choice])),
     outcome: try first_outcome(policy.rows, input),
   })
 

@@ -1,0 +1,166 @@
+// Results that end in the outcome that the caller names.
+
+import shrinker {
+  Cell, Contradiction, Flaw, Obstacle, Row, Shrunk, Table, UnknownOutcome, shrink, shrink_ordered,
+  shrink_with_otherwise,
+}
+import ./model { first_outcome, possible_inputs }
+import ./ordered { expect_rules_hold }
+import ./policies { exported, overlapping, shipping, thirty_pairs, with_sources }
+import ./samples {
+  Shape, as_ordered, consistent_table, random_table, spell, spelled_out_from, table_of,
+}
+
+fn row_for_anything(table: Table, outcome: Str) -> Row {
+  Row { cells: table.fields.map(_ => Cell.anything), outcome }
+}
+
+fn free_is_charged() -> Table {
+  spelled_out_from(as_ordered(shipping(["free * = charge", "* * = waive"])))
+}
+
+test "either outcome can be the last" {
+  expect with_sources(shrink_with_otherwise(free_is_charged(), "charge"))
+    == ["plus|pro * = waive from [2, 3, 4, 5]", "* * = charge from [0, 1]"]
+  expect with_sources(shrink_with_otherwise(free_is_charged(), "waive"))
+    == ["free * = charge from [0, 1]", "* * = waive from [2, 3, 4, 5]"]
+}
+
+test "naming the rare outcome can cost a row" {
+  shrunk = shrink_with_otherwise(shipping(exported), "charge")
+  expect spell(shrunk.table.rows[..2]).sorted() == ["* normal = waive", "plus|pro * = waive"]
+  expect with_sources(shrunk)[2..] == ["* * = charge from [1]"]
+  expect shrunk.examples[2] == ["free", "express"]
+  expect shrink_ordered(shipping(exported)).table.rows.size == 2
+}
+
+test "an ordered table keeps its own last outcome" {
+  shrunk = shrink_with_otherwise(as_ordered(shipping(overlapping)), "charge")
+  expect with_sources(shrunk) == ["plus|pro * = waive from [0, 2]", "* * = charge from [3]"]
+  expect shrunk.never_applying == [1]
+}
+
+test "an impossible input needs no outcome" {
+  rows: List<Text> = [
+    "free normal = charge",
+    "plus normal = waive",
+    "plus express = waive",
+    "pro * = waive",
+  ]
+  shrunk = shrink_with_otherwise(shipping(rows, ["free express"]), "charge")
+  expect with_sources(shrunk) == ["plus|pro * = waive from [1, 2, 3]", "* * = charge from [0]"]
+  expect shrunk.examples[1] == ["free", "normal"]
+}
+
+test "a name that no row gives is refused" {
+  name = each("Charge", "charge ", "")
+  expect shrink_with_otherwise(free_is_charged(), name) fails UnknownOutcome(found)
+    and "{found}" == "no row gives \"{name}\", which is named for \"otherwise\""
+  expect shrink_with_otherwise(shipping([]), name) fails UnknownOutcome(_)
+}
+
+test "a flaw or a contradiction is reported before the name" {
+  expect shrink_with_otherwise(shipping(overlapping), "Charge") fails Contradiction {
+    first_row: 0,
+    second_row: 1,
+    ..,
+  }
+
+  expect shrink_with_otherwise(
+    shipping(overlapping + ["por * = waive"]),
+    "Charge",
+  ) fails Flaw.unknown_choice(:row(4), "plan", "por")
+}
+
+test "the empty text can be named" {
+  shrunk = shrink_with_otherwise(table_of([3], ["0 =", "1|2 = yes"]), "")
+  expect spell(shrunk.table.rows) == ["1|2 = yes", "* = "]
+}
+
+test "a table with no fields is all otherwise" {
+  table = as_ordered(table_of([], ["= yes", "= no"]))
+  expect with_sources(shrink_with_otherwise(table, "yes")) == [" = yes from [0]"]
+  expect shrink_with_otherwise(table, "no").why_no_otherwise == Obstacle.never_given
+}
+
+test "thirty pairs keep their last outcome" {
+  rows = shrink_with_otherwise(thirty_pairs(), "accept").table.rows
+  expect rows.size <= 31 and rows.last() == row_for_anything(thirty_pairs(), "accept")
+}
+
+// Returns the sentence that says why.
+fn expect_name_is_set_aside(table: Table, name: Str) -> Text {
+  shrunk = shrink_with_otherwise(table, name)
+  expect Shrunk { ..shrunk, why_no_otherwise: none } == shrink_ordered(table)
+  "{shrunk.why_no_otherwise else panic("no reason")}"
+}
+
+test "an input that had no outcome doesn't get the named one" {
+  expect expect_name_is_set_aside(shipping(exported[..5]), "waive")
+    == `(pro, express) has no outcome, and "otherwise" would give it one`
+}
+
+test "no last row is added that would decide nothing" {
+  hidden = as_ordered(shipping(["free * = charge", "plus|pro * = waive", "* * = refer"]))
+  impossible = shipping(["free * = refer", "plus|pro * = waive"], ["free *"])
+  expect expect_name_is_set_aside(each(hidden, impossible), "refer")
+    == `no possible input gets the outcome that's named for "otherwise"`
+}
+
+test "an ordered table doesn't grow to end in the name" {
+  rows: List<Text> = ["free express = charge", "* * = waive"]
+  expect expect_name_is_set_aside(as_ordered(shipping(rows)), "charge")
+    == `no way was found to end in that "otherwise" without adding rows`
+
+  // With a row to spare, there's room.
+  roomy = shrink_with_otherwise(as_ordered(shipping(rows + ["pro * = waive"])), "charge")
+  expect roomy.table.rows.size == 3 and roomy.why_no_otherwise is none
+}
+
+fn expect_name_is_honored(table: Table, name: Str) {
+  shrunk = shrink_with_otherwise(table, name)
+  expect_rules_hold(table, shrunk)
+  expect shrunk == shrink_with_otherwise(table, name)
+  expect table.is_ordered or shrunk.table.rows.size <= shrink(table).table.rows.size
+  expect (shrunk.why_no_otherwise is none)
+    == (shrunk.table.rows.last() == row_for_anything(table, name))
+
+  inputs = possible_inputs(table)
+  undecided = inputs.filter(input => first_outcome(table.rows, input) is none)
+  is_given = inputs.any(input => first_outcome(table.rows, input) == name)
+  match shrunk.why_no_otherwise {
+    none => expect shrink_with_otherwise(shrunk.table, name).why_no_otherwise is none
+    some(:undecided(input)) => expect undecided.has(input)
+    some(:never_given) => expect undecided.is_empty() and not is_given
+    some(:too_long) => expect undecided.is_empty() and is_given and table.is_ordered
+  }
+
+  if shrunk.why_no_otherwise is not none { _ = expect_name_is_set_aside(table, name) }
+}
+
+fn expect_each_name_is_honored(table: Table) {
+  for name in Set.of(table.rows.map(row => row.outcome)) { expect_name_is_honored(table, name) }
+}
+
+test "the rules hold for drawn tables, whichever outcome is named" (seed: Int) {
+  shape = each(Shape.all)
+  expect_each_name_is_honored(as_ordered(random_table(seed, 12, shape)))
+  expect_each_name_is_honored(consistent_table(seed, 12, shape))
+}
+
+// Most drawn tables leave some input undecided.
+fn drawn_without_gaps(seed: Int, shape: Shape) -> Table {
+  var table = as_ordered(random_table(seed, 12, shape))
+  table.rows.push(row_for_anything(table, table.rows.first()?.outcome else "only"))
+  table
+}
+
+test "the rules hold for ordered tables that decide every input" (seed: Int) {
+  expect_each_name_is_honored(drawn_without_gaps(seed, each(Shape.all)))
+}
+
+test "the rules hold when those are spelled out" (seed: Int) {
+  expect_each_name_is_honored(
+    spelled_out_from(drawn_without_gaps(seed, each(Shape.small, Shape.odd)))
+  )
+}
