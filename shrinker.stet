@@ -221,7 +221,7 @@ pub fn shrink_with_otherwise(table: Table, outcome: Str) -> Shrunk
   otherwise = Rule { cube: encoding.whole_cube(table.fields), outcome }
   obstacle = obstacles.find_obstacle(table.fields, otherwise, start, encoded.impossible)
   if obstacle is none {
-    rules = rules_ending_in(otherwise, start, encoded)
+    rules = rules_ending_in(table.fields, otherwise, start, encoded)
     if rules.size <= start.size { return ordered_result(table, encoded, rules) }
   }
 

@@ -18,13 +18,13 @@ import ./pruning { prune }
 import ./widening { could_take, widen_first }
 
 // An attempt ends after this many rounds in a row that save next to nothing.
-const patience = 8
+pub const patience = 8
 
-const max_attempts = 4
+pub const max_attempts = 4
 
 // In a list that's shorter than this, every rule that's saved is worth some more work. A long one
 // with no pattern to it would go on losing a few for hundreds of rounds.
-const short = 50
+pub const short = 50
 
 pub fn minimize_in_order(fields: [Field], rules: [Rule], impossible: [Cube]) -> List<Rule> {
   proved require every rule in rules { rule.cube.width() == fields.size }
@@ -88,7 +88,7 @@ fn attempt(take rules: List<Rule>, impossible: [Cube], edit rng: Rng) -> List<Ru
 }
 
 // If each outcome has just one rule, there's nothing to merge.
-fn repeats_an_outcome(rules: [Rule]) -> Bool {
+pub fn repeats_an_outcome(rules: [Rule]) -> Bool {
   Set.of(rules.map(rule => rule.outcome)).size < rules.size
 }
 

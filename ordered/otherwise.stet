@@ -4,14 +4,72 @@
 import random { Rng }
 import ../cubes { Cube }
 import ../encoding { Rule }
-import ./minimizing { rebuild }
+import ../tables { Field }
+import ./grouping { group_choices }
+import ./minimizing { max_attempts, patience, rebuild, repeats_an_outcome, short }
+import ./narrowing { narrow_all }
 import ./pruning { prune }
 
-// The result may be longer than the rules, unless only the last of those has the outcome.
-pub fn minimize_with_otherwise(otherwise: Rule, rules: [Rule], impossible: [Cube]) -> List<Rule> {
+// The result may be longer than the rules, unless those that have the outcome all come last.
+pub fn minimize_with_otherwise(
+  fields: [Field],
+  otherwise: Rule,
+  rules: [Rule],
+  impossible: [Cube],
+) -> List<Rule> {
   // The seed is fixed, so that the result is too.
   var rng = random.new(0)
-  first_arrangement(otherwise, rules, impossible, edit rng)
+  grouping = group_choices(fields, rules.map(rule => rule.cube) + impossible)
+  best = best_attempt(
+    Rule { cube: grouping.condense.cube(otherwise.cube), outcome: otherwise.outcome },
+    grouping.condense.rules(rules),
+    impossible.map(cube => grouping.condense.cube(cube)),
+    edit rng,
+  )
+
+  grouping.expand.rules(best)
+}
+
+fn best_attempt(otherwise: Rule, rules: [Rule], impossible: [Cube], edit rng: Rng) -> List<Rule> {
+  start = first_arrangement(otherwise, rules, impossible, edit rng)
+
+  // Cutting a rule out of the later ones can make very many, and the rounds only save a few.
+  if start.size > 2 * rules.size { return start }
+  var best = attempt(otherwise, start, impossible, edit rng)
+
+  // It starts again when the search with no name would, and also if it has just one rule too many.
+  is_promising = 4 * best.size <= 3 * rules.size or best.size == rules.size + 1
+  if best.size >= short or not is_promising { return best }
+  for _ in 1..max_attempts {
+    restart = end_in(otherwise, rebuild(rules, impossible, edit rng), impossible, edit rng)
+    other = attempt(otherwise, restart, impossible, edit rng)
+    if other.size < best.size { best = other }
+  }
+
+  best
+}
+
+// Each round is free to end the rules in any outcome. It's undone if they're longer than before
+// once they end in `otherwise` again.
+fn attempt(
+  otherwise: Rule,
+  take rules: List<Rule>,
+  impossible: [Cube],
+  edit rng: Rng,
+) -> List<Rule> {
+  var rounds_left = patience
+  while rounds_left > 0 and repeats_an_outcome(rules) {
+    decreases (rules.size, rounds_left)
+
+    size_before = rules.size
+    rebuilt = rebuild(narrow_all(rules, impossible), impossible, edit rng)
+    next = end_in(otherwise, rebuilt, impossible, edit rng)
+    if next.size <= size_before { rules = next }
+    saved = size_before - rules.size
+    rounds_left = if saved > size_before / short { patience } else { rounds_left - 1 }
+  }
+
+  rules
 }
 
 // It keeps the rules' order at first, so as not to lose an "otherwise" that they already end in.
@@ -21,9 +79,9 @@ fn first_arrangement(
   impossible: [Cube],
   edit rng: Rng,
 ) -> List<Rule> {
-  body = rules[..rules.size - 1]
-  if body.all(rule => rule.outcome != otherwise.outcome) {
-    return join([], body, otherwise, impossible, edit rng)
+  first = rules.find_where(rule => rule.outcome == otherwise.outcome) else never
+  if rules[first..].all(rule => rule.outcome == otherwise.outcome) {
+    return join([], rules[..first], otherwise, impossible, edit rng)
   }
 
   end_in(otherwise, rebuild(rules, impossible, edit rng, keeps_order: true), impossible, edit rng)

@@ -24,16 +24,20 @@ fn starting_rules(encoded: Encoded) -> List<Rule> {
   rules
 }
 
-// Since the order of plain rules means nothing, `otherwise` can stand for all that have its
-// outcome.
-fn rules_ending_in(otherwise: Rule, start: [Rule], encoded: Encoded) -> List<Rule> {
+// The order of plain rules means nothing, so those that have the outcome can simply go last.
+fn rules_ending_in(
+  fields: [Field],
+  otherwise: Rule,
+  start: [Rule],
+  encoded: Encoded,
+) -> List<Rule> {
   rules = if encoded.is_ordered {
     copy start
   } else {
-    start.filter(rule => rule.outcome != otherwise.outcome) + [otherwise]
+    start.sorted_by(rule => rule.outcome == otherwise.outcome)
   }
 
-  minimize_with_otherwise(otherwise, rules, encoded.impossible)
+  minimize_with_otherwise(fields, otherwise, rules, encoded.impossible)
 }
 
 fn ends_in(table: Table, outcome: Str) -> Bool {

@@ -6,7 +6,9 @@ import shrinker {
 }
 import ./model { first_outcome, possible_inputs }
 import ./ordered { expect_rules_hold }
-import ./policies { exported, overlapping, shipping, thirty_pairs, with_sources }
+import ./policies {
+  exported, motor_insurance, nested_exceptions, overlapping, shipping, thirty_pairs, with_sources,
+}
 import ./samples {
   Shape, as_ordered, consistent_table, random_table, spell, spelled_out_from, table_of,
 }
@@ -83,6 +85,21 @@ test "a table with no fields is all otherwise" {
   expect shrink_with_otherwise(table, "no").why_no_otherwise == Obstacle.never_given
 }
 
+test "the named outcome can be an earlier row's too" {
+  expect spell(shrink_with_otherwise(nested_exceptions(), "a").table.rows)
+    == ["1|3 1|3 1|3 = a", "1|2 1|2 1|2 = b", "* * * = a"]
+}
+
+test "nine motor rules end in standard, even after they're spelled out" {
+  policy = motor_insurance()
+  (table, most) = each((policy, 9), (spelled_out_from(policy), 10))
+  rows = shrink_with_otherwise(table, "standard").table.rows
+  expect rows.size <= most and rows.last() == row_for_anything(policy, "standard")
+  for input in possible_inputs(policy) {
+    expect first_outcome(rows, input) == first_outcome(policy.rows, input)
+  }
+}
+
 test "thirty pairs keep their last outcome" {
   rows = shrink_with_otherwise(thirty_pairs(), "accept").table.rows
   expect rows.size <= 31 and rows.last() == row_for_anything(thirty_pairs(), "accept")
@@ -115,6 +132,18 @@ test "an ordered table doesn't grow to end in the name" {
   // With a row to spare, there's room.
   roomy = shrink_with_otherwise(as_ordered(shipping(rows + ["pro * = waive"])), "charge")
   expect roomy.table.rows.size == 3 and roomy.why_no_otherwise is none
+}
+
+test "no row is left narrow to spare something for the last" {
+  // The first row could take the one input that reaches the last. Without it, "b" needs three rows.
+  table = as_ordered(
+    table_of(
+      [2, 2, 2, 2],
+      ["0 0 0 0 = a", "* * * 0 = b", "* * * * = a"],
+      ["1 * * 1", "* 1 * 1", "* * 1 1"],
+    )
+  )
+  expect shrink_with_otherwise(table, "a").why_no_otherwise == Obstacle.too_long
 }
 
 fn expect_name_is_honored(table: Table, name: Str) {

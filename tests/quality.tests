@@ -1,7 +1,7 @@
 // How close the result comes to the shortest table that there is.
 
 import random
-import shrinker { Cell, Table, shrink, shrink_ordered }
+import shrinker { Cell, Table, shrink, shrink_ordered, shrink_with_otherwise }
 import ./model { first_outcome, fits, outcomes, possible_inputs }
 import ./samples {
   Shape, consistent_table, noisy_table, numbered_fields, random_pattern, random_policy, spelled_out,
@@ -118,4 +118,54 @@ test "ten or twenty ordered rules that were spelled out come back as about that 
   policy = random_policy(each(0..6), [4, 3, 4, 4, 3], each(10, 20), each(2, 5))
   export = Table { ..spelled_out_from(policy), is_ordered: each(false, true) }
   expect shrink_ordered(export).table.rows.size <= count_needed(policy) + 1
+}
+
+test "they do so too when their own last outcome is named" {
+  policy = random_policy(each(0..6), [4, 3, 4, 4, 3], each(10, 20), each(2, 5))
+  export = Table { ..spelled_out_from(policy), is_ordered: each(false, true) }
+  last = policy.rows[policy.rows.size - 1]
+  rows = shrink_with_otherwise(export, last.outcome).table.rows
+  expect rows.size <= count_needed(policy) + 1 and rows.last() == last
+}
+
+test "drawn rules keep their own last row when its outcome is named" {
+  policy = random_policy(each(0..40), [4, 3, 4, 4, 3, 3], each(10, 20), each(2, 5))
+  last = policy.rows[policy.rows.size - 1]
+  expect shrink_with_otherwise(policy, last.outcome).table.rows.last() == last
+}
+
+// Whether a table that has no gaps could end in the name within its own number of rows. It tries
+// every list of rows that are as wide as they can be.
+fn could_end_in(table: Table, name: Str) -> Bool {
+  inputs = possible_inputs(table)
+  masks = all_patterns(table).map(cells => mask_of(inputs, input => fits(cells, input)))
+  named = mask_of(inputs, input => first_outcome(table.rows, input) == name)
+  by_outcome = table.rows.map(row => {
+    mask_of(inputs, input => first_outcome(table.rows, input) == row.outcome)
+  })
+
+  // Each of these has the inputs that some list of rows leaves undecided.
+  var remainders = Set.of([mask_of(inputs, _ => true)])
+  for _ in 1..table.rows.size {
+    for left in remainders.keys() {
+      for alike in Set.of(by_outcome) {
+        usable = masks.filter(mask => (mask & left & ~alike) == 0)
+        for mask in usable {
+          is_widest = not usable.any(other => other != mask and (mask & ~other) == 0)
+          if is_widest and (left & ~mask & named) != 0 { remainders.add(left & ~mask) }
+        }
+      }
+    }
+  }
+
+  remainders.any(left => (left & ~named) == 0)
+}
+
+// These have no row to spare, so the search has to find the fewest.
+test "a name is set aside as too long only where no short enough table ends in it" {
+  table = shrink(random_policy(each(0..100), [3, 2, 2, 2], 6, 3)).table
+  for name in Set.of(table.rows.map(row => row.outcome)) {
+    expect (shrink_with_otherwise(table, name).why_no_otherwise is none)
+      == could_end_in(table, name)
+  }
 }
