@@ -203,9 +203,20 @@ pub fn Cube.consensus(self, other: Cube, field: Size) -> Cube {
 
 // Returns cubes, which may overlap, for the points that are in this one and not in the other.
 pub fn Cube.minus(self, other: Cube) -> List<Cube> {
+  claim have_width(result, @width())
+  claim every point: Point {
+    covers(result, point) == (@has(point) and not other.has(point))
+  }
+
   if not @meets(other) { return [self] }
   var pieces = List<Cube>()
   for field in 0..@width() {
+    invariant have_width(pieces, @width())
+    invariant every point: Point {
+      covers(pieces, point)
+        == (@has(point) and any done in 0..field { not other.allows(done, point[done]) })
+    }
+
     var outside = copy @sets[field]
     outside.remove_all(other.sets[field])
     if not outside.is_empty() { pieces.push(@with_choices(field, outside)) }

@@ -29,6 +29,8 @@ pub fn encode(table: Table) -> Encoded {
 
 // Returns the cube of a row that accepts anything.
 pub fn whole_cube(fields: [Field]) -> Cube {
+  claim is_whole(result, fields)
+
   Cube(fields.map(field => BitSet.new().complement(field.choices.size)))
 }
 
@@ -130,6 +132,12 @@ spec fn is_index_of(index: Index, field: Field) -> Bool {
 
 pub spec fn is_in_range(fields: [Field], point: [Size]) -> Bool {
   point.size == fields.size and every at, field in fields { point[at] < field.choices.size }
+}
+
+pub spec fn is_whole(cube: Cube, fields: [Field]) -> Bool {
+  cube.width() == fields.size and every at, field in fields {
+    every n: Size { cube.allows(at, n) == (n < field.choices.size) }
+  }
 }
 
 // Whether the input has the names of the point's choices.

@@ -214,15 +214,67 @@ pub fn shrink_ordered(table: Table) -> Shrunk fails Flaw | Contradiction uses no
 // It's a call of its own so that programs that name no outcome have no new failure to handle.
 pub fn shrink_with_otherwise(table: Table, outcome: Str) -> Shrunk
     fails Flaw | Contradiction | UnknownOutcome uses nothing {
+  claim succeeds
+    == (table.is_well_formed() and table.is_consistent() and table.has_row_for(outcome))
+  claim (fails Flaw(_)) == not table.is_well_formed()
+  claim (fails Contradiction(_)) == (table.is_well_formed() and not table.is_consistent())
+  claim if fails Flaw(found) { found.is_real(table) }
+  claim if fails Contradiction(found) { found.is_real(table) and found.is_first(table) }
+  claim if fails UnknownOutcome(found) { found.outcome == outcome }
+  claim if succeeds {
+    (result.why_no_otherwise is none) == result.table.has_otherwise(outcome)
+  }
+
+  claim if succeeds and result.why_no_otherwise is some(why) { why.is_real(table, outcome) }
+
+  // The rest are the claims of `shrink_ordered`.
+  claim if succeeds {
+    result.table.is_ordered
+      and every input: List<Text> { result.table.outcome_of(input) == table.outcome_of(input) }
+  }
+
+  claim if succeeds {
+    result.table.fields == table.fields and result.table.impossible == table.impossible
+  }
+
+  claim if succeeds { result.table.is_well_formed() }
+  claim if succeeds {
+    every row in result.table.rows { tables.is_tidy(row.cells, table.fields) }
+  }
+
+  claim if succeeds { result.table.rows.size <= table.rows.size }
+
+  // `shrink` claims that this is the size of the plain result.
+  claim if succeeds and not table.is_ordered {
+    result.table.rows.size <= shrink_plainly(encoding.encode(table)).size
+  }
+
+  claim if succeeds { result.has_no_spare_row() }
+  claim if succeeds {
+    every at in 0..result.table.rows.size { result.table.is_widest_in_order(at) }
+  }
+
+  claim if succeeds {
+    result.has_sources_in(table) and result.lists_never_applying(table)
+  }
+
+  claim terminates
+  claim never panics except ["deep recursion"]
+
   encoded = encode_checked(table)
   if not table.rows.any(row => row.outcome == outcome) { fail UnknownOutcome { outcome } }
 
   start = starting_rules(encoded)
   otherwise = Rule { cube: encoding.whole_cube(table.fields), outcome }
   obstacle = obstacles.find_obstacle(table.fields, otherwise, start, encoded.impossible)
+  proof decoding_keeps_the_obstacle(table, encoded, otherwise, start)
   if obstacle is none {
     rules = rules_ending_in(table.fields, otherwise, start, encoded)
-    if rules.size <= start.size { return ordered_result(table, encoded, rules) }
+    if rules.size <= start.size {
+      ending = ordered_result(table, encoded, rules)
+      proof decoding_keeps_the_ending(table, encoded, rules, ending.table, otherwise)
+      return ending
+    }
   }
 
   // The search with no name may come upon an ending that the other one missed.

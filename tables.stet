@@ -212,6 +212,25 @@ pub spec fn Table.needs_row(self, at: Int, input: [Text]) -> Bool {
   }
 }
 
+pub spec fn Table.decides_everything(self) -> Bool {
+  every input: List<Text> { not @is_possible(input) or @outcome_of(input) is not none }
+}
+
+pub spec fn Table.ever_gives(self, outcome: Str) -> Bool {
+  any input: List<Text> { @outcome_of(input) == outcome }
+}
+
+pub spec fn Table.has_row_for(self, outcome: Str) -> Bool {
+  any row in @rows { row.outcome == outcome }
+}
+
+// Whether the last row accepts anything, and gives this outcome.
+pub spec fn Table.has_otherwise(self, outcome: Str) -> Bool {
+  @rows.size > 0
+    and @rows[@rows.size - 1].outcome == outcome
+    and every cell in @rows[@rows.size - 1].cells { cell is :anything }
+}
+
 pub spec fn matches_apart_from(free: Size, pattern: [Cell], input: [Text]) -> Bool {
   pattern.size == input.size
     and every at in 0..input.size { at == free or pattern[at].accepts(input[at]) }

@@ -21,6 +21,7 @@ pub fn group_choices(fields: [Field], cubes: [Cube]) -> Grouping {
   claim result.condense.positions.size == fields.size == result.expand.positions.size
   claim every at, field in fields { result.expand.positions[at].size == field.choices.size }
   claim every cube in cubes { result.preserves(cube) }
+  claim result.is_reversible()
 
   groups = List.filled_by(fields.size, at => groups_of(at, fields[at].choices.size, cubes))
   Grouping {
@@ -38,8 +39,14 @@ fn groups_of(field: Size, choice_count: Size, cubes: [Cube]) -> Groups {
     }
   }
 
+  claim every group, first in result.firsts {
+    first < choice_count and result.group_of[first] == group
+  }
+
   var firsts = List<Size>(), group_of = List<Size>(), known = Map<List<Size>, Size>()
   for choice in 0..choice_count {
+    invariant group_of.size == choice
+      and every group, first in firsts { first < choice and group_of[first] == group }
     invariant every holders, group in known {
       group < firsts.size
         and every at, cube in cubes { holders.has(at) == cube.allows(field, firsts[group]) }
@@ -120,6 +127,15 @@ pub spec fn Grouping.preserves(self, cube: Cube) -> Bool {
       every choice, group in @expand.positions[field] {
         group < firsts.size and cube.allows(field, firsts[group]) == cube.allows(field, choice)
       }
+    }
+}
+
+// Whether each choice has a group, and each group's first choice is in it.
+pub spec fn Grouping.is_reversible(self) -> Bool {
+  @condense.positions.size == @expand.positions.size
+    and every field, firsts in @condense.positions {
+      (every group in @expand.positions[field] { group < firsts.size })
+        and every group, first in firsts { @expand.positions[field].get(first) == group }
     }
 }
 

@@ -1,6 +1,6 @@
 // What rules mean when they're read in order. This folder's claims are written in these terms.
 
-import ../cubes { Cube, Point, covers }
+import ../cubes { Cube, Point, covers, have_width }
 import ../encoding { Rule, is_in_range }
 import ../tables { Field }
 
@@ -80,6 +80,58 @@ pub spec fn are_in_range(fields: [Field], rules: [Rule]) -> Bool {
 pub spec fn rules_keep_width(made: [Rule], sources: [Rule]) -> Bool {
   every rule in made {
     any source in sources { source.cube.width() == rule.cube.width() }
+  }
+}
+
+// Whether each new rule has the outcome of one of those that it was made from.
+pub spec fn keep_outcomes(made: [Rule], sources: [Rule]) -> Bool {
+  every rule in made {
+    any source in sources { source.outcome == rule.outcome }
+  }
+}
+
+// Whether `otherwise` has just the points that are impossible or have an outcome, and some possible
+// point has its outcome.
+pub spec fn can_end_in(otherwise: Rule, rules: [Rule], impossible: [Cube]) -> Bool {
+  have_width(impossible, otherwise.cube.width())
+    and (every rule in rules { rule.cube.width() == otherwise.cube.width() })
+    and (every point: Point {
+      otherwise.cube.has(point)
+        == (covers(impossible, point) or outcome_at(rules, point) is not none)
+    })
+    and is_given(otherwise.outcome, rules, impossible)
+}
+
+pub spec fn is_given(outcome: Str, rules: [Rule], impossible: [Cube]) -> Bool {
+  any point: Point {
+    not covers(impossible, point) and outcome_at(rules, point) == outcome
+  }
+}
+
+// Whether every rule is needed, and is as wide as it can be.
+pub spec fn are_finished(rules: [Rule], impossible: [Cube]) -> Bool {
+  are_widest_in_order(rules, rules, impossible)
+    and every at in 0..rules.size { is_needed(at, rules, impossible) }
+}
+
+// Whether no rule with another outcome follows one with this.
+pub spec fn comes_last(outcome: Str, rules: [Rule]) -> Bool {
+  every at, later in rules {
+    every earlier in 0..at {
+      rules[earlier].outcome != outcome or later.outcome == outcome
+    }
+  }
+}
+
+pub proof fn appending(a: [Rule], b: [Rule]) {
+  claim every point: Point {
+    if first_match(a, point) < a.size {
+      first_match(a + b, point) == first_match(a, point)
+        and outcome_at(a + b, point) == outcome_at(a, point)
+    } else {
+      first_match(a + b, point) == a.size + first_match(b, point)
+        and outcome_at(a + b, point) == outcome_at(b, point)
+    }
   }
 }
 

@@ -15,10 +15,17 @@ pub fn prune(take rules: List<Rule>, impossible: [Cube]) -> List<Rule> {
   }
 
   claim rules_keep_width(result, old rules)
+  claim if is_needed(old rules.size - 1, old rules, impossible) {
+    identical(result.last(), (old rules).last())
+  }
 
   for at in reverse 0..rules.size {
     // Removing a rule only lets more points reach the later ones, so those stay needed.
     invariant every later in at..rules.size { is_needed(later, rules, impossible) }
+    invariant at <= rules.size and if at == old rules.size { identical(rules, old rules) }
+    invariant if at < old rules.size and is_needed(old rules.size - 1, old rules, impossible) {
+      at < rules.size and identical(rules[rules.size - 1], (old rules)[old rules.size - 1])
+    }
 
     if find_witness(at, rules, impossible) is none {
       proof later_ones_stay_needed(rules, at, impossible)

@@ -16,6 +16,7 @@ fn starting_rules(encoded: Encoded) -> List<Rule> {
   claim result.size <= encoded.rules.size and meaning.rules_keep_width(result, encoded.rules)
   claim meaning.agree_in_order(result, encoded.rules, encoded.impossible)
   claim encoded.is_ordered or result.size == shrink_plainly(encoded).size
+  claim encoded.is_ordered or agree_with_each_other(result, encoded.impossible)
 
   if encoded.is_ordered { return encoded.rules }
   plain = shrink_plainly(encoded)
@@ -31,6 +32,16 @@ fn rules_ending_in(
   start: [Rule],
   encoded: Encoded,
 ) -> List<Rule> {
+  proved require meaning.can_end_in(otherwise, start, encoded.impossible)
+  proved require encoding.is_whole(otherwise.cube, fields)
+  proved require encoded.is_ordered or agree_with_each_other(start, encoded.impossible)
+  claim agree_in_order(result, start, encoded.impossible)
+    and meaning.are_finished(result, encoded.impossible)
+  claim result.last() is some(last)
+    and last.outcome == otherwise.outcome
+    and last.cube.includes(otherwise.cube)
+  claim encoded.is_ordered or result.size <= start.size
+
   rules = if encoded.is_ordered {
     copy start
   } else {
@@ -41,6 +52,8 @@ fn rules_ending_in(
 }
 
 fn ends_in(table: Table, outcome: Str) -> Bool {
+  claim result == table.has_otherwise(outcome)
+
   table.rows.last() is some(row)
     and row.outcome == outcome
     and row.cells.all(cell => cell is :anything)
@@ -55,7 +68,7 @@ fn ordered_result(table: Table, encoded: Encoded, rules: [Rule]) -> Shrunk {
   claim every row in result.table.rows { tables.is_tidy(row.cells, table.fields) }
   claim every input: List<Text> { result.table.outcome_of(input) == table.outcome_of(input) }
   claim every at in 0..rules.size { result.table.is_widest_in_order(at) }
-  claim result.has_no_spare_row()
+  claim result.has_no_spare_row() and result.why_no_otherwise is none
   claim result.has_sources_in(table) and result.lists_never_applying(table)
 
   short = ordered_table(table, encoded, rules)

@@ -8,6 +8,17 @@ import ../ordered/meaning {
   outcome_at, rules_keep_width,
 }
 
+// Whether all the rules that have a possible point give it the same outcome.
+spec fn agree_with_each_other(rules: [Rule], impossible: [cubes.Cube]) -> Bool {
+  every point: Point {
+    every rule in rules {
+      if rule.cube.has(point) and not covers(impossible, point) {
+        outcome_at(rules, point) == rule.outcome
+      }
+    }
+  }
+}
+
 proof fn order_is_immaterial(encoded: Encoded, plain: [NewRule], rules: [Rule]) {
   require not encoded.is_ordered, encoded.is_consistent(), have_witnesses(plain, encoded.impossible)
   require every point: Point {
@@ -24,6 +35,16 @@ proof fn order_is_immaterial(encoded: Encoded, plain: [NewRule], rules: [Rule]) 
 
   claim agree_in_order(rules, encoded.rules, encoded.impossible)
   claim rules_keep_width(rules, encoded.rules)
+  claim agree_with_each_other(rules, encoded.impossible) by {
+    prove every point: Point {
+      every rule in rules {
+        if rule.cube.has(point) and not covers(encoded.impossible, point) {
+          new_rules_give(plain, point, rule.outcome)
+            and rules_give(encoded.rules, point, rule.outcome)
+        }
+      }
+    }
+  }
 
   prove every point: Point {
     if not covers(encoded.impossible, point) {
@@ -198,6 +219,79 @@ proof fn decoding_keeps_it_widest_in_order(
     } by {
       lookups_mirror(short, rules, point, input)
       prove short.is_possible(input) == table.is_possible(input)
+    }
+  }
+}
+
+proof fn decoding_keeps_the_obstacle(
+  table: Table,
+  encoded: Encoded,
+  otherwise: Rule,
+  rules: [Rule],
+) {
+  require encoding.encodes(encoded, table), agree_in_order(rules, encoded.rules, encoded.impossible)
+  claim every point: Point {
+    every input: List<Text> {
+      if spells(table.fields, point, input) {
+        obstacles.is_undecided(point, table.fields, rules, encoded.impossible)
+          == (table.is_possible(input) and table.outcome_of(input) is none)
+      }
+    }
+  }
+
+  claim table.decides_everything() == not any point: Point {
+    obstacles.is_undecided(point, table.fields, rules, encoded.impossible)
+  }
+
+  claim table.ever_gives(otherwise.outcome)
+    == meaning.is_given(otherwise.outcome, rules, encoded.impossible)
+
+  prove every point: Point {
+    every input: List<Text> {
+      if spells(table.fields, point, input) {
+        table.outcome_of(input)
+          == if covers(encoded.impossible, point) { none } else { outcome_at(rules, point) }
+      }
+    }
+  } by {
+    lookups_mirror(table, encoded.rules, point, input)
+  }
+
+  prove every input: List<Text> {
+    if table.is_possible(input) {
+      any point: Point { spells(table.fields, point, input) }
+    }
+  } by {
+    encoding.has_point(table, input)
+  }
+
+  prove every point: Point {
+    if encoding.is_in_range(table.fields, point) {
+      any input: List<Text> { spells(table.fields, point, input) }
+    }
+  } by {
+    encoding.has_input(table.fields, point)
+  }
+}
+
+proof fn decoding_keeps_the_ending(
+  table: Table,
+  encoded: Encoded,
+  rules: [Rule],
+  short: Table,
+  otherwise: Rule,
+) {
+  require is_decoded_in_order(table, encoded, rules, short),
+    encoding.is_whole(otherwise.cube, table.fields)
+  require every row in short.rows { tables.is_tidy(row.cells, table.fields) }
+  require rules.last() is some(last)
+    and last.outcome == otherwise.outcome
+    and last.cube.includes(otherwise.cube)
+  claim short.has_otherwise(otherwise.outcome)
+
+  prove every at, cell in short.rows[rules.size - 1].cells { cell is :anything } by {
+    prove every n, choice in table.fields[at].choices { cell.accepts(choice) } by {
+      prove otherwise.cube.allows(at, n)
     }
   }
 }
