@@ -66,12 +66,6 @@ fn is_ever_given(outcome: Str, rules: [Rule], impossible: [Cube]) -> Bool {
   claim result == is_given(outcome, rules, impossible)
 
   for at, rule in rules {
-    invariant every point: Point {
-      if first_match(rules, point) < at {
-        covers(impossible, point) or outcome_at(rules, point) != outcome
-      }
-    }
-
     if rule.outcome != outcome { continue }
     if not is_covered(rule.cube, taken_before(at, rules, impossible)) { return true }
   }

@@ -123,18 +123,6 @@ pub spec fn comes_last(outcome: Str, rules: [Rule]) -> Bool {
   }
 }
 
-pub proof fn appending(a: [Rule], b: [Rule]) {
-  claim every point: Point {
-    if first_match(a, point) < a.size {
-      first_match(a + b, point) == first_match(a, point)
-        and outcome_at(a + b, point) == outcome_at(a, point)
-    } else {
-      first_match(a + b, point) == a.size + first_match(b, point)
-        and outcome_at(a + b, point) == outcome_at(b, point)
-    }
-  }
-}
-
 pub proof fn removing_one(rules: [Rule], at: Size) {
   require at < rules.size
   claim every point: Point {

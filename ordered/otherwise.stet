@@ -9,8 +9,8 @@ import ../encoding { Rule, is_whole }
 import ../tables { Field }
 import ./grouping { expanding_keeps_the_outcomes, group_choices }
 import ./meaning {
-  agree_in_order, appending, are_finished, are_in_range, are_widest_in_order, can_end_in,
-  comes_last, first_match, keep_outcomes, outcome_at, rules_keep_width,
+  agree_in_order, are_finished, are_in_range, are_widest_in_order, can_end_in, comes_last,
+  first_match, keep_outcomes, outcome_at, rules_keep_width,
 }
 import ./minimizing { max_attempts, patience, rebuild, repeats_an_outcome, short }
 import ./narrowing { narrow_all }
@@ -114,7 +114,6 @@ fn first_arrangement(
 
   first = rules.find_where(rule => rule.outcome == otherwise.outcome) else never
   if rules[first..].all(rule => rule.outcome == otherwise.outcome) {
-    proof merging_the_last_ones(otherwise, rules, first, impossible)
     return join([], rules[..first], otherwise, impossible, edit rng)
   }
 
@@ -143,7 +142,6 @@ fn cut_out(hole: Cube, rules: [Rule]) -> List<Rule> {
 
   var pieces = List<Rule>()
   for done, rule in rules {
-    invariant rules_keep_width(pieces, rules) and keep_outcomes(pieces, rules)
     invariant every point: Point {
       outcome_at(pieces, point)
         == if hole.has(point) or first_match(rules, point) >= done {
@@ -154,7 +152,6 @@ fn cut_out(hole: Cube, rules: [Rule]) -> List<Rule> {
     }
 
     more = rule.cube.minus(hole).map(cube => Rule { cube, outcome: rule.outcome })
-    proof appending(pieces, more)
     pieces.append(more)
   }
 

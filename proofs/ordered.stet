@@ -253,8 +253,6 @@ proof fn decoding_keeps_the_obstacle(
           == if covers(encoded.impossible, point) { none } else { outcome_at(rules, point) }
       }
     }
-  } by {
-    lookups_mirror(table, encoded.rules, point, input)
   }
 
   prove every input: List<Text> {
@@ -288,10 +286,4 @@ proof fn decoding_keeps_the_ending(
     and last.outcome == otherwise.outcome
     and last.cube.includes(otherwise.cube)
   claim short.has_otherwise(otherwise.outcome)
-
-  prove every at, cell in short.rows[rules.size - 1].cells { cell is :anything } by {
-    prove every n, choice in table.fields[at].choices { cell.accepts(choice) } by {
-      prove otherwise.cube.allows(at, n)
-    }
-  }
 }

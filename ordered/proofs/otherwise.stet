@@ -7,15 +7,6 @@ import ../../encoding { is_in_range }
 import ../grouping { Grouping, Numbering }
 import ../meaning { is_mismatch, is_needed, is_widest_at, is_witness }
 
-proof fn merging_the_last_ones(otherwise: Rule, rules: [Rule], first: Size, impossible: [Cube]) {
-  require can_end_in(otherwise, rules, impossible), first < rules.size
-  require every at, rule in rules { (rule.outcome == otherwise.outcome) == (at >= first) }
-  claim can_join([], rules[..first], otherwise, impossible)
-  claim agree_in_order([] + rules[..first] + [otherwise], rules, impossible)
-
-  appending(rules[..first], [otherwise])
-}
-
 proof fn cutting_changes_nothing(
   otherwise: Rule,
   rules: [Rule],
@@ -64,9 +55,6 @@ proof fn three_parts(head: [Rule], tail: [Rule], otherwise: Rule) {
         none
       }
   }
-
-  appending(head, tail)
-  appending(head + tail, [otherwise])
 }
 
 proof fn joining(
@@ -93,10 +81,7 @@ proof fn joining(
   three_parts(head, tail, otherwise)
   three_parts(head, widened, otherwise)
   prove agree_in_order(after, before, impossible)
-  prove is_needed(head.size + widened.size, after, impossible)
-  prove every at in 0..head.size { is_widest_at(at, after, before, impossible) } by {
-    prove is_widest_at(at, head, before, impossible)
-  }
+  prove every at in 0..head.size { is_widest_at(at, after, before, impossible) }
 
   prove every at in head.size..head.size + widened.size {
     is_widest_at(at, after, before, impossible)
@@ -197,8 +182,6 @@ proof fn cubes_correspond(grouping: Grouping, cubes: [Cube], condensed: [Cube]) 
         covers(cubes, point) == covers(condensed, groups)
       }
     }
-  } by {
-    prove every at, cube in cubes { cube.has(point) == condensed[at].has(groups) }
   }
 }
 
@@ -288,7 +271,6 @@ proof fn expanding_keeps_them_finished(
   }
 
   prove every at in 0..best.size { is_widest_at(at, expanded, expanded, impossible) } by {
-    prove is_needed(at, best, condensed_impossible) and is_needed(at, expanded, impossible)
     expanding_keeps_it_widest(
       fields, grouping, impossible, condensed_impossible, best, expanded, at,
     )
@@ -305,8 +287,6 @@ proof fn rules_correspond(
   require grouping.expand.turns_rules(best, expanded), are_groups_of(point, groups, grouping)
   claim first_match(expanded, point) == first_match(best, groups)
   claim outcome_at(expanded, point) == outcome_at(best, groups)
-
-  prove every at, rule in best { rule.cube.has(groups) == expanded[at].cube.has(point) }
 }
 
 proof fn expanding_keeps_it_widest(
