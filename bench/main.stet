@@ -138,7 +138,7 @@ fn time(label: Str, table: Table, wants_order: Bool = false) {
 // Spells out a hundred sets of drawn rules, and prints the means of what comes back.
 fn time_drawn_rules(sizes: [Size], count: Size, outcome_count: Int) {
   var rng = random.new(1), applying = List<Int>(), plain = List<Int>(), ordered = List<Int>()
-  var times = List<Int>()
+  var times = List<Int>(), named = List<Int>(), named_times = List<Int>()
   for _ in 0..100 {
     rules = drawn_rules(edit rng, sizes, count, outcome_count)
     export = spelled_out(sizes, input => {
@@ -150,12 +150,18 @@ fn time_drawn_rules(sizes: [Size], count: Size, outcome_count: Int) {
     start = Clock.monotonic()
     ordered.push(shrinker.shrink_ordered(export).table.rows.size)
     times.push((Clock.monotonic() - start).ms())
+    restart = Clock.monotonic()
+    named.push(
+      shrinker.shrink_with_otherwise(export, rules.rows[count - 1].outcome).table.rows.size
+    )
+    named_times.push((Clock.monotonic() - restart).ms())
   }
 
   Console.print(
     "{count} rules over {sizes} with {outcome_count} outcomes: {mean(applying)} apply, "
       + "{mean(plain)} plain rows, {mean(ordered)} ordered (at most {ordered.max() else 0}) "
-      + "in {mean(times)} ms"
+      + "in {mean(times)} ms, {mean(named)} with their own last outcome named "
+      + "(at most {named.max() else 0}) in {mean(named_times)} ms"
   )
 }
 
@@ -183,6 +189,25 @@ fn time_ordered() {
   time("ordered noise", spelled_out([4, 4, 3, 4, 5, 5, 2], _ => rng.below(3)), wants_order: true)
 }
 
+fn time_name(label: Str, table: Table, outcome: Str) {
+  start = Clock.monotonic()
+  shrunk = shrinker.shrink_with_otherwise(table, outcome)
+  elapsed = Clock.monotonic() - start
+  ending = if shrunk.why_no_otherwise is some(why) { "{why}" } else { "it ends in {outcome}" }
+  Console.print(
+    "{label}: {table.rows.size} rows to {shrunk.table.rows.size} in {elapsed.ms()} ms, and {ending}"
+  )
+}
+
+fn time_named() {
+  var rng = random.new(1), pairs = any_pair(30)
+  time_name("30 pairs", pairs, "accept")
+  time_name("30 pairs", pairs, "review")
+  pairs.rows.insert(0, Row { cells: List.filled(60, Cell.one_of(["1"])), outcome: "rare" })
+  time_name("30 pairs and one exception", pairs, "rare")
+  time_name("named noise", spelled_out([4, 4, 3, 4, 5, 5, 2], _ => rng.below(3)), "0")
+}
+
 fn time_plain() {
   var rng = random.new(1)
   time("policy", spelled_out([4, 4, 3, 4, 5], policy))
@@ -207,4 +232,5 @@ fn time_plain() {
 fn main() {
   time_plain()
   time_ordered()
+  time_named()
 }

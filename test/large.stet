@@ -15,8 +15,15 @@ fn numbered_fields(sizes: [Size]) -> List<Field> {
   })
 }
 
+fn expect_ending(table: Table, otherwise: Text?) {
+  outcome = otherwise else return
+  if table.rows.last() != Row { cells: table.fields.map(_ => Cell.anything), outcome } {
+    fail Wrong { what: "the table doesn't end in {outcome}" }
+  }
+}
+
 // An export of 12,000 rows, with a field of 250 choices and some impossible combinations.
-fn check_long_export(is_ordered: Bool, wants_order: Bool) {
+fn check_long_export(is_ordered: Bool, wants_order: Bool, otherwise: Text? = none) {
   inputs: List<List<Text>> =
     List.filled_by(12_000, n => ["{n / 48}", "{n / 12 % 4}", "{n / 4 % 3}", "{n % 4}"])
   rows = List.filled_by(inputs.size, n => Row {
@@ -29,7 +36,9 @@ fn check_long_export(is_ordered: Bool, wants_order: Bool) {
     shrinker.cells(["*", "3", "*", "0"]),
   ]
   table = Table { fields: numbered_fields([250, 4, 3, 4]), rows, impossible, is_ordered }
-  short = if wants_order {
+  short = if otherwise is some(name) {
+    shrinker.shrink_with_otherwise(table, name).table
+  } else if wants_order {
     shrinker.shrink_ordered(table).table
   } else {
     shrinker.shrink(table).table
@@ -40,6 +49,7 @@ fn check_long_export(is_ordered: Bool, wants_order: Bool) {
     fail Wrong { what: "the export still has {short.rows.size} rows" }
   }
 
+  expect_ending(short, otherwise)
   for n, input in inputs {
     is_impossible = input[0] is "63" | "64" | "249" or input[1] == "3" and input[3] == "0"
     wanted: Text? = if is_impossible { none } else { rows[n].outcome }
@@ -77,7 +87,7 @@ fn check_deep_shrinking() {
 }
 
 // A row for each of 30 pairs of fields, and one for anything else, which is 2^30 plain rows.
-fn check_many_pairs() {
+fn check_many_pairs(otherwise: Text?) {
   rows = List.filled_by(31, pair => Row {
     cells: List.filled_by(60, at => if at / 2 == pair {
       Cell.one_of(["1"])
@@ -87,13 +97,15 @@ fn check_many_pairs() {
     outcome: if pair < 30 { "review" } else { "accept" },
   })
 
+  table = Table { fields: numbered_fields(List.filled(60, Size(2))), rows, is_ordered: true }
   start = Clock.monotonic()
-  shrunk = shrinker.shrink(Table {
-    fields: numbered_fields(List.filled(60, Size(2))),
-    rows,
-    is_ordered: true,
-  })
+  shrunk = if otherwise is some(name) {
+    shrinker.shrink_with_otherwise(table, name)
+  } else {
+    shrinker.shrink(table)
+  }
 
+  expect_ending(shrunk.table, otherwise)
   if Clock.monotonic() - start > 10s { fail Wrong { what: "the pairs took over ten seconds" } }
   if shrunk.table.rows.size > 31 or not shrunk.never_applying.is_empty() {
     fail Wrong { what: "the pairs came back as {shrunk.table.rows.size} rows" }
@@ -104,7 +116,10 @@ fn main() {
   check_long_export(is_ordered: false, wants_order: false)
   check_long_export(is_ordered: false, wants_order: true)
   check_long_export(is_ordered: true, wants_order: true)
-  check_many_pairs()
+  check_long_export(is_ordered: false, wants_order: true, otherwise: "other")
+  check_long_export(is_ordered: true, wants_order: true, otherwise: "other")
+  check_many_pairs(otherwise: none)
+  check_many_pairs(otherwise: "accept")
   check_deep_refusal()
   check_deep_shrinking()
 }
