@@ -4,7 +4,7 @@
 - **What should happen when a named "otherwise" would break a rule below?** The rule wins. The table isn't refused (rule 5), and comes back as it would with no name, with the reason in `why_no_otherwise`. Would you rather have a refusal in any of these three cases?
   - Some possible input has no outcome, and the row would give it one (rule 2).
   - Only rows that never apply give the name, so the row would decide nothing (rule 4).
-  - The table is ordered, and would come back with more rows than it has (rule 3). `free, express: charge` and `*, *: waive` would take three rows to end in "charge". "May be longer than it would be with no name" isn't taken to allow that. It's common when a short policy is asked to end in another outcome than its own, so **should rule 3 give way here?**
+  - The table is ordered, and would come back with more rows than it has (rule 3). `free, express: charge` and `*, *: waive` would take three rows to end in "charge". "May be longer than it would be with no name" isn't taken to allow that. It's common when a short policy is asked to end in another outcome than its own, so **should rule 3 give way here?** It can also happen, rarely, to a table's own "otherwise", if an earlier row takes all of its inputs once that's widened (rule 8), or where the search misses an ending that would fit.
 
 ## Rules that must always hold
 In an ordered table, a possible input is *decided* by the first row that matches it. In a plain table, it's decided by every row that matches it.

@@ -18,7 +18,7 @@ block() {
 cd "$project"
 stet new . tool empty
 stet add "$package" tables/shrinker
-for example in 1 2; do
+for example in 1 2 3; do
   block stet $example > example.stet
   block text $example > expected.txt
   test -s expected.txt
