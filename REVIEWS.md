@@ -67,3 +67,58 @@ These two are already settled, and still behave as described:
 - There's no work budget. README.md's fields where none can be less than the one before took 17 s for 12 fields, and 66 s for 13.
 
 The stack gave no trouble on 3,000 fields with 3,001 impossible combinations, in native code.
+
+## 2027-01-07, of 0384bdc
+I looked where the review above didn't, and found two more bugs: one in length, and one in speed. I saw no wrong outcome and no panic.
+
+### What I tried
+All of it went through a caller made with `stet build`, in native code only. Up to four ran at once on four cores, so the times are rough. Choices are numbered from 0, and tables are spelled out in counting order, with the last field changing fastest.
+- Policies whose rules list many choices of a few long fields, spelled out, shuffled, and with and without a name. See bug 1.
+- About two dozen hand-made policies, some with 60 fields: alternating flags, pairs, chains, comparisons and "the worst of". Drawn rules with ranges and thresholds came back at most one row over.
+- Impossible combinations in several spellings: flags of which just one is set, cities within countries, 9,000 single inputs, and everything impossible. See bug 2.
+- Grids of distances, scores and parity, 27,000 repeated rows, 200 fields that don't matter, and odd text, such as the empty text, `*`, `x|y` and two spellings of é.
+- 3,000 drawn ordered policies with impossible combinations, naming each outcome that they give. I shrank the results again with the same name, twice. None lost its ending, and both times gave the same result.
+
+### Bugs, worst first
+**1. Twenty rules that list many choices come back as 60 to 100, with or without a name.**
+
+Input: two fields have 47 choices each, like origin and destination. For i from 0 to 18, rule i accepts choice c of field f (0 or 1) if `(c * (i + 1) + f * i) mod 47 < 14`, and gives "z0", "z1" or "z2", by i mod 3. The twentieth rule is `*, *: std`. Spell out the 2,209 inputs as a plain table. Call `shrink_ordered`, or `shrink_with_otherwise(table, "std")`.
+
+Right answer: about twenty rows. Both the ticket for ordered tables and the one for names say that a table spelled out from ten or twenty ordered rules should come back with about that many. The rules themselves, as an ordered table with that name, give 20 rows that end in "std", so such a result exists.
+
+What it did: 74 rows with no name, and 63 with the name. Six shuffles of the rows gave 63 to 78, and 43 to 67. Unlike bug 1 of the review above, it needs no name, and no other rule gives the last one's outcome.
+
+These do it too. The first two use the same formula, with their own number of choices for 47, and 11 for 14.
+
+| Policy | Spelled out | No name | Its own last outcome named | The rules as an ordered table, named |
+|-|-|-|-|-|
+| 20 rules, three fields of 23, outcomes by i mod 2, otherwise "z0" | 12,167 | 78 | 106 | 19 |
+| 10 rules, two fields of 23, outcomes by i mod 2, otherwise "std" | 529 | 16 | 21 | 10 |
+| 20 tiers, three fields of 20: rule i accepts 0 to i in each field, and gives i mod 3 | 8,000 | 35 | 32 | 20 |
+
+It isn't the formula's doing. I drew twelve policies of 20 rules with three outcomes, where each rule lists 15 random choices in each of two fields of 50. They came back with 41 to 62 rows, and 29 to 54 with a name.
+
+**2. Saying which country each city is in takes minutes, if it's said once for each city.**
+
+Input: the fields are country (50 choices), city (3,000) and speed (2). City k is in country k mod 50. A plain table has a row for each city and speed, with the city's country, which gives zone (country + speed) mod 4. Each city has one impossible combination: all of the other countries, that city, and `*`. Call `shrink_ordered`.
+
+Right answer: six rows, in a few seconds. The same impossible inputs can be written as one combination for each country: that country, all of the cities outside it, and `*`. That gives six rows in 3.3 s. README.md warns of long fields and of overlapping combinations, but both spellings have the same fields, and no two of these combinations overlap.
+
+What it did: it gave six rows in 111 s. With 2,000 cities it took 45 s against 1.6 s, and with 4,000 it took 214 s against 5.7 s. Naming zone 0 took 51 s for 2,000 cities. `shrink` took 7 s for 2,000, and 17 s for 3,000.
+
+I haven't counted two other slow cases, which may be bugs 3 and 4 of the review above again. They're worth trying once those are fixed:
+- An ordered table has fields of 2,000 and 2 choices. Row i accepts 0 to i in the first field, and gives a price of its own. Its 2,000 rows took 114 s, and 1,000 took 11 s.
+- An ordered list that blocks 2,000 of a field's 4,000 choices, with a row for each and then "otherwise", took 25 s.
+
+### Known gaps, for the owner to decide
+README.md names both. I tried them, and they could hurt a user.
+- **Is a plain result of three or four times the fewest rows short enough?** The fewest aren't promised, but README.md's only figure is 1% over, on small tables. Take bug 1's first twelve rules, give them all one outcome, and spell out the 1,408 inputs that they match. `shrink` gives 38 rows, where the rules themselves give 12. Twenty such rules, with 101 for 47 and 20 for 14, gave 82. SPEC.md's own case is an export "that a dozen rows could express".
+- **How often may `:too_long` be wrong?** README.md's trial found an ending for about 1 in 200 of the names that got it. In my 3,000 policies of 6 to 21 rows, 255 of 8,598 names got it, and 10 of those had an ending that fits, which is 1 in 25. Here's one, with fields of 4, 4 and 3 choices, where `*, 1, 2` is impossible. Naming "o1" gets `:too_long`, but spelled out it gives six rows that end in "o1".
+  ```text
+  0|1, *, 0|1: o1
+  1|2|3, 2, 0|2: o2
+  0|3, 3, 2: o2
+  1|3, 0|2|3, 1|2: o2
+  0|1|3, 0|1|2, *: o1
+  *, *, *: o0
+  ```
