@@ -1,6 +1,6 @@
 // Runs tables that are too large for an ordinary test through the built package.
 
-import shrinker { Cell, Contradiction, Field, Row, Table }
+import shrinker { Cell, Contradiction, Field, Row, Shrunk, Table }
 
 type Wrong { what: Text }
 
@@ -112,6 +112,46 @@ fn check_many_pairs(otherwise: Text?) {
   }
 }
 
+fn only(choice: Int) -> Cell { :one_of(["{choice}"]) }
+
+fn within_ten_seconds<E>(what: Str, call: fn() -> Shrunk fails E) -> Shrunk {
+  start = Clock.monotonic()
+  shrunk = call()
+  elapsed = Clock.monotonic() - start
+  if elapsed > 10s { fail Wrong { what: "{what} took {elapsed}" } }
+  shrunk
+}
+
+// Fails unless each outcome has one row, which comes from exactly the original rows that give it.
+fn expect_a_row_for_each_outcome(table: Table, shrunk: Shrunk) {
+  var wanted = Map<Text, List<Size>>()
+  for at, row in table.rows { wanted.get_or_insert(row.outcome, []).push(at) }
+  if shrunk.table.rows.size != wanted.size or not shrunk.never_applying.is_empty() {
+    fail Wrong { what: "{wanted.size} outcomes came back as {shrunk.table.rows.size} rows" }
+  }
+
+  for at, row in shrunk.table.rows {
+    if wanted.get(row.outcome) != shrunk.sources[at] {
+      fail Wrong { what: "{row.outcome} has the wrong sources" }
+    }
+  }
+}
+
+fn check_postcodes() {
+  rows = List.filled_by(8000, code => Row { cells: [only(code)], outcome: "z{code % 3}" })
+  table = Table { fields: numbered_fields([8000]), rows, is_ordered: true }
+  shrunk = within_ten_seconds("the postcodes", () => shrinker.shrink(table))
+  expect_a_row_for_each_outcome(table, shrunk)
+}
+
+fn check_blocked_codes() {
+  var rows = List.filled_by(2000, n => Row { cells: [only(2 * n)], outcome: "block" })
+  rows.push(Row { cells: [:anything], outcome: "allow" })
+  table = Table { fields: numbered_fields([4000]), rows, is_ordered: true }
+  shrunk = within_ten_seconds("the blocked codes", () => shrinker.shrink(table))
+  expect_a_row_for_each_outcome(table, shrunk)
+}
+
 fn main() {
   check_long_export(is_ordered: false, wants_order: false)
   check_long_export(is_ordered: false, wants_order: true)
@@ -122,4 +162,6 @@ fn main() {
   check_many_pairs(otherwise: "accept")
   check_deep_refusal()
   check_deep_shrinking()
+  check_postcodes()
+  check_blocked_codes()
 }
