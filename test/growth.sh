@@ -34,4 +34,9 @@ expect_growth 6 'shrink_long_ordered_fields(each(100, 400))'
 # Choices that are all alike are searched as one, so a hundred of each add just one pass over them.
 expect_growth 2 'shrink_long_ordered_fields(each(1, 100))'
 
+# Where no rows overlap, marking them as ordered changes no outcome, so it should add little work.
+for seed in 0 1 2 3 4 5; do
+  expect_growth 4 "shrink_lookup($seed, 500, each(false, true))"
+done
+
 exit $status

@@ -1,7 +1,7 @@
 // Tables that come in several sizes, for test/growth.sh to measure.
 
 import random
-import shrinker { Cell, Row, Table, shrink }
+import shrinker { Cell, Row, Table, shrink, shrink_ordered }
 import ./samples { consistent_table, numbered_fields, random_policy, spelled_out }
 
 // Whether a trip starts and ends in the same place, spelled out for every pair of places.
@@ -63,6 +63,22 @@ fn shrink_long_ordered_fields(count: Size) -> Int {
     .sum()
 }
 
+// A row for most codes, or for most codes and speeds, in any order. No two overlap.
+fn drawn_lookup(seed: Int, codes: Size) -> Table {
+  var rng = random.new(seed), sizes = [codes] + List.filled(seed % 2, Size(2))
+  rng.shuffle(edit sizes)
+  zone_count = rng.between(1, 4)
+  missing = rng.below(2)
+  var table =
+    spelled_out(sizes, _ => if rng.below(5) < missing { none } else { "z{rng.below(zone_count)}" })
+  if rng.chance(0.5) { rng.shuffle(edit table.rows) }
+  table
+}
+
+fn shrink_lookup(seed: Int, codes: Size, is_ordered: Bool) -> Size {
+  shrink_ordered(Table { ..drawn_lookup(seed, codes), is_ordered }).table.rows.size
+}
+
 fn rows_left(table: Table) -> Size { shrink(table).table.rows.size }
 
 test "round trips need two rows for each place" { expect rows_left(round_trips(8)) <= 16 }
@@ -76,4 +92,8 @@ test "zones with the same rate are merged" { expect rows_left(postal_zones(100))
 test "choices that are all alike cost no more rows" {
   expect shrink_long_fields(3) == shrink_long_fields(1)
   expect shrink_long_ordered_fields(3) == shrink_long_ordered_fields(1)
+}
+
+test "a lookup by one field needs a row for each zone, whether or not it's marked" {
+  expect shrink_lookup(each(0, 2, 4), 30, each(false, true)) <= 4
 }
