@@ -91,6 +91,24 @@ pub fn Cube.contains(self, other: Cube) -> Bool {
   @width() == other.width() and other.first_field_outside(self) is none
 }
 
+// Whether the cube has the point's choices, leaving one field aside.
+pub fn Cube.is_beside(self, point: [Size], free: Size) -> Bool {
+  claim result == @has_apart_from(free, point)
+
+  point.size == @width()
+    and every field in 0..@width() { field == free or @allows(field, point[field]) }
+}
+
+// Returns those of the choices that the cube lacks for this field.
+pub fn Cube.lacking(self, field: Size, choices: BitSet) -> List<Size> {
+  require field < @width()
+  claim every n: Size { result.has(n) == (choices.has(n) and not @allows(field, n)) }
+
+  var lacked = copy choices
+  lacked.remove_all(@sets[field])
+  lacked.list()
+}
+
 // Returns the first field in which this cube has a choice that the other lacks.
 pub fn Cube.first_field_outside(self, other: Cube) -> Size? {
   require @width() == other.width()
@@ -270,6 +288,18 @@ pub spec fn Cube.includes(self, other: Cube) -> Bool {
       if other.allows(field, choice) { @allows(field, choice) }
     }
   }
+}
+
+// The same point with another choice for one field.
+pub spec fn moved(point: Point, field: Size, choice: Size) -> Point {
+  opaque
+
+  claim result.size == point.size
+  claim every at in 0..point.size {
+    result[at] == if at == field { choice } else { point[at] }
+  }
+
+  range_list(0, point.size).map(at => if at == field { choice } else { point[at] })
 }
 
 pub spec fn covers(cubes: [Cube], point: [Size]) -> Bool {

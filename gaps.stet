@@ -3,7 +3,8 @@
 
 part proofs/gaps
 
-import ./cubes { Cube, Point, covers, has_a_point }
+import bitset { BitSet }
+import ./cubes { Cube, Point, covers, has_a_point, moved }
 
 // `covered` holds a cube that contains the region, and is all covered too.
 type Finding = gap(Cube) | covered(Cube)
@@ -76,6 +77,26 @@ pub fn near(region: Cube, cubes: [Cube]) -> List<Cube> {
   }
 
   cubes.filter(cube => cube.meets(region))
+}
+
+// Returns the choices that the point could have for this field, and be covered. So one gap can rule
+// out thousands of choices, with no search for each.
+pub fn covered_beside(point: Point, field: Size, cubes: [Cube]) -> BitSet {
+  proved require field < point.size
+  claim every choice: Size {
+    result.has(choice) == covers(cubes, moved(point, field, choice))
+  }
+
+  var choices = BitSet.new()
+  for at, cube in cubes {
+    invariant every choice: Size {
+      choices.has(choice) == covers(cubes[..at], moved(point, field, choice))
+    }
+
+    if cube.is_beside(point, field) { choices.add_all(cube.choices(field)) }
+  }
+
+  choices
 }
 
 // Each level of the recursion fixes one field's choice.

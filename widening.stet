@@ -5,9 +5,9 @@ part proofs/widening
 import bitset { BitSet }
 import ./cubes {
   Cube, Point, agree, are_widest, covers, has_a_point, have_a_common_point, have_width, keep_width,
-  line_up,
+  line_up, moved,
 }
-import ./gaps { find_gap, is_covered, is_within, near }
+import ./gaps { covered_beside, find_gap, is_within, near }
 
 // Widens each cube in turn, and leaves out those that a wider one has swallowed.
 pub fn widen_all(cubes: [Cube], impossible: [Cube]) -> List<Cube> {
@@ -160,7 +160,7 @@ fn choices_in_reach(cube: Cube, field: Size, touching: [Cube]) -> BitSet {
     if cube.allows(field, choice) or cube.could_take(field, choice, touching) { result.has(choice) }
   }
 
-  var offered = BitSet.new(), choices = copy cube.choices(field)
+  var offered = BitSet.new()
   for at, other in touching {
     invariant every seen in touching[..at] {
       every choice: Size {
@@ -177,18 +177,38 @@ fn choices_in_reach(cube: Cube, field: Size, touching: [Cube]) -> BitSet {
     some_cube_offers(cube, field, choice, touching)
   }
 
-  offered.remove_all(choices)
-  extras = offered.list()
-  for at, choice in extras {
-    invariant every n: Size {
-      if cube.allows(field, n) or extras[..at].has(n) and cube.could_take(field, n, touching) {
-        choices.has(n)
+  choices_with_room(cube, field, offered, touching)
+}
+
+// Returns the cube's choices for the field, and each offered one that it could take. It tries them
+// all at once, and each gap rules some out.
+fn choices_with_room(cube: Cube, field: Size, offered: BitSet, room: [Cube]) -> BitSet {
+  require field < cube.width()
+  claim every choice: Size {
+    result.has(choice)
+      == (cube.allows(field, choice)
+        or offered.has(choice) and cube.could_take(field, choice, room))
+  }
+
+  var extras = cube.lacking(field, offered)
+  while not extras.is_empty() {
+    decreases extras.size
+    invariant every choice in extras { offered.has(choice) }
+    invariant every choice: Size {
+      if offered.has(choice) and cube.could_take(field, choice, room) {
+        cube.allows(field, choice) or extras.has(choice)
       }
     }
 
-    if is_covered(cube.slice(field, choice), touching) { choices.add(choice) }
+    gap = find_gap(cube.with_choices(field, BitSet.of(extras)), room) else break
+    point = gap.first_point()
+    covered = covered_beside(point, field, room)
+    prove extras.has(point[field]) and not covered.has(point[field])
+    extras.retain(choice => covered.has(choice))
   }
 
+  var choices = BitSet.of(extras)
+  choices.add_all(cube.choices(field))
   choices
 }
 

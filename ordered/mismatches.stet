@@ -5,9 +5,10 @@
 // Throughout this folder, `taken` holds the points that don't matter, since they're impossible or
 // an earlier rule has decided them.
 
-import ../cubes { Cube, Point, covers }
+import bitset { BitSet }
+import ../cubes { Cube, Point, covers, moved }
 import ../encoding { Rule }
-import ../gaps { find_gap, near }
+import ../gaps { covered_beside, find_gap, near }
 import ./meaning { first_match, fits, is_mismatch, outcome_at }
 
 // `decider` is the position of the rule that decides all of the part, or none if no rule does.
@@ -47,6 +48,39 @@ pub fn find_mismatch(region: Cube, outcome: Str, rules: [Rule], taken: [Cube]) -
   }
 
   Mismatch { part: try find_gap(region, settled), decider: none }
+}
+
+// Returns the choices that the point could have for this field, and not be a mismatch.
+pub fn fitting_beside(
+  point: Point,
+  field: Size,
+  outcome: Str,
+  rules: [Rule],
+  taken: [Cube],
+) -> BitSet {
+  proved require field < point.size
+  claim every choice: Size {
+    result.has(choice) == not is_mismatch(moved(point, field, choice), outcome, rules, taken)
+  }
+
+  var choices = BitSet.new()
+  for at, rule in reverse rules {
+    invariant every choice: Size {
+      if first_match(rules, moved(point, field, choice)) >= at {
+        choices.has(choice) == (outcome_at(rules, moved(point, field, choice)) == outcome)
+      }
+    }
+
+    if not rule.cube.is_beside(point, field) { continue }
+    if rule.outcome == outcome {
+      choices.add_all(rule.cube.choices(field))
+    } else {
+      choices.remove_all(rule.cube.choices(field))
+    }
+  }
+
+  choices.add_all(covered_beside(point, field, taken))
+  choices
 }
 
 // Returns what's impossible or decided before the rule at this position, as far as it meets that.

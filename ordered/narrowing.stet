@@ -5,7 +5,7 @@ import ../cubes { Cube, Point }
 import ../encoding { Rule }
 import ../gaps { near }
 import ./meaning { agree_in_order, is_mismatch, rules_keep_width }
-import ./mismatches { find_mismatch, rules_near, taken_before }
+import ./mismatches { find_mismatch, fitting_beside, rules_near, taken_before }
 
 // Narrows each rule to where it makes a difference, and drops those that make none.
 pub fn narrow_all(take rules: List<Rule>, impossible: [Cube]) -> List<Rule> {
@@ -35,31 +35,61 @@ pub fn hull_of_mismatches(region: Cube, outcome: Str, rules: [Rule], taken: [Cub
   near_rules = rules_near(region, rules)
   near_taken = near(region, taken)
   var hull = (try find_mismatch(region, outcome, near_rules, near_taken)).part
-  known = Cube(hull.first_point().map(choice => BitSet.of([choice])))
-  prove region.includes(known)
+  known = hull.first_point()
   for field in 0..region.width() {
     invariant region.includes(hull) and hull.is_inhabited()
-
-    choices = region.choices(field).list()
-    for at, choice in choices {
-      invariant region.includes(hull) and hull.is_inhabited()
-      invariant every point: Point {
-        if region.has(point) and is_mismatch(point, outcome, near_rules, near_taken) {
-          (every done in 0..field { hull.allows(done, point[done]) })
-            and if choices[..at].has(point[field]) { hull.allows(field, point[field]) }
-        }
+    invariant every point: Point {
+      if region.has(point) and is_mismatch(point, outcome, near_rules, near_taken) {
+        every done in 0..field { hull.allows(done, point[done]) }
       }
-
-      if hull.allows(field, choice) { continue }
-
-      // A mismatch often lies right beside a known one, where it takes no search to find.
-      found = find_mismatch(known.slice(field, choice), outcome, near_rules, near_taken)
-        else find_mismatch(region.slice(field, choice), outcome, near_rules, near_taken)
-        else continue
-      prove found.part.allows(field, choice)
-      hull = hull.hull(found.part)
     }
+
+    if hull.choices(field).has_all(region.choices(field)) { continue }
+
+    // Mismatches often lie right beside a known one, where they take no search to find.
+    fitting = fitting_beside(known, field, outcome, near_rules, near_taken)
+    spare = hull.lacking(field, region.choices(field)).filter(choice => fitting.has(choice))
+    hull = stretch(hull, field, spare, region, outcome, near_rules, near_taken)
   }
 
   hull
+}
+
+// Gives the hull all of the region's choices for the field, but for the spare ones that turn out to
+// have no mismatch. The mismatches that it finds stretch the other fields too.
+fn stretch(
+  take hull: Cube,
+  field: Size,
+  take spare: List<Size>,
+  region: Cube,
+  outcome: Str,
+  rules: [Rule],
+  taken: [Cube],
+) -> Cube {
+  require field < region.width()
+  proved require region.includes(hull) and every choice in spare { region.allows(field, choice) }
+  claim region.includes(result) and result.includes(old hull)
+  claim every point: Point {
+    if region.has(point) and is_mismatch(point, outcome, rules, taken) {
+      result.allows(field, point[field])
+    }
+  }
+
+  while not spare.is_empty() {
+    decreases spare.size
+    invariant region.includes(hull) and hull.includes(old hull)
+    invariant every choice in spare { region.allows(field, choice) }
+
+    rest = region.with_choices(field, BitSet.of(spare))
+    part = find_mismatch(rest, outcome, rules, taken)?.part else break
+    found = part.first_point()
+    fitting = fitting_beside(found, field, outcome, rules, taken)
+    prove spare.has(found[field]) and not fitting.has(found[field])
+    spare.retain(choice => fitting.has(choice))
+    hull = hull.hull(part)
+  }
+
+  var needed = copy region.choices(field)
+  needed.remove_all(BitSet.of(spare))
+  hull.hull(hull.with_choices(field, needed))
 }

@@ -1,12 +1,13 @@
 // Makes a rule as large as it can be, merging in later ones where that's possible.
 
+import bitset { BitSet }
 import ../cubes { Cube, Point, covers, has_a_point, have_a_common_point }
 import ../encoding { Rule }
 import ../gaps { near }
 import ../widening { reach_of }
 import ../outcomes { rules_line_up }
 import ./meaning { fits, is_mismatch }
-import ./mismatches { find_mismatch, rules_near }
+import ./mismatches { find_mismatch, fitting_beside, rules_near }
 
 // Grows the first rule's cube, first toward the others that have its outcome, and then wherever
 // there's still room. It only gains points that are taken, or that get its outcome anyway.
@@ -29,22 +30,32 @@ pub fn widen_first(rules: [Rule], taken: [Cube]) -> Cube {
     if not is_mismatch(point, outcome, rules, taken) { covers(taken + alike, point) }
   }
 
-  room = Room { outcome, rules: rules_near(reach, rules), taken: near(reach, taken) }
+  var room = Room { outcome, rules: rules_near(reach, rules), taken: near(reach, taken) }
   prove every point: Point {
     if reach.has(point) {
       room.lacks(point) == is_mismatch(point, outcome, rules, taken)
     }
   }
 
+  // In a lookup by one field, this saves merging thousands of rules one by one.
+  if room.mismatch_in(reach) is none { return reach }
+
   var wide = cube, known = List<Cube>(), targets = alike.filter(other => reach.contains(other))
   targets.sort_by(other => other.count_fields_outside(cube))
   for target in targets {
     invariant wide.includes(cube) and reach.includes(wide)
     invariant room.holds(wide) and room.lacks_all(known)
+    invariant every point: Point {
+      if reach.has(point) {
+        room.lacks(point) == is_mismatch(point, outcome, rules, taken)
+      }
+    }
 
     if wide.contains(target) { continue }
     wider = wide.hull(target)
-    if room.has_space_for(wider, edit known) { wide = wider }
+    if not room.has_space_for(wider, edit known) { continue }
+    room.settle(wider)
+    wide = wider
   }
 
   filled = fill(wide, reach, room)
@@ -61,8 +72,7 @@ pub fn widen_first(rules: [Rule], taken: [Cube]) -> Cube {
   filled
 }
 
-// Adds each choice of the reach for which there's room. It keeps no mismatches, since one that
-// stops a choice says nothing about the field's others, of which there may be thousands.
+// Adds each choice of the reach for which there's room.
 fn fill(cube: Cube, reach: Cube, room: Room) -> Cube {
   proved require reach.includes(cube) and room.holds(cube)
   claim result.includes(cube) and reach.includes(result) and room.holds(result)
@@ -85,27 +95,9 @@ fn fill(cube: Cube, reach: Cube, room: Room) -> Cube {
       }
     }
 
-    choices = reach.choices(field).list()
-    for at, choice in choices {
-      invariant wide.includes(cube) and reach.includes(wide) and room.holds(wide)
-      invariant every done in 0..field {
-        every n: Size {
-          if reach.allows(done, n) and room.could_add(wide, done, n) { wide.allows(done, n) }
-        }
-      }
-
-      invariant every n in choices[..at] {
-        if room.could_add(wide, field, n) { wide.allows(field, n) }
-      }
-
-      if wide.allows(field, choice) { continue }
-      extra = wide.slice(field, choice)
-      if room.mismatch_in(extra) is none {
-        wider = wide.consensus(extra, field)
-        proof narrower_could_add_more(wider, wide, room)
-        wide = wider
-      }
-    }
+    wider = wide.with_choices(field, room.choices_for(wide, field, reach.choices(field)))
+    proof narrower_could_add_more(wider, wide, room)
+    wide = wider
   }
 
   wide
@@ -116,11 +108,44 @@ data Room { outcome: Text, rules: List<Rule>, taken: List<Cube> }
 
 fn Room.mismatch_in(self, cube: Cube) -> Cube? {
   claim (result is none) == @holds(cube)
-  claim if result is some(part) { @lacks_all([part]) }
+  claim if result is some(part) {
+    part.is_inhabited() and cube.includes(part) and @lacks_all([part])
+  }
 
   part = (try find_mismatch(cube, @outcome, @rules, @taken)).part
   proof has_a_point(part)
   part
+}
+
+// Returns the cube's choices for the field, and each offered one that it could add. It tries them
+// all at once, and each mismatch rules some out.
+fn Room.choices_for(self, cube: Cube, field: Size, offered: BitSet) -> BitSet {
+  require field < cube.width()
+  claim every choice: Size {
+    result.has(choice)
+      == (cube.allows(field, choice) or offered.has(choice) and @could_add(cube, field, choice))
+  }
+
+  var extras = cube.lacking(field, offered)
+  while not extras.is_empty() {
+    decreases extras.size
+    invariant every choice in extras { offered.has(choice) }
+    invariant every choice: Size {
+      if offered.has(choice) and @could_add(cube, field, choice) {
+        cube.allows(field, choice) or extras.has(choice)
+      }
+    }
+
+    part = @mismatch_in(cube.with_choices(field, BitSet.of(extras))) else break
+    point = part.first_point()
+    fitting = fitting_beside(point, field, @outcome, @rules, @taken)
+    prove extras.has(point[field]) and not fitting.has(point[field])
+    extras.retain(choice => fitting.has(choice))
+  }
+
+  var choices = BitSet.of(extras)
+  choices.add_all(cube.choices(field))
+  choices
 }
 
 // Most tries fail, and at the same few mismatches, so `known` keeps those to save searching again.
@@ -137,6 +162,17 @@ fn Room.has_space_for(self, cube: Cube, edit known: List<Cube>) -> Bool {
   found = @mismatch_in(cube) else return true
   known.push(found)
   false
+}
+
+// Counts a cube that it holds as taken, in place of all that the cube contains, so that later
+// searches needn't go through those again.
+fn Room.settle(edit self, cube: Cube) {
+  proved require @holds(cube)
+  claim every point: Point { @lacks(point) == (old self).lacks(point) }
+
+  @rules.retain(rule => not cube.contains(rule.cube))
+  @taken.retain(part => not cube.contains(part))
+  @taken.push(cube)
 }
 
 // The claims are written in these terms.
