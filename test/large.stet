@@ -152,6 +152,37 @@ fn check_blocked_codes() {
   expect_a_row_for_each_outcome(table, shrunk)
 }
 
+// Each of 3,000 cities has an impossible combination, which lists the 49 countries that it isn't
+// in.
+fn check_cities() {
+  fields = numbered_fields([50, 3000, 2])
+  inputs: List<List<Text>> = List.filled_by(6000, n => ["{n / 2 % 50}", "{n / 2}", "{n % 2}"])
+  rows = List.filled_by(inputs.size, n => Row {
+    cells: shrinker.cells(inputs[n]),
+    outcome: "z{(n / 2 % 50 + n % 2) % 4}",
+  })
+
+  impossible: List<List<Cell>> = List.filled_by(3000, city => {
+    abroad = fields[0].choices.filter(country => country != "{city % 50}")
+    [Cell.one_of(abroad), only(city), Cell.anything]
+  })
+
+  table = Table { fields, rows, impossible }
+  plain = within_ten_seconds("the cities", () => shrinker.shrink(table)).table
+  ordered = within_ten_seconds("the cities in order", () => shrinker.shrink_ordered(table)).table
+  if plain.rows.size != 8 or ordered.rows.size > 6 {
+    fail Wrong { what: "the cities came back as {plain.rows.size} and {ordered.rows.size} rows" }
+  }
+
+  // A lookup goes through all of the impossible combinations, so this tries a sample.
+  for n in 0..inputs.size by 37 {
+    wanted = rows[n].outcome
+    if plain.outcome_of(inputs[n]) != wanted or ordered.outcome_of(inputs[n]) != wanted {
+      fail Wrong { what: "{inputs[n]} changed its outcome" }
+    }
+  }
+}
+
 fn main() {
   check_long_export(is_ordered: false, wants_order: false)
   check_long_export(is_ordered: false, wants_order: true)
@@ -164,4 +195,5 @@ fn main() {
   check_deep_shrinking()
   check_postcodes()
   check_blocked_codes()
+  check_cities()
 }
