@@ -76,8 +76,45 @@ fn drawn_lookup(seed: Int, codes: Size) -> Table {
 }
 
 fn shrink_lookup(seed: Int, codes: Size, is_ordered: Bool) -> Size {
-  shrink_ordered(Table { ..drawn_lookup(seed, codes), is_ordered }).table.rows.size
+  ordered_rows_left(Table { ..drawn_lookup(seed, codes), is_ordered })
 }
+
+// Ways to say which country each city is in, which all make the same inputs impossible.
+type Spelling = by_country | by_city | by_city_and_speed | by_city_and_country
+
+fn only(choice: Int) -> Cell { :one_of(["{choice}"]) }
+
+fn all_but(size: Size, is_left_out: fn(Int) -> Bool) -> Cell {
+  :one_of(List.filled_by(size, n => n).filter(n => not is_left_out(n)).map(n => "{n}"))
+}
+
+// Cities in ten countries, with a row for each city and speed, which gives its country's zone.
+fn drawn_cities(seed: Int, count: Size, spelling: Spelling) -> Table {
+  var rng = random.new(seed)
+  countries = List.filled_by(count, _ => rng.below(10))
+  zones = List.filled_by(20, _ => "z{rng.below(4)}")
+  rows = List.filled_by(2 * count, n => Row {
+    cells: [only(countries[n / 2]), only(n / 2), only(n % 2)],
+    outcome: zones[2 * countries[n / 2] + n % 2],
+  })
+
+  abroad = countries.map(own => all_but(10, country => country == own))
+  var impossible: List<List<Cell>> = match spelling {
+    :by_country => List.filled_by(10, country => {
+      [only(country), all_but(count, city => countries[city] == country), Cell.anything]
+    })
+    :by_city => List.filled_by(count, city => [abroad[city], only(city), Cell.anything])
+    :by_city_and_speed => List.filled_by(2 * count, n => [abroad[n / 2], only(n / 2), only(n % 2)])
+    :by_city_and_country => List.filled_by(9 * count, n => {
+      [only((countries[n / 9] + 1 + n % 9) % 10), only(n / 9), Cell.anything]
+    })
+  }
+
+  rng.shuffle(edit impossible)
+  Table { fields: numbered_fields([10, count, 2]), rows, impossible }
+}
+
+fn ordered_rows_left(table: Table) -> Size { shrink_ordered(table).table.rows.size }
 
 fn rows_left(table: Table) -> Size { shrink(table).table.rows.size }
 
@@ -96,4 +133,8 @@ test "choices that are all alike cost no more rows" {
 
 test "a lookup by one field needs a row for each zone, whether or not it's marked" {
   expect shrink_lookup(each(0, 2, 4), 30, each(false, true)) <= 4
+}
+
+test "cities need a row for each zone and speed, however their countries are given" {
+  expect rows_left(drawn_cities(each(0..3), 40, each(Spelling.all))) <= 8
 }
