@@ -31,6 +31,9 @@ pub fn Cube.count_choices(self) -> i128 { @sets.value.sum(set => i128(set.count(
 
 pub fn Cube.choice_lists(self) -> List<List<Size>> { @sets.value.map(set => set.list()) }
 
+// The same for cubes that have the same choices, and much smaller than their lists.
+pub fn Cube.key(self) -> List<List<u64>> { @sets.value.map(set => copy set.key()) }
+
 pub fn Cube.is_empty(self) -> Bool {
   claim result == not @is_inhabited()
   claim if result {
@@ -89,6 +92,18 @@ pub fn Cube.contains(self, other: Cube) -> Bool {
   claim if result { @includes(other) }
 
   @width() == other.width() and other.first_field_outside(self) is none
+}
+
+// Whether this cube has all of the other's choices, leaving one field aside.
+pub fn Cube.spans(self, other: Cube, free: Size) -> Bool {
+  claim if result {
+    @width() == other.width() and every point: Point {
+      if other.has_apart_from(free, point) { @has_apart_from(free, point) }
+    }
+  }
+
+  @width() == other.width()
+    and every field in 0..@width() { field == free or @sets[field].has_all(other.sets[field]) }
 }
 
 // Whether the cube has the point's choices, leaving one field aside.

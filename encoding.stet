@@ -2,11 +2,12 @@
 
 import bitset { BitSet }
 import ./cubes { Cube, Point, covers, have_width }
+import ./merging { merge_long_fields }
 import ./tables { Cell, Field, Table, is_tidy, matches, suits }
 
 pub data Rule { cube: Cube, outcome: Text }
 
-// A table's rows and impossible combinations as cubes, in the same order.
+// A table's rows as cubes, in the same order, and cubes that have its impossible inputs.
 pub data Encoded { rules: List<Rule>, impossible: List<Cube>, is_ordered: Bool }
 
 // The position of each of a field's choices, of which there may be too many to search the list.
@@ -17,12 +18,13 @@ pub fn encode(table: Table) -> Encoded {
   claim encodes(result, table)
 
   indexes = table.fields.map(field => index_of(field))
+  impossible = table.impossible.map(pattern => cube_of(table.fields, indexes, pattern))
   Encoded {
     rules: table.rows.map(row => Rule {
       cube: cube_of(table.fields, indexes, row.cells),
       outcome: row.outcome,
     }),
-    impossible: table.impossible.map(pattern => cube_of(table.fields, indexes, pattern)),
+    impossible: merge_long_fields(table.fields, impossible),
     is_ordered: table.is_ordered,
   }
 }

@@ -1,0 +1,45 @@
+// Merges cubes that differ in just one long field. Impossible combinations are often written once
+// for each of its choices, and every search would have to go through them all.
+
+import ./cubes { Cube, Point, covers, have_width, keep_width }
+import ./tables { Field }
+
+// A field with no more choices than this can't multiply the cubes by much.
+const short = 32
+
+pub fn merge_long_fields(fields: [Field], take cubes: List<Cube>) -> List<Cube> {
+  proved require have_width(cubes, fields.size)
+  claim have_width(result, fields.size)
+  claim every point: Point { covers(result, point) == covers(old cubes, point) }
+
+  for at, field in fields {
+    invariant have_width(cubes, fields.size)
+    invariant every point: Point { covers(cubes, point) == covers(old cubes, point) }
+
+    if field.choices.size > short { cubes = merge_along(at, cubes) }
+  }
+
+  cubes
+}
+
+fn merge_along(field: Size, cubes: [Cube]) -> List<Cube> {
+  proved require every cube in cubes { field < cube.width() }
+  claim keep_width(result, cubes)
+  claim every point: Point { covers(result, point) == covers(cubes, point) }
+
+  // This puts cubes side by side if their other fields are the same.
+  sorted = cubes.sorted_by(cube => cube.slice(field, 0).key())
+  var merged = List<Cube>()
+  for at, cube in sorted {
+    invariant keep_width(merged, cubes)
+    invariant every point: Point { covers(merged, point) == covers(sorted[..at], point) }
+
+    if merged.last() is some(last) and last.spans(cube, field) and cube.spans(last, field) {
+      merged[merged.size - 1] = cube.consensus(last, field)
+    } else {
+      merged.push(cube)
+    }
+  }
+
+  merged
+}
