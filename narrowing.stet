@@ -1,7 +1,8 @@
 // Makes cubes as small as they can be, so that they can be widened again in other directions.
 
+import bitset { BitSet }
 import ./cubes { Cube, Point, agree, covers, keep_width }
-import ./gaps { find_gap, near }
+import ./gaps { covered_beside, find_gap, near }
 
 // Narrows each cube in turn to what the others don't cover.
 pub fn narrow_all(cubes: [Cube], impossible: [Cube]) -> List<Cube> {
@@ -40,26 +41,50 @@ fn narrow(cube: Cube, others: [Cube]) -> Cube? {
 
   var needed = try find_gap(cube, others)
   for field in 0..cube.width() {
+    invariant cube.includes(needed) and needed.is_inhabited()
     invariant every point: Point {
       if cube.has(point) and not covers(others, point) {
         every done in 0..field { needed.allows(done, point[done]) }
       }
     }
 
-    choices = cube.choices(field).list()
-    for at, choice in choices {
-      invariant cube.includes(needed) and needed.is_inhabited()
-      invariant every point: Point {
-        if cube.has(point) and not covers(others, point) {
-          (every done in 0..field { needed.allows(done, point[done]) })
-            and if choices[..at].has(point[field]) { needed.allows(field, point[field]) }
-        }
-      }
-
-      if needed.allows(field, choice) { continue }
-      if find_gap(cube.slice(field, choice), others) is some(gap) { needed = needed.hull(gap) }
-    }
+    spare = needed.lacking(field, cube.choices(field))
+    if not spare.is_empty() { needed = stretch(needed, field, spare, cube, others) }
   }
 
   needed
+}
+
+// Adds all of the cube's choices for the field, but for the spare ones that turn out to have no
+// gap. The gaps that it finds stretch the other fields too.
+fn stretch(
+  take needed: Cube,
+  field: Size,
+  take spare: List<Size>,
+  cube: Cube,
+  others: [Cube],
+) -> Cube {
+  require field < cube.width()
+  proved require cube.includes(needed) and every choice in spare { cube.allows(field, choice) }
+  claim cube.includes(result) and result.includes(old needed)
+  claim every point: Point {
+    if cube.has(point) and not covers(others, point) { result.allows(field, point[field]) }
+  }
+
+  while not spare.is_empty() {
+    decreases spare.size
+    invariant cube.includes(needed) and needed.includes(old needed)
+    invariant every choice in spare { cube.allows(field, choice) }
+
+    gap = find_gap(cube.with_choices(field, BitSet.of(spare)), others) else break
+    found = gap.first_point()
+    covered = covered_beside(found, field, others)
+    prove spare.has(found[field]) and not covered.has(found[field])
+    spare.retain(choice => covered.has(choice))
+    needed = needed.hull(gap)
+  }
+
+  var choices = copy cube.choices(field)
+  choices.remove_all(BitSet.of(spare))
+  needed.hull(needed.with_choices(field, choices))
 }

@@ -17,8 +17,8 @@ pub fn widen_all(cubes: [Cube], impossible: [Cube]) -> List<Cube> {
   claim keep_width(result, cubes)
   claim are_widest(result, cubes, impossible)
 
-  allowed = cubes + impossible
-  var widened = List<Cube>(), waiting = cubes.reversed()
+  spec allowed = cubes + impossible
+  var room = cubes + impossible, widened = List<Cube>(), waiting = cubes.reversed()
   while waiting.pop() is some(cube) {
     invariant every left in waiting { left.is_inhabited() }
     invariant every done in widened { done.is_widest(allowed) }
@@ -31,7 +31,11 @@ pub fn widen_all(cubes: [Cube], impossible: [Cube]) -> List<Cube> {
       if covers(cubes, point) { covers(widened, point) or covers(waiting, point) }
     }
 
-    wide = widen(cube, allowed, waiting)
+    invariant keep_width(room, allowed)
+    invariant every point: Point { covers(room, point) == covers(allowed, point) }
+
+    wide = widen(cube, room, waiting)
+    stand_in(wide, edit room)
     waiting.retain(other => not wide.contains(other))
     widened.push(wide)
   }
@@ -58,23 +62,28 @@ fn widen(cube: Cube, allowed: [Cube], others: [Cube]) -> Cube {
     if wide.contains(target) { continue }
     wider = wide.hull(target)
     if not has_room(wider, room, edit gaps) { continue }
-
-    // It stands in for the parts that it contains, so later searches needn't go through those.
-    spec before = room
-    room.retain(part => not wider.contains(part))
-    room.push(wider)
-    prove every point: Point { covers(room, point) == covers(before, point) }
+    stand_in(wider, edit room)
     wide = wider
   }
 
-  filled = fill(wide, reach, room, edit gaps)
+  filled = fill(wide, reach, room)
   proof stays_widest(cube, filled, reach, room, allowed)
   filled
 }
 
+// Puts the cube in place of the parts that it contains, so later searches needn't go through those.
+fn stand_in(cube: Cube, edit room: List<Cube>) {
+  proved require is_within(cube, room)
+  claim every point: Point { covers(room, point) == covers(old room, point) }
+  claim keep_width(room, old room + [cube])
+
+  room.retain(part => not cube.contains(part))
+  room.push(cube)
+}
+
 // Adds each choice of the reach for which there's room.
-fn fill(cube: Cube, reach: Cube, room: [Cube], edit gaps: List<Cube>) -> Cube {
-  proved require reach.includes(cube) and is_within(cube, room) and are_outside(gaps, room)
+fn fill(cube: Cube, reach: Cube, room: [Cube]) -> Cube {
+  proved require reach.includes(cube) and is_within(cube, room)
   claim result.includes(cube) and reach.includes(result) and is_within(result, room)
   claim every field in 0..reach.width() {
     every choice: Size {
@@ -95,22 +104,10 @@ fn fill(cube: Cube, reach: Cube, room: [Cube], edit gaps: List<Cube>) -> Cube {
       }
     }
 
-    choices = reach.choices(field).list()
-    for at, choice in choices {
-      invariant wide.includes(cube) and reach.includes(wide) and is_within(wide, room)
-
-      invariant every n in choices[..at] {
-        if wide.could_take(field, n, room) { wide.allows(field, n) }
-      }
-
-      if wide.allows(field, choice) { continue }
-      extra = wide.slice(field, choice)
-      if has_room(extra, room, edit gaps) {
-        wider = wide.consensus(extra, field)
-        proof narrower_could_take_more(wider, wide, room)
-        wide = wider
-      }
-    }
+    if wide.choices(field).has_all(reach.choices(field)) { continue }
+    wider = wide.with_choices(field, choices_with_room(wide, field, reach.choices(field), room))
+    proof narrower_could_take_more(wider, wide, room)
+    wide = wider
   }
 
   wide
@@ -180,8 +177,8 @@ fn choices_in_reach(cube: Cube, field: Size, touching: [Cube]) -> BitSet {
   choices_with_room(cube, field, offered, touching)
 }
 
-// Returns the cube's choices for the field, and each offered one that it could take. It tries them
-// all at once, and each gap rules some out.
+// Returns the cube's choices for the field, and each offered one that it could take. It tries more
+// of them at a time for as long as they fit, and each gap rules out all that it can.
 fn choices_with_room(cube: Cube, field: Size, offered: BitSet, room: [Cube]) -> BitSet {
   require field < cube.width()
   claim every choice: Size {
@@ -190,25 +187,31 @@ fn choices_with_room(cube: Cube, field: Size, offered: BitSet, room: [Cube]) -> 
         or offered.has(choice) and cube.could_take(field, choice, room))
   }
 
-  var extras = cube.lacking(field, offered)
-  while not extras.is_empty() {
-    decreases extras.size
-    invariant every choice in extras { offered.has(choice) }
+  var choices = copy cube.choices(field), untried = cube.lacking(field, offered), batch_size = 1
+  while not untried.is_empty() {
+    decreases untried.size
+    invariant batch_size > 0 and every choice in untried { offered.has(choice) }
     invariant every choice: Size {
-      if offered.has(choice) and cube.could_take(field, choice, room) {
-        cube.allows(field, choice) or extras.has(choice)
-      }
+      (choices.has(choice) or untried.has(choice) and cube.could_take(field, choice, room))
+        == (cube.allows(field, choice)
+          or offered.has(choice) and cube.could_take(field, choice, room))
     }
 
-    gap = find_gap(cube.with_choices(field, BitSet.of(extras)), room) else break
-    point = gap.first_point()
-    covered = covered_beside(point, field, room)
-    prove extras.has(point[field]) and not covered.has(point[field])
-    extras.retain(choice => covered.has(choice))
+    count = min(batch_size, untried.size)
+    batch = cube.with_choices(field, BitSet.of(untried[..count]))
+    if find_gap(batch, room) is some(gap) {
+      point = gap.first_point()
+      covered = covered_beside(point, field, room)
+      prove untried.has(point[field]) and not covered.has(point[field])
+      untried.retain(choice => covered.has(choice))
+      batch_size = 1
+    } else {
+      choices.add_all(batch.choices(field))
+      untried.remove_range(0, count)
+      batch_size = 2 * count
+    }
   }
 
-  var choices = BitSet.of(extras)
-  choices.add_all(cube.choices(field))
   choices
 }
 

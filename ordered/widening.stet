@@ -95,6 +95,7 @@ fn fill(cube: Cube, reach: Cube, room: Room) -> Cube {
       }
     }
 
+    if wide.choices(field).has_all(reach.choices(field)) { continue }
     wider = wide.with_choices(field, room.choices_for(wide, field, reach.choices(field)))
     proof narrower_could_add_more(wider, wide, room)
     wide = wider
