@@ -183,6 +183,35 @@ fn check_cities() {
   }
 }
 
+// A lookup goes through up to two million listed choices here, so this tries a sample.
+fn expect_own_prices(table: Table, shrunk: Shrunk) {
+  expect_a_row_for_each_outcome(table, shrunk)
+  for n in 0..table.rows.size by 37 {
+    input = List.filled_by(table.fields.size, at => "{n % table.fields[at].choices.size}")
+    if shrunk.table.outcome_of(input) != "p{n}" { fail Wrong { what: "{input} changed its price" } }
+  }
+}
+
+fn check_price_list() {
+  rows = List.filled_by(2000, n => Row { cells: [only(n)], outcome: "p{n}" })
+  table = Table { fields: numbered_fields([2000]), rows }
+  expect_own_prices(table, within_ten_seconds("the prices", () => shrinker.shrink_ordered(table)))
+  named = within_ten_seconds("naming a price", () => shrinker.shrink_with_otherwise(table, "p0"))
+  expect_own_prices(table, named)
+  expect_ending(named.table, "p0")
+}
+
+fn check_price_bands() {
+  fields = numbered_fields([2000, 2])
+  rows = List.filled_by(2000, n => Row {
+    cells: [:one_of(copy fields[0].choices[..n + 1]), :anything],
+    outcome: "p{n}",
+  })
+
+  table = Table { fields, rows, is_ordered: true }
+  expect_own_prices(table, within_ten_seconds("the bands", () => shrinker.shrink(table)))
+}
+
 fn main() {
   check_long_export(is_ordered: false, wants_order: false)
   check_long_export(is_ordered: false, wants_order: true)
@@ -196,4 +225,6 @@ fn main() {
   check_postcodes()
   check_blocked_codes()
   check_cities()
+  check_price_list()
+  check_price_bands()
 }
