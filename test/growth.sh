@@ -47,4 +47,12 @@ for spelling in by_city by_city_and_speed by_city_and_country; do
   done
 done
 
+# Each new row of a price list takes in the earlier rows' choices, so the result itself grows with
+# the square of the rows. The work shouldn't grow much faster.
+for kind in unmarked marked bands; do
+  for seed in 0 1 2 3; do
+    expect_growth 20 "ordered_rows_left(drawn_prices($seed, each(40, 160), :$kind))"
+  done
+done
+
 exit $status

@@ -114,6 +114,28 @@ fn drawn_cities(seed: Int, count: Size, spelling: Spelling) -> Table {
   Table { fields: numbered_fields([10, count, 2]), rows, impossible }
 }
 
+type PriceList = unmarked | marked | bands
+
+// A price for each product, or for each product and speed. Half of the seeds repeat a few prices.
+fn drawn_prices(seed: Int, products: Size, kind: PriceList) -> Table {
+  var rng = random.new(seed)
+  var table = spelled_out([products, Size(1 + seed % 2)], input => "p{input}")
+  if seed % 4 >= 2 {
+    for at in 10..table.rows.size by 10 {
+      table.rows[at].outcome = table.rows[rng.below(at)].outcome
+    }
+  }
+
+  table.is_ordered = kind is not :unmarked
+  if kind is :bands {
+    for at, edit row in table.rows {
+      row.cells[0] = all_but(products, product => product > at / (1 + seed % 2))
+    }
+  }
+
+  table
+}
+
 fn ordered_rows_left(table: Table) -> Size { shrink_ordered(table).table.rows.size }
 
 fn rows_left(table: Table) -> Size { shrink(table).table.rows.size }
@@ -137,4 +159,8 @@ test "a lookup by one field needs a row for each zone, whether or not it's marke
 
 test "cities need a row for each zone and speed, however their countries are given" {
   expect rows_left(drawn_cities(each(0..3), 40, each(Spelling.all))) <= 8
+}
+
+test "prices that all differ keep a row each" {
+  expect ordered_rows_left(drawn_prices(0, 30, each(PriceList.all))) == 30
 }
