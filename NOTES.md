@@ -19,7 +19,7 @@ In an ordered table, a possible input is *decided* by the first row that matches
 8. No cell of a new row could take another choice without changing what some possible input gets.
 9. Every result lists exactly the original rows that decide no possible input, in ascending order.
 10. If an outcome is named for "otherwise", the result ends with a row that accepts anything and gives it, or else says why it doesn't. The rules above hold either way.
-11. The same table, with the same name or with none, always gives the same result. A program that names no outcome gets the result that it got before there were names.
+11. The same table, with the same name or with none, always gives the same result.
 
 ## Other rules
 - The order of a plain table's rows means nothing.
