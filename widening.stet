@@ -66,7 +66,7 @@ fn widen(cube: Cube, allowed: [Cube], others: [Cube]) -> Cube {
     wide = wider
   }
 
-  filled = fill(wide, reach, room)
+  filled = fill(wide, reach, room, gaps)
   proof stays_widest(cube, filled, reach, room, allowed)
   filled
 }
@@ -82,8 +82,8 @@ fn stand_in(cube: Cube, edit room: List<Cube>) {
 }
 
 // Adds each choice of the reach for which there's room.
-fn fill(cube: Cube, reach: Cube, room: [Cube]) -> Cube {
-  proved require reach.includes(cube) and is_within(cube, room)
+fn fill(cube: Cube, reach: Cube, room: [Cube], gaps: [Cube]) -> Cube {
+  proved require reach.includes(cube) and is_within(cube, room) and are_outside(gaps, room)
   claim result.includes(cube) and reach.includes(result) and is_within(result, room)
   claim every field in 0..reach.width() {
     every choice: Size {
@@ -105,12 +105,42 @@ fn fill(cube: Cube, reach: Cube, room: [Cube]) -> Cube {
     }
 
     if wide.choices(field).has_all(reach.choices(field)) { continue }
-    wider = wide.with_choices(field, choices_with_room(wide, field, reach.choices(field), room))
+    offered = clear_of_gaps(wide.with_choices(field, reach.choices(field)), field, gaps)
+    wider = wide.with_choices(field, choices_with_room(wide, field, offered, room))
     proof narrower_could_take_more(wider, wide, room)
     wide = wider
   }
 
   wide
+}
+
+// Returns the cube's choices for the field, but for those with which it meets one of the gaps.
+fn clear_of_gaps(cube: Cube, field: Size, gaps: [Cube]) -> BitSet {
+  require field < cube.width()
+  claim every choice: Size {
+    if result.has(choice) {
+      cube.allows(field, choice)
+    } else {
+      not cube.allows(field, choice) or meets_at(cube, field, choice, gaps)
+    }
+  }
+
+  var choices = copy cube.choices(field)
+  for gap in gaps {
+    invariant every choice: Size {
+      if choices.has(choice) {
+        cube.allows(field, choice)
+      } else {
+        not cube.allows(field, choice) or meets_at(cube, field, choice, gaps)
+      }
+    }
+
+    if not gap.meets(cube) { continue }
+    proof meets_at_each_choice(cube, field, gap, gaps)
+    choices.remove_all(gap.choices(field))
+  }
+
+  choices
 }
 
 // Most tries fail, and at the same few gaps, so those are kept to save searching for them again.

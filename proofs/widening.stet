@@ -45,3 +45,20 @@ proof fn some_cube_offers(cube: Cube, field: Size, choice: Size, allowed: [Cube]
   prove cube.has_apart_from(field, point) and point[field] == choice
   prove covers(allowed, point)
 }
+
+// Whether the cube would meet one of the gaps if it had this choice for this field.
+spec fn meets_at(cube: Cube, field: Size, choice: Size, gaps: [Cube]) -> Bool {
+  field < cube.width() and any point: Point {
+    cube.has_apart_from(field, point) and point[field] == choice and covers(gaps, point)
+  }
+}
+
+proof fn meets_at_each_choice(cube: Cube, field: Size, gap: Cube, gaps: [Cube]) {
+  require field < cube.width(), gap.overlaps(cube), is_within(gap, gaps)
+  claim every choice: Size {
+    if gap.allows(field, choice) { meets_at(cube, field, choice, gaps) }
+  } by {
+    point = moved(gap.intersection(cube).first_point(), field, choice)
+    prove gap.has(point) and cube.has_apart_from(field, point)
+  }
+}
