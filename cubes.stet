@@ -144,6 +144,7 @@ pub fn Cube.first_field_outside(self, other: Cube) -> Size? {
 // Counts the fields in which this cube has a choice that the other lacks.
 pub fn Cube.count_fields_outside(self, other: Cube) -> Size {
   require @width() == other.width()
+  claim if result == 0 { other.includes(self) }
 
   var count = 0
   for field in 0..@width() { count += Int(not other.sets[field].has_all(@sets[field])) }

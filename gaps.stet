@@ -25,14 +25,17 @@ pub fn find_gap(region: Cube, cubes: [Cube]) -> Cube? {
 
   // This doesn't call `near`, since `stet add` couldn't then prove that the widths agree.
   var candidates = List<Candidate>()
-  for at, cube in cubes {
+
+  // Later cubes tend to be wider, and one of them often has the whole region.
+  for at, cube in reverse cubes {
     invariant every point: Point {
-      if region.has(point) { any_has(candidates, point) == covers(cubes[..at], point) }
+      if region.has(point) { any_has(candidates, point) == covers(cubes[at..], point) }
     }
 
-    if cube.meets(region) {
-      candidates.push(Candidate { cube, distance: region.count_fields_outside(cube) })
-    }
+    if not cube.meets(region) { continue }
+    distance = region.count_fields_outside(cube)
+    if distance == 0 { return none }
+    candidates.push(Candidate { cube, distance })
   }
 
   match search(region, candidates) {
@@ -77,6 +80,31 @@ pub fn near(region: Cube, cubes: [Cube]) -> List<Cube> {
   }
 
   cubes.filter(cube => cube.meets(region))
+}
+
+// Leaves out the region's slices that single cubes cover. What's left of a widened rule is often
+// tiny, and meets few of the rules that the whole one does.
+pub fn trim(take region: Cube, cubes: [Cube]) -> Cube {
+  claim (old region).includes(result)
+  claim every point: Point {
+    if (old region).has(point) { result.has(point) or covers(cubes, point) }
+  }
+
+  for cube in reverse cubes {
+    invariant (old region).includes(region)
+    invariant every point: Point {
+      if (old region).has(point) { region.has(point) or covers(cubes, point) }
+    }
+
+    if not cube.meets(region) { continue }
+    field = region.first_field_outside(cube) else break
+    if not cube.spans(region, field) { continue }
+    var rest = copy region.choices(field)
+    rest.remove_all(cube.choices(field))
+    region = region.with_choices(field, rest)
+  }
+
+  region
 }
 
 // Returns the choices that the point could have for this field, and be covered. So one gap can rule

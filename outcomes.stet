@@ -2,7 +2,7 @@
 
 import ./cubes { Cube, Point, covers, have_width }
 import ./encoding { Encoded, Rule }
-import ./gaps { near, shared_point }
+import ./gaps { near, shared_point, trim }
 import ./minimizing { minimize }
 import ./pruning { Needed, cubes_of }
 
@@ -141,17 +141,18 @@ pub fn sources_of(cube: Cube, taken: [Cube], original: Encoded) -> List<Size> {
   claim every at in 1..result.size { result[at - 1] < result[at] }
 
   var sources = List<Size>(), settled = near(cube, taken)
+  open = trim(cube, settled)
   for at, rule in original.rules {
     invariant every source in sources { source < at }
     invariant every point: Point {
-      if cube.has(point) {
+      if open.has(point) {
         covers(settled, point)
           == (covers(taken, point)
             or original.is_ordered and any done in 0..at { original.rules[done].cube.has(point) })
       }
     }
 
-    if shared_point(cube, rule.cube, settled) is none { continue }
+    if shared_point(open, rule.cube, settled) is none { continue }
     sources.push(at)
     if original.is_ordered { settled.push(rule.cube) }
   }

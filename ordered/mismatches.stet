@@ -8,7 +8,7 @@
 import bitset { BitSet }
 import ../cubes { Cube, Point, covers, moved }
 import ../encoding { Rule }
-import ../gaps { covered_beside, find_gap, near }
+import ../gaps { covered_beside, find_gap, near, trim }
 import ./meaning { first_match, fits, is_mismatch, outcome_at }
 
 // `decider` is the position of the rule that decides all of the part, or none if no rule does.
@@ -30,24 +30,25 @@ pub fn find_mismatch(region: Cube, outcome: Str, rules: [Rule], taken: [Cube]) -
   claim if result?.decider is some(at) { at < rules.size }
 
   var settled = near(region, taken)
+  open = trim(region, settled)
   for at, rule in rules {
     invariant every point: Point {
-      if region.has(point) {
+      if open.has(point) {
         covers(settled, point) == (covers(taken, point) or first_match(rules, point) < at)
           and if covers(settled, point) { not is_mismatch(point, outcome, rules, taken) }
       }
     }
 
-    if not rule.cube.meets(region) { continue }
+    if not rule.cube.meets(open) { continue }
     if rule.outcome == outcome {
-      if rule.cube.contains(region) { return none }
+      if rule.cube.contains(open) { return none }
       settled.push(rule.cube)
-    } else if find_gap(region.intersection(rule.cube), settled) is some(part) {
+    } else if find_gap(open.intersection(rule.cube), settled) is some(part) {
       return Mismatch { part, decider: at }
     }
   }
 
-  Mismatch { part: try find_gap(region, settled), decider: none }
+  Mismatch { part: try find_gap(open, settled), decider: none }
 }
 
 // Returns the choices that the point could have for this field, and not be a mismatch.

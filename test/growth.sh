@@ -51,7 +51,7 @@ done
 # the square of the rows. The work shouldn't grow much faster.
 for kind in unmarked marked bands; do
   for seed in 0 1 2 3; do
-    expect_growth 20 "ordered_rows_left(drawn_prices($seed, each(40, 160), :$kind))"
+    expect_growth 20 "ordered_rows_left(drawn_prices($seed, each(80, 320), :$kind))"
   done
 done
 
