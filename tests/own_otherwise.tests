@@ -1,0 +1,53 @@
+// Policies that open with the outcome of their own "otherwise", which could take all of its inputs.
+
+import shrinker { Cell, Row, Table, shrink_with_otherwise }
+import ./model { first_outcome, possible_inputs }
+import ./samples { as_ordered, spelled_out_from, table_of }
+
+// It accepts the clean cases of all tiers but the last, refers their others, declines any case with
+// a flag set, and otherwise accepts. A clean case may have the last few flags set, if they're
+// minor.
+fn clean_cases_first(tiers: Size, flags: Size, minor: Size = 0) -> Table {
+  most_tiers = List.filled_by(tiers - 1, tier => "{tier}")
+  clean = " 0".repeat(flags - minor) + " *".repeat(minor)
+  var rows: List<Text> = ["{most_tiers.join("|")}{clean} = accept"]
+  for tier in most_tiers { rows.push("{tier}{" *".repeat(flags)} = refer{tier}") }
+  for flag in 0..flags {
+    rows.push("*{" *".repeat(flag)} 1{" *".repeat(flags - flag - 1)} = decline")
+  }
+
+  rows.push("*{" *".repeat(flags)} = accept")
+  as_ordered(table_of([tiers] + List.filled(flags, Size(2)), rows))
+}
+
+// The table is the policy, in some spelling.
+fn expect_own_ending(policy: Table, table: Table, most: Size) {
+  shrunk = shrink_with_otherwise(table, "accept")
+  expect shrunk.why_no_otherwise is none and shrunk.table.rows.last() == policy.rows.last()
+  expect shrunk.table.rows.size <= most
+  for input in possible_inputs(policy) {
+    expect first_outcome(shrunk.table.rows, input) == first_outcome(policy.rows, input)
+  }
+}
+
+test "six rules keep their own otherwise" {
+  policy = clean_cases_first(2, 3)
+  expect_own_ending(policy, policy, 6)
+  shrunk = shrink_with_otherwise(policy, "accept")
+  expect shrunk.table.rows.size == 6
+  expect shrunk.sources[5] == [5] and shrunk.examples[5] == ["1", "0", "0", "0"]
+    or shrunk.sources[5] == [0] and shrunk.examples[5] == ["0", "0", "0", "0"]
+}
+
+test "ten rules keep it, even after they're spelled out" {
+  policy = clean_cases_first(5, 4)
+  (table, most) = each((policy, Size(10)), (spelled_out_from(policy), 12))
+  expect_own_ending(policy, table, most)
+}
+
+test "so do twenty, whether or not the last flag is minor" {
+  set_time_limit(120s)
+  policy = clean_cases_first(10, 9, each(0, 1))
+  (table, most) = each((policy, Size(20)), (spelled_out_from(policy), 24))
+  expect_own_ending(policy, table, most)
+}
