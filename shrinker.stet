@@ -227,6 +227,14 @@ pub fn shrink_with_otherwise(table: Table, outcome: Str) -> Shrunk
 
   claim if succeeds and result.why_no_otherwise is some(why) { why.is_real(table, outcome) }
 
+  // An ordered table can always keep its own "otherwise", if that decides something.
+  claim if succeeds
+      and table.is_ordered
+      and table.has_otherwise(outcome)
+      and table.last_row_applies() {
+    result.why_no_otherwise is none
+  }
+
   // The rest are the claims of `shrink_ordered`.
   claim if succeeds {
     result.table.is_ordered

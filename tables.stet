@@ -231,6 +231,10 @@ pub spec fn Table.has_otherwise(self, outcome: Str) -> Bool {
     and every cell in @rows[@rows.size - 1].cells { cell is :anything }
 }
 
+pub spec fn Table.last_row_applies(self) -> Bool {
+  any input: List<Text> { @decides(@rows.size - 1, input) }
+}
+
 pub spec fn matches_apart_from(free: Size, pattern: [Cell], input: [Text]) -> Bool {
   pattern.size == input.size
     and every at in 0..input.size { at == free or pattern[at].accepts(input[at]) }

@@ -146,7 +146,7 @@ test "no row is left narrow to spare something for the last" {
   expect shrink_with_otherwise(table, "a").why_no_otherwise == Obstacle.too_long
 }
 
-fn expect_name_is_honored(table: Table, name: Str) {
+pub fn expect_name_is_honored(table: Table, name: Str) {
   shrunk = shrink_with_otherwise(table, name)
   expect_rules_hold(table, shrunk)
   expect shrunk == shrink_with_otherwise(table, name)

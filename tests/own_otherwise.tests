@@ -1,8 +1,10 @@
 // Policies that open with the outcome of their own "otherwise", which could take all of its inputs.
 
+import random
 import shrinker { Cell, Row, Table, shrink_with_otherwise }
 import ./model { first_outcome, possible_inputs }
-import ./samples { as_ordered, spelled_out_from, table_of }
+import ./otherwise { expect_name_is_honored }
+import ./samples { as_ordered, numbered_fields, spelled_out_from, table_of }
 
 // It accepts the clean cases of all tiers but the last, refers their others, declines any case with
 // a flag set, and otherwise accepts. A clean case may have the last few flags set, if they're
@@ -50,4 +52,41 @@ test "so do twenty, whether or not the last flag is minor" {
   policy = clean_cases_first(10, 9, each(0, 1))
   (table, most) = each((policy, Size(20)), (spelled_out_from(policy), 24))
   expect_own_ending(policy, table, most)
+}
+
+// Rules that leave just one input for "otherwise". The first accepts its neighbors along one field,
+// and each of the others, in any order, takes one choice that it lacks.
+fn drawn_with_one_left(seed: Int) -> Table {
+  var rng = random.new(seed), rows = List<Row>()
+  fields = numbered_fields(List.filled_by(rng.between(1, 5), _ => Size(rng.between(2, 4))))
+  anything = fields.map(_ => Cell.anything)
+  left = fields.map(field => rng.sample(field.choices, 1)[0])
+  var clean = left.map(choice => Cell.one_of([choice]))
+  varied = rng.below(fields.size)
+  for at, field in fields {
+    others = field.choices.filter(choice => choice != left[at])
+    if at == varied { clean[at] = :one_of(others) }
+    for choice in others {
+      var cells = copy anything
+      cells[at] = :one_of([choice])
+      rows.push(Row { cells, outcome: if at == varied { "refer{choice}" } else { "decline" } })
+    }
+  }
+
+  rng.shuffle(edit rows)
+  rows.insert(0, Row { cells: clean, outcome: "accept" })
+  rows.push(Row { cells: anything, outcome: "accept" })
+  Table { fields, rows, is_ordered: true }
+}
+
+test "any policy keeps its own otherwise, however little that decides" (seed: Int) {
+  policy = drawn_with_one_left(seed)
+  expect_own_ending(policy, policy, policy.rows.size)
+  expect_name_is_honored(policy, "accept")
+}
+
+// The search doesn't promise the fewest rows, so this has fixed seeds.
+test "spelled out, such a policy comes back about as long" {
+  policy = drawn_with_one_left(each(0..100))
+  expect_own_ending(policy, spelled_out_from(policy), policy.rows.size + 1)
 }
