@@ -1,10 +1,7 @@
 # Notes
 
 ## Open questions
-- **What should happen when a named "otherwise" would break a rule below?** The rule wins. The table isn't refused (rule 5), and comes back as it would with no name, with the reason in `why_no_otherwise`. Would you rather have a refusal in any of these three cases?
-  - Some possible input has no outcome, and the row would give it one (rule 2).
-  - Only rows that never apply give the name, so the row would decide nothing (rule 4).
-  - The table is ordered, and would come back with more rows than it has (rule 3). `free, express: charge` and `*, *: waive` would take three rows to end in "charge". "May be longer than it would be with no name" isn't taken to allow that. It's common when a short policy is asked to end in another outcome than its own, so **should rule 3 give way here?** It can also happen, rarely, to a table's own "otherwise", if an earlier row takes all of its inputs once that's widened (rule 8), or where the search misses an ending that would fit.
+None.
 
 ## Rules that must always hold
 In an ordered table, a possible input is *decided* by the first row that matches it. In a plain table, it's decided by every row that matches it.
@@ -16,10 +13,11 @@ In an ordered table, a possible input is *decided* by the first row that matches
 5. Contradictory rows of a plain table are refused, with a possible input that really gets both outcomes, even if an ordered result is asked for. The rows of an ordered table never contradict each other. A well-formed table without a contradiction is never refused, unless the outcome that's named for "otherwise" is in none of its rows.
 6. Behind a new row are exactly the original rows that decide some input that it decides, in ascending order. So one original row can be behind several new ones.
 7. The result has no flaw and no contradiction, so it can be checked or shrunk again. It's ordered if the original was, or if that was asked for, and is otherwise plain.
-8. No cell of a new row could take another choice without changing what some possible input gets.
+8. No cell of a new row could take another choice without changing what some possible input gets. There's one exception: in a result that ends in the named outcome, a cell may lack a choice if taking it would leave the last row with no possible input to decide.
 9. Every result lists exactly the original rows that decide no possible input, in ascending order.
-10. If an outcome is named for "otherwise", the result ends with a row that accepts anything and gives it, or else says why it doesn't. The rules above hold either way.
+10. If an outcome is named for "otherwise", the result ends with a row that accepts anything and gives it, or else says why it doesn't. The rules above hold either way, and a name that can't be honored is never refused.
 11. The same table, with the same name or with none, always gives the same result.
+12. If an ordered table's last row accepts anything and decides some possible input, naming that row's outcome always gives a result that ends in it, with no reason.
 
 ## Other rules
 - The order of a plain table's rows means nothing.

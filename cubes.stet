@@ -141,6 +141,22 @@ pub fn Cube.first_field_outside(self, other: Cube) -> Size? {
   none
 }
 
+// Returns the first field in which the cube lacks the point's choice.
+pub fn Cube.first_field_without(self, point: [Size]) -> Size? {
+  proved require point.size == @width()
+  claim if result is some(field) {
+    field < @width() and not @allows(field, point[field])
+  } else {
+    @has(point)
+  }
+
+  for field, choice in point {
+    if not @allows(field, choice) { return field }
+  }
+
+  none
+}
+
 // Counts the fields in which this cube has a choice that the other lacks.
 pub fn Cube.count_fields_outside(self, other: Cube) -> Size {
   require @width() == other.width()

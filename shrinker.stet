@@ -14,7 +14,7 @@ import ./obstacles
 import ./ordered/meaning
 import ./ordered/minimizing { minimize_in_order }
 import ./ordered/mismatches { taken_before }
-import ./ordered/otherwise { minimize_with_otherwise }
+import ./ordered/otherwise { is_ending_of, minimize_with_otherwise }
 import ./ordered/pruning { find_witness }
 import ./outcomes
 import ./tables
@@ -123,7 +123,9 @@ pub fn shrink(table: Table) -> Shrunk fails Flaw | Contradiction uses nothing {
   }
 
   claim if succeeds and table.is_ordered {
-    every at in 0..result.table.rows.size { result.table.is_widest_in_order(at) }
+    every at in 0..result.table.rows.size {
+      result.table.is_widest_in_order(at, spares_last: false)
+    }
   }
 
   claim if succeeds {
@@ -192,7 +194,9 @@ pub fn shrink_ordered(table: Table) -> Shrunk fails Flaw | Contradiction uses no
 
   claim if succeeds { result.has_no_spare_row() }
   claim if succeeds {
-    every at in 0..result.table.rows.size { result.table.is_widest_in_order(at) }
+    every at in 0..result.table.rows.size {
+      result.table.is_widest_in_order(at, spares_last: false)
+    }
   }
 
   claim if succeeds {
@@ -204,8 +208,7 @@ pub fn shrink_ordered(table: Table) -> Shrunk fails Flaw | Contradiction uses no
 
   encoded = encode_checked(table)
   start = starting_rules(encoded)
-  proof points_are_in_range(table, encoded, start)
-  ordered_result(table, encoded, minimize_in_order(table.fields, start, encoded.impossible))
+  ordered_result(table, encoded, shortest_rules(table, encoded, start))
 }
 
 // Does the same, and ends the result with a row that accepts anything and gives this outcome. Where
@@ -235,6 +238,12 @@ pub fn shrink_with_otherwise(table: Table, outcome: Str) -> Shrunk
     result.why_no_otherwise is none
   }
 
+  claim if succeeds {
+    every at in 0..result.table.rows.size {
+      result.table.is_widest_in_order(at, spares_last: result.why_no_otherwise is none)
+    }
+  }
+
   // The rest are the claims of `shrink_ordered`.
   claim if succeeds {
     result.table.is_ordered
@@ -259,10 +268,6 @@ pub fn shrink_with_otherwise(table: Table, outcome: Str) -> Shrunk
 
   claim if succeeds { result.has_no_spare_row() }
   claim if succeeds {
-    every at in 0..result.table.rows.size { result.table.is_widest_in_order(at) }
-  }
-
-  claim if succeeds {
     result.has_sources_in(table) and result.lists_never_applying(table)
   }
 
@@ -276,18 +281,15 @@ pub fn shrink_with_otherwise(table: Table, outcome: Str) -> Shrunk
   otherwise = Rule { cube: encoding.whole_cube(table.fields), outcome }
   obstacle = obstacles.find_obstacle(table.fields, otherwise, start, encoded.impossible)
   proof decoding_keeps_the_obstacle(table, encoded, otherwise, start)
-  if obstacle is none {
-    rules = rules_ending_in(table.fields, otherwise, start, encoded)
-    if rules.size <= start.size {
-      ending = ordered_result(table, encoded, rules)
-      proof decoding_keeps_the_ending(table, encoded, rules, ending.table, otherwise)
-      return ending
-    }
+  proof own_otherwise_comes_last(table, encoded, outcome)
+  if obstacle is none and rules_ending_in(table.fields, otherwise, start, encoded) is some(rules) {
+    ending = ordered_result(table, encoded, rules)
+    proof decoding_keeps_the_ending(table, encoded, rules, ending.table, otherwise)
+    return ending
   }
 
   // The search with no name may come upon an ending that the other one missed.
-  var shrunk =
-    ordered_result(table, encoded, minimize_in_order(table.fields, start, encoded.impossible))
+  var shrunk = ordered_result(table, encoded, shortest_rules(table, encoded, start))
   if not ends_in(shrunk.table, outcome) { shrunk.why_no_otherwise = obstacle else :too_long }
   shrunk
 }

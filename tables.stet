@@ -186,16 +186,29 @@ pub spec fn Table.is_widest(self, row: Row) -> Bool {
 }
 
 // The same for a row of an ordered table, where an input only counts if no earlier row takes it.
-pub spec fn Table.is_widest_in_order(self, position: Int) -> Bool {
+// With `spares_last`, a cell may also lack a choice that would leave the last row nothing to
+// decide.
+pub spec fn Table.is_widest_in_order(self, position: Int, spares_last: Bool) -> Bool {
   @rows.get(position) is some(row) and every at, field in @fields {
     every choice in field.choices {
-      row.cells.get(at) is some(cell) and cell.accepts(choice) or any input: List<Text> {
-        @is_possible(input)
-          and input[at] == choice
-          and matches_apart_from(at, row.cells, input)
-          and @passes_rows_before(position, input)
-          and @outcome_of(input) != row.outcome
-      }
+      row.cells.get(at) is some(cell) and cell.accepts(choice)
+        or spares_last and @would_hide_last_row(row, at, choice)
+        or any input: List<Text> {
+          @is_possible(input)
+            and input[at] == choice
+            and matches_apart_from(at, row.cells, input)
+            and @passes_rows_before(position, input)
+            and @outcome_of(input) != row.outcome
+        }
+    }
+  }
+}
+
+// Whether this choice for this field would make the row match every input that the last decides.
+pub spec fn Table.would_hide_last_row(self, row: Row, at: Size, choice: Str) -> Bool {
+  at < @fields.size and every input: List<Text> {
+    if @decides(@rows.size - 1, input) {
+      input[at] == choice and matches_apart_from(at, row.cells, input)
     }
   }
 }

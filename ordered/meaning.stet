@@ -108,18 +108,54 @@ pub spec fn is_given(outcome: Str, rules: [Rule], impossible: [Cube]) -> Bool {
   }
 }
 
-// Whether every rule is needed, and is as wide as it can be.
+// Whether the point is left for the last rule to decide.
+pub spec fn is_left(point: [Size], rules: [Rule], taken: [Cube]) -> Bool {
+  not covers(taken, point) and first_match(rules, point) == rules.size - 1
+}
+
+// The same as `is_widest_at`, but the cube may also lack a choice that would leave nothing for the
+// last rule.
+pub spec fn is_widest_sparing(at: Int, rules: [Rule], impossible: [Cube]) -> Bool {
+  0 <= at < rules.size and every field in 0..rules[at].cube.width() {
+    every choice: Size {
+      rules[at].cube.allows(field, choice)
+        or takes_what_is_left(rules[at].cube, field, choice, rules, impossible)
+        or any point: Point {
+          rules[at].cube.has_apart_from(field, point)
+            and point[field] == choice
+            and first_match(rules, point) >= at
+            and is_mismatch(point, rules[at].outcome, rules, impossible)
+        }
+    }
+  }
+}
+
+pub spec fn takes_what_is_left(
+  cube: Cube,
+  field: Size,
+  choice: Size,
+  rules: [Rule],
+  impossible: [Cube],
+) -> Bool {
+  field < cube.width() and every point: Point {
+    if is_left(point, rules, impossible) {
+      cube.has_apart_from(field, point) and point[field] == choice
+    }
+  }
+}
+
+// Whether every rule is needed, and those before the last are as wide as that allows.
 pub spec fn are_finished(rules: [Rule], impossible: [Cube]) -> Bool {
-  are_widest_in_order(rules, rules, impossible)
+  (every at in 0..rules.size - 1 { is_widest_sparing(at, rules, impossible) })
     and every at in 0..rules.size { is_needed(at, rules, impossible) }
 }
 
-// Whether no rule with another outcome follows one with this.
-pub spec fn comes_last(outcome: Str, rules: [Rule]) -> Bool {
-  every at, later in rules {
-    every earlier in 0..at {
-      rules[earlier].outcome != outcome or later.outcome == outcome
-    }
+// Whether some possible point gets the outcome from a rule that no other outcome follows.
+pub spec fn comes_last(outcome: Str, rules: [Rule], impossible: [Cube]) -> Bool {
+  any point: Point {
+    not covers(impossible, point)
+      and first_match(rules, point) < rules.size
+      and every at, rule in rules { at < first_match(rules, point) or rule.outcome == outcome }
   }
 }
 

@@ -4,13 +4,13 @@ import bitset { BitSet }
 import ../cubes { Cube, Point }
 import ../encoding { Rule }
 import ../gaps { near }
-import ./meaning { agree_in_order, is_mismatch, rules_keep_width }
+import ./meaning { agree_in_order, is_mismatch, keep_outcomes, rules_keep_width }
 import ./mismatches { find_mismatch, fitting_beside, rules_near, taken_before }
 
 // Narrows each rule to where it makes a difference, and drops those that make none.
 pub fn narrow_all(take rules: List<Rule>, impossible: [Cube]) -> List<Rule> {
   claim result.size <= old rules.size and rules_keep_width(result, old rules)
-  claim agree_in_order(result, old rules, impossible)
+  claim agree_in_order(result, old rules, impossible) and keep_outcomes(result, old rules)
 
   for at in reverse 0..rules.size {
     taken = taken_before(at, rules, impossible)

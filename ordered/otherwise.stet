@@ -4,31 +4,31 @@
 part proofs/otherwise
 
 import random { Rng }
-import ../cubes { Cube, Point, covers }
+import ../cubes { Cube, Point, covers, has_a_point }
 import ../encoding { Rule, is_whole }
+import ../gaps { is_covered, is_within }
 import ../tables { Field }
+import ./finishing { finish }
 import ./grouping { expanding_keeps_the_outcomes, group_choices }
 import ./meaning {
-  agree_in_order, are_finished, are_in_range, are_widest_in_order, can_end_in, comes_last,
-  first_match, keep_outcomes, outcome_at, rules_keep_width,
+  agree_in_order, are_finished, are_in_range, can_end_in, comes_last, first_match, is_needed,
+  keep_outcomes, outcome_at, putting_in_front, rules_keep_width,
 }
 import ./minimizing { max_attempts, patience, rebuild, repeats_an_outcome, short }
+import ./mismatches { find_mismatch }
 import ./narrowing { narrow_all }
 import ./pruning { prune }
 
-// The result may be longer than the rules, unless those that have the outcome all come last.
+// Returns none if it finds no way without adding rules.
 pub fn minimize_with_otherwise(
   fields: [Field],
   otherwise: Rule,
   rules: [Rule],
   impossible: [Cube],
-) -> List<Rule> {
+) -> List<Rule>? {
   proved require can_end_in(otherwise, rules, impossible) and is_whole(otherwise.cube, fields)
-  claim agree_in_order(result, rules, impossible) and are_finished(result, impossible)
-  claim result.last() is some(last)
-    and last.outcome == otherwise.outcome
-    and last.cube.includes(otherwise.cube)
-  claim if comes_last(otherwise.outcome, rules) { result.size <= rules.size }
+  claim if result is some(made) { is_ending_of(made, otherwise, rules, impossible) }
+  claim if comes_last(otherwise.outcome, rules, impossible) { result is not none }
 
   // The seed is fixed, so that the result is too.
   var rng = random.new(0)
@@ -40,20 +40,22 @@ pub fn minimize_with_otherwise(
     fields, grouping, otherwise, rules, impossible, last, condensed, condensed_impossible,
   )
   best = best_attempt(last, condensed, condensed_impossible, edit rng)
+  if best.size > rules.size { return none }
   expanded = grouping.expand.rules(best)
   proof expanding_keeps_the_outcomes(
     fields, grouping, rules, impossible, condensed, condensed_impossible, best, expanded,
   )
-  proof expanding_keeps_them_finished(
-    fields, grouping, impossible, condensed_impossible, best, expanded,
-  )
-  expanded
+  proof expanding_keeps_the_ending(grouping, impossible, condensed_impossible, best, expanded)
+
+  // This comes last, since a rule that can't take a whole group may take all but one of its
+  // choices.
+  finish(expanded, impossible)
 }
 
 fn best_attempt(otherwise: Rule, rules: [Rule], impossible: [Cube], edit rng: Rng) -> List<Rule> {
   proved require can_end_in(otherwise, rules, impossible)
   claim is_arranged(result, otherwise, rules, impossible)
-  claim if comes_last(otherwise.outcome, rules) { result.size <= rules.size }
+  claim if comes_last(otherwise.outcome, rules, impossible) { result.size <= rules.size }
 
   start = first_arrangement(otherwise, rules, impossible, edit rng)
 
@@ -110,28 +112,45 @@ fn first_arrangement(
 ) -> List<Rule> {
   proved require can_end_in(otherwise, rules, impossible)
   claim is_arranged(result, otherwise, rules, impossible)
-  claim if comes_last(otherwise.outcome, rules) { result.size <= rules.size }
+  claim if comes_last(otherwise.outcome, rules, impossible) { result.size <= rules.size }
 
-  first = rules.find_where(rule => rule.outcome == otherwise.outcome) else never
-  if rules[first..].all(rule => rule.outcome == otherwise.outcome) {
-    return join([], rules[..first], otherwise, impossible, edit rng)
+  end = (rules.find_last_where(rule => rule.outcome != otherwise.outcome) else -1) + 1
+  proof dropping_the_last_ones(otherwise, rules, end, impossible)
+  if not is_covered(otherwise.cube, impossible + rules[..end].map(rule => rule.cube)) {
+    return join([], rules[..end], otherwise, impossible, edit rng)
   }
 
   end_in(otherwise, rebuild(rules, impossible, edit rng, keeps_order: true), impossible, edit rng)
 }
 
-// Replaces the last rule that has the outcome. Its cube is cut out of the later rules, so that what
-// it decided falls through to the end.
-fn end_in(otherwise: Rule, widened: [Rule], impossible: [Cube], edit rng: Rng) -> List<Rule> {
-  proved require can_end_in(otherwise, widened, impossible)
-  proved require are_widest_in_order(widened, widened, impossible)
-  claim is_arranged(result, otherwise, widened, impossible)
+// Cuts a hole out of the last rule that has the outcome, and out of the later ones, so that its
+// points fall through to the end.
+fn end_in(otherwise: Rule, unpruned: [Rule], impossible: [Cube], edit rng: Rng) -> List<Rule> {
+  proved require can_end_in(otherwise, unpruned, impossible)
+  claim is_arranged(result, otherwise, unpruned, impossible)
 
-  rules = prune(widened, impossible)
-  last = rules.find_last_where(rule => rule.outcome == otherwise.outcome) else never
-  tail = cut_out(rules[last].cube, rules[last + 1..])
-  proof cutting_changes_nothing(otherwise, rules, last, tail, impossible)
-  join(rules[..last], tail, otherwise, impossible, edit rng)
+  rules = prune(unpruned, impossible)
+  at = rules.find_last_where(rule => rule.outcome == otherwise.outcome) else never
+  proof splitting_at(at, rules, impossible)
+  tail = with_hole(rules[at], rules[at + 1..], impossible + rules[..at].map(rule => rule.cube))
+  proof cutting_changes_nothing(otherwise, rules, at, tail, impossible)
+  join(rules[..at], tail, otherwise, impossible, edit rng)
+}
+
+// The hole is all of the named rule's cube, unless just a part of it makes fewer pieces.
+fn with_hole(named: Rule, later: [Rule], taken: [Cube]) -> List<Rule> {
+  proved require not is_within(named.cube, taken)
+  proved require every rule in later { rule.outcome != named.outcome }
+  claim has_hole(result, named, later, taken)
+
+  // Widened rules would nearly all meet the hole.
+  narrowed = narrow_all(later, taken + [named.cube])
+  part = find_mismatch(named.cube, named.outcome, narrowed, taken)?.part else never
+  proof has_a_point(part)
+  proof putting_in_front(named, narrowed)
+  without_all = cut_out(named.cube, narrowed)
+  without_part = cut_out(part, [named] + narrowed)
+  if without_part.size < without_all.size { without_part } else { without_all }
 }
 
 fn cut_out(hole: Cube, rules: [Rule]) -> List<Rule> {
@@ -158,8 +177,7 @@ fn cut_out(hole: Cube, rules: [Rule]) -> List<Rule> {
   pieces
 }
 
-// The head is already as wide as it can be. The tail has no rule with the outcome of `otherwise`,
-// so widening it can't take what's left for that one.
+// What's left for `otherwise` has no outcome in the tail, so widening the tail can't take it.
 fn join(
   head: [Rule],
   tail: [Rule],
@@ -180,22 +198,51 @@ fn join(
 // The claims are written in these terms.
 
 // Whether the new rules could be returned for the original ones.
+pub spec fn is_ending_of(
+  made: [Rule],
+  otherwise: Rule,
+  original: [Rule],
+  impossible: [Cube],
+) -> Bool {
+  made.size <= original.size
+    and agree_in_order(made, original, impossible)
+    and are_finished(made, impossible)
+    and made.last() is some(last)
+    and last.outcome == otherwise.outcome
+    and last.cube.includes(otherwise.cube)
+}
+
+// Whether the pieces decide as the rules do, but for some points of the named one's, which they
+// leave.
+spec fn has_hole(pieces: [Rule], named: Rule, later: [Rule], taken: [Cube]) -> Bool {
+  rules_keep_width(pieces, [named] + later)
+    and (every point: Point {
+      covers(taken, point)
+        or if named.cube.has(point) {
+          outcome_at(pieces, point) is none or outcome_at(pieces, point) == named.outcome
+        } else {
+          outcome_at(pieces, point) == outcome_at(later, point)
+        }
+    })
+    and any point: Point {
+      named.cube.has(point) and not covers(taken, point) and outcome_at(pieces, point) is none
+    }
+}
+
+// Whether the new rules decide as the original ones do, and leave something for `otherwise`.
 spec fn is_arranged(made: [Rule], otherwise: Rule, original: [Rule], impossible: [Cube]) -> Bool {
   agree_in_order(made, original, impossible)
     and (every rule in made { rule.cube.width() == otherwise.cube.width() })
-    and are_finished(made, impossible)
+    and is_needed(made.size - 1, made, impossible)
     and made.last() is some(last)
     and identical(last, otherwise)
 }
 
 spec fn can_join(head: [Rule], tail: [Rule], otherwise: Rule, impossible: [Cube]) -> Bool {
-  can_end_in(otherwise, head + tail + [otherwise], impossible)
-    and are_widest_in_order(head, head + tail + [otherwise], impossible)
-    and (every rule in tail { rule.outcome != otherwise.outcome })
-    and any point: Point {
-      otherwise.cube.has(point)
-        and not covers(impossible, point)
-        and outcome_at(head, point) is none
-        and outcome_at(tail, point) is none
-    }
+  can_end_in(otherwise, head + tail + [otherwise], impossible) and any point: Point {
+    otherwise.cube.has(point)
+      and not covers(impossible, point)
+      and outcome_at(head, point) is none
+      and outcome_at(tail, point) is none
+  }
 }

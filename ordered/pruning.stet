@@ -15,6 +15,7 @@ pub fn prune(take rules: List<Rule>, impossible: [Cube]) -> List<Rule> {
   }
 
   claim rules_keep_width(result, old rules)
+  claim if result.size == old rules.size { identical(result, old rules) }
   claim if is_needed(old rules.size - 1, old rules, impossible) {
     identical(result.last(), (old rules).last())
   }

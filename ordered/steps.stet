@@ -16,6 +16,7 @@ fn starting_rules(encoded: Encoded) -> List<Rule> {
   claim result.size <= encoded.rules.size and meaning.rules_keep_width(result, encoded.rules)
   claim meaning.agree_in_order(result, encoded.rules, encoded.impossible)
   claim encoded.is_ordered or result.size == shrink_plainly(encoded).size
+  claim if encoded.is_ordered { identical(result, encoded.rules) }
   claim encoded.is_ordered or agree_with_each_other(result, encoded.impossible)
 
   if encoded.is_ordered { return encoded.rules }
@@ -25,22 +26,32 @@ fn starting_rules(encoded: Encoded) -> List<Rule> {
   rules
 }
 
+fn shortest_rules(table: Table, encoded: Encoded, start: [Rule]) -> List<Rule> {
+  proved require encoding.encodes(encoded, table) and rules_keep_width(start, encoded.rules)
+  proved require agree_in_order(start, encoded.rules, encoded.impossible)
+  claim result.size <= start.size and agree_in_order(result, encoded.rules, encoded.impossible)
+  claim meaning.are_widest_in_order(result, result, encoded.impossible)
+  claim every at in 0..result.size { is_needed(at, result, encoded.impossible) }
+
+  proof points_are_in_range(table, encoded, start)
+  minimize_in_order(table.fields, start, encoded.impossible)
+}
+
 // The order of plain rules means nothing, so those that have the outcome can simply go last.
 fn rules_ending_in(
   fields: [Field],
   otherwise: Rule,
   start: [Rule],
   encoded: Encoded,
-) -> List<Rule> {
+) -> List<Rule>? {
   proved require meaning.can_end_in(otherwise, start, encoded.impossible)
   proved require encoding.is_whole(otherwise.cube, fields)
   proved require encoded.is_ordered or agree_with_each_other(start, encoded.impossible)
-  claim agree_in_order(result, start, encoded.impossible)
-    and meaning.are_finished(result, encoded.impossible)
-  claim result.last() is some(last)
-    and last.outcome == otherwise.outcome
-    and last.cube.includes(otherwise.cube)
-  claim encoded.is_ordered or result.size <= start.size
+  claim if result is some(made) { is_ending_of(made, otherwise, start, encoded.impossible) }
+  claim if not encoded.is_ordered
+      or meaning.comes_last(otherwise.outcome, start, encoded.impossible) {
+    result is not none
+  }
 
   rules = if encoded.is_ordered {
     copy start
@@ -62,12 +73,11 @@ fn ends_in(table: Table, outcome: Str) -> Bool {
 fn ordered_result(table: Table, encoded: Encoded, rules: [Rule]) -> Shrunk {
   proved require table.is_well_formed() and encoding.encodes(encoded, table)
   proved require agree_in_order(rules, encoded.rules, encoded.impossible)
-  proved require meaning.are_widest_in_order(rules, rules, encoded.impossible)
   proved require every at in 0..rules.size { is_needed(at, rules, encoded.impossible) }
   claim is_decoded_in_order(table, encoded, rules, result.table) and result.table.is_well_formed()
   claim every row in result.table.rows { tables.is_tidy(row.cells, table.fields) }
   claim every input: List<Text> { result.table.outcome_of(input) == table.outcome_of(input) }
-  claim every at in 0..rules.size { result.table.is_widest_in_order(at) }
+  claim is_as_wide(result.table, rules, encoded.impossible)
   claim result.has_no_spare_row() and result.why_no_otherwise is none
   claim result.has_sources_in(table) and result.lists_never_applying(table)
 
@@ -87,12 +97,11 @@ fn ordered_result(table: Table, encoded: Encoded, rules: [Rule]) -> Shrunk {
 fn ordered_table(table: Table, encoded: Encoded, rules: [Rule]) -> Table {
   proved require table.is_well_formed() and encoding.encodes(encoded, table)
   proved require agree_in_order(rules, encoded.rules, encoded.impossible)
-  proved require meaning.are_widest_in_order(rules, rules, encoded.impossible)
   proved require every at in 0..rules.size { is_needed(at, rules, encoded.impossible) }
   claim is_decoded_in_order(table, encoded, rules, result) and result.is_well_formed()
   claim every row in result.rows { tables.is_tidy(row.cells, table.fields) }
   claim every input: List<Text> { result.outcome_of(input) == table.outcome_of(input) }
-  claim every at in 0..rules.size { result.is_widest_in_order(at) }
+  claim is_as_wide(result, rules, encoded.impossible)
 
   proof points_are_in_range(table, encoded, rules)
   rows = rules.map(rule => Row {
@@ -102,10 +111,7 @@ fn ordered_table(table: Table, encoded: Encoded, rules: [Rule]) -> Table {
 
   short = Table { fields: table.fields, rows, impossible: table.impossible, is_ordered: true }
   proof decoding_keeps_the_outcomes(table, encoded, rules, short)
-  prove every at in 0..rules.size { short.is_widest_in_order(at) } by {
-    decoding_keeps_it_widest_in_order(table, encoded, rules, short, at)
-  }
-
+  proof decoding_keeps_them_as_wide(table, encoded, rules, short)
   short
 }
 

@@ -4,8 +4,8 @@ part of shrinker
 
 import ../encoding { Rule }
 import ../ordered/meaning {
-  agree_in_order, are_in_range, first_match, is_mismatch, is_needed, is_widest_at, is_witness,
-  outcome_at, rules_keep_width,
+  agree_in_order, are_in_range, first_match, is_mismatch, is_needed, is_widest_at,
+  is_widest_sparing, is_witness, outcome_at, rules_keep_width, takes_what_is_left,
 }
 
 // Whether all the rules that have a possible point give it the same outcome.
@@ -165,17 +165,88 @@ proof fn decoding_keeps_the_witness(
   claim short.needs_row(at, example)
 }
 
+// Whether the rows are as wide as the rules are, with or without the exception for the last.
+spec fn is_as_wide(short: Table, rules: [Rule], impossible: [cubes.Cube]) -> Bool {
+  (if meaning.are_widest_in_order(rules, rules, impossible) {
+    every at in 0..rules.size {
+      short.is_widest_in_order(at, spares_last: false)
+        and short.is_widest_in_order(at, spares_last: true)
+    }
+  })
+    and if meaning.are_finished(rules, impossible) {
+      every at in 0..rules.size - 1 { short.is_widest_in_order(at, spares_last: true) }
+    }
+}
+
+proof fn decoding_keeps_them_as_wide(table: Table, encoded: Encoded, rules: [Rule], short: Table) {
+  require is_decoded_in_order(table, encoded, rules, short)
+  require every at in 0..rules.size { is_needed(at, rules, encoded.impossible) }
+  claim is_as_wide(short, rules, encoded.impossible)
+
+  prove every at in 0..rules.size {
+    if is_widest_at(at, rules, rules, encoded.impossible) {
+      short.is_widest_in_order(at, spares_last: false)
+    }
+  } by {
+    decoding_keeps_it_widest_in_order(table, encoded, rules, short, at, false)
+  }
+
+  prove every at in 0..rules.size {
+    if is_widest_sparing(at, rules, encoded.impossible) {
+      short.is_widest_in_order(at, spares_last: true)
+    }
+  } by {
+    decoding_keeps_it_widest_in_order(table, encoded, rules, short, at, true)
+  }
+}
+
+proof fn decoding_keeps_what_is_left(
+  table: Table,
+  encoded: Encoded,
+  rules: [Rule],
+  short: Table,
+  position: Size,
+  at: Size,
+  choice: Size,
+) {
+  require is_decoded_in_order(table, encoded, rules, short)
+  require position < rules.size, at < table.fields.size, choice < table.fields[at].choices.size
+  require takes_what_is_left(rules[position].cube, at, choice, rules, encoded.impossible)
+  claim short.would_hide_last_row(short.rows[position], at, table.fields[at].choices[choice])
+
+  prove every input: List<Text> {
+    if short.decides(rules.size - 1, input) {
+      any point: Point {
+        spells(table.fields, point, input) and meaning.is_left(point, rules, encoded.impossible)
+      }
+    }
+  } by {
+    encoding.has_point(table, input)
+    prove every point: Point {
+      if spells(table.fields, point, input) { meaning.is_left(point, rules, encoded.impossible) }
+    } by {
+      lookups_mirror(short, rules, point, input)
+    }
+  }
+}
+
 proof fn decoding_keeps_it_widest_in_order(
   table: Table,
   encoded: Encoded,
   rules: [Rule],
   short: Table,
   position: Size,
+  spares_last: Bool,
 ) {
   require is_decoded_in_order(table, encoded, rules, short)
-  require is_widest_at(position, rules, rules, encoded.impossible),
-    is_needed(position, rules, encoded.impossible)
-  claim short.is_widest_in_order(position)
+  require is_needed(position, rules, encoded.impossible)
+  require if spares_last {
+    is_widest_sparing(position, rules, encoded.impossible)
+  } else {
+    is_widest_at(position, rules, rules, encoded.impossible)
+  }
+
+  claim short.is_widest_in_order(position, spares_last)
 
   cube = rules[position].cube
   row = short.rows[position]
@@ -220,6 +291,16 @@ proof fn decoding_keeps_it_widest_in_order(
       lookups_mirror(short, rules, point, input)
       prove short.is_possible(input) == table.is_possible(input)
     }
+  }
+
+  prove every at, field in table.fields {
+    every n, choice in field.choices {
+      if takes_what_is_left(cube, at, n, rules, encoded.impossible) {
+        short.would_hide_last_row(row, at, choice)
+      }
+    }
+  } by {
+    decoding_keeps_what_is_left(table, encoded, rules, short, position, at, n)
   }
 }
 
@@ -269,6 +350,29 @@ proof fn decoding_keeps_the_obstacle(
     }
   } by {
     encoding.has_input(table.fields, point)
+  }
+}
+
+proof fn own_otherwise_comes_last(table: Table, encoded: Encoded, outcome: Str) {
+  require encoding.encodes(encoded, table), table.is_well_formed()
+  claim if table.has_otherwise(outcome) { table.decides_everything() }
+  claim if table.is_ordered and table.has_otherwise(outcome) and table.last_row_applies() {
+    meaning.comes_last(outcome, encoded.rules, encoded.impossible)
+  }
+
+  prove every input: List<Text> {
+    if table.is_ordered and table.decides(table.rows.size - 1, input) {
+      any point: Point { meaning.is_left(point, encoded.rules, encoded.impossible) }
+    }
+  } by {
+    encoding.has_point(table, input)
+    prove every point: Point {
+      if spells(table.fields, point, input) {
+        meaning.is_left(point, encoded.rules, encoded.impossible)
+      }
+    } by {
+      lookups_mirror(table, encoded.rules, point, input)
+    }
   }
 }
 

@@ -4,7 +4,7 @@ import shrinker { Shrunk, Table, check, shrink, shrink_ordered }
 import ./model { deciders, expect_tidy, first_outcome, fits, possible_inputs }
 import ./samples { Shape, as_ordered, consistent_table, noisy_table, random_table, spell, table_of }
 
-pub fn expect_rules_hold(table: Table, shrunk: Shrunk) {
+pub fn expect_rules_hold(table: Table, shrunk: Shrunk, ends_in_name: Bool = false) {
   rows = shrunk.table.rows
   inputs = possible_inputs(table)
   expect shrunk.table == Table { ..table, rows, is_ordered: true }
@@ -23,10 +23,11 @@ pub fn expect_rules_hold(table: Table, shrunk: Shrunk) {
   }
 
   expect_sources(table, shrunk, inputs)
-  expect_no_cell_could_grow(shrunk.table, inputs)
+  expect_no_cell_could_grow(shrunk.table, inputs, ends_in_name)
 }
 
-fn expect_no_cell_could_grow(table: Table, inputs: [List<Text>]) {
+fn expect_no_cell_could_grow(table: Table, inputs: [List<Text>], ends_in_name: Bool) {
+  left = inputs.filter(input => deciders(table, input).any(at => at == table.rows.size - 1))
   for at, row in table.rows {
     // These are the inputs that would change their outcome if the row matched them.
     at_risk = inputs.filter(input => {
@@ -40,6 +41,7 @@ fn expect_no_cell_could_grow(table: Table, inputs: [List<Text>]) {
         var wider = copy row.cells
         wider[field] = :one_of(listed + [extra])
         expect at_risk.any(input => fits(wider, input))
+          or ends_in_name and left.all(input => fits(wider, input))
       }
     }
   }

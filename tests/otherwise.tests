@@ -134,7 +134,7 @@ test "an ordered table doesn't grow to end in the name" {
   expect roomy.table.rows.size == 3 and roomy.why_no_otherwise is none
 }
 
-test "no row is left narrow to spare something for the last" {
+test "a row is left narrow to spare something for the last" {
   // The first row could take the one input that reaches the last. Without it, "b" needs three rows.
   table = as_ordered(
     table_of(
@@ -143,12 +143,25 @@ test "no row is left narrow to spare something for the last" {
       ["1 * * 1", "* 1 * 1", "* * 1 1"],
     )
   )
-  expect shrink_with_otherwise(table, "a").why_no_otherwise == Obstacle.too_long
+  expect spell(shrink_with_otherwise(table, "a").table.rows) == spell(table.rows)
+}
+
+test "it lacks just one of several choices that are all alike" {
+  table = as_ordered(
+    table_of(
+      [2, 2, 2, 4],
+      ["0 0 0 0 = a", "* * * 0 = b", "* * * * = a"],
+      ["1 * * 1|2|3", "* 1 * 1|2|3", "* * 1 1|2|3"],
+    )
+  )
+  expect shrink_with_otherwise(table, "a").table.rows[0].cells[3] is :one_of(listed)
+    and listed.size == 3
+  expect_name_is_honored(table, "a")
 }
 
 pub fn expect_name_is_honored(table: Table, name: Str) {
   shrunk = shrink_with_otherwise(table, name)
-  expect_rules_hold(table, shrunk)
+  expect_rules_hold(table, shrunk, ends_in_name: shrunk.why_no_otherwise is none)
   expect shrunk == shrink_with_otherwise(table, name)
   expect table.is_ordered or shrunk.table.rows.size <= shrink(table).table.rows.size
   expect (shrunk.why_no_otherwise is none)

@@ -135,7 +135,7 @@ test "drawn rules keep their own last row when its outcome is named" {
 }
 
 // Whether a table that has no gaps could end in the name within its own number of rows. It tries
-// every list of rows that are as wide as they can be.
+// every list of rows that are as wide as they can be, while sparing one input for the last.
 fn could_end_in(table: Table, name: Str) -> Bool {
   inputs = possible_inputs(table)
   masks = all_patterns(table).map(cells => mask_of(inputs, input => fits(cells, input)))
@@ -144,21 +144,30 @@ fn could_end_in(table: Table, name: Str) -> Bool {
     mask_of(inputs, input => first_outcome(table.rows, input) == row.outcome)
   })
 
-  // Each of these has the inputs that some list of rows leaves undecided.
-  var remainders = Set.of([mask_of(inputs, _ => true)])
-  for _ in 1..table.rows.size {
-    for left in remainders.keys() {
+  all = mask_of(inputs, _ => true)
+  any at in 0..inputs.size {
+    ((named >> at) & 1) == 1
+      and remainders(all, masks.filter(mask => ((mask >> at) & 1) == 0), by_outcome)
+        .any(left => (left & ~named) == 0)
+  }
+}
+
+// Returns what could be left undecided by fewer rows than `by_outcome` has.
+fn remainders(all: u64, masks: [u64], by_outcome: [u64]) -> Set<u64> {
+  var found = Set.of([all])
+  for _ in 1..by_outcome.size {
+    for left in found.keys() {
       for alike in Set.of(by_outcome) {
         usable = masks.filter(mask => (mask & left & ~alike) == 0)
         for mask in usable {
           is_widest = not usable.any(other => other != mask and (mask & ~other) == 0)
-          if is_widest and (left & ~mask & named) != 0 { remainders.add(left & ~mask) }
+          if is_widest { found.add(left & ~mask) }
         }
       }
     }
   }
 
-  remainders.any(left => (left & ~named) == 0)
+  found
 }
 
 // These have no row to spare, so the search has to find the fewest.

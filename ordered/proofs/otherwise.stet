@@ -2,33 +2,71 @@
 
 part of otherwise
 
-import ../../cubes { have_width }
 import ../../encoding { is_in_range }
 import ../grouping { Grouping, Numbering }
-import ../meaning { is_mismatch, is_needed, is_widest_at, is_witness }
+import ../meaning { is_left }
+
+proof fn first_ones(rules: [Rule], end: Int, impossible: [Cube]) {
+  require 0 <= end <= rules.size
+  claim every point: Point {
+    first_match(rules[..end], point) == min(first_match(rules, point), end)
+  }
+
+  claim every point: Point {
+    covers(impossible + rules[..end].map(rule => rule.cube), point)
+      == (covers(impossible, point) or first_match(rules, point) < end)
+  }
+}
+
+proof fn dropping_the_last_ones(otherwise: Rule, rules: [Rule], end: Int, impossible: [Cube]) {
+  require can_end_in(otherwise, rules, impossible), 0 <= end <= rules.size
+  require end == 0 or rules[end - 1].outcome != otherwise.outcome
+  require every at in end..rules.size { rules[at].outcome == otherwise.outcome }
+  claim agree_in_order(List<Rule>() + rules[..end] + [otherwise], rules, impossible)
+  claim if is_within(otherwise.cube, impossible + rules[..end].map(rule => rule.cube)) {
+    not comes_last(otherwise.outcome, rules, impossible)
+  } else {
+    can_join([], rules[..end], otherwise, impossible)
+  }
+
+  first_ones(rules, end, impossible)
+  three_parts([], rules[..end], otherwise)
+}
+
+proof fn splitting_at(at: Size, rules: [Rule], impossible: [Cube]) {
+  require is_needed(at, rules, impossible)
+  claim not is_within(rules[at].cube, impossible + rules[..at].map(rule => rule.cube))
+
+  first_ones(rules, at, impossible)
+}
 
 proof fn cutting_changes_nothing(
   otherwise: Rule,
   rules: [Rule],
-  last: Size,
+  at: Size,
   tail: [Rule],
   impossible: [Cube],
 ) {
-  require can_end_in(otherwise, rules, impossible), are_finished(rules, impossible)
-  require last < rules.size, rules[last].outcome == otherwise.outcome
-  require every at in last + 1..rules.size { rules[at].outcome != otherwise.outcome }
-  require rules_keep_width(tail, rules[last + 1..]), keep_outcomes(tail, rules[last + 1..])
-  require every point: Point {
-    outcome_at(tail, point)
-      == if rules[last].cube.has(point) { none } else { outcome_at(rules[last + 1..], point) }
+  require can_end_in(otherwise, rules, impossible)
+  require at < rules.size, rules[at].outcome == otherwise.outcome
+  require has_hole(
+    tail,
+    rules[at],
+    rules[at + 1..],
+    impossible + rules[..at].map(rule => rule.cube),
+  )
+  claim can_join(rules[..at], tail, otherwise, impossible)
+  claim agree_in_order(rules[..at] + tail + [otherwise], rules, impossible)
+
+  first_ones(rules, at, impossible)
+  three_parts(rules[..at], tail, otherwise)
+  prove every point: Point {
+    if first_match(rules, point) > at {
+      outcome_at(rules[at + 1..], point) == outcome_at(rules, point)
+    }
   }
 
-  claim can_join(rules[..last], tail, otherwise, impossible)
-  claim agree_in_order(rules[..last] + tail + [otherwise], rules, impossible)
-
-  three_parts(rules[..last], tail, otherwise)
-  prove agree_in_order(rules[..last] + tail + [otherwise], rules, impossible)
-  prove is_needed(last, rules, impossible)
+  prove agree_in_order(rules[..at] + tail + [otherwise], rules, impossible)
 }
 
 proof fn three_parts(head: [Rule], tail: [Rule], otherwise: Rule) {
@@ -70,51 +108,12 @@ proof fn joining(
     covers(taken, point) == (covers(impossible, point) or first_match(head, point) < head.size)
   }
 
-  require agree_in_order(widened, tail, taken), are_widest_in_order(widened, tail, taken)
-  require keep_outcomes(widened, tail)
+  require agree_in_order(widened, tail, taken)
   claim agree_in_order(head + widened + [otherwise], head + tail + [otherwise], impossible)
-  claim are_widest_in_order(head + widened + [otherwise], head + widened + [otherwise], impossible)
   claim is_needed(head.size + widened.size, head + widened + [otherwise], impossible)
 
-  before = head + tail + [otherwise]
-  after = head + widened + [otherwise]
   three_parts(head, tail, otherwise)
   three_parts(head, widened, otherwise)
-  prove agree_in_order(after, before, impossible)
-  prove every at in 0..head.size { is_widest_at(at, after, before, impossible) }
-
-  prove every at in head.size..head.size + widened.size {
-    is_widest_at(at, after, before, impossible)
-  } by {
-    prove is_widest_at(at - head.size, widened, tail, taken)
-    prove after[at].outcome != otherwise.outcome
-  }
-
-  has_neighbors(otherwise.cube)
-  prove is_widest_at(head.size + widened.size, after, before, impossible)
-  prove are_widest_in_order(after, before, impossible)
-}
-
-proof fn has_neighbors(cube: Cube) {
-  require any point: Point { cube.has(point) }
-  claim every field in 0..cube.width() {
-    every choice: Size {
-      any point: Point { cube.has_apart_from(field, point) and point[field] == choice }
-    }
-  }
-
-  prove every known: Point {
-    every field in 0..cube.width() {
-      every choice: Size {
-        if cube.has(known) {
-          any point: Point { cube.has_apart_from(field, point) and point[field] == choice }
-        }
-      }
-    }
-  } by {
-    next = range_list(0, known.size).map(at => if at == field { choice } else { known[at] })
-    prove cube.has_apart_from(field, next) and next[field] == choice
-  }
 }
 
 // Whether the groups are those of the point's choices.
@@ -162,18 +161,6 @@ proof fn has_members(grouping: Grouping, groups: Point) {
   )
 }
 
-proof fn has_member_with(grouping: Grouping, groups: Point, field: Size, choice: Size) {
-  require grouping.is_reversible(), are_groups(groups, grouping), field < groups.size
-  require grouping.expand.positions[field].get(choice) == groups[field]
-  claim any point: Point {
-    are_groups_of(point, groups, grouping) and point[field] == choice
-  }
-
-  member = range_list(0, groups.size)
-    .map(at => if at == field { choice } else { grouping.condense.positions[at][groups[at]] })
-  prove are_groups_of(member, groups, grouping) and member[field] == choice
-}
-
 proof fn cubes_correspond(grouping: Grouping, cubes: [Cube], condensed: [Cube]) {
   require condenses(grouping, cubes, condensed)
   claim every point: Point {
@@ -204,13 +191,18 @@ proof fn condensing_keeps_the_ending(
   claim can_end_in(last, condensed, condensed_impossible)
   claim every groups: Point { last.cube.has(groups) == are_groups(groups, grouping) }
   claim are_in_range(fields, rules)
+  claim if comes_last(otherwise.outcome, rules, impossible) {
+    comes_last(last.outcome, condensed, condensed_impossible)
+  }
 
   cubes_correspond(grouping, impossible, condensed_impossible)
   prove every groups: Point { last.cube.has(groups) == are_groups(groups, grouping) }
   prove every point: Point {
     every groups: Point {
       if are_groups_of(point, groups, grouping) {
-        otherwise.cube.has(point) and outcome_at(rules, point) == outcome_at(condensed, groups)
+        otherwise.cube.has(point)
+          and outcome_at(rules, point) == outcome_at(condensed, groups)
+          and first_match(rules, point) == first_match(condensed, groups)
       }
     }
   } by {
@@ -233,125 +225,33 @@ proof fn condensing_keeps_the_ending(
   }
 }
 
-proof fn expanding_keeps_them_finished(
-  fields: [Field],
+proof fn expanding_keeps_the_ending(
   grouping: Grouping,
   impossible: [Cube],
   condensed_impossible: [Cube],
   best: [Rule],
   expanded: [Rule],
 ) {
-  require is_grouping_of(fields, grouping), condenses(grouping, impossible, condensed_impossible)
-  require every point: Point {
-    if covers(impossible, point) { is_in_range(fields, point) }
-  }
-
-  require grouping.expand.turns_rules(best, expanded), are_finished(best, condensed_impossible)
-  require every rule in best {
-    every groups: Point {
-      if rule.cube.has(groups) { are_groups(groups, grouping) }
-    }
-  }
-
-  claim are_finished(expanded, impossible)
-
-  cubes_correspond(grouping, impossible, condensed_impossible)
-  prove every at in 0..best.size { is_needed(at, expanded, impossible) } by {
-    prove every groups: Point {
-      if is_witness(groups, at, best, condensed_impossible) { is_needed(at, expanded, impossible) }
-    } by {
-      has_members(grouping, groups)
-      prove every point: Point {
-        if are_groups_of(point, groups, grouping) { is_witness(point, at, expanded, impossible) }
-      } by {
-        rules_correspond(grouping, best, expanded, point, groups)
-        rules_correspond(grouping, best[at + 1..], expanded[at + 1..], point, groups)
-      }
-    }
-  }
-
-  prove every at in 0..best.size { is_widest_at(at, expanded, expanded, impossible) } by {
-    expanding_keeps_it_widest(
-      fields, grouping, impossible, condensed_impossible, best, expanded, at,
-    )
-  }
-}
-
-proof fn rules_correspond(
-  grouping: Grouping,
-  best: [Rule],
-  expanded: [Rule],
-  point: Point,
-  groups: Point,
-) {
-  require grouping.expand.turns_rules(best, expanded), are_groups_of(point, groups, grouping)
-  claim first_match(expanded, point) == first_match(best, groups)
-  claim outcome_at(expanded, point) == outcome_at(best, groups)
-}
-
-proof fn expanding_keeps_it_widest(
-  fields: [Field],
-  grouping: Grouping,
-  impossible: [Cube],
-  condensed_impossible: [Cube],
-  best: [Rule],
-  expanded: [Rule],
-  at: Size,
-) {
-  require is_grouping_of(fields, grouping), condenses(grouping, impossible, condensed_impossible)
-  require every point: Point {
-    if covers(impossible, point) { is_in_range(fields, point) }
-  }
-
-  require grouping.expand.turns_rules(best, expanded),
-    is_widest_at(at, best, best, condensed_impossible)
-  require any groups: Point { best[at].cube.has(groups) }
-  require any point: Point { expanded[at].cube.has(point) }
+  require grouping.is_reversible(), condenses(grouping, impossible, condensed_impossible)
+  require grouping.expand.turns_rules(best, expanded)
+  require is_needed(best.size - 1, best, condensed_impossible)
   require every groups: Point {
-    if best[at].cube.has(groups) { are_groups(groups, grouping) }
+    if best[best.size - 1].cube.has(groups) { are_groups(groups, grouping) }
   }
 
-  claim is_widest_at(at, expanded, expanded, impossible)
+  claim is_needed(expanded.size - 1, expanded, impossible)
 
-  cube = expanded[at].cube
   cubes_correspond(grouping, impossible, condensed_impossible)
-  has_neighbors(best[at].cube)
-  has_neighbors(cube)
-  prove every field, firsts in grouping.condense.positions {
-    every group: Size {
-      if best[at].cube.allows(field, group) { group < firsts.size }
-    }
-  }
-
-  // A choice that the field doesn't have would add a point that has no outcome.
-  prove every point: Point {
-    if not is_in_range(fields, point) { first_match(expanded, point) == expanded.size }
-  }
-
-  prove every field, group_of in grouping.expand.positions {
-    every choice, group in group_of {
-      every groups: Point {
-        if best[at].cube.has_apart_from(field, groups) and groups[field] == group {
-          any point: Point {
-            cube.has_apart_from(field, point)
-              and point[field] == choice
-              and first_match(expanded, point) == first_match(best, groups)
-              and outcome_at(expanded, point) == outcome_at(best, groups)
-              and covers(impossible, point) == covers(condensed_impossible, groups)
-          }
-        }
-      }
+  prove every groups: Point {
+    if is_left(groups, best, condensed_impossible) {
+      any point: Point { is_left(point, expanded, impossible) }
     }
   } by {
-    has_member_with(grouping, groups, field, choice)
+    has_members(grouping, groups)
     prove every point: Point {
-      if are_groups_of(point, groups, grouping) {
-        cube.has_apart_from(field, point)
-          and first_match(expanded, point) == first_match(best, groups)
-          and outcome_at(expanded, point) == outcome_at(best, groups)
-      }
+      if are_groups_of(point, groups, grouping) { is_left(point, expanded, impossible) }
     } by {
-      rules_correspond(grouping, best, expanded, point, groups)
+      prove every at, rule in best { rule.cube.has(groups) == expanded[at].cube.has(point) }
     }
   }
 }

@@ -1,0 +1,110 @@
+// The lemmas for widening rules while sparing a point for the last.
+
+part of finishing
+
+proof fn skipping(at: Size, taken: [Cube], rules: [Rule], impossible: [Cube]) {
+  require at <= rules.size, is_taken_before(at, taken, rules, impossible)
+  claim every point: Point {
+    covers(taken, point) or first_match(rules[at..], point) == first_match(rules, point) - at
+  }
+
+  claim agree_in_order(rules[at..], rules, taken)
+}
+
+proof fn widening_one(
+  at: Size,
+  before: [Rule],
+  after: [Rule],
+  spared: Point,
+  taken: [Cube],
+  impossible: [Cube],
+) {
+  require at + 1 < before.size == after.size, after[at].outcome == before[at].outcome
+  require every other, rule in after { other == at or identical(rule, before[other]) }
+  require is_taken_before(at, taken, before, impossible)
+  require is_widened(after[at].cube, spared, before[at..], taken)
+  require every done in 0..at { is_widest_sparing(done, before, impossible) }
+  claim agree_in_order(after, before, impossible) and is_left(spared, after, impossible)
+  claim is_taken_before(at + 1, taken + [after[at].cube], after, impossible)
+  claim every done in 0..at + 1 { is_widest_sparing(done, after, impossible) }
+
+  skipping(at, taken, before, impossible)
+  prove every point: Point {
+    first_match(after, point)
+      == if after[at].cube.has(point) {
+        min(at, first_match(before, point))
+      } else {
+        first_match(before, point)
+      }
+  }
+
+  prove agree_in_order(after, before, impossible)
+  prove every done in 0..at { is_widest_sparing(done, after, impossible) }
+  prove is_widest_sparing(at, after, impossible)
+}
+
+proof fn holding_back(
+  wide: Cube,
+  field: Size,
+  held_back: Rule,
+  again: Cube,
+  spared: Point,
+  rules: [Rule],
+  taken: [Cube],
+) {
+  require rules.size > 1, held_back.outcome == rules[0].outcome
+  require wide.includes(rules[0].cube), fits(wide, held_back.outcome, rules, taken)
+  require is_left(spared, rules, taken)
+  require every point: Point {
+    if is_left(point, rules, taken) { wide.has(point) }
+  }
+
+  require field < spared.size, spared.size == wide.width() == held_back.cube.width()
+  require not rules[0].cube.allows(field, spared[field])
+  require every at in 0..wide.width() {
+    every n: Size {
+      held_back.cube.allows(at, n) == (wide.allows(at, n) and (at != field or n != spared[field]))
+    }
+  }
+
+  require again.includes(held_back.cube)
+  require fits(again, held_back.outcome, [held_back] + rules[..rules.size - 1], taken)
+  require every at in 0..again.width() {
+    every n: Size {
+      if could_take(again, at, n, held_back.outcome, [held_back] + rules[..rules.size - 1], taken) {
+        again.allows(at, n)
+      }
+    }
+  }
+
+  claim is_widened(again, spared, rules, taken)
+
+  earlier = rules[..rules.size - 1]
+  outcome = held_back.outcome
+  putting_in_front(held_back, earlier)
+  prove every point: Point {
+    first_match(earlier, point) == min(first_match(rules, point), earlier.size)
+  }
+
+  prove every point: Point {
+    is_mismatch(point, outcome, [held_back] + earlier, taken)
+      == (is_mismatch(point, outcome, rules, taken)
+        or is_left(point, rules, taken) and not held_back.cube.has(point))
+  }
+
+  prove not again.has(spared)
+  prove not again.allows(field, spared[field])
+  prove every point: Point {
+    if is_left(point, rules, taken) and not held_back.cube.has(point) {
+      again.has_apart_from(field, point) and point[field] == spared[field]
+    }
+  }
+
+  prove every at in 0..again.width() {
+    every n: Size {
+      if could_take(again, at, n, outcome, rules, taken) {
+        again.allows(at, n) or at == field and n == spared[field]
+      }
+    }
+  }
+}
