@@ -1,0 +1,63 @@
+// Policies whose rules list many choices, and so cut each other into many pieces.
+
+import random
+import shrinker { Cell, Row, Table, shrink_ordered, shrink_with_otherwise }
+import ./model { first_outcome, possible_inputs }
+import ./samples { numbered_fields, spelled_out_from }
+
+fn ending_in_std(take policy: Table) -> Table {
+  policy.rows.push(Row { cells: policy.fields.map(_ => Cell.anything), outcome: "std" })
+  policy
+}
+
+fn routes() -> Table {
+  positions = List.filled_by(47, n => n)
+  rows = List.filled_by(19, rule => Row {
+    cells: List.filled_by(2, field => {
+      Cell.one_of(positions.filter(n => (n * (rule + 1) + field * rule) % 47 < 14).map(n => "{n}"))
+    }),
+    outcome: "z{rule % 3}",
+  })
+
+  ending_in_std(Table { fields: numbered_fields([47, 47]), rows, is_ordered: true })
+}
+
+// Rules that each list this many of every field's choices.
+fn drawn_lists(seed: Int, sizes: [Size], count: Size, listed: Size, outcome_count: Int) -> Table {
+  var rng = random.new(seed)
+  fields = numbered_fields(sizes)
+  rows = List.filled_by(count, _ => Row {
+    cells: fields.map(field => Cell.one_of(rng.sample(field.choices, listed))),
+    outcome: "z{rng.below(outcome_count)}",
+  })
+
+  Table { fields, rows, is_ordered: true }
+}
+
+// Spells the policy out, checks its ordered result, and returns how many rows that has.
+fn rows_returned(policy: Table, names_std: Bool) -> Size {
+  export = spelled_out_from(policy)
+  shrunk = if names_std { shrink_with_otherwise(export, "std") } else { shrink_ordered(export) }
+  rows = shrunk.table.rows
+  expect not names_std or rows.last() == policy.rows.last()
+  for input in possible_inputs(policy) {
+    expect first_outcome(rows, input) == first_outcome(policy.rows, input)
+  }
+
+  rows.size
+}
+
+test "twenty rules over 47 origins and destinations come back as at most 30" {
+  expect rows_returned(routes(), names_std: each(false, true)) <= 30
+}
+
+test "so do twenty drawn ones, on average" {
+  set_time_limit(120s)
+  names_std = each(false, true)
+  var total = 0
+  for seed in 0..12 {
+    total += rows_returned(ending_in_std(drawn_lists(seed, [50, 50], 19, 15, 3)), names_std)
+  }
+
+  expect total <= 12 * 30
+}
