@@ -61,3 +61,43 @@ test "so do twenty drawn ones, on average" {
 
   expect total <= 12 * 30
 }
+
+type Kind =
+  | ten_rules
+  | two_outcomes
+  | five_outcomes
+  | uneven_fields
+  | three_fields
+  | gaps
+  | impossible
+
+fn drawn_policy(seed: Int, kind: Kind) -> Table {
+  match kind {
+    :ten_rules => ending_in_std(drawn_lists(seed, [30, 30], 9, 11, 2))
+    :two_outcomes => ending_in_std(drawn_lists(seed, [40, 40], 15, 12, 2))
+    :five_outcomes => ending_in_std(drawn_lists(seed, [40, 40], 19, 10, 5))
+    :uneven_fields => ending_in_std(drawn_lists(seed, [25, 80], 15, 12, 3))
+    :three_fields => ending_in_std(drawn_lists(seed, [14, 14, 14], 15, 6, 2))
+    :gaps => drawn_lists(seed, [40, 40], 12, 12, 1)
+    :impossible => {
+      var policy = ending_in_std(drawn_lists(seed, [40, 40], 17, 12, 3))
+      for _ in 0..2 { policy.impossible.push(policy.rows.remove(0).cells) }
+      policy
+    }
+  }
+}
+
+// The search doesn't promise the fewest rows, so this has fixed seeds.
+test "each kind of such a policy comes back at most a quarter longer, on average" {
+  set_time_limit(120s)
+  kind = each(Kind.all)
+  names_std = kind is not :gaps and each(false, true)
+  var drawn = 0, returned = 0
+  for seed in 0..3 {
+    policy = drawn_policy(seed, kind)
+    drawn += policy.rows.size
+    returned += rows_returned(policy, names_std)
+  }
+
+  expect 4 * returned <= 5 * drawn
+}
