@@ -14,8 +14,8 @@ import ./grids { Grid, in_both, without }
 const first_penalties = [3.0, 1.0]
 const later_penalties = [0.0, 0.5, 1.0, 2.0, 4.0]
 
-// How many times the best draft is thinned out and completed again.
-const rounds = 30
+// The best draft is thinned out and completed again until this many rounds in a row save nothing.
+const patience = 10
 
 // Each new guess is the best of this many, which have each been improved this many times.
 const tries = 10
@@ -56,12 +56,16 @@ pub fn find_draft(
     }
   }
 
-  var best = try first
-  for _ in 0..rounds {
+  var best = try first, rounds_left = patience
+  while rounds_left > 0 {
+    decreases (best.guesses.size, rounds_left)
+
+    size_before = best.guesses.size
     var draft = copy best
     penalty = later_penalties[rng.below(later_penalties.size)]
     draft.thin_out(grid, penalty, edit rng)
-    if draft.complete(grid, goals, best.guesses.size, penalty, edit rng) { best = draft }
+    if draft.complete(grid, goals, size_before, penalty, edit rng) { best = draft }
+    rounds_left = if best.guesses.size < size_before { patience } else { rounds_left - 1 }
   }
 
   best
@@ -76,6 +80,8 @@ fn Draft.complete(
   take penalty: F64,
   edit rng: Rng,
 ) -> Bool {
+  claim @guesses.size <= max(limit, old @guesses.size)
+
   // Some guesses are dropped again, so there are more steps than there's room for.
   for steps_left in reverse 0..2 * (limit - @guesses.size + 2) {
     now = @standing(grid, penalty)
@@ -97,6 +103,8 @@ fn Draft.complete(
 
 // Drops up to half of the guesses for earning the least, and some others at random.
 fn Draft.thin_out(edit self, grid: Grid, penalty: F64, edit rng: Rng) {
+  claim @guesses.size <= old @guesses.size
+
   gains = @revise(grid, penalty, 0.0, edit rng).sorted_by(gain => gain)
   if rng.choice(gains[..gains.size / 2]) is some(bar) { _ = @revise(grid, penalty, bar, edit rng) }
   @guesses.retain(_ => rng.chance(0.8))
@@ -104,6 +112,8 @@ fn Draft.thin_out(edit self, grid: Grid, penalty: F64, edit rng: Rng) {
 
 // Fits each guess to the others, and drops it unless it earns more than `bar`. Returns their gains.
 fn Draft.revise(edit self, grid: Grid, penalty: F64, bar: F64, edit rng: Rng) -> List<F64> {
+  claim @guesses.size <= old @guesses.size
+
   var gains = List<F64>()
   for at in reverse 0..@guesses.size {
     invariant at <= @guesses.size

@@ -77,6 +77,9 @@ fn cubes_allowing(field: Size, choice: Size, cubes: [Cube]) -> List<Size> {
   holders
 }
 
+// The number of each field's new choices.
+pub fn Numbering.sizes(self) -> List<Size> { @positions.map(positions => positions.size) }
+
 pub fn Numbering.cube(self, cube: Cube) -> Cube {
   require cube.width() == @positions.size
   claim @turns(cube, result)

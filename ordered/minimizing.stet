@@ -15,6 +15,7 @@ import ./meaning {
 import ./mismatches { find_mismatch }
 import ./narrowing { narrow_all }
 import ./pruning { prune }
+import ./recovering { Extent, recover }
 import ./widening { could_take, widen_first }
 
 // An attempt ends after this many rounds in a row that save next to nothing.
@@ -26,7 +27,13 @@ pub const max_attempts = 4
 // with no pattern to it would go on losing a few for hundreds of rounds.
 pub const short = 50
 
-pub fn minimize_in_order(fields: [Field], rules: [Rule], impossible: [Cube]) -> List<Rule> {
+// `row_count` is that of the table that the rules came from.
+pub fn minimize_in_order(
+  fields: [Field],
+  row_count: Size,
+  rules: [Rule],
+  impossible: [Cube],
+) -> List<Rule> {
   proved require every rule in rules { rule.cube.width() == fields.size }
   proved require have_width(impossible, fields.size) and are_in_range(fields, rules)
   claim result.size <= rules.size and rules_keep_width(result, rules)
@@ -39,7 +46,8 @@ pub fn minimize_in_order(fields: [Field], rules: [Rule], impossible: [Cube]) -> 
   grouping = group_choices(fields, rules.map(rule => rule.cube) + impossible)
   condensed = grouping.condense.rules(rules)
   condensed_impossible = impossible.map(cube => grouping.condense.cube(cube))
-  best = best_attempt(condensed, condensed_impossible, edit rng)
+  extent = Extent { sizes: grouping.condense.sizes(), row_count }
+  best = search(extent, condensed, condensed_impossible, edit rng)
   expanded = grouping.expand.rules(best)
   proof expanding_keeps_the_outcomes(
     fields, grouping, rules, impossible, condensed, condensed_impossible, best, expanded,
@@ -49,6 +57,18 @@ pub fn minimize_in_order(fields: [Field], rules: [Rule], impossible: [Cube]) -> 
   widened = rebuild(expanded, impossible, edit rng)
   proof are_widest_either_way(widened, narrow, widened, impossible)
   prune(widened, impossible)
+}
+
+fn search(extent: Extent, rules: [Rule], impossible: [Cube], edit rng: Rng) -> List<Rule> {
+  proved require have_width(impossible, extent.sizes.size)
+  proved require every rule in rules { rule.cube.width() == extent.sizes.size }
+  claim result.size <= rules.size and rules_keep_width(result, rules)
+  claim agree_in_order(result, rules, impossible)
+
+  merged = best_attempt(rules, impossible, edit rng)
+  found = recover(extent, merged, impossible, none, edit rng) else return merged
+  other = attempt(found, impossible, edit rng)
+  if other.size < merged.size { other } else { merged }
 }
 
 fn best_attempt(rules: [Rule], impossible: [Cube], edit rng: Rng) -> List<Rule> {

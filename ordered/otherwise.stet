@@ -18,10 +18,12 @@ import ./minimizing { max_attempts, patience, rebuild, repeats_an_outcome, short
 import ./mismatches { find_mismatch }
 import ./narrowing { narrow_all }
 import ./pruning { prune }
+import ./recovering { Extent, recover }
 
-// Returns none if it finds no way without adding rules.
+// Returns none if it finds no way without adding rules. `row_count` is that of the original table.
 pub fn minimize_with_otherwise(
   fields: [Field],
+  row_count: Size,
   otherwise: Rule,
   rules: [Rule],
   impossible: [Cube],
@@ -39,7 +41,8 @@ pub fn minimize_with_otherwise(
   proof condensing_keeps_the_ending(
     fields, grouping, otherwise, rules, impossible, last, condensed, condensed_impossible,
   )
-  best = best_attempt(last, condensed, condensed_impossible, edit rng)
+  extent = Extent { sizes: grouping.condense.sizes(), row_count }
+  best = search(extent, last, condensed, condensed_impossible, edit rng)
   if best.size > rules.size { return none }
   expanded = grouping.expand.rules(best)
   proof expanding_keeps_the_outcomes(
@@ -49,7 +52,27 @@ pub fn minimize_with_otherwise(
 
   // This comes last, since a rule that can't take a whole group may take all but one of its
   // choices.
+  prove expanded[expanded.size - 1].cube.includes(otherwise.cube)
+  prove expanded[expanded.size - 1].outcome == otherwise.outcome
   finish(expanded, impossible)
+}
+
+fn search(
+  extent: Extent,
+  otherwise: Rule,
+  rules: [Rule],
+  impossible: [Cube],
+  edit rng: Rng,
+) -> List<Rule> {
+  proved require can_end_in(otherwise, rules, impossible)
+    and otherwise.cube.width() == extent.sizes.size
+  claim is_arranged(result, otherwise, rules, impossible)
+  claim if comes_last(otherwise.outcome, rules, impossible) { result.size <= rules.size }
+
+  merged = best_attempt(otherwise, rules, impossible, edit rng)
+  found = recover(extent, merged, impossible, otherwise.outcome, edit rng) else return merged
+  other = best_attempt(otherwise, found, impossible, edit rng)
+  if other.size < merged.size { other } else { merged }
 }
 
 fn best_attempt(otherwise: Rule, rules: [Rule], impossible: [Cube], edit rng: Rng) -> List<Rule> {

@@ -34,7 +34,7 @@ fn shortest_rules(table: Table, encoded: Encoded, start: [Rule]) -> List<Rule> {
   claim every at in 0..result.size { is_needed(at, result, encoded.impossible) }
 
   proof points_are_in_range(table, encoded, start)
-  minimize_in_order(table.fields, start, encoded.impossible)
+  minimize_in_order(table.fields, table.rows.size, start, encoded.impossible)
 }
 
 // The order of plain rules means nothing, so those that have the outcome can simply go last.
@@ -59,7 +59,7 @@ fn rules_ending_in(
     start.sorted_by(rule => rule.outcome == otherwise.outcome)
   }
 
-  minimize_with_otherwise(fields, otherwise, rules, encoded.impossible)
+  minimize_with_otherwise(fields, encoded.rules.size, otherwise, rules, encoded.impossible)
 }
 
 fn ends_in(table: Table, outcome: Str) -> Bool {

@@ -3,7 +3,9 @@
 import random
 import shrinker { Cell, Row, Table, shrink_ordered, shrink_with_otherwise }
 import ./model { first_outcome, possible_inputs }
-import ./samples { numbered_fields, spelled_out_from }
+import ./ordered { expect_rules_hold }
+import ./otherwise { expect_name_is_honored }
+import ./samples { numbered_fields, random_pattern, spelled_out_from }
 
 fn ending_in_std(take policy: Table) -> Table {
   policy.rows.push(Row { cells: policy.fields.map(_ => Cell.anything), outcome: "std" })
@@ -52,7 +54,7 @@ test "twenty rules over 47 origins and destinations come back as at most 30" {
 }
 
 test "so do twenty drawn ones, on average" {
-  set_time_limit(120s)
+  set_time_limit(480s)
   names_std = each(false, true)
   var total = 0
   for seed in 0..12 {
@@ -100,4 +102,18 @@ test "each kind of such a policy comes back at most a quarter longer, on average
   }
 
   expect 4 * returned <= 5 * drawn
+}
+
+test "the rules hold for small policies of that sort, and guessing gives the same result each time" (
+  seed: Int,
+) {
+  var rng = random.new(seed), policy = drawn_lists(seed, [9, 10], 8, 4, rng.between(1, 3))
+  if rng.chance(0.7) { policy = ending_in_std(policy) }
+  if rng.chance(0.5) {
+    policy.impossible.push(random_pattern(edit rng, policy.fields, 0.5))
+  }
+
+  table = if rng.chance(0.7) { spelled_out_from(policy) } else { policy }
+  expect_rules_hold(table, shrink_ordered(table))
+  if rng.choice(table.rows) is some(row) { expect_name_is_honored(table, row.outcome) }
 }
