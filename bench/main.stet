@@ -135,13 +135,41 @@ fn time(label: Str, table: Table, wants_order: Bool = false) {
   Console.print("{label}: {table.rows.size} rows to {shrunk.table.rows.size} in {elapsed.ms()} ms")
 }
 
-// Spells out a hundred sets of drawn rules, and prints the means of what comes back.
 fn time_drawn_rules(sizes: [Size], count: Size, outcome_count: Int) {
-  var rng = random.new(1), applying = List<Int>(), plain = List<Int>(), ordered = List<Int>()
+  var rng = random.new(1)
+  time_policies(
+    "{count} rules over {sizes} with {outcome_count} outcomes",
+    List.filled_by(100, _ => drawn_rules(edit rng, sizes, count, outcome_count)),
+  )
+}
+
+// Rules that each list this many of every field's choices, and then `last` for anything.
+fn time_long_lists(sizes: [Size], count: Size, listed: Size, outcome_count: Int, last: Int) {
+  var rng = random.new(1)
+  fields = numbered_fields(sizes)
+  policies = List.filled_by(20, _ => {
+    var rows = List.filled_by(count - 1, _ => Row {
+      cells: fields.map(field => Cell.one_of(rng.sample(field.choices, listed))),
+      outcome: "{rng.below(outcome_count)}",
+    })
+
+    rows.push(Row { cells: fields.map(_ => Cell.anything), outcome: "{last}" })
+    Table { fields, rows, is_ordered: true }
+  })
+
+  time_policies(
+    "{count} rules that list {listed} of {sizes}, with {outcome_count} outcomes and then {last}",
+    policies,
+  )
+}
+
+// Spells the policies out, and prints the means of what comes back.
+fn time_policies(label: Str, policies: [Table]) {
+  var applying = List<Int>(), plain = List<Int>(), ordered = List<Int>()
   var times = List<Int>(), named = List<Int>(), named_times = List<Int>()
-  for _ in 0..100 {
-    rules = drawn_rules(edit rng, sizes, count, outcome_count)
-    export = spelled_out(sizes, input => {
+  for rules in policies {
+    count = rules.rows.size
+    export = spelled_out(rules.fields.map(field => field.choices.size), input => {
       rules.outcome_of(input.map(n => "{n}"))?.to_int() else panic("no outcome")
     })
 
@@ -158,7 +186,7 @@ fn time_drawn_rules(sizes: [Size], count: Size, outcome_count: Int) {
   }
 
   Console.print(
-    "{count} rules over {sizes} with {outcome_count} outcomes: {mean(applying)} apply, "
+    "{label}: {mean(applying)} apply, "
       + "{mean(plain)} plain rows, {mean(ordered)} ordered (at most {ordered.max() else 0}) "
       + "in {mean(times)} ms, {mean(named)} with their own last outcome named "
       + "(at most {named.max() else 0}) in {mean(named_times)} ms"
@@ -208,6 +236,65 @@ fn time_named() {
   time_name("named noise", spelled_out([4, 4, 3, 4, 5, 5, 2], _ => rng.below(3)), "0")
 }
 
+fn time_many_choices() {
+  time_long_lists([30, 30], 10, 11, 2, last: 2)
+  time_long_lists([50, 50], 20, 15, 3, last: 3)
+  time_long_lists([50, 50], 20, 25, 3, last: 3)
+  time_long_lists([16, 16, 16], 20, 7, 3, last: 3)
+  time_long_lists([50, 50], 20, 15, 3, last: 0)
+  time_long_lists([50, 50], 20, 15, 2, last: 0)
+  time(
+    "20 nested tiers",
+    spelled_out([20, 20, 20], input => max(input[0], max(input[1], input[2])) % 3),
+    wants_order: true,
+  )
+}
+
+// A row for each city and speed, and an impossible combination for each city.
+fn cities(count: Size) -> Table {
+  fields = numbered_fields([50, count, 2])
+  rows = List.filled_by(2 * count, n => Row {
+    cells: shrinker.cells(["{n / 2 % 50}", "{n / 2}", "{n % 2}"]),
+    outcome: "{(n / 2 % 50 + n % 2) % 4}",
+  })
+
+  impossible: List<List<Cell>> = List.filled_by(count, city => {
+    abroad = fields[0].choices.filter(country => country != "{city % 50}")
+    [Cell.one_of(abroad), Cell.one_of(["{city}"]), Cell.anything]
+  })
+
+  Table { fields, rows, impossible }
+}
+
+fn bands(count: Size) -> Table {
+  fields = numbered_fields([count, 2])
+  rows = List.filled_by(count, n => Row {
+    cells: [:one_of(copy fields[0].choices[..n + 1]), :anything],
+    outcome: "{n}",
+  })
+
+  Table { fields, rows, is_ordered: true }
+}
+
+fn time_lookups() {
+  time("ordered postcodes", Table {
+    ..spelled_out([8000], input => input[0] % 3),
+    is_ordered: true,
+  })
+
+  time("cities", cities(3000))
+  time("cities in order", cities(3000), wants_order: true)
+  prices = spelled_out([2000], input => input[0])
+  time("prices in order", prices, wants_order: true)
+  time_name("ordered prices", Table { ..prices, is_ordered: true }, "0")
+  time(
+    "shared prices in order",
+    spelled_out([1000, 2], input => input[0] + 5 * input[1]),
+    wants_order: true,
+  )
+  time("bands", bands(2000))
+}
+
 fn time_plain() {
   var rng = random.new(1)
   time("policy", spelled_out([4, 4, 3, 4, 5], policy))
@@ -225,12 +312,14 @@ fn time_plain() {
   time("40 fields", sparse(edit rng, 40, 300, 3))
   time("exceptions", spelled_out([100, 100], _ => Int(rng.below(20) == 0)))
   time("100 flags", any_flag(100))
-  time("10 rising fields", rising(10))
   time("12 rising fields", rising(12))
+  time("24 rising fields", rising(24))
 }
 
 fn main() {
   time_plain()
   time_ordered()
   time_named()
+  time_many_choices()
+  time_lookups()
 }
