@@ -35,8 +35,9 @@ pub fn widen_all(cubes: [Cube], impossible: [Cube]) -> List<Cube> {
     invariant every point: Point { covers(room, point) == covers(allowed, point) }
 
     wide = widen(cube, room, waiting)
-    stand_in(wide, edit room)
+    size_before = waiting.size
     waiting.retain(other => not wide.contains(other))
+    if waiting.size < size_before { stand_in(wide, edit room) }
     widened.push(wide)
   }
 
