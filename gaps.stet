@@ -91,11 +91,6 @@ pub fn trim(take region: Cube, cubes: [Cube]) -> Cube {
   }
 
   for cube in reverse cubes {
-    invariant (old region).includes(region)
-    invariant every point: Point {
-      if (old region).has(point) { region.has(point) or covers(cubes, point) }
-    }
-
     if not cube.meets(region) { continue }
     field = region.first_field_outside(cube) else break
     if not cube.spans(region, field) { continue }

@@ -13,9 +13,6 @@ pub fn merge_long_fields(fields: [Field], take cubes: List<Cube>) -> List<Cube> 
   claim every point: Point { covers(result, point) == covers(old cubes, point) }
 
   for at, field in fields {
-    invariant have_width(cubes, fields.size)
-    invariant every point: Point { covers(cubes, point) == covers(old cubes, point) }
-
     if field.choices.size > short { cubes = merge_along(at, cubes) }
   }
 
@@ -31,7 +28,6 @@ fn merge_along(field: Size, cubes: [Cube]) -> List<Cube> {
   sorted = cubes.sorted_by(cube => cube.slice(field, 0).key())
   var merged = List<Cube>()
   for at, cube in sorted {
-    invariant keep_width(merged, cubes)
     invariant every point: Point { covers(merged, point) == covers(sorted[..at], point) }
 
     if merged.last() is some(last) and last.spans(cube, field) and cube.spans(last, field) {

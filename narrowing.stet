@@ -41,7 +41,6 @@ fn narrow(cube: Cube, others: [Cube]) -> Cube? {
 
   var needed = try find_gap(cube, others)
   for field in 0..cube.width() {
-    invariant cube.includes(needed) and needed.is_inhabited()
     invariant every point: Point {
       if cube.has(point) and not covers(others, point) {
         every done in 0..field { needed.allows(done, point[done]) }

@@ -56,10 +56,6 @@ fn widen(cube: Cube, allowed: [Cube], others: [Cube]) -> Cube {
   var targets = others.filter(other => reach.contains(other))
   targets.sort_by(other => other.count_fields_outside(cube))
   for target in targets {
-    invariant every point: Point {
-      if reach.has(point) { covers(room, point) == covers(allowed, point) }
-    }
-
     if wide.contains(target) { continue }
     wider = wide.hull(target)
     if not has_room(wider, room, edit gaps) { continue }
@@ -128,14 +124,6 @@ fn clear_of_gaps(cube: Cube, field: Size, gaps: [Cube]) -> BitSet {
 
   var choices = copy cube.choices(field)
   for gap in gaps {
-    invariant every choice: Size {
-      if choices.has(choice) {
-        cube.allows(field, choice)
-      } else {
-        not cube.allows(field, choice) or meets_at(cube, field, choice, gaps)
-      }
-    }
-
     if not gap.meets(cube) { continue }
     proof meets_at_each_choice(cube, field, gap, gaps)
     choices.remove_all(gap.choices(field))

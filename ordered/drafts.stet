@@ -116,8 +116,6 @@ fn Draft.revise(edit self, grid: Grid, penalty: F64, bar: F64, edit rng: Rng) ->
 
   var gains = List<F64>()
   for at in reverse 0..@guesses.size {
-    invariant at <= @guesses.size
-
     before = Move { guess: @guesses.remove(at), at }
     move = @standing(grid, penalty).improve(before, grid, edit rng)
     gains.push(move.gain)

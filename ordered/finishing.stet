@@ -22,9 +22,6 @@ pub fn finish(rules: [Rule], impossible: [Cube]) -> List<Rule> {
   var pruned = prune(rules, impossible)
   loop {
     decreases pruned.size
-    invariant 0 < pruned.size <= rules.size and identical(pruned.last(), rules.last())
-    invariant rules_keep_width(pruned, rules) and agree_in_order(pruned, rules, impossible)
-    invariant every at in 0..pruned.size { is_needed(at, pruned, impossible) }
 
     widened = widen_each(pruned, impossible)
     pruned = prune(widened, impossible)

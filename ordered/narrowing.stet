@@ -37,7 +37,6 @@ pub fn hull_of_mismatches(region: Cube, outcome: Str, rules: [Rule], taken: [Cub
   var hull = (try find_mismatch(region, outcome, near_rules, near_taken)).part
   known = hull.first_point()
   for field in 0..region.width() {
-    invariant region.includes(hull) and hull.is_inhabited()
     invariant every point: Point {
       if region.has(point) and is_mismatch(point, outcome, near_rules, near_taken) {
         every done in 0..field { hull.allows(done, point[done]) }

@@ -53,7 +53,6 @@ pub fn minimize_with_otherwise(
   // This comes last, since a rule that can't take a whole group may take all but one of its
   // choices.
   prove expanded[expanded.size - 1].cube.includes(otherwise.cube)
-  prove expanded[expanded.size - 1].outcome == otherwise.outcome
   finish(expanded, impossible)
 }
 

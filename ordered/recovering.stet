@@ -63,9 +63,7 @@ fn count_points(extent: Extent, max_bits: Size) -> Size? {
   }
 
   var count = Size(1), choices = Size(0)
-  for at, size in extent.sizes {
-    invariant count == 0 or every done in extent.sizes[..at] { done > 0 }
-
+  for size in extent.sizes {
     count = try Size.of(try count.checked_mul(size))
     choices = try Size.of(choices + size)
   }

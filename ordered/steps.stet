@@ -33,7 +33,6 @@ fn shortest_rules(table: Table, encoded: Encoded, start: [Rule]) -> List<Rule> {
   claim meaning.are_widest_in_order(result, result, encoded.impossible)
   claim every at in 0..result.size { is_needed(at, result, encoded.impossible) }
 
-  proof points_are_in_range(table, encoded, start)
   minimize_in_order(table.fields, table.rows.size, start, encoded.impossible)
 }
 

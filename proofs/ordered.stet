@@ -222,11 +222,6 @@ proof fn decoding_keeps_what_is_left(
     }
   } by {
     encoding.has_point(table, input)
-    prove every point: Point {
-      if spells(table.fields, point, input) { meaning.is_left(point, rules, encoded.impossible) }
-    } by {
-      lookups_mirror(short, rules, point, input)
-    }
   }
 }
 
@@ -366,13 +361,6 @@ proof fn own_otherwise_comes_last(table: Table, encoded: Encoded, outcome: Str) 
     }
   } by {
     encoding.has_point(table, input)
-    prove every point: Point {
-      if spells(table.fields, point, input) {
-        meaning.is_left(point, encoded.rules, encoded.impossible)
-      }
-    } by {
-      lookups_mirror(table, encoded.rules, point, input)
-    }
   }
 }
 

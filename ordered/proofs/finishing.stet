@@ -38,8 +38,6 @@ proof fn widening_one(
       }
   }
 
-  prove agree_in_order(after, before, impossible)
-  prove every done in 0..at { is_widest_sparing(done, after, impossible) }
   prove is_widest_sparing(at, after, impossible)
 }
 
@@ -81,10 +79,6 @@ proof fn holding_back(
 
   earlier = rules[..rules.size - 1]
   outcome = held_back.outcome
-  putting_in_front(held_back, earlier)
-  prove every point: Point {
-    first_match(earlier, point) == min(first_match(rules, point), earlier.size)
-  }
 
   prove every point: Point {
     is_mismatch(point, outcome, [held_back] + earlier, taken)
@@ -92,6 +86,7 @@ proof fn holding_back(
         or is_left(point, rules, taken) and not held_back.cube.has(point))
   }
 
+  // All that's left has the choice that was given back, so no other choice is held up by it.
   prove not again.has(spared)
   prove not again.allows(field, spared[field])
   prove every point: Point {

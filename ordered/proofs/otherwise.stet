@@ -30,14 +30,11 @@ proof fn dropping_the_last_ones(otherwise: Rule, rules: [Rule], end: Int, imposs
   }
 
   first_ones(rules, end, impossible)
-  three_parts([], rules[..end], otherwise)
 }
 
 proof fn splitting_at(at: Size, rules: [Rule], impossible: [Cube]) {
   require is_needed(at, rules, impossible)
   claim not is_within(rules[at].cube, impossible + rules[..at].map(rule => rule.cube))
-
-  first_ones(rules, at, impossible)
 }
 
 proof fn cutting_changes_nothing(
@@ -111,9 +108,6 @@ proof fn joining(
   require agree_in_order(widened, tail, taken)
   claim agree_in_order(head + widened + [otherwise], head + tail + [otherwise], impossible)
   claim is_needed(head.size + widened.size, head + widened + [otherwise], impossible)
-
-  three_parts(head, tail, otherwise)
-  three_parts(head, widened, otherwise)
 }
 
 // Whether the groups are those of the point's choices.
