@@ -39,8 +39,8 @@ for seed in 0 1 2 3 4 5; do
   expect_growth 4 "shrink_lookup($seed, 500, each(false, true))"
 done
 
-# How the impossible inputs are written should hardly matter. An ordered result starts from the plain
-# one, so this limits both.
+# How the impossible inputs are written should hardly matter. An ordered result starts from the
+# plain one, so this limits both.
 for spelling in by_city by_city_and_speed by_city_and_country; do
   for seed in 0 1; do
     expect_growth 2 "ordered_rows_left(drawn_cities($seed, 500, each(:by_country, :$spelling)))"

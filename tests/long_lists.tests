@@ -104,9 +104,7 @@ test "each kind of such a policy comes back at most a quarter longer, on average
   expect 4 * returned <= 5 * drawn
 }
 
-test "the rules hold for small policies of that sort, and guessing gives the same result each time" (
-  seed: Int,
-) {
+test "the rules hold for small policies of that sort" (seed: Int) {
   var rng = random.new(seed), policy = drawn_lists(seed, [9, 10], 8, 4, rng.between(1, 3))
   if rng.chance(0.7) { policy = ending_in_std(policy) }
   if rng.chance(0.5) {
