@@ -201,6 +201,15 @@ fn check_price_list() {
   expect_ending(named.table, "p0")
 }
 
+fn check_naming_the_first_ordered_price() {
+  rows = List.filled_by(2000, n => Row { cells: [only(n)], outcome: "p{n}" })
+  table = Table { fields: numbered_fields([2000]), rows, is_ordered: true }
+  named = within_ten_seconds("the first price", () => shrinker.shrink_with_otherwise(table, "p0"))
+  expect_own_prices(table, named)
+  expect_ending(named.table, "p0")
+  if named.why_no_otherwise is some(why) { fail Wrong { what: "p0 was set aside: {why}" } }
+}
+
 fn check_price_bands() {
   fields = numbered_fields([2000, 2])
   rows = List.filled_by(2000, n => Row {
@@ -226,5 +235,6 @@ fn main() {
   check_blocked_codes()
   check_cities()
   check_price_list()
+  check_naming_the_first_ordered_price()
   check_price_bands()
 }

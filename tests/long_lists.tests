@@ -12,16 +12,18 @@ fn ending_in_std(take policy: Table) -> Table {
   policy
 }
 
-fn routes() -> Table {
-  positions = List.filled_by(47, n => n)
-  rows = List.filled_by(19, rule => Row {
+// Rules over origins and destinations, which each list this many of the places for both.
+fn routes(places: Size, count: Size, listed: Size, outcome_count: Int) -> Table {
+  positions = List.filled_by(places, n => n)
+  rows = List.filled_by(count, rule => Row {
     cells: List.filled_by(2, field => {
-      Cell.one_of(positions.filter(n => (n * (rule + 1) + field * rule) % 47 < 14).map(n => "{n}"))
+      accepted = positions.filter(n => (n * (rule + 1) + field * rule) % places < listed)
+      Cell.one_of(accepted.map(n => "{n}"))
     }),
-    outcome: "z{rule % 3}",
+    outcome: "z{rule % outcome_count}",
   })
 
-  ending_in_std(Table { fields: numbered_fields([47, 47]), rows, is_ordered: true })
+  ending_in_std(Table { fields: numbered_fields([places, places]), rows, is_ordered: true })
 }
 
 // Rules that each list this many of every field's choices.
@@ -37,8 +39,8 @@ fn drawn_lists(seed: Int, sizes: [Size], count: Size, listed: Size, outcome_coun
 }
 
 // Spells the policy out, checks its ordered result, and returns how many rows that has.
-fn rows_returned(policy: Table, names_std: Bool) -> Size {
-  export = spelled_out_from(policy)
+fn rows_returned(policy: Table, names_std: Bool, is_ordered: Bool = false) -> Size {
+  export = Table { ..spelled_out_from(policy), is_ordered }
   shrunk = if names_std { shrink_with_otherwise(export, "std") } else { shrink_ordered(export) }
   rows = shrunk.table.rows
   expect not names_std or rows.last() == policy.rows.last()
@@ -49,8 +51,13 @@ fn rows_returned(policy: Table, names_std: Bool) -> Size {
   rows.size
 }
 
+test "an ordered export of ten rules over 23 places comes back as 13, or as 11 with a name" {
+  expect rows_returned(routes(23, 9, 11, 2), names_std: false, is_ordered: true) == 13
+  expect rows_returned(routes(23, 9, 11, 2), names_std: true, is_ordered: true) == 11
+}
+
 test "twenty rules over 47 origins and destinations come back as at most 30" {
-  expect rows_returned(routes(), names_std: each(false, true)) <= 30
+  expect rows_returned(routes(47, 19, 14, 3), names_std: each(false, true)) <= 30
 }
 
 test "so do twenty drawn ones, on average" {

@@ -124,6 +124,21 @@ test "no last row is added that would decide nothing" {
     == `no possible input gets the outcome that's named for "otherwise"`
 }
 
+test "where both of those reasons apply, the input with no outcome is given" {
+  rows: List<Text> = ["free|plus * = waive", "free express = refer", "pro normal = waive"]
+  shrunk = shrink_with_otherwise(as_ordered(shipping(rows)), "refer")
+  expect shrunk.why_no_otherwise == Obstacle.undecided(["pro", "express"])
+  expect shrunk.table.rows.map(row => row.outcome) == ["waive", "waive"]
+  expect shrunk.never_applying == [1]
+}
+
+test "a name isn't refused if no input is possible" {
+  table = shipping(["free * = charge", "* * = waive"], ["* normal", "* express"])
+  shrunk = shrink_with_otherwise(each(table, as_ordered(table)), "waive")
+  expect shrunk.table.rows.is_empty() and shrunk.never_applying == [0, 1]
+  expect shrunk.why_no_otherwise == Obstacle.never_given
+}
+
 test "an ordered table doesn't grow to end in the name" {
   rows: List<Text> = ["free express = charge", "* * = waive"]
   expect expect_name_is_set_aside(as_ordered(shipping(rows)), "charge")

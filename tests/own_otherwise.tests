@@ -4,7 +4,7 @@ import random
 import shrinker { Cell, Row, Table, shrink_with_otherwise }
 import ./model { first_outcome, possible_inputs }
 import ./otherwise { expect_name_is_honored }
-import ./samples { as_ordered, numbered_fields, spelled_out_from, table_of }
+import ./samples { as_ordered, numbered_fields, spell, spelled_out_from, table_of }
 
 // It accepts the clean cases of all tiers but the last, refers their others, declines any case with
 // a flag set, and otherwise accepts. A clean case may have the last few flags set, if they're
@@ -52,6 +52,20 @@ test "so do twenty, whether or not the last flag is minor" {
   policy = clean_cases_first(10, 9, each(0, 1))
   (table, most) = each((policy, Size(20)), (spelled_out_from(policy), 24))
   expect_own_ending(policy, table, most)
+}
+
+test "an otherwise that lists every choice is kept too" {
+  rows: List<Text> = [
+    "0 0 0 0 = accept",
+    "0 * * * = refer0",
+    "* 1 * * = decline",
+    "* * 1 * = decline",
+    "* * * 1 = decline",
+    "1|0 1|0 1|0 1|0 = accept",
+  ]
+  shrunk = shrink_with_otherwise(as_ordered(table_of([2, 2, 2, 2], rows)), "accept")
+  expect shrunk.why_no_otherwise is none
+  expect spell(shrunk.table.rows)[5..] == ["* * * * = accept"]
 }
 
 // Rules that leave just one input for "otherwise". The first accepts its neighbors along one field,

@@ -1,6 +1,22 @@
-import shrinker { Contradiction, Flaw, check, shrink, shrink_ordered }
+import shrinker {
+  Contradiction, Field, Flaw, Shrunk, Table, check, shrink, shrink_ordered, shrink_with_otherwise,
+}
 import ./model { contradicting_pairs, fits, is_contradictory, possible_inputs }
+import ./policies { shipping, with_sources }
 import ./samples { Shape, random_table, table_of }
+
+fn refusal<E: Shown>(call: fn() -> Shrunk fails E) -> Text {
+  _ = call() catch problem { return "{problem}" }
+  "accepted"
+}
+
+test "each call refuses an impossible combination that lacks a cell" {
+  table = shipping(["* * = waive"], ["free"])
+  message = "impossible[0] has 1 cell, but needs 2"
+  expect refusal(() => shrink(table)) == message
+  expect refusal(() => shrink_ordered(table)) == message
+  expect refusal(() => shrink_with_otherwise(table, "waive")) == message
+}
 
 test "a flaw is reported before any contradiction" {
   table = table_of([2], ["0 = yes", "0 = no", "7 = no"])
@@ -47,6 +63,22 @@ test "the first row to contradict an earlier one is reported, with the first tha
 test "rows may overlap where they agree, or where no input is possible" {
   check(table_of([2, 2], ["0 * = yes", "* 0 = yes", "0 * = yes"]))
   check(table_of([3, 2], ["1|2 * = yes", "* 1 = no"], ["1 1", "2 1"]))
+}
+
+// The rows disagree on express, which the first few of the 40 depots don't offer.
+fn depots(without_express: Size) -> Table {
+  impossible = List.filled_by(without_express, depot => "{depot} express")
+  var table = table_of([40], ["* express = charge", "* * = waive"], impossible)
+  table.fields[0].name = "depot"
+  table.fields.push(Field { name: "speed", choices: ["normal", "express"] })
+  table
+}
+
+test "rows contradict each other until the last of a long field's choices is ruled out" {
+  expect refusal(() => shrink(depots(without_express: 39)))
+    == `rows[0] gives "charge" but rows[1] gives "waive" for (depot=39, speed=express)`
+  shrunk = shrink(depots(without_express: 40))
+  expect with_sources(shrunk) == ["* * = waive from [1]"] and shrunk.never_applying == [0]
 }
 
 test "a table is refused exactly when it's contradictory" (seed: Int) {
