@@ -3,7 +3,7 @@
 import ./cubes { Cube, Point, covers }
 import ./encoding { Rule, input_of, is_in_range, is_whole, spells }
 import ./gaps { find_gap, is_covered }
-import ./ordered/meaning { first_match, is_given, outcome_at }
+import ./ordered/meaning { is_given, outcome_at }
 import ./ordered/mismatches { taken_before }
 import ./tables { Field, Table }
 

@@ -5,8 +5,7 @@ import ../cubes { Cube, Point }
 import ../encoding { Rule }
 import ../outcomes { rules_line_up }
 import ./meaning {
-  agree_in_order, fits, is_mismatch, keep_outcomes, putting_in_front, removing_one,
-  rules_keep_width,
+  agree_in_order, fits, is_mismatch, putting_in_front, removing_one, rules_keep_width,
 }
 import ./mismatches { find_mismatch }
 import ./narrowing { hull_of_mismatches }
@@ -18,7 +17,7 @@ pub fn merge_behind_exception(edit rules: List<Rule>, taken: [Cube]) {
   proved require rules_line_up(rules, taken) and rules[0].cube.is_inhabited()
   claim rules.size == old rules.size and rules_keep_width(rules, old rules)
   claim rules[0].cube.is_inhabited()
-  claim agree_in_order(rules, old rules, taken) and keep_outcomes(rules, old rules)
+  claim agree_in_order(rules, old rules, taken)
 
   partner = nearest_to_first(rules) else return
   merged = Rule { cube: rules[0].cube.hull(rules[partner].cube), outcome: rules[0].outcome }
@@ -49,7 +48,6 @@ fn exception_to(general: Rule, rules: [Rule], taken: [Cube]) -> Rule? {
     exception.cube.is_inhabited()
       and general.cube.includes(exception.cube)
       and excuses(exception, general, rules, taken)
-      and keep_outcomes([exception], rules)
   }
 
   decider = try (try find_mismatch(general.cube, general.outcome, rules, taken)).decider

@@ -8,7 +8,7 @@ import ../gaps { find_gap }
 import ../outcomes { rules_line_up }
 import ./meaning {
   agree_in_order, are_finished, first_match, fits, is_left, is_mismatch, is_needed,
-  is_widest_sparing, outcome_at, putting_in_front, rules_keep_width,
+  is_widest_sparing, rules_keep_width,
 }
 import ./pruning { find_witness, prune }
 import ./widening { could_take, widen_first }

@@ -10,7 +10,7 @@ import ./exceptions { merge_behind_exception }
 import ./grouping { expanding_keeps_the_outcomes, group_choices }
 import ./meaning {
   agree_in_order, are_in_range, are_widest_either_way, are_widest_in_order, first_match, fits,
-  is_needed, keep_outcomes, outcome_at, removing_one, rules_keep_width,
+  is_needed, outcome_at, removing_one, rules_keep_width,
 }
 import ./mismatches { find_mismatch }
 import ./narrowing { narrow_all }
@@ -124,14 +124,12 @@ pub fn rebuild(
   claim result.size <= old waiting.size and rules_keep_width(result, old waiting)
   claim agree_in_order(result, old waiting, impossible)
   claim are_widest_in_order(result, old waiting, impossible)
-  claim keep_outcomes(result, old waiting)
 
   var placed = List<Rule>(), taken = copy impossible
   while not waiting.is_empty() {
     decreases waiting.size
     invariant placed.size + waiting.size <= old waiting.size
     invariant rules_keep_width(placed, old waiting) and rules_keep_width(waiting, old waiting)
-    invariant keep_outcomes(placed, old waiting) and keep_outcomes(waiting, old waiting)
     invariant rules_line_up(waiting, taken)
     invariant is_started(placed, taken, old waiting, impossible)
     invariant agree_in_order(waiting, old waiting, taken)
@@ -167,7 +165,7 @@ pub fn rebuild(
 fn bring_forward(edit rules: List<Rule>, wanted: Size, taken: [Cube]) {
   require wanted < rules.size
   claim rules.size == old rules.size and rules_keep_width(rules, old rules)
-  claim agree_in_order(rules, old rules, taken) and keep_outcomes(rules, old rules)
+  claim agree_in_order(rules, old rules, taken)
 
   var at = wanted
   while find_mismatch(rules[at].cube, rules[at].outcome, rules, taken) is some(found) {

@@ -4,18 +4,18 @@
 part proofs/otherwise
 
 import random { Rng }
-import ../cubes { Cube, Point, covers, has_a_point }
+import ../cubes { Cube, Point, covers }
 import ../encoding { Rule, is_whole }
 import ../gaps { is_covered, is_within }
 import ../tables { Field }
 import ./finishing { finish }
 import ./grouping { expanding_keeps_the_outcomes, group_choices }
+import ./holes { has_hole, with_hole }
 import ./meaning {
   agree_in_order, are_finished, are_in_range, can_end_in, comes_last, first_match, is_needed,
-  keep_outcomes, outcome_at, putting_in_front, rules_keep_width,
+  outcome_at,
 }
 import ./minimizing { max_attempts, patience, rebuild, repeats_an_outcome, short }
-import ./mismatches { find_mismatch }
 import ./narrowing { narrow_all }
 import ./pruning { prune }
 import ./recovering { Extent, recover }
@@ -159,46 +159,6 @@ fn end_in(otherwise: Rule, unpruned: [Rule], impossible: [Cube], edit rng: Rng) 
   join(rules[..at], tail, otherwise, impossible, edit rng)
 }
 
-// The hole is all of the named rule's cube, unless just a part of it makes fewer pieces.
-fn with_hole(named: Rule, later: [Rule], taken: [Cube]) -> List<Rule> {
-  proved require not is_within(named.cube, taken)
-  proved require every rule in later { rule.outcome != named.outcome }
-  claim has_hole(result, named, later, taken)
-
-  // Widened rules would nearly all meet the hole.
-  narrowed = narrow_all(later, taken + [named.cube])
-  part = find_mismatch(named.cube, named.outcome, narrowed, taken)?.part else never
-  proof has_a_point(part)
-  proof putting_in_front(named, narrowed)
-  without_all = cut_out(named.cube, narrowed)
-  without_part = cut_out(part, [named] + narrowed)
-  if without_part.size < without_all.size { without_part } else { without_all }
-}
-
-fn cut_out(hole: Cube, rules: [Rule]) -> List<Rule> {
-  claim rules_keep_width(result, rules) and keep_outcomes(result, rules)
-  claim every point: Point {
-    outcome_at(result, point) == if hole.has(point) { none } else { outcome_at(rules, point) }
-  }
-
-  var pieces = List<Rule>()
-  for done, rule in rules {
-    invariant every point: Point {
-      outcome_at(pieces, point)
-        == if hole.has(point) or first_match(rules, point) >= done {
-          none
-        } else {
-          outcome_at(rules, point)
-        }
-    }
-
-    more = rule.cube.minus(hole).map(cube => Rule { cube, outcome: rule.outcome })
-    pieces.append(more)
-  }
-
-  pieces
-}
-
 // What's left for `otherwise` has no outcome in the tail, so widening the tail can't take it.
 fn join(
   head: [Rule],
@@ -232,23 +192,6 @@ pub spec fn is_ending_of(
     and made.last() is some(last)
     and last.outcome == otherwise.outcome
     and last.cube.includes(otherwise.cube)
-}
-
-// Whether the pieces decide as the rules do, but for some points of the named one's, which they
-// leave.
-spec fn has_hole(pieces: [Rule], named: Rule, later: [Rule], taken: [Cube]) -> Bool {
-  rules_keep_width(pieces, [named] + later)
-    and (every point: Point {
-      covers(taken, point)
-        or if named.cube.has(point) {
-          outcome_at(pieces, point) is none or outcome_at(pieces, point) == named.outcome
-        } else {
-          outcome_at(pieces, point) == outcome_at(later, point)
-        }
-    })
-    and any point: Point {
-      named.cube.has(point) and not covers(taken, point) and outcome_at(pieces, point) is none
-    }
 }
 
 // Whether the new rules decide as the original ones do, and leave something for `otherwise`.

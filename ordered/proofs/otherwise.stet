@@ -3,7 +3,7 @@
 part of otherwise
 
 import ../../encoding { is_in_range }
-import ../grouping { Grouping, Numbering }
+import ../grouping { Grouping }
 import ../meaning { is_left }
 
 proof fn first_ones(rules: [Rule], end: Int, impossible: [Cube]) {
