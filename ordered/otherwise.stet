@@ -15,9 +15,10 @@ import ./meaning {
   agree_in_order, are_finished, are_in_range, can_end_in, comes_last, first_match, is_needed,
   outcome_at,
 }
-import ./minimizing { max_attempts, patience, rebuild, repeats_an_outcome, short }
+import ./minimizing { max_attempts, patience, repeats_an_outcome, short }
 import ./narrowing { narrow_all }
 import ./pruning { prune }
+import ./rebuilding { rebuild, widen_in_order }
 import ./recovering { Extent, recover }
 
 // Returns none if it finds no way without adding rules. `row_count` is that of the original table.
@@ -125,7 +126,9 @@ fn attempt(
   rules
 }
 
-// It keeps the rules' order at first, so as not to lose an "otherwise" that they already end in.
+// If the last rules have the outcome and decide something, `otherwise` takes their place, which
+// adds no rule. That's why a table can always keep its own. Any other needs a hole, and is widened
+// first, so that there are fewer rules to cut.
 fn first_arrangement(
   otherwise: Rule,
   rules: [Rule],
@@ -142,7 +145,7 @@ fn first_arrangement(
     return join([], rules[..end], otherwise, impossible, edit rng)
   }
 
-  end_in(otherwise, rebuild(rules, impossible, edit rng, keeps_order: true), impossible, edit rng)
+  end_in(otherwise, widen_in_order(rules, impossible), impossible, edit rng)
 }
 
 // Cuts a hole out of the last rule that has the outcome, and out of the later ones, so that its
