@@ -12,9 +12,8 @@ import ./encoding
 import ./flaws
 import ./obstacles
 import ./ordered/meaning
-import ./ordered/minimizing { minimize_in_order }
+import ./ordered/minimizing { is_ending_of, minimize_in_order, minimize_with_otherwise }
 import ./ordered/mismatches { taken_before }
-import ./ordered/otherwise { is_ending_of, minimize_with_otherwise }
 import ./ordered/pruning { find_witness }
 import ./outcomes
 import ./tables

@@ -1,11 +1,10 @@
-// The search tries each choice of each rule in every round. A few rules over a field of thousands
-// tell only a few kinds of choice apart, so it works on one choice of each kind.
+// A few rules over a field of thousands tell only a few kinds of choice apart. The search works on
+// one choice of each kind, which keeps its bit sets and its grid of points small.
 
 import bitset { BitSet }
-import ../cubes { Cube, Point, covers }
-import ../encoding { Rule, is_in_range }
+import ../cubes { Cube }
+import ../encoding { Rule }
 import ../tables { Field }
-import ./meaning { agree_in_order, are_in_range, outcome_at }
 
 // For each field, the old position of each new choice. Several may have the same one.
 pub data Numbering { positions: List<List<Size>> }
@@ -87,11 +86,18 @@ pub fn Numbering.cube(self, cube: Cube) -> Cube {
   Cube(List.filled_by(cube.width(), field => renumber(cube.choices(field), @positions[field])))
 }
 
+pub fn Numbering.rule(self, rule: Rule) -> Rule {
+  proved require rule.cube.width() == @positions.size
+  claim @turns(rule.cube, result.cube) and result.outcome == rule.outcome
+
+  Rule { cube: @cube(rule.cube), outcome: rule.outcome }
+}
+
 pub fn Numbering.rules(self, rules: [Rule]) -> List<Rule> {
   proved require every rule in rules { rule.cube.width() == @positions.size }
   claim @turns_rules(rules, result)
 
-  rules.map(rule => Rule { cube: @cube(rule.cube), outcome: rule.outcome })
+  rules.map(rule => @rule(rule))
 }
 
 fn renumber(choices: BitSet, positions: [Size]) -> BitSet {
@@ -140,46 +146,4 @@ pub spec fn Grouping.is_reversible(self) -> Bool {
       (every group in @expand.positions[field] { group < firsts.size })
         and every group, first in firsts { @expand.positions[field].get(first) == group }
     }
-}
-
-// What holds between condensed rules still holds when they're expanded.
-pub proof fn expanding_keeps_the_outcomes(
-  fields: [Field],
-  grouping: Grouping,
-  rules: [Rule],
-  impossible: [Cube],
-  condensed: [Rule],
-  condensed_impossible: [Cube],
-  best: [Rule],
-  expanded: [Rule],
-) {
-  require grouping.expand.positions.size == fields.size
-  require every at, field in fields { grouping.expand.positions[at].size == field.choices.size }
-  require every rule in rules { grouping.preserves(rule.cube) },
-    every cube in impossible { grouping.preserves(cube) }
-  require are_in_range(fields, rules)
-  require grouping.condense.turns_rules(rules, condensed),
-    grouping.expand.turns_rules(best, expanded)
-  require condensed_impossible.size == impossible.size
-  require every at, cube in impossible { grouping.condense.turns(cube, condensed_impossible[at]) }
-  require agree_in_order(best, condensed, condensed_impossible)
-  claim agree_in_order(expanded, rules, impossible)
-
-  prove every point: Point {
-    covers(impossible, point) or outcome_at(expanded, point) == outcome_at(rules, point)
-  } by {
-    if is_in_range(fields, point) {
-      groups = range_list(0, fields.size).map(at => grouping.expand.positions[at][point[at]])
-      prove groups.size == point.size
-        and every at in 0..point.size { groups[at] == grouping.expand.positions[at][point[at]] }
-      prove every at, rule in rules { rule.cube.has(point) == condensed[at].cube.has(groups) }
-      prove every at, rule in best { rule.cube.has(groups) == expanded[at].cube.has(point) }
-      prove every at, cube in impossible { cube.has(point) == condensed_impossible[at].has(groups) }
-      prove outcome_at(rules, point) == outcome_at(condensed, groups)
-      prove outcome_at(expanded, point) == outcome_at(best, groups)
-      prove covers(impossible, point) == covers(condensed_impossible, groups)
-    } else {
-      prove every rule in expanded { not rule.cube.has(point) }
-    }
-  }
 }
