@@ -281,7 +281,7 @@ pub fn shrink_with_otherwise(table: Table, outcome: Str) -> Shrunk
   obstacle = obstacles.find_obstacle(table.fields, otherwise, start, encoded.impossible)
   proof decoding_keeps_the_obstacle(table, encoded, otherwise, start)
   proof own_otherwise_comes_last(table, encoded, outcome)
-  if obstacle is none and rules_ending_in(table.fields, otherwise, start, encoded) is some(rules) {
+  if obstacle is none and rules_ending_in(table, otherwise, start, encoded) is some(rules) {
     ending = ordered_result(table, encoded, rules)
     proof decoding_keeps_the_ending(table, encoded, rules, ending.table, otherwise)
     return ending

@@ -7,7 +7,18 @@ import ../cubes { Cube, have_width }
 // For each choice of each field, `holders` has the points with that choice.
 pub data Grid { holders: List<List<BitSet>>, possible: BitSet }
 
-// `count` is the product of the fields' sizes.
+// Returns the product of the fields' sizes, or none if that's too large for a Size.
+pub fn count_points(sizes: [Size]) -> Size? {
+  claim if result is some(count) {
+    count == 0 or every size in sizes { size > 0 }
+  }
+
+  var count = Size(1)
+  for size in sizes { count = try Size.of(try count.checked_mul(size)) }
+  count
+}
+
+// `count` comes from `count_points`.
 pub fn Grid.new(sizes: [Size], count: Size, impossible: [Cube]) -> Grid {
   proved require have_width(impossible, sizes.size)
     and (count == 0 or every size in sizes { size > 0 })

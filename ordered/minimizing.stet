@@ -9,7 +9,7 @@ import random { Rng }
 import ../cubes { Cube, have_width }
 import ../encoding { Rule, is_whole }
 import ../outcomes { rules_line_up }
-import ../tables { Field }
+import ../tables { Field, Table }
 import ./finishing { finish }
 import ./grouping { group_choices }
 import ./meaning {
@@ -20,7 +20,7 @@ import ./narrowing { narrow_all }
 import ./otherwise { end_in, first_arrangement, is_arranged }
 import ./pruning { prune }
 import ./rebuilding { rebuild }
-import ./recovering { Extent, recover }
+import ./recovering { is_worth_guessing, recover }
 
 // An attempt ends after this many rounds in a row that save next to nothing.
 const patience = 8
@@ -31,22 +31,17 @@ const max_attempts = 4
 // with no pattern to it would go on losing a few for hundreds of rounds.
 const many_rules = 50
 
-// `row_count` is that of the table that the rules came from.
-pub fn minimize_in_order(
-  fields: [Field],
-  row_count: Size,
-  rules: [Rule],
-  impossible: [Cube],
-) -> List<Rule> {
-  proved require every rule in rules { rule.cube.width() == fields.size }
-  proved require have_width(impossible, fields.size) and are_in_range(fields, rules)
+// `table` is the one that the rules came from.
+pub fn minimize_in_order(table: Table, rules: [Rule], impossible: [Cube]) -> List<Rule> {
+  proved require every rule in rules { rule.cube.width() == table.fields.size }
+  proved require have_width(impossible, table.fields.size) and are_in_range(table.fields, rules)
   claim result.size <= rules.size and rules_keep_width(result, rules)
   claim agree_in_order(result, rules, impossible)
   claim every at in 0..result.size { is_needed(at, result, impossible) }
   claim are_widest_in_order(result, rules, impossible)
 
   var rng = fixed_rng()
-  best = search_by_groups(fields, row_count, none, rules, impossible, edit rng) else never
+  best = search_by_groups(table, none, rules, impossible, edit rng) else never
   spec narrow = best
   widened = rebuild(best, impossible, edit rng)
   proof are_widest_either_way(widened, narrow, widened, impossible)
@@ -55,18 +50,17 @@ pub fn minimize_in_order(
 
 // Returns none if it finds no way to end in `otherwise` without adding rules.
 pub fn minimize_with_otherwise(
-  fields: [Field],
-  row_count: Size,
+  table: Table,
   otherwise: Rule,
   rules: [Rule],
   impossible: [Cube],
 ) -> List<Rule>? {
-  proved require can_end_in(otherwise, rules, impossible) and is_whole(otherwise.cube, fields)
+  proved require can_end_in(otherwise, rules, impossible) and is_whole(otherwise.cube, table.fields)
   claim if result is some(made) { is_ending_of(made, otherwise, rules, impossible) }
   claim if comes_last(otherwise.outcome, rules, impossible) { result is not none }
 
   var rng = fixed_rng()
-  best = try search_by_groups(fields, row_count, otherwise, rules, impossible, edit rng)
+  best = try search_by_groups(table, otherwise, rules, impossible, edit rng)
 
   // This comes last, since a rule that can't take a whole group may take all but one of its
   // choices.
@@ -79,17 +73,16 @@ fn fixed_rng() -> Rng { random.new(0) }
 // Searches with one choice for each group of like ones, and then gives the rules the others back.
 // Returns none if they've become more.
 fn search_by_groups(
-  fields: [Field],
-  row_count: Size,
+  table: Table,
   otherwise: Rule?,
   rules: [Rule],
   impossible: [Cube],
   edit rng: Rng,
 ) -> List<Rule>? {
-  proved require every rule in rules { rule.cube.width() == fields.size }
-  proved require have_width(impossible, fields.size) and are_in_range(fields, rules)
+  proved require every rule in rules { rule.cube.width() == table.fields.size }
+  proved require have_width(impossible, table.fields.size) and are_in_range(table.fields, rules)
   proved require if otherwise is some(last) {
-    can_end_in(last, rules, impossible) and is_whole(last.cube, fields)
+    can_end_in(last, rules, impossible) and is_whole(last.cube, table.fields)
   }
 
   claim if result is some(made) {
@@ -103,48 +96,57 @@ fn search_by_groups(
 
   claim if needs_no_hole(otherwise, rules, impossible) { result is not none }
 
-  grouping = group_choices(fields, rules.map(rule => rule.cube) + impossible)
+  grouping = group_choices(table.fields, rules.map(rule => rule.cube) + impossible)
   condensed = grouping.condense.rules(rules)
   condensed_impossible = impossible.map(cube => grouping.condense.cube(cube))
   condensed_otherwise = otherwise.map(last => grouping.condense.rule(last))
   proof if otherwise is some(whole) and condensed_otherwise is some(last) {
     condensing_keeps_the_ending(
-      fields, grouping, whole, rules, impossible, last, condensed, condensed_impossible,
+      table.fields, grouping, whole, rules, impossible, last, condensed, condensed_impossible,
     )
   }
 
-  extent = Extent { sizes: grouping.condense.sizes(), row_count }
-  best = search(extent, condensed_otherwise, condensed, condensed_impossible, edit rng)
+  sizes = grouping.condense.sizes()
+  var best = best_attempt(condensed_otherwise, condensed, condensed_impossible, edit rng)
+  if is_worth_guessing(table, sizes, best) {
+    best = try_guessing(sizes, condensed_otherwise, best, condensed_impossible, edit rng)
+  }
+
   if best.size > rules.size { return none }
 
   expanded = grouping.expand.rules(best)
   proof expanding_keeps_the_outcomes(
-    fields, grouping, rules, impossible, condensed, condensed_impossible, best, expanded,
+    table.fields, grouping, rules, impossible, condensed, condensed_impossible, best, expanded,
   )
   proof if otherwise is some(whole) and condensed_otherwise is some(last) {
     expanding_keeps_the_ending(grouping, impossible, condensed_impossible, best, expanded)
-    whole_cube_comes_back(fields, grouping, whole.cube, last.cube, expanded[best.size - 1].cube)
+    whole_cube_comes_back(
+      table.fields,
+      grouping,
+      whole.cube,
+      last.cube,
+      expanded[best.size - 1].cube,
+    )
   }
 
   expanded
 }
 
-// Merges the rules, and then tries to beat that by starting from guessed ones.
-fn search(
-  extent: Extent,
+// Returns the merged rules, unless starting again from guessed ones gives fewer.
+fn try_guessing(
+  sizes: [Size],
   otherwise: Rule?,
-  rules: [Rule],
+  take merged: List<Rule>,
   impossible: [Cube],
   edit rng: Rng,
 ) -> List<Rule> {
-  proved require can_rewrite(otherwise, rules, impossible)
-  proved require have_width(impossible, extent.sizes.size)
-  proved require every rule in rules { rule.cube.width() == extent.sizes.size }
-  claim is_rewriting(result, otherwise, rules, impossible)
-  claim if needs_no_hole(otherwise, rules, impossible) { result.size <= rules.size }
+  proved require can_rewrite(otherwise, merged, impossible)
+    and is_rewriting(merged, otherwise, merged, impossible)
+  proved require have_width(impossible, sizes.size)
+  proved require every rule in merged { rule.cube.width() == sizes.size }
+  claim is_rewriting(result, otherwise, old merged, impossible) and result.size <= old merged.size
 
-  merged = best_attempt(otherwise, rules, impossible, edit rng)
-  guessed = recover(extent, merged, impossible, otherwise?.outcome, edit rng) else return merged
+  guessed = recover(sizes, merged, impossible, otherwise?.outcome, edit rng) else return merged
 
   // Guessed rules are whole already, so one attempt is enough, unless they need an ending.
   other = if otherwise is none {

@@ -6,8 +6,9 @@ import random { Rng }
 import ../cubes { Cube, Point, covers, have_width }
 import ../encoding { Rule }
 import ../gaps { is_covered }
+import ../tables { Table }
 import ./drafts { Goal, find_draft }
-import ./grids { Grid, in_both }
+import ./grids { Grid, count_points, in_both }
 import ./meaning { agree_in_order, first_match, outcome_at }
 import ./mismatches { find_mismatch, taken_before }
 
@@ -28,48 +29,56 @@ const points_per_row = 32
 // That keeps its work in step with that of the merging.
 const bits_per_pair = 2000
 
-// How many choices each of the original table's fields tells apart, and how many rows it has.
-pub data Extent { sizes: List<Size>, row_count: Size }
+// Whether guessing has a fair chance of beating the table's merged rules, at a fair cost. `sizes`
+// has the number of choices that those tell apart in each field.
+pub fn is_worth_guessing(table: Table, sizes: [Size], merged: [Rule]) -> Bool {
+  sizes.count(size => size > few_choices) >= 2
+    and has_few_outcomes(merged)
+    and count_points(sizes) is some(point_count)
+    and point_count <= points_per_row * table.rows.size
+    and is_grid_affordable(sizes, point_count, guess_limit(merged))
+}
+
+// Each outcome needs a rule of its own. So nothing can be saved if there are as many outcomes as
+// rules, and no guess is left to spare if there are as many as guesses.
+fn has_few_outcomes(merged: [Rule]) -> Bool {
+  Set.of(merged.map(rule => rule.outcome)).size < min(merged.size, max_guesses)
+}
+
+fn is_grid_affordable(sizes: [Size], point_count: Size, limit: Size) -> Bool {
+  require limit <= max_guesses
+
+  var choice_count = Size(0)
+  for size in sizes {
+    choice_count = Size.of(choice_count + size) else return false
+  }
+
+  point_count.checked_mul(choice_count) is some(bits) and bits <= bits_per_pair * limit * limit
+}
+
+// A draft is thinned out and merged only once it's complete. So it may at first be twice as long as
+// the rules that it has to beat.
+fn guess_limit(merged: [Rule]) -> Size { Size(min(2 * merged.size, max_guesses)) }
 
 // Returns other rules that decide as the merged ones do, and that may or may not be fewer. They're
 // meant to end in `name`, if there is one.
 pub fn recover(
-  extent: Extent,
+  sizes: [Size],
   merged: [Rule],
   impossible: [Cube],
   name: Str?,
   edit rng: Rng,
 ) -> List<Rule>? {
-  proved require have_width(impossible, extent.sizes.size)
-  proved require every rule in merged { rule.cube.width() == extent.sizes.size }
+  proved require have_width(impossible, sizes.size)
+  proved require every rule in merged { rule.cube.width() == sizes.size }
   claim if result is some(found) {
     agree_in_order(found, merged, impossible)
-      and every rule in found { rule.cube.width() == extent.sizes.size }
+      and every rule in found { rule.cube.width() == sizes.size }
   }
 
-  limit = Size(min(2 * merged.size, max_guesses))
-  if extent.sizes.count(size => size > few_choices) < 2 { return none }
-  if Set.of(merged.map(rule => rule.outcome)).size >= min(merged.size, limit) { return none }
-
-  grid = Grid(extent.sizes, try count_points(extent, bits_per_pair * limit * limit), impossible)
-  found = try guess(grid, merged, name, limit, edit rng)
+  grid = Grid(sizes, try count_points(sizes), impossible)
+  found = try guess(grid, merged, name, guess_limit(merged), edit rng)
   if decide_alike(found, merged, impossible) { found } else { none }
-}
-
-// Returns none if there are too many for a grid.
-fn count_points(extent: Extent, max_bits: Size) -> Size? {
-  claim if result is some(count) {
-    count == 0 or every size in extent.sizes { size > 0 }
-  }
-
-  var count = Size(1), choices = Size(0)
-  for size in extent.sizes {
-    count = try Size.of(try count.checked_mul(size))
-    choices = try Size.of(choices + size)
-  }
-
-  if count > points_per_row * extent.row_count { return none }
-  if (try count.checked_mul(choices)) <= max_bits { count } else { none }
 }
 
 fn guess(grid: Grid, rules: [Rule], name: Str?, limit: Size, edit rng: Rng) -> List<Rule>? {

@@ -33,18 +33,13 @@ fn shortest_rules(table: Table, encoded: Encoded, start: [Rule]) -> List<Rule> {
   claim meaning.are_widest_in_order(result, result, encoded.impossible)
   claim every at in 0..result.size { is_needed(at, result, encoded.impossible) }
 
-  minimize_in_order(table.fields, table.rows.size, start, encoded.impossible)
+  minimize_in_order(table, start, encoded.impossible)
 }
 
 // The order of plain rules means nothing, so those that have the outcome can simply go last.
-fn rules_ending_in(
-  fields: [Field],
-  otherwise: Rule,
-  start: [Rule],
-  encoded: Encoded,
-) -> List<Rule>? {
+fn rules_ending_in(table: Table, otherwise: Rule, start: [Rule], encoded: Encoded) -> List<Rule>? {
   proved require meaning.can_end_in(otherwise, start, encoded.impossible)
-  proved require encoding.is_whole(otherwise.cube, fields)
+  proved require encoding.is_whole(otherwise.cube, table.fields)
   proved require encoded.is_ordered or agree_with_each_other(start, encoded.impossible)
   claim if result is some(made) { is_ending_of(made, otherwise, start, encoded.impossible) }
   claim if not encoded.is_ordered
@@ -58,7 +53,7 @@ fn rules_ending_in(
     start.sorted_by(rule => rule.outcome == otherwise.outcome)
   }
 
-  minimize_with_otherwise(fields, encoded.rules.size, otherwise, rules, encoded.impossible)
+  minimize_with_otherwise(table, otherwise, rules, encoded.impossible)
 }
 
 fn ends_in(table: Table, outcome: Str) -> Bool {
