@@ -17,6 +17,10 @@ const later_penalties = [0.0, 0.5, 1.0, 2.0, 4.0]
 // The best draft is thinned out and completed again until this many rounds in a row save nothing.
 const patience = 10
 
+// A guess that earns a lot can still be the wrong one, so thinning keeps each only with this
+// chance. It's high, since all that's dropped has to be guessed again.
+const survival_chance = 0.8
+
 // Each new guess is the best of this many, which have each been improved this many times.
 const tries = 10
 const passes = 3
@@ -95,7 +99,7 @@ fn Draft.complete(
       penalty = F64(grid.possible.count())
     }
 
-    _ = @revise(grid, penalty, 0.0, edit rng)
+    @revise(grid, penalty, edit rng, gain => gain > 0.0)
   }
 
   false
@@ -105,24 +109,29 @@ fn Draft.complete(
 fn Draft.thin_out(edit self, grid: Grid, penalty: F64, edit rng: Rng) {
   claim @guesses.size <= old @guesses.size
 
-  gains = @revise(grid, penalty, 0.0, edit rng).sorted_by(gain => gain)
-  if rng.choice(gains[..gains.size / 2]) is some(bar) { _ = @revise(grid, penalty, bar, edit rng) }
-  @guesses.retain(_ => rng.chance(0.8))
+  var gains = List<F64>()
+  @revise(grid, penalty, edit rng, gain => {
+    gains.push(gain)
+    gain > 0.0
+  })
+
+  gains.sort_by(gain => gain)
+  if rng.choice(gains[..gains.size / 2]) is some(bar) {
+    @revise(grid, penalty, edit rng, gain => gain > bar)
+  }
+
+  @guesses.retain(_ => rng.chance(survival_chance))
 }
 
-// Fits each guess to the others, and drops it unless it earns more than `bar`. Returns their gains.
-fn Draft.revise(edit self, grid: Grid, penalty: F64, bar: F64, edit rng: Rng) -> List<F64> {
+// Fits each guess to the others, and drops it unless what it then earns is enough.
+fn Draft.revise(edit self, grid: Grid, penalty: F64, edit rng: Rng, is_enough: fn(F64) -> Bool) {
   claim @guesses.size <= old @guesses.size
 
-  var gains = List<F64>()
   for at in reverse 0..@guesses.size {
     before = Move { guess: @guesses.remove(at), at }
     move = @standing(grid, penalty).improve(before, grid, edit rng)
-    gains.push(move.gain)
-    if move.gain > bar { @guesses.insert(move.at, move.guess) }
+    if is_enough(move.gain) { @guesses.insert(move.at, move.guess) }
   }
-
-  gains
 }
 
 fn Draft.standing(self, grid: Grid, penalty: F64) -> Standing {
