@@ -7,8 +7,8 @@ import ../encoding { Rule }
 import ../gaps { find_gap }
 import ../outcomes { rules_line_up }
 import ./meaning {
-  agree_in_order, are_finished, first_match, fits, is_left, is_mismatch, is_needed,
-  is_widest_sparing, rules_keep_width,
+  agree_in_order, are_finished, first_match, fits, is_left, is_mismatch, is_needed, is_widest_at,
+  rules_keep_width,
 }
 import ./pruning { find_witness, prune }
 import ./widening { could_take, widen_first }
@@ -35,7 +35,9 @@ fn widen_each(take rules: List<Rule>, impossible: [Cube]) -> List<Rule> {
   claim result.size == old rules.size and identical(result.last(), (old rules).last())
   claim rules_keep_width(result, old rules) and agree_in_order(result, old rules, impossible)
   claim is_needed(result.size - 1, result, impossible)
-  claim every at in 0..result.size - 1 { is_widest_sparing(at, result, impossible) }
+  claim every at in 0..result.size - 1 {
+    is_widest_at(at, result, result, impossible, spares_last: true)
+  }
 
   last = Size(rules.size - 1)
   var spared = find_witness(last, rules, impossible) else never
@@ -47,7 +49,9 @@ fn widen_each(take rules: List<Rule>, impossible: [Cube]) -> List<Rule> {
     invariant every later in at..rules.size { identical(rules[later], (old rules)[later]) }
     invariant agree_in_order(rules, old rules, impossible) and is_left(spared, rules, impossible)
     invariant is_taken_before(at, taken, rules, impossible)
-    invariant every done in 0..at { is_widest_sparing(done, rules, impossible) }
+    invariant every done in 0..at {
+      is_widest_at(done, rules, rules, impossible, spares_last: true)
+    }
 
     spec before = rules
     proof skipping(at, taken, rules, impossible)

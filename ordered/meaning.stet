@@ -49,21 +49,52 @@ pub spec fn is_needed(at: Int, rules: [Rule], impossible: [Cube]) -> Bool {
   any point: Point { is_witness(point, at, rules, impossible) }
 }
 
-// Whether each choice that a cube lacks would make it decide a possible point to which the original
-// rules don't give its outcome.
-pub spec fn are_widest_in_order(rules: [Rule], original: [Rule], impossible: [Cube]) -> Bool {
-  every at in 0..rules.size { is_widest_at(at, rules, original, impossible) }
-}
-
-pub spec fn is_widest_at(at: Int, rules: [Rule], original: [Rule], impossible: [Cube]) -> Bool {
+// Whether each choice that this rule lacks would make it decide a possible point to which the
+// original rules don't give its outcome. With `spares_last`, it may also lack a choice that would
+// leave nothing for the last rule. `Table.is_widest_in_order` says the same of a row.
+pub spec fn is_widest_at(
+  at: Int,
+  rules: [Rule],
+  original: [Rule],
+  impossible: [Cube],
+  spares_last: Bool,
+) -> Bool {
   0 <= at < rules.size and every field in 0..rules[at].cube.width() {
     every choice: Size {
-      rules[at].cube.allows(field, choice) or any point: Point {
-        rules[at].cube.has_apart_from(field, point)
-          and point[field] == choice
-          and first_match(rules, point) >= at
-          and is_mismatch(point, rules[at].outcome, original, impossible)
-      }
+      rules[at].cube.allows(field, choice)
+        or spares_last and takes_what_is_left(rules[at].cube, field, choice, rules, impossible)
+        or any point: Point {
+          rules[at].cube.has_apart_from(field, point)
+            and point[field] == choice
+            and first_match(rules, point) >= at
+            and is_mismatch(point, rules[at].outcome, original, impossible)
+        }
+    }
+  }
+}
+
+pub spec fn are_widest_in_order(rules: [Rule], original: [Rule], impossible: [Cube]) -> Bool {
+  every at in 0..rules.size {
+    is_widest_at(at, rules, original, impossible, spares_last: false)
+  }
+}
+
+// Whether the point is left for the last rule to decide.
+pub spec fn is_left(point: [Size], rules: [Rule], taken: [Cube]) -> Bool {
+  not covers(taken, point) and first_match(rules, point) == rules.size - 1
+}
+
+// Whether this choice for this field would give the cube every point that's left for the last rule.
+pub spec fn takes_what_is_left(
+  cube: Cube,
+  field: Size,
+  choice: Size,
+  rules: [Rule],
+  impossible: [Cube],
+) -> Bool {
+  field < cube.width() and every point: Point {
+    if is_left(point, rules, impossible) {
+      cube.has_apart_from(field, point) and point[field] == choice
     }
   }
 }
@@ -108,46 +139,11 @@ pub spec fn is_given(outcome: Str, rules: [Rule], impossible: [Cube]) -> Bool {
   }
 }
 
-// Whether the point is left for the last rule to decide.
-pub spec fn is_left(point: [Size], rules: [Rule], taken: [Cube]) -> Bool {
-  not covers(taken, point) and first_match(rules, point) == rules.size - 1
-}
-
-// The same as `is_widest_at`, but the cube may also lack a choice that would leave nothing for the
-// last rule.
-pub spec fn is_widest_sparing(at: Int, rules: [Rule], impossible: [Cube]) -> Bool {
-  0 <= at < rules.size and every field in 0..rules[at].cube.width() {
-    every choice: Size {
-      rules[at].cube.allows(field, choice)
-        or takes_what_is_left(rules[at].cube, field, choice, rules, impossible)
-        or any point: Point {
-          rules[at].cube.has_apart_from(field, point)
-            and point[field] == choice
-            and first_match(rules, point) >= at
-            and is_mismatch(point, rules[at].outcome, rules, impossible)
-        }
-    }
-  }
-}
-
-pub spec fn takes_what_is_left(
-  cube: Cube,
-  field: Size,
-  choice: Size,
-  rules: [Rule],
-  impossible: [Cube],
-) -> Bool {
-  field < cube.width() and every point: Point {
-    if is_left(point, rules, impossible) {
-      cube.has_apart_from(field, point) and point[field] == choice
-    }
-  }
-}
-
 // Whether every rule is needed, and those before the last are as wide as that allows.
 pub spec fn are_finished(rules: [Rule], impossible: [Cube]) -> Bool {
-  (every at in 0..rules.size - 1 { is_widest_sparing(at, rules, impossible) })
-    and every at in 0..rules.size { is_needed(at, rules, impossible) }
+  (every at in 0..rules.size - 1 {
+    is_widest_at(at, rules, rules, impossible, spares_last: true)
+  }) and every at in 0..rules.size { is_needed(at, rules, impossible) }
 }
 
 // Whether some possible point gets the outcome from a rule that no other outcome follows.

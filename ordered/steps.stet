@@ -71,9 +71,17 @@ fn ordered_result(table: Table, encoded: Encoded, rules: [Rule]) -> Shrunk {
   claim is_decoded_in_order(table, encoded, rules, result.table) and result.table.is_well_formed()
   claim every row in result.table.rows { tables.is_tidy(row.cells, table.fields) }
   claim every input: List<Text> { result.table.outcome_of(input) == table.outcome_of(input) }
-  claim is_as_wide(result.table, rules, encoded.impossible)
   claim result.has_no_spare_row() and result.why_no_otherwise is none
   claim result.has_sources_in(table) and result.lists_never_applying(table)
+  claim every at in 0..rules.size {
+    every spares_last: Bool {
+      if is_widest_at(at, rules, rules, encoded.impossible, spares_last) {
+        result.table.is_widest_in_order(at, spares_last)
+      }
+    }
+  } by {
+    decoding_keeps_it_widest_in_order(table, encoded, rules, result.table, at, spares_last)
+  }
 
   short = ordered_table(table, encoded, rules)
   sources = ordered_sources(table, encoded, rules, short)
@@ -95,7 +103,6 @@ fn ordered_table(table: Table, encoded: Encoded, rules: [Rule]) -> Table {
   claim is_decoded_in_order(table, encoded, rules, result) and result.is_well_formed()
   claim every row in result.rows { tables.is_tidy(row.cells, table.fields) }
   claim every input: List<Text> { result.outcome_of(input) == table.outcome_of(input) }
-  claim is_as_wide(result, rules, encoded.impossible)
 
   proof points_are_in_range(table, encoded, rules)
   rows = rules.map(rule => Row {
@@ -105,7 +112,6 @@ fn ordered_table(table: Table, encoded: Encoded, rules: [Rule]) -> Table {
 
   short = Table { fields: table.fields, rows, impossible: table.impossible, is_ordered: true }
   proof decoding_keeps_the_outcomes(table, encoded, rules, short)
-  proof decoding_keeps_them_as_wide(table, encoded, rules, short)
   short
 }
 

@@ -4,8 +4,8 @@ part of shrinker
 
 import ../encoding { Rule }
 import ../ordered/meaning {
-  agree_in_order, are_in_range, first_match, is_mismatch, is_needed, is_widest_at,
-  is_widest_sparing, is_witness, outcome_at, rules_keep_width, takes_what_is_left,
+  agree_in_order, are_in_range, first_match, is_mismatch, is_needed, is_widest_at, is_witness,
+  outcome_at, rules_keep_width, takes_what_is_left,
 }
 
 // Whether all the rules that have a possible point give it the same outcome.
@@ -165,41 +165,6 @@ proof fn decoding_keeps_the_witness(
   claim short.needs_row(at, example)
 }
 
-// Whether the rows are as wide as the rules are, with or without the exception for the last.
-spec fn is_as_wide(short: Table, rules: [Rule], impossible: [cubes.Cube]) -> Bool {
-  (if meaning.are_widest_in_order(rules, rules, impossible) {
-    every at in 0..rules.size {
-      short.is_widest_in_order(at, spares_last: false)
-        and short.is_widest_in_order(at, spares_last: true)
-    }
-  })
-    and if meaning.are_finished(rules, impossible) {
-      every at in 0..rules.size - 1 { short.is_widest_in_order(at, spares_last: true) }
-    }
-}
-
-proof fn decoding_keeps_them_as_wide(table: Table, encoded: Encoded, rules: [Rule], short: Table) {
-  require is_decoded_in_order(table, encoded, rules, short)
-  require every at in 0..rules.size { is_needed(at, rules, encoded.impossible) }
-  claim is_as_wide(short, rules, encoded.impossible)
-
-  prove every at in 0..rules.size {
-    if is_widest_at(at, rules, rules, encoded.impossible) {
-      short.is_widest_in_order(at, spares_last: false)
-    }
-  } by {
-    decoding_keeps_it_widest_in_order(table, encoded, rules, short, at, false)
-  }
-
-  prove every at in 0..rules.size {
-    if is_widest_sparing(at, rules, encoded.impossible) {
-      short.is_widest_in_order(at, spares_last: true)
-    }
-  } by {
-    decoding_keeps_it_widest_in_order(table, encoded, rules, short, at, true)
-  }
-}
-
 proof fn decoding_keeps_what_is_left(
   table: Table,
   encoded: Encoded,
@@ -235,12 +200,7 @@ proof fn decoding_keeps_it_widest_in_order(
 ) {
   require is_decoded_in_order(table, encoded, rules, short)
   require is_needed(position, rules, encoded.impossible)
-  require if spares_last {
-    is_widest_sparing(position, rules, encoded.impossible)
-  } else {
-    is_widest_at(position, rules, rules, encoded.impossible)
-  }
-
+  require is_widest_at(position, rules, rules, encoded.impossible, spares_last)
   claim short.is_widest_in_order(position, spares_last)
 
   cube = rules[position].cube

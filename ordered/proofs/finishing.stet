@@ -23,10 +23,15 @@ proof fn widening_one(
   require every other, rule in after { other == at or identical(rule, before[other]) }
   require is_taken_before(at, taken, before, impossible)
   require is_widened(after[at].cube, spared, before[at..], taken)
-  require every done in 0..at { is_widest_sparing(done, before, impossible) }
+  require every done in 0..at {
+    is_widest_at(done, before, before, impossible, spares_last: true)
+  }
+
   claim agree_in_order(after, before, impossible) and is_left(spared, after, impossible)
   claim is_taken_before(at + 1, taken + [after[at].cube], after, impossible)
-  claim every done in 0..at + 1 { is_widest_sparing(done, after, impossible) }
+  claim every done in 0..at + 1 {
+    is_widest_at(done, after, after, impossible, spares_last: true)
+  }
 
   skipping(at, taken, before, impossible)
   prove every point: Point {
@@ -38,7 +43,7 @@ proof fn widening_one(
       }
   }
 
-  prove is_widest_sparing(at, after, impossible)
+  prove is_widest_at(at, after, after, impossible, spares_last: true)
 }
 
 proof fn holding_back(
