@@ -11,17 +11,16 @@ pub type Cube { sets: Frozen<List<BitSet>> }
 
 pub fn Cube.new(take sets: List<BitSet>) -> Cube { Cube { sets: Frozen.of(sets) } }
 
-// The number of fields.
-pub fn Cube.width(self) -> Size { @sets.size }
+pub fn Cube.field_count(self) -> Size { @sets.size }
 
 pub fn Cube.choices(self, field: Size) -> read BitSet {
-  require field < @width()
+  require field < @field_count()
 
   @sets[field]
 }
 
 pub fn Cube.allows(self, field: Size, choice: Size) -> Bool {
-  require field < @width()
+  require field < @field_count()
 
   @sets[field].has(choice)
 }
@@ -58,13 +57,13 @@ pub fn Cube.meets(self, other: Cube) -> Bool {
     if @has(point) and other.has(point) { result }
   }
 
-  @width() == other.width()
-    and every field in 0..@width() { @sets[field].has_any(other.sets[field]) }
+  @field_count() == other.field_count()
+    and every field in 0..@field_count() { @sets[field].has_any(other.sets[field]) }
 }
 
 // Whether the two cubes meet, or are kept apart by just one field.
 pub fn Cube.touches(self, other: Cube) -> Bool {
-  require @width() == other.width()
+  require @field_count() == other.field_count()
   claim every free: Size {
     every point: Point {
       if @has_apart_from(free, point) and other.has(point) { result }
@@ -72,7 +71,7 @@ pub fn Cube.touches(self, other: Cube) -> Bool {
   }
 
   var is_apart = false
-  for field in 0..@width() {
+  for field in 0..@field_count() {
     invariant every free: Size {
       every point: Point {
         if is_apart and @has_apart_from(free, point) and other.has(point) { free < field }
@@ -91,32 +90,33 @@ pub fn Cube.touches(self, other: Cube) -> Bool {
 pub fn Cube.contains(self, other: Cube) -> Bool {
   claim if result { @includes(other) }
 
-  @width() == other.width() and other.first_field_outside(self) is none
+  @field_count() == other.field_count() and other.first_field_outside(self) is none
 }
 
 // Whether this cube has all of the other's choices, leaving one field aside.
 pub fn Cube.spans(self, other: Cube, free: Size) -> Bool {
   claim if result {
-    @width() == other.width() and every point: Point {
+    @field_count() == other.field_count() and every point: Point {
       if other.has_apart_from(free, point) { @has_apart_from(free, point) }
     }
   }
 
-  @width() == other.width()
-    and every field in 0..@width() { field == free or @sets[field].has_all(other.sets[field]) }
+  @field_count() == other.field_count() and every field in 0..@field_count() {
+    field == free or @sets[field].has_all(other.sets[field])
+  }
 }
 
 // Whether the cube has the point's choices, leaving one field aside.
 pub fn Cube.is_beside(self, point: [Size], free: Size) -> Bool {
   claim result == @has_apart_from(free, point)
 
-  point.size == @width()
-    and every field in 0..@width() { field == free or @allows(field, point[field]) }
+  point.size == @field_count()
+    and every field in 0..@field_count() { field == free or @allows(field, point[field]) }
 }
 
 // Returns those of the choices that the cube lacks for this field.
 pub fn Cube.lacking(self, field: Size, choices: BitSet) -> List<Size> {
-  require field < @width()
+  require field < @field_count()
   claim every n: Size { result.has(n) == (choices.has(n) and not @allows(field, n)) }
 
   var lacked = copy choices
@@ -126,15 +126,15 @@ pub fn Cube.lacking(self, field: Size, choices: BitSet) -> List<Size> {
 
 // Returns the first field in which this cube has a choice that the other lacks.
 pub fn Cube.first_field_outside(self, other: Cube) -> Size? {
-  require @width() == other.width()
+  require @field_count() == other.field_count()
   claim if result is some(field) {
-    field < @width()
+    field < @field_count()
       and any choice: Size { @allows(field, choice) and not other.allows(field, choice) }
   } else {
     other.includes(self)
   }
 
-  for field in 0..@width() {
+  for field in 0..@field_count() {
     if not other.sets[field].has_all(@sets[field]) { return field }
   }
 
@@ -143,9 +143,9 @@ pub fn Cube.first_field_outside(self, other: Cube) -> Size? {
 
 // Returns the first field in which the cube lacks the point's choice.
 pub fn Cube.first_field_without(self, point: [Size]) -> Size? {
-  proved require point.size == @width()
+  proved require point.size == @field_count()
   claim if result is some(field) {
-    field < @width() and not @allows(field, point[field])
+    field < @field_count() and not @allows(field, point[field])
   } else {
     @has(point)
   }
@@ -159,19 +159,19 @@ pub fn Cube.first_field_without(self, point: [Size]) -> Size? {
 
 // Counts the fields in which this cube has a choice that the other lacks.
 pub fn Cube.count_fields_outside(self, other: Cube) -> Size {
-  require @width() == other.width()
+  require @field_count() == other.field_count()
   claim if result == 0 { other.includes(self) }
 
   var count = 0
-  for field in 0..@width() { count += Int(not other.sets[field].has_all(@sets[field])) }
+  for field in 0..@field_count() { count += Int(not other.sets[field].has_all(@sets[field])) }
   count
 }
 
 // Returns the same cube with other choices for one field.
 pub fn Cube.with_choices(self, field: Size, take choices: BitSet) -> Cube {
-  require field < @width()
-  claim result.width() == @width()
-  claim every at in 0..@width() {
+  require field < @field_count()
+  claim result.field_count() == @field_count()
+  claim every at in 0..@field_count() {
     every n: Size {
       result.allows(at, n) == if at == field { (old choices).has(n) } else { @allows(at, n) }
     }
@@ -184,9 +184,9 @@ pub fn Cube.with_choices(self, field: Size, take choices: BitSet) -> Cube {
 
 // Returns the part of the cube that has this choice for this field.
 pub fn Cube.slice(self, field: Size, choice: Size) -> Cube {
-  require field < @width()
-  claim result.width() == @width()
-  claim every at in 0..@width() {
+  require field < @field_count()
+  claim result.field_count() == @field_count()
+  claim every at in 0..@field_count() {
     every n: Size {
       result.allows(at, n) == if at == field { n == choice } else { @allows(at, n) }
     }
@@ -197,9 +197,9 @@ pub fn Cube.slice(self, field: Size, choice: Size) -> Cube {
 
 // Returns the points that are in both cubes.
 pub fn Cube.intersection(self, other: Cube) -> Cube {
-  require @width() == other.width()
-  claim result.width() == @width()
-  claim every at in 0..@width() {
+  require @field_count() == other.field_count()
+  claim result.field_count() == @field_count()
+  claim every at in 0..@field_count() {
     every n: Size {
       result.allows(at, n) == (@allows(at, n) and other.allows(at, n))
     }
@@ -208,30 +208,30 @@ pub fn Cube.intersection(self, other: Cube) -> Cube {
   claim every point: Point { result.has(point) == (@has(point) and other.has(point)) }
 
   var sets = copy @sets.value
-  for field in 0..@width() { sets[field].retain_all(other.sets[field]) }
+  for field in 0..@field_count() { sets[field].retain_all(other.sets[field]) }
   Cube(sets)
 }
 
 // Returns the smallest cube that contains both.
 pub fn Cube.hull(self, other: Cube) -> Cube {
-  require @width() == other.width()
-  claim result.width() == @width()
-  claim every at in 0..@width() {
+  require @field_count() == other.field_count()
+  claim result.field_count() == @field_count()
+  claim every at in 0..@field_count() {
     every n: Size {
       result.allows(at, n) == (@allows(at, n) or other.allows(at, n))
     }
   }
 
   var sets = copy @sets.value
-  for field in 0..@width() { sets[field].add_all(other.sets[field]) }
+  for field in 0..@field_count() { sets[field].add_all(other.sets[field]) }
   Cube(sets)
 }
 
 // Returns the choices of either cube in one field, and those of both in the others.
 pub fn Cube.consensus(self, other: Cube, field: Size) -> Cube {
-  require @width() == other.width(), field < @width()
-  claim result.width() == @width()
-  claim every at in 0..@width() {
+  require @field_count() == other.field_count(), field < @field_count()
+  claim result.field_count() == @field_count()
+  claim every at in 0..@field_count() {
     every n: Size {
       result.allows(at, n)
         == if at == field {
@@ -253,15 +253,15 @@ pub fn Cube.consensus(self, other: Cube, field: Size) -> Cube {
 
 // Returns cubes, which may overlap, for the points that are in this one and not in the other.
 pub fn Cube.minus(self, other: Cube) -> List<Cube> {
-  claim have_width(result, @width())
+  claim have_field_count(result, @field_count())
   claim every point: Point {
     covers(result, point) == (@has(point) and not other.has(point))
   }
 
   if not @meets(other) { return [self] }
   var pieces = List<Cube>()
-  for field in 0..@width() {
-    invariant have_width(pieces, @width())
+  for field in 0..@field_count() {
+    invariant have_field_count(pieces, @field_count())
     invariant every point: Point {
       covers(pieces, point)
         == (@has(point) and any done in 0..field { not other.allows(done, point[done]) })
@@ -278,24 +278,24 @@ pub fn Cube.minus(self, other: Cube) -> List<Cube> {
 // The claims are written in these terms.
 
 pub spec fn Cube.has(self, point: [Size]) -> Bool {
-  point.size == @width() and every field in 0..@width() { @allows(field, point[field]) }
+  point.size == @field_count() and every field in 0..@field_count() { @allows(field, point[field]) }
 }
 
 pub spec fn Cube.has_apart_from(self, free: Size, point: [Size]) -> Bool {
-  point.size == @width()
-    and every field in 0..@width() { field == free or @allows(field, point[field]) }
+  point.size == @field_count()
+    and every field in 0..@field_count() { field == free or @allows(field, point[field]) }
 }
 
 // Whether the cube would gain only allowed points if it took this choice for this field.
 pub spec fn Cube.could_take(self, field: Size, choice: Size, allowed: [Cube]) -> Bool {
-  field < @width() and every point: Point {
+  field < @field_count() and every point: Point {
     if @has_apart_from(field, point) and point[field] == choice { covers(allowed, point) }
   }
 }
 
 // Whether the cube already has every choice that it could take.
 pub spec fn Cube.is_widest(self, allowed: [Cube]) -> Bool {
-  every field in 0..@width() {
+  every field in 0..@field_count() {
     every choice: Size {
       if @could_take(field, choice, allowed) { @allows(field, choice) }
     }
@@ -303,19 +303,19 @@ pub spec fn Cube.is_widest(self, allowed: [Cube]) -> Bool {
 }
 
 pub spec fn Cube.is_inhabited(self) -> Bool {
-  every field in 0..@width() {
+  every field in 0..@field_count() {
     any choice: Size { @allows(field, choice) }
   }
 }
 
 pub spec fn Cube.overlaps(self, other: Cube) -> Bool {
-  @width() == other.width() and every field in 0..@width() {
+  @field_count() == other.field_count() and every field in 0..@field_count() {
     any choice: Size { @allows(field, choice) and other.allows(field, choice) }
   }
 }
 
 pub spec fn Cube.includes(self, other: Cube) -> Bool {
-  @width() == other.width() and every field in 0..@width() {
+  @field_count() == other.field_count() and every field in 0..@field_count() {
     every choice: Size {
       if other.allows(field, choice) { @allows(field, choice) }
     }
@@ -338,21 +338,21 @@ pub spec fn covers(cubes: [Cube], point: [Size]) -> Bool {
   any cube in cubes { cube.has(point) }
 }
 
-pub spec fn have_width(cubes: [Cube], width: Size) -> Bool {
-  every cube in cubes { cube.width() == width }
+pub spec fn have_field_count(cubes: [Cube], field_count: Size) -> Bool {
+  every cube in cubes { cube.field_count() == field_count }
 }
 
-// Whether the cubes are as wide as each other, and as the impossible ones.
+// Whether the cubes have as many fields as each other, and as the impossible ones.
 pub spec fn line_up(cubes: [Cube], impossible: [Cube]) -> Bool {
   every cube in cubes {
-    have_width(cubes, cube.width()) and have_width(impossible, cube.width())
+    have_field_count(cubes, cube.field_count()) and have_field_count(impossible, cube.field_count())
   }
 }
 
-// Whether each new cube is as wide as one of those that it was made from.
-pub spec fn keep_width(made: [Cube], sources: [Cube]) -> Bool {
+// Whether each new cube has as many fields as one of those that it was made from.
+pub spec fn keep_field_count(made: [Cube], sources: [Cube]) -> Bool {
   every cube in made {
-    any source in sources { source.width() == cube.width() }
+    any source in sources { source.field_count() == cube.field_count() }
   }
 }
 

@@ -1,7 +1,7 @@
 // Converts between a table's names and a cube's positions.
 
 import bitset { BitSet }
-import ./cubes { Cube, Point, covers, have_width }
+import ./cubes { Cube, Point, covers, have_field_count }
 import ./merging { merge_long_fields }
 import ./tables { Cell, Field, Table, is_tidy, matches, suits }
 
@@ -48,7 +48,7 @@ fn index_of(field: Field) -> Index {
 fn cube_of(fields: [Field], indexes: [Index], pattern: [Cell]) -> Cube {
   proved require suits(pattern, fields) and indexes.size == fields.size
   proved require every at, field in fields { is_index_of(indexes[at], field) }
-  claim result.width() == fields.size
+  claim result.field_count() == fields.size
   claim mirrors(fields, result, pattern)
   claim every point: Point {
     if result.has(point) { is_in_range(fields, point) }
@@ -84,7 +84,7 @@ fn positions_of(field: Field, index: Index, cell: Cell) -> BitSet {
 
 // A cell lists its choices in the field's order, or is `:anything` if it has them all.
 pub fn pattern_of(fields: [Field], cube: Cube) -> List<Cell> {
-  require cube.width() == fields.size
+  require cube.field_count() == fields.size
   proved require every field in fields { field.is_well_formed() }
   claim mirrors(fields, cube, result)
   claim lists_the_same(fields, cube, result)
@@ -137,7 +137,7 @@ pub spec fn is_in_range(fields: [Field], point: [Size]) -> Bool {
 }
 
 pub spec fn is_whole(cube: Cube, fields: [Field]) -> Bool {
-  cube.width() == fields.size and every at, field in fields {
+  cube.field_count() == fields.size and every at, field in fields {
     every n: Size { cube.allows(at, n) == (n < field.choices.size) }
   }
 }
@@ -160,7 +160,7 @@ pub spec fn mirrors(fields: [Field], cube: Cube, pattern: [Cell]) -> Bool {
 
 // Whether the cube and the pattern have the same choices for each field.
 pub spec fn lists_the_same(fields: [Field], cube: Cube, pattern: [Cell]) -> Bool {
-  pattern.size == fields.size == cube.width() and every at, field in fields {
+  pattern.size == fields.size == cube.field_count() and every at, field in fields {
     every n, choice in field.choices { pattern[at].accepts(choice) == cube.allows(at, n) }
   }
 }
@@ -168,13 +168,13 @@ pub spec fn lists_the_same(fields: [Field], cube: Cube, pattern: [Cell]) -> Bool
 pub spec fn encodes(encoded: Encoded, table: Table) -> Bool {
   encoded.rules.size == table.rows.size
     and encoded.is_ordered == table.is_ordered
-    and have_width(encoded.impossible, table.fields.size)
+    and have_field_count(encoded.impossible, table.fields.size)
     and (every point: Point {
       if covers(encoded.impossible, point) { is_in_range(table.fields, point) }
     })
     and (every at, rule in encoded.rules {
       rule.outcome == table.rows[at].outcome
-        and rule.cube.width() == table.fields.size
+        and rule.cube.field_count() == table.fields.size
         and mirrors(table.fields, rule.cube, table.rows[at].cells)
         and every point: Point {
           if rule.cube.has(point) { is_in_range(table.fields, point) }

@@ -23,7 +23,7 @@ pub fn find_gap(region: Cube, cubes: [Cube]) -> Cube? {
     is_within(region, cubes)
   }
 
-  // This doesn't call `near`, since `stet add` couldn't then prove that the widths agree.
+  // This doesn't call `near`, since `stet add` couldn't then prove that the field counts agree.
   var candidates = List<Candidate>()
 
   // Later cubes tend to be wider, and one of them often has the whole region.
@@ -128,10 +128,10 @@ fn search(region: Cube, candidates: [Candidate]) -> Finding {
 
   // A distance drops by at most one for each field that's fixed, so it can't overflow.
   proved require every candidate in candidates {
-    candidate.distance >= count_open_fields(region, region.width()) - region.width()
+    candidate.distance >= count_open_fields(region, region.field_count()) - region.field_count()
   }
 
-  decreases count_open_fields(region, region.width())
+  decreases count_open_fields(region, region.field_count())
   claim terminates
   claim match result {
     :gap(gap) => gap.is_inhabited() and region.includes(gap) and every point: Point {
@@ -167,7 +167,7 @@ fn search(region: Cube, candidates: [Candidate]) -> Finding {
 
     if covered is some(known) and known.allows(field, choice) { continue }
     slice = region.slice(field, choice)
-    proof slicing_closes_a_field(region, slice, field, region.width())
+    proof slicing_closes_a_field(region, slice, field, region.field_count())
 
     // allow(deep-input): the depth is at most the number of fields.
     match search(slice, candidates_in_slice(region, field, choice, candidates)) {
@@ -188,9 +188,10 @@ fn candidates_in_slice(
   choice: Size,
   candidates: [Candidate],
 ) -> List<Candidate> {
-  require field < region.width()
+  require field < region.field_count()
   proved require every candidate in candidates {
-    candidate.cube.width() == region.width() and candidate.distance >= -region.width()
+    candidate.cube.field_count() == region.field_count()
+      and candidate.distance >= -region.field_count()
   }
 
   claim every kept in result {
@@ -230,7 +231,7 @@ spec fn any_has(candidates: [Candidate], point: [Size]) -> Bool {
 }
 
 spec fn includes_apart_from(field: Size, outer: Cube, inner: Cube) -> Bool {
-  outer.width() == inner.width() and every other in 0..inner.width() {
+  outer.field_count() == inner.field_count() and every other in 0..inner.field_count() {
     every choice: Size {
       if other != field and inner.allows(other, choice) { outer.allows(other, choice) }
     }

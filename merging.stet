@@ -1,15 +1,15 @@
 // Merges cubes that differ in just one long field. Impossible combinations are often written once
 // for each of its choices, and every search would have to go through them all.
 
-import ./cubes { Cube, Point, covers, have_width, keep_width }
+import ./cubes { Cube, Point, covers, have_field_count, keep_field_count }
 import ./tables { Field }
 
 // A field with no more choices than this can't multiply the cubes by much.
 const short = 32
 
 pub fn merge_long_fields(fields: [Field], take cubes: List<Cube>) -> List<Cube> {
-  proved require have_width(cubes, fields.size)
-  claim have_width(result, fields.size)
+  proved require have_field_count(cubes, fields.size)
+  claim have_field_count(result, fields.size)
   claim every point: Point { covers(result, point) == covers(old cubes, point) }
 
   for at, field in fields {
@@ -20,8 +20,8 @@ pub fn merge_long_fields(fields: [Field], take cubes: List<Cube>) -> List<Cube> 
 }
 
 fn merge_along(field: Size, cubes: [Cube]) -> List<Cube> {
-  proved require every cube in cubes { field < cube.width() }
-  claim keep_width(result, cubes)
+  proved require every cube in cubes { field < cube.field_count() }
+  claim keep_field_count(result, cubes)
   claim every point: Point { covers(result, point) == covers(cubes, point) }
 
   // This puts cubes side by side if their other fields are the same.

@@ -1,7 +1,7 @@
 // Finds a short list of cubes that has the same possible points as a long one.
 
 import random
-import ./cubes { Cube, agree, are_widest, are_widest_either_way, keep_width, line_up }
+import ./cubes { Cube, agree, are_widest, are_widest_either_way, keep_field_count, line_up }
 import ./gaps { is_covered }
 import ./narrowing { narrow_all }
 import ./pruning { Needed, are_all_needed, cubes_of, prune }
@@ -29,7 +29,7 @@ pub fn minimize(cubes: [Cube], impossible: [Cube]) -> List<Needed> {
   while rounds_left > 0 {
     decreases (cover.size, rounds_left)
     invariant cover.size <= cubes.size and agree(cover, cubes, impossible)
-    invariant keep_width(cover, cubes) and are_widest(cover, cubes, impossible)
+    invariant keep_field_count(cover, cubes) and are_widest(cover, cubes, impossible)
 
     size_before = cover.size
     rng.shuffle(edit cover)
@@ -47,7 +47,7 @@ pub fn minimize(cubes: [Cube], impossible: [Cube]) -> List<Needed> {
 
 fn widen_and_prune(cubes: [Cube], impossible: [Cube]) -> List<Cube> {
   proved require line_up(cubes, impossible) and every cube in cubes { cube.is_inhabited() }
-  claim keep_width(result, cubes)
+  claim keep_field_count(result, cubes)
   claim result.size <= cubes.size
   claim agree(result, cubes, impossible)
   claim are_widest(result, cubes, impossible)

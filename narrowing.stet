@@ -1,14 +1,14 @@
 // Makes cubes as small as they can be, so that they can be widened again in other directions.
 
 import bitset { BitSet }
-import ./cubes { Cube, Point, agree, covers, keep_width }
+import ./cubes { Cube, Point, agree, covers, keep_field_count }
 import ./gaps { covered_beside, find_gap, near }
 
 // Narrows each cube in turn to what the others don't cover.
 pub fn narrow_all(cubes: [Cube], impossible: [Cube]) -> List<Cube> {
   claim result.size <= cubes.size
   claim agree(result, cubes, impossible)
-  claim keep_width(result, cubes)
+  claim keep_field_count(result, cubes)
   claim every cube in result { cube.is_inhabited() }
 
   var narrowed = List<Cube>()
@@ -40,7 +40,7 @@ fn narrow(cube: Cube, others: [Cube]) -> Cube? {
   }
 
   var needed = try find_gap(cube, others)
-  for field in 0..cube.width() {
+  for field in 0..cube.field_count() {
     invariant every point: Point {
       if cube.has(point) and not covers(others, point) {
         every done in 0..field { needed.allows(done, point[done]) }
@@ -63,7 +63,7 @@ fn stretch(
   cube: Cube,
   others: [Cube],
 ) -> Cube {
-  require field < cube.width()
+  require field < cube.field_count()
   proved require cube.includes(needed) and every choice in spare { cube.allows(field, choice) }
   claim cube.includes(result) and result.includes(old needed)
   claim every point: Point {

@@ -1,6 +1,6 @@
 // Shrinks the rows of each outcome apart from the others.
 
-import ./cubes { Cube, Point, covers, have_width }
+import ./cubes { Cube, Point, covers, have_field_count }
 import ./encoding { Encoded, Rule }
 import ./gaps { near, shared_point, trim }
 import ./minimizing { minimize }
@@ -162,11 +162,11 @@ pub fn sources_of(cube: Cube, taken: [Cube], original: Encoded) -> List<Size> {
 
 // The claims are written in these terms.
 
-// Whether the rules are as wide as each other, and as the impossible cubes.
+// Whether the rules have as many fields as each other, and as the impossible cubes.
 pub spec fn rules_line_up(rules: [Rule], impossible: [Cube]) -> Bool {
   every rule in rules {
-    have_width(impossible, rule.cube.width())
-      and every other in rules { other.cube.width() == rule.cube.width() }
+    have_field_count(impossible, rule.cube.field_count())
+      and every other in rules { other.cube.field_count() == rule.cube.field_count() }
   }
 }
 
@@ -189,7 +189,7 @@ pub spec fn are_grouped(made: [NewRule], original: [Rule]) -> Bool {
 
 // Whether each choice that the cube lacks would add a possible point that lacks this outcome.
 pub spec fn is_widest(cube: Cube, outcome: Str, rules: [Rule], impossible: [Cube]) -> Bool {
-  every field in 0..cube.width() {
+  every field in 0..cube.field_count() {
     every choice: Size {
       cube.allows(field, choice) or any point: Point {
         cube.has_apart_from(field, point)

@@ -9,7 +9,8 @@ pub fn cube(text: Str) -> Cube {
 }
 
 pub fn spell(shape: Cube) -> Text {
-  words = List.filled_by(shape.width(), at => shape.choices(at).list().map(n => "{n}").join(""))
+  words =
+    List.filled_by(shape.field_count(), at => shape.choices(at).list().map(n => "{n}").join(""))
   words.join(" ")
 }
 

@@ -4,8 +4,8 @@ part proofs/widening
 
 import bitset { BitSet }
 import ./cubes {
-  Cube, Point, agree, are_widest, covers, has_a_point, have_a_common_point, have_width, keep_width,
-  line_up, moved,
+  Cube, Point, agree, are_widest, covers, has_a_point, have_a_common_point, have_field_count,
+  keep_field_count, line_up, moved,
 }
 import ./gaps { covered_beside, find_gap, is_within, near }
 
@@ -14,7 +14,7 @@ pub fn widen_all(cubes: [Cube], impossible: [Cube]) -> List<Cube> {
   proved require line_up(cubes, impossible) and every cube in cubes { cube.is_inhabited() }
   claim result.size <= cubes.size
   claim agree(result, cubes, impossible)
-  claim keep_width(result, cubes)
+  claim keep_field_count(result, cubes)
   claim are_widest(result, cubes, impossible)
 
   spec allowed = cubes + impossible
@@ -22,7 +22,7 @@ pub fn widen_all(cubes: [Cube], impossible: [Cube]) -> List<Cube> {
   while waiting.pop() is some(cube) {
     invariant every left in waiting { left.is_inhabited() }
     invariant every done in widened { done.is_widest(allowed) }
-    invariant keep_width(widened, cubes) and keep_width(waiting, cubes)
+    invariant keep_field_count(widened, cubes) and keep_field_count(waiting, cubes)
     invariant every point: Point {
       if covers(widened, point) or covers(waiting, point) { covers(allowed, point) }
     }
@@ -31,7 +31,7 @@ pub fn widen_all(cubes: [Cube], impossible: [Cube]) -> List<Cube> {
       if covers(cubes, point) { covers(widened, point) or covers(waiting, point) }
     }
 
-    invariant keep_width(room, allowed)
+    invariant keep_field_count(room, allowed)
     invariant every point: Point { covers(room, point) == covers(allowed, point) }
 
     wide = widen(cube, room, waiting)
@@ -46,7 +46,7 @@ pub fn widen_all(cubes: [Cube], impossible: [Cube]) -> List<Cube> {
 
 // Grows the cube within `allowed`, first toward the others, and then wherever there's still room.
 fn widen(cube: Cube, allowed: [Cube], others: [Cube]) -> Cube {
-  proved require is_within(cube, allowed) and have_width(allowed, cube.width())
+  proved require is_within(cube, allowed) and have_field_count(allowed, cube.field_count())
   proved require cube.is_inhabited()
   claim result.includes(cube) and is_within(result, allowed)
   claim result.is_widest(allowed)
@@ -72,7 +72,7 @@ fn widen(cube: Cube, allowed: [Cube], others: [Cube]) -> Cube {
 fn stand_in(cube: Cube, edit room: List<Cube>) {
   proved require is_within(cube, room)
   claim every point: Point { covers(room, point) == covers(old room, point) }
-  claim keep_width(room, old room + [cube])
+  claim keep_field_count(room, old room + [cube])
 
   room.retain(part => not cube.contains(part))
   room.push(cube)
@@ -82,7 +82,7 @@ fn stand_in(cube: Cube, edit room: List<Cube>) {
 fn fill(cube: Cube, reach: Cube, room: [Cube], gaps: [Cube]) -> Cube {
   proved require reach.includes(cube) and is_within(cube, room) and are_outside(gaps, room)
   claim result.includes(cube) and reach.includes(result) and is_within(result, room)
-  claim every field in 0..reach.width() {
+  claim every field in 0..reach.field_count() {
     every choice: Size {
       if reach.allows(field, choice) and result.could_take(field, choice, room) {
         result.allows(field, choice)
@@ -91,7 +91,7 @@ fn fill(cube: Cube, reach: Cube, room: [Cube], gaps: [Cube]) -> Cube {
   }
 
   var wide = cube
-  for field in 0..reach.width() {
+  for field in 0..reach.field_count() {
     invariant wide.includes(cube) and reach.includes(wide) and is_within(wide, room)
 
     // One pass is enough, since a choice that had no room has none once the cube is wider.
@@ -113,7 +113,7 @@ fn fill(cube: Cube, reach: Cube, room: [Cube], gaps: [Cube]) -> Cube {
 
 // Returns the cube's choices for the field, but for those with which it meets one of the gaps.
 fn clear_of_gaps(cube: Cube, field: Size, gaps: [Cube]) -> BitSet {
-  require field < cube.width()
+  require field < cube.field_count()
   claim every choice: Size {
     if result.has(choice) {
       cube.allows(field, choice)
@@ -151,27 +151,27 @@ fn has_room(cube: Cube, room: [Cube], edit gaps: List<Cube>) -> Bool {
 
 // Adds every choice that the cube could take on if it took no other. It can't grow beyond that.
 pub fn reach_of(cube: Cube, allowed: [Cube]) -> Cube {
-  proved require have_width(allowed, cube.width()) and cube.is_inhabited()
+  proved require have_field_count(allowed, cube.field_count()) and cube.is_inhabited()
   claim result.includes(cube)
-  claim every field in 0..cube.width() {
+  claim every field in 0..cube.field_count() {
     every choice: Size {
       if cube.could_take(field, choice, allowed) { result.allows(field, choice) }
     }
   }
 
   touching = allowed.filter(other => cube.touches(other))
-  prove every field in 0..cube.width() {
+  prove every field in 0..cube.field_count() {
     every choice: Size {
       if cube.could_take(field, choice, allowed) { cube.could_take(field, choice, touching) }
     }
   }
 
-  Cube(List.filled_by(cube.width(), field => choices_in_reach(cube, field, touching)))
+  Cube(List.filled_by(cube.field_count(), field => choices_in_reach(cube, field, touching)))
 }
 
 fn choices_in_reach(cube: Cube, field: Size, touching: [Cube]) -> BitSet {
-  require field < cube.width()
-  proved require have_width(touching, cube.width()) and cube.is_inhabited()
+  require field < cube.field_count()
+  proved require have_field_count(touching, cube.field_count()) and cube.is_inhabited()
   claim every choice: Size {
     if cube.allows(field, choice) or cube.could_take(field, choice, touching) { result.has(choice) }
   }
@@ -199,7 +199,7 @@ fn choices_in_reach(cube: Cube, field: Size, touching: [Cube]) -> BitSet {
 // Returns the cube's choices for the field, and each offered one that it could take. It tries more
 // of them at a time for as long as they fit, and each gap rules out all that it can.
 fn choices_with_room(cube: Cube, field: Size, offered: BitSet, room: [Cube]) -> BitSet {
-  require field < cube.width()
+  require field < cube.field_count()
   claim every choice: Size {
     result.has(choice)
       == (cube.allows(field, choice)

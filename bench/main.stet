@@ -33,55 +33,59 @@ fn policy(input: [Int]) -> Int {
 }
 
 // Cells for fields of three choices, of which only a few ask anything.
-fn sparse_pattern(edit rng: Rng, width: Size, conditions: Size) -> List<Cell> {
-  var pattern = List.filled(width, Cell.anything)
-  for field in rng.sample(List.filled_by(width, n => n), conditions) {
+fn sparse_pattern(edit rng: Rng, field_count: Size, conditions: Size) -> List<Cell> {
+  var pattern = List.filled(field_count, Cell.anything)
+  for field in rng.sample(List.filled_by(field_count, n => n), conditions) {
     pattern[field] = :one_of(["{rng.below(3)}"])
   }
 
   pattern
 }
 
-fn sparse(edit rng: Rng, width: Size, row_count: Size, conditions: Size) -> Table {
+fn sparse(edit rng: Rng, field_count: Size, row_count: Size, conditions: Size) -> Table {
   Table {
-    fields: numbered_fields(List.filled(width, Size(3))),
+    fields: numbered_fields(List.filled(field_count, Size(3))),
     rows: List.filled_by(row_count, _ => Row {
-      cells: sparse_pattern(edit rng, width, conditions),
+      cells: sparse_pattern(edit rng, field_count, conditions),
       outcome: "yes",
     }),
-    impossible: List.filled_by(20, _ => sparse_pattern(edit rng, width, 2)),
+    impossible: List.filled_by(20, _ => sparse_pattern(edit rng, field_count, 2)),
   }
 }
 
 // A row for each yes-or-no field, which gives the outcome if that one is set.
-fn any_flag(width: Size) -> Table {
-  rows = List.filled_by(width, flag => Row {
-    cells: List.filled_by(width, at => if at == flag { Cell.one_of(["1"]) } else { Cell.anything }),
+fn any_flag(field_count: Size) -> Table {
+  rows = List.filled_by(field_count, flag => Row {
+    cells: List.filled_by(field_count, at => if at == flag {
+      Cell.one_of(["1"])
+    } else {
+      Cell.anything
+    }),
     outcome: "review",
   })
 
-  Table { fields: numbered_fields(List.filled(width, Size(2))), rows }
+  Table { fields: numbered_fields(List.filled(field_count, Size(2))), rows }
 }
 
 // It's impossible for a field to be less than the one before it. One row is for a first field
 // that's high, and one for a last field that's low.
-fn rising(width: Size) -> Table {
-  fields = numbered_fields(List.filled(width, Size(2 * width)))
+fn rising(field_count: Size) -> Table {
+  fields = numbered_fields(List.filled(field_count, Size(2 * field_count)))
   choices = fields[0].choices
   var impossible = List<List<Cell>>()
-  for at in 1..width {
+  for at in 1..field_count {
     for n in 1..choices.size {
-      var pattern = List.filled(width, Cell.anything)
+      var pattern = List.filled(field_count, Cell.anything)
       pattern[at - 1] = :one_of([choices[n]])
       pattern[at] = :one_of(copy choices[..n])
       impossible.push(pattern)
     }
   }
 
-  others = List.filled(width - 1, Cell.anything)
+  others = List.filled(field_count - 1, Cell.anything)
   rows: List<Row> = [
-    Row { cells: [Cell.one_of(copy choices[width..])] + others, outcome: "high" },
-    Row { cells: others + [Cell.one_of(copy choices[..width])], outcome: "low" },
+    Row { cells: [Cell.one_of(copy choices[field_count..])] + others, outcome: "high" },
+    Row { cells: others + [Cell.one_of(copy choices[..field_count])], outcome: "low" },
   ]
   Table { fields, rows, impossible }
 }

@@ -5,7 +5,7 @@ import ../cubes { Cube, Point }
 import ../encoding { Rule }
 import ../outcomes { rules_line_up }
 import ./meaning {
-  agree_in_order, fits, is_mismatch, putting_in_front, removing_one, rules_keep_width,
+  agree_in_order, fits, is_mismatch, putting_in_front, removing_one, rules_keep_field_count,
 }
 import ./mismatches { find_mismatch }
 import ./narrowing { hull_of_mismatches }
@@ -15,7 +15,7 @@ import ./narrowing { hull_of_mismatches }
 pub fn merge_behind_exception(edit rules: List<Rule>, taken: [Cube]) {
   require rules.size > 0
   proved require rules_line_up(rules, taken) and rules[0].cube.is_inhabited()
-  claim rules.size == old rules.size and rules_keep_width(rules, old rules)
+  claim rules.size == old rules.size and rules_keep_field_count(rules, old rules)
   claim rules[0].cube.is_inhabited()
   claim agree_in_order(rules, old rules, taken)
 

@@ -8,7 +8,7 @@ import ../gaps { find_gap }
 import ../outcomes { rules_line_up }
 import ./meaning {
   agree_in_order, are_finished, first_match, fits, is_left, is_mismatch, is_needed, is_widest_at,
-  rules_keep_width,
+  rules_keep_field_count,
 }
 import ./pruning { find_witness, prune }
 import ./widening { could_take, widen_first }
@@ -33,7 +33,7 @@ fn widen_each(take rules: List<Rule>, impossible: [Cube]) -> List<Rule> {
   proved require rules.size > 0 and rules_line_up(rules, impossible)
   proved require every at in 0..rules.size { is_needed(at, rules, impossible) }
   claim result.size == old rules.size and identical(result.last(), (old rules).last())
-  claim rules_keep_width(result, old rules) and agree_in_order(result, old rules, impossible)
+  claim rules_keep_field_count(result, old rules) and agree_in_order(result, old rules, impossible)
   claim is_needed(result.size - 1, result, impossible)
   claim every at in 0..result.size - 1 {
     is_widest_at(at, result, result, impossible, spares_last: true)
@@ -45,7 +45,7 @@ fn widen_each(take rules: List<Rule>, impossible: [Cube]) -> List<Rule> {
   for at in 0..last {
     invariant rules.size == last + 1
       and rules_line_up(rules, taken)
-      and rules_keep_width(rules, old rules)
+      and rules_keep_field_count(rules, old rules)
     invariant every later in at..rules.size { identical(rules[later], (old rules)[later]) }
     invariant agree_in_order(rules, old rules, impossible) and is_left(spared, rules, impossible)
     invariant is_taken_before(at, taken, rules, impossible)
@@ -107,7 +107,7 @@ spec fn is_widened(wide: Cube, spared: Point, rules: [Rule], taken: [Cube]) -> B
     and fits(wide, rules[0].outcome, rules, taken)
     and is_left(spared, rules, taken)
     and not wide.has(spared)
-    and every field in 0..wide.width() {
+    and every field in 0..wide.field_count() {
       every choice: Size {
         if could_take(wide, field, choice, rules[0].outcome, rules, taken) {
           wide.allows(field, choice) or every point: Point {

@@ -2,7 +2,7 @@
 // for fields that have few points between them.
 
 import bitset { BitSet }
-import ../cubes { Cube, have_width }
+import ../cubes { Cube, have_field_count }
 
 // For each choice of each field, `holders` has the points with that choice.
 pub data Grid { holders: List<List<BitSet>>, possible: BitSet }
@@ -20,7 +20,7 @@ pub fn count_points(sizes: [Size]) -> Size? {
 
 // `count` comes from `count_points`.
 pub fn Grid.new(sizes: [Size], count: Size, impossible: [Cube]) -> Grid {
-  proved require have_width(impossible, sizes.size)
+  proved require have_field_count(impossible, sizes.size)
     and (count == 0 or every size in sizes { size > 0 })
   claim result.holders.size == sizes.size
 
@@ -44,7 +44,7 @@ pub fn Grid.new(sizes: [Size], count: Size, impossible: [Cube]) -> Grid {
 
 // Returns the cube's possible points.
 pub fn Grid.points_of(self, cube: Cube) -> BitSet {
-  require cube.width() == @holders.size
+  require cube.field_count() == @holders.size
 
   var points = copy @possible
   for field, holders in @holders {

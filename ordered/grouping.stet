@@ -16,7 +16,7 @@ data Groups { firsts: List<Size>, group_of: List<Size> }
 
 // Groups the choices that none of the cubes tells apart.
 pub fn group_choices(fields: [Field], cubes: [Cube]) -> Grouping {
-  proved require every cube in cubes { cube.width() == fields.size }
+  proved require every cube in cubes { cube.field_count() == fields.size }
   claim result.condense.positions.size == fields.size == result.expand.positions.size
   claim every at, field in fields { result.expand.positions[at].size == field.choices.size }
   claim every cube in cubes { result.preserves(cube) }
@@ -30,7 +30,7 @@ pub fn group_choices(fields: [Field], cubes: [Cube]) -> Grouping {
 }
 
 fn groups_of(field: Size, choice_count: Size, cubes: [Cube]) -> Groups {
-  proved require every cube in cubes { field < cube.width() }
+  proved require every cube in cubes { field < cube.field_count() }
   claim result.group_of.size == choice_count
   claim every choice, group in result.group_of {
     group < result.firsts.size and every cube in cubes {
@@ -65,7 +65,7 @@ fn groups_of(field: Size, choice_count: Size, cubes: [Cube]) -> Groups {
 }
 
 fn cubes_allowing(field: Size, choice: Size, cubes: [Cube]) -> List<Size> {
-  proved require every cube in cubes { field < cube.width() }
+  proved require every cube in cubes { field < cube.field_count() }
   claim every at, cube in cubes { result.has(at) == cube.allows(field, choice) }
 
   var holders = List<Size>()
@@ -80,21 +80,23 @@ fn cubes_allowing(field: Size, choice: Size, cubes: [Cube]) -> List<Size> {
 pub fn Numbering.sizes(self) -> List<Size> { @positions.map(positions => positions.size) }
 
 pub fn Numbering.cube(self, cube: Cube) -> Cube {
-  require cube.width() == @positions.size
+  require cube.field_count() == @positions.size
   claim @turns(cube, result)
 
-  Cube(List.filled_by(cube.width(), field => renumber(cube.choices(field), @positions[field])))
+  Cube(
+    List.filled_by(cube.field_count(), field => renumber(cube.choices(field), @positions[field]))
+  )
 }
 
 pub fn Numbering.rule(self, rule: Rule) -> Rule {
-  proved require rule.cube.width() == @positions.size
+  proved require rule.cube.field_count() == @positions.size
   claim @turns(rule.cube, result.cube) and result.outcome == rule.outcome
 
   Rule { cube: @cube(rule.cube), outcome: rule.outcome }
 }
 
 pub fn Numbering.rules(self, rules: [Rule]) -> List<Rule> {
-  proved require every rule in rules { rule.cube.width() == @positions.size }
+  proved require every rule in rules { rule.cube.field_count() == @positions.size }
   claim @turns_rules(rules, result)
 
   rules.map(rule => @rule(rule))
@@ -116,11 +118,12 @@ fn renumber(choices: BitSet, positions: [Size]) -> BitSet {
 // The claims are written in these terms.
 
 pub spec fn Numbering.turns(self, before: Cube, after: Cube) -> Bool {
-  before.width() == @positions.size == after.width() and every field, positions in @positions {
-    every n: Size {
-      after.allows(field, n) == (n < positions.size and before.allows(field, positions[n]))
+  before.field_count() == @positions.size == after.field_count()
+    and every field, positions in @positions {
+      every n: Size {
+        after.allows(field, n) == (n < positions.size and before.allows(field, positions[n]))
+      }
     }
-  }
 }
 
 pub spec fn Numbering.turns_rules(self, before: [Rule], after: [Rule]) -> Bool {
@@ -131,7 +134,7 @@ pub spec fn Numbering.turns_rules(self, before: [Rule], after: [Rule]) -> Bool {
 
 // Whether the cube treats each choice as it does the first of its group.
 pub spec fn Grouping.preserves(self, cube: Cube) -> Bool {
-  cube.width() == @condense.positions.size == @expand.positions.size
+  cube.field_count() == @condense.positions.size == @expand.positions.size
     and every field, firsts in @condense.positions {
       every choice, group in @expand.positions[field] {
         group < firsts.size and cube.allows(field, firsts[group]) == cube.allows(field, choice)

@@ -3,7 +3,7 @@
 import ../cubes { Cube, Point, covers, has_a_point }
 import ../encoding { Rule }
 import ../gaps { is_within }
-import ./meaning { first_match, outcome_at, putting_in_front, rules_keep_width }
+import ./meaning { first_match, outcome_at, putting_in_front, rules_keep_field_count }
 import ./mismatches { find_mismatch }
 import ./narrowing { narrow_all }
 
@@ -25,7 +25,7 @@ pub fn with_hole(named: Rule, later: [Rule], taken: [Cube]) -> List<Rule> {
 }
 
 fn cut_out(hole: Cube, rules: [Rule]) -> List<Rule> {
-  claim rules_keep_width(result, rules)
+  claim rules_keep_field_count(result, rules)
   claim every point: Point {
     outcome_at(result, point) == if hole.has(point) { none } else { outcome_at(rules, point) }
   }
@@ -51,7 +51,7 @@ fn cut_out(hole: Cube, rules: [Rule]) -> List<Rule> {
 // Whether the pieces decide as the rules do, but for some points of the named one's, which they
 // leave.
 pub spec fn has_hole(pieces: [Rule], named: Rule, later: [Rule], taken: [Cube]) -> Bool {
-  rules_keep_width(pieces, [named] + later)
+  rules_keep_field_count(pieces, [named] + later)
     and (every point: Point {
       covers(taken, point)
         or if named.cube.has(point) {

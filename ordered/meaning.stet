@@ -1,6 +1,6 @@
 // What rules mean when they're read in order. This folder's claims are written in these terms.
 
-import ../cubes { Cube, Point, covers, have_width }
+import ../cubes { Cube, Point, covers, have_field_count }
 import ../encoding { Rule, is_in_range }
 import ../tables { Field }
 
@@ -59,7 +59,7 @@ pub spec fn is_widest_at(
   impossible: [Cube],
   spares_last: Bool,
 ) -> Bool {
-  0 <= at < rules.size and every field in 0..rules[at].cube.width() {
+  0 <= at < rules.size and every field in 0..rules[at].cube.field_count() {
     every choice: Size {
       rules[at].cube.allows(field, choice)
         or spares_last and takes_what_is_left(rules[at].cube, field, choice, rules, impossible)
@@ -92,7 +92,7 @@ pub spec fn takes_what_is_left(
   rules: [Rule],
   impossible: [Cube],
 ) -> Bool {
-  field < cube.width() and every point: Point {
+  field < cube.field_count() and every point: Point {
     if is_left(point, rules, impossible) {
       cube.has_apart_from(field, point) and point[field] == choice
     }
@@ -107,10 +107,10 @@ pub spec fn are_in_range(fields: [Field], rules: [Rule]) -> Bool {
   }
 }
 
-// Whether each new rule is as wide as one of those that it was made from.
-pub spec fn rules_keep_width(made: [Rule], sources: [Rule]) -> Bool {
+// Whether each new rule has as many fields as one of those that it was made from.
+pub spec fn rules_keep_field_count(made: [Rule], sources: [Rule]) -> Bool {
   every rule in made {
-    any source in sources { source.cube.width() == rule.cube.width() }
+    any source in sources { source.cube.field_count() == rule.cube.field_count() }
   }
 }
 
@@ -124,8 +124,8 @@ pub spec fn keep_outcomes(made: [Rule], sources: [Rule]) -> Bool {
 // Whether `otherwise` has just the points that are impossible or have an outcome, and some possible
 // point has its outcome.
 pub spec fn can_end_in(otherwise: Rule, rules: [Rule], impossible: [Cube]) -> Bool {
-  have_width(impossible, otherwise.cube.width())
-    and (every rule in rules { rule.cube.width() == otherwise.cube.width() })
+  have_field_count(impossible, otherwise.cube.field_count())
+    and (every rule in rules { rule.cube.field_count() == otherwise.cube.field_count() })
     and (every point: Point {
       otherwise.cube.has(point)
         == (covers(impossible, point) or outcome_at(rules, point) is not none)

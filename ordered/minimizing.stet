@@ -6,7 +6,7 @@
 part proofs/minimizing
 
 import random { Rng }
-import ../cubes { Cube, have_width }
+import ../cubes { Cube, have_field_count }
 import ../encoding { Rule, is_whole }
 import ../outcomes { rules_line_up }
 import ../tables { Field, Table }
@@ -14,7 +14,7 @@ import ./finishing { finish }
 import ./grouping { group_choices }
 import ./meaning {
   agree_in_order, are_finished, are_in_range, are_widest_either_way, are_widest_in_order,
-  can_end_in, comes_last, is_needed, rules_keep_width,
+  can_end_in, comes_last, is_needed, rules_keep_field_count,
 }
 import ./narrowing { narrow_all }
 import ./otherwise { end_in, first_arrangement, is_arranged }
@@ -33,9 +33,10 @@ const many_rules = 50
 
 // `table` is the one that the rules came from.
 pub fn minimize_in_order(table: Table, rules: [Rule], impossible: [Cube]) -> List<Rule> {
-  proved require every rule in rules { rule.cube.width() == table.fields.size }
-  proved require have_width(impossible, table.fields.size) and are_in_range(table.fields, rules)
-  claim result.size <= rules.size and rules_keep_width(result, rules)
+  proved require every rule in rules { rule.cube.field_count() == table.fields.size }
+  proved require have_field_count(impossible, table.fields.size)
+    and are_in_range(table.fields, rules)
+  claim result.size <= rules.size and rules_keep_field_count(result, rules)
   claim agree_in_order(result, rules, impossible)
   claim every at in 0..result.size { is_needed(at, result, impossible) }
   claim are_widest_in_order(result, rules, impossible)
@@ -79,15 +80,16 @@ fn search_by_groups(
   impossible: [Cube],
   edit rng: Rng,
 ) -> List<Rule>? {
-  proved require every rule in rules { rule.cube.width() == table.fields.size }
-  proved require have_width(impossible, table.fields.size) and are_in_range(table.fields, rules)
+  proved require every rule in rules { rule.cube.field_count() == table.fields.size }
+  proved require have_field_count(impossible, table.fields.size)
+    and are_in_range(table.fields, rules)
   proved require if otherwise is some(last) {
     can_end_in(last, rules, impossible) and is_whole(last.cube, table.fields)
   }
 
   claim if result is some(made) {
     made.size <= rules.size
-      and rules_keep_width(made, rules)
+      and rules_keep_field_count(made, rules)
       and agree_in_order(made, rules, impossible)
       and if otherwise is some(last) {
         ends_like(made, last) and is_needed(made.size - 1, made, impossible)
@@ -142,8 +144,8 @@ fn try_guessing(
 ) -> List<Rule> {
   proved require can_rewrite(otherwise, merged, impossible)
     and is_rewriting(merged, otherwise, merged, impossible)
-  proved require have_width(impossible, sizes.size)
-  proved require every rule in merged { rule.cube.width() == sizes.size }
+  proved require have_field_count(impossible, sizes.size)
+  proved require every rule in merged { rule.cube.field_count() == sizes.size }
   claim is_rewriting(result, otherwise, old merged, impossible) and result.size <= old merged.size
 
   guessed = recover(sizes, merged, impossible, otherwise?.outcome, edit rng) else return merged
@@ -280,7 +282,7 @@ spec fn can_rewrite(otherwise: Rule?, rules: [Rule], impossible: [Cube]) -> Bool
 
 // Whether the new rules decide as the original ones do, and end in `otherwise` if there is one.
 spec fn is_rewriting(made: [Rule], otherwise: Rule?, original: [Rule], impossible: [Cube]) -> Bool {
-  rules_keep_width(made, original)
+  rules_keep_field_count(made, original)
     and agree_in_order(made, original, impossible)
     and if otherwise is some(last) { is_arranged(made, last, original, impossible) }
 }

@@ -4,12 +4,12 @@ import bitset { BitSet }
 import ../cubes { Cube, Point }
 import ../encoding { Rule }
 import ../gaps { near }
-import ./meaning { agree_in_order, is_mismatch, keep_outcomes, rules_keep_width }
+import ./meaning { agree_in_order, is_mismatch, keep_outcomes, rules_keep_field_count }
 import ./mismatches { find_mismatch, fitting_beside, rules_near, taken_before }
 
 // Narrows each rule to where it makes a difference, and drops those that make none.
 pub fn narrow_all(take rules: List<Rule>, impossible: [Cube]) -> List<Rule> {
-  claim result.size <= old rules.size and rules_keep_width(result, old rules)
+  claim result.size <= old rules.size and rules_keep_field_count(result, old rules)
   claim agree_in_order(result, old rules, impossible) and keep_outcomes(result, old rules)
 
   for at in reverse 0..rules.size {
@@ -36,7 +36,7 @@ pub fn hull_of_mismatches(region: Cube, outcome: Str, rules: [Rule], taken: [Cub
   near_taken = near(region, taken)
   var hull = (try find_mismatch(region, outcome, near_rules, near_taken)).part
   known = hull.first_point()
-  for field in 0..region.width() {
+  for field in 0..region.field_count() {
     invariant every point: Point {
       if region.has(point) and is_mismatch(point, outcome, near_rules, near_taken) {
         every done in 0..field { hull.allows(done, point[done]) }
@@ -65,7 +65,7 @@ fn stretch(
   rules: [Rule],
   taken: [Cube],
 ) -> Cube {
-  require field < region.width()
+  require field < region.field_count()
   proved require region.includes(hull) and every choice in spare { region.allows(field, choice) }
   claim region.includes(result) and result.includes(old hull)
   claim every point: Point {

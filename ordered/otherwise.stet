@@ -76,7 +76,7 @@ pub spec fn is_arranged(
   impossible: [Cube],
 ) -> Bool {
   agree_in_order(made, original, impossible)
-    and (every rule in made { rule.cube.width() == otherwise.cube.width() })
+    and (every rule in made { rule.cube.field_count() == otherwise.cube.field_count() })
     and is_needed(made.size - 1, made, impossible)
     and made.last() is some(last)
     and identical(last, otherwise)

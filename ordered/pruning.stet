@@ -2,7 +2,9 @@
 
 import ../cubes { Cube, Point }
 import ../encoding { Rule }
-import ./meaning { agree_in_order, are_widest_in_order, is_needed, is_witness, rules_keep_width }
+import ./meaning {
+  agree_in_order, are_widest_in_order, is_needed, is_witness, rules_keep_field_count,
+}
 import ./mismatches { find_mismatch, taken_before }
 
 // It starts from the end, since a rule may only be needed to keep points from a later one.
@@ -14,7 +16,7 @@ pub fn prune(take rules: List<Rule>, impossible: [Cube]) -> List<Rule> {
     are_widest_in_order(result, old rules, impossible)
   }
 
-  claim rules_keep_width(result, old rules)
+  claim rules_keep_field_count(result, old rules)
   claim if result.size == old rules.size { identical(result, old rules) }
   claim if is_needed(old rules.size - 1, old rules, impossible) {
     identical(result.last(), (old rules).last())

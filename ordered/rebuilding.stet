@@ -9,7 +9,7 @@ import ../outcomes { rules_line_up }
 import ./exceptions { merge_behind_exception }
 import ./meaning {
   agree_in_order, are_widest_in_order, first_match, fits, outcome_at, removing_one,
-  rules_keep_width,
+  rules_keep_field_count,
 }
 import ./mismatches { find_mismatch }
 import ./widening { could_take, widen_first }
@@ -20,7 +20,7 @@ data Progress { placed: List<Rule> = [], waiting: List<Rule>, taken: List<Cube> 
 // Places the rules in a new order, and puts some behind exceptions.
 pub fn rebuild(take rules: List<Rule>, impossible: [Cube], edit rng: Rng) -> List<Rule> {
   proved require rules_line_up(rules, impossible)
-  claim result.size <= old rules.size and rules_keep_width(result, old rules)
+  claim result.size <= old rules.size and rules_keep_field_count(result, old rules)
   claim agree_in_order(result, old rules, impossible)
   claim are_widest_in_order(result, old rules, impossible)
 
@@ -41,7 +41,7 @@ pub fn rebuild(take rules: List<Rule>, impossible: [Cube], edit rng: Rng) -> Lis
 // Places the rules in the order that they have.
 pub fn widen_in_order(rules: [Rule], impossible: [Cube]) -> List<Rule> {
   proved require rules_line_up(rules, impossible)
-  claim result.size <= rules.size and rules_keep_width(result, rules)
+  claim result.size <= rules.size and rules_keep_field_count(result, rules)
   claim agree_in_order(result, rules, impossible)
   claim are_widest_in_order(result, rules, impossible)
 
@@ -103,7 +103,7 @@ fn Progress.place_first(edit self) {
 // general rules, which wait for many others, tend to be placed last.
 fn bring_forward(edit rules: List<Rule>, wanted: Size, taken: [Cube]) {
   require wanted < rules.size
-  claim rules.size == old rules.size and rules_keep_width(rules, old rules)
+  claim rules.size == old rules.size and rules_keep_field_count(rules, old rules)
   claim agree_in_order(rules, old rules, taken)
 
   var at = wanted
@@ -122,8 +122,8 @@ fn bring_forward(edit rules: List<Rule>, wanted: Size, taken: [Cube]) {
 // Whether placing the waiting rules would give a list that's fit to replace the original one.
 spec fn Progress.is_on_track(self, original: [Rule], impossible: [Cube]) -> Bool {
   @placed.size + @waiting.size <= original.size
-    and rules_keep_width(@placed, original)
-    and rules_keep_width(@waiting, original)
+    and rules_keep_field_count(@placed, original)
+    and rules_keep_field_count(@waiting, original)
     and rules_line_up(@waiting, @taken)
     and is_started(@placed, @taken, original, impossible)
     and agree_in_order(@waiting, original, @taken)
@@ -163,7 +163,7 @@ proof fn placing_one(
   require is_started(placed, taken, original, impossible), agree_in_order(waiting, original, taken)
   require are_widest_in_order(placed, original, impossible)
   require fits(next.cube, next.outcome, waiting, taken)
-  require every field in 0..next.cube.width() {
+  require every field in 0..next.cube.field_count() {
     every choice: Size {
       if could_take(next.cube, field, choice, next.outcome, waiting, taken) {
         next.cube.allows(field, choice)

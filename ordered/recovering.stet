@@ -3,7 +3,7 @@
 
 import bitset { BitSet }
 import random { Rng }
-import ../cubes { Cube, Point, covers, have_width }
+import ../cubes { Cube, Point, covers, have_field_count }
 import ../encoding { Rule }
 import ../gaps { is_covered }
 import ../tables { Table }
@@ -69,11 +69,11 @@ pub fn recover(
   name: Str?,
   edit rng: Rng,
 ) -> List<Rule>? {
-  proved require have_width(impossible, sizes.size)
-  proved require every rule in merged { rule.cube.width() == sizes.size }
+  proved require have_field_count(impossible, sizes.size)
+  proved require every rule in merged { rule.cube.field_count() == sizes.size }
   claim if result is some(found) {
     agree_in_order(found, merged, impossible)
-      and every rule in found { rule.cube.width() == sizes.size }
+      and every rule in found { rule.cube.field_count() == sizes.size }
   }
 
   grid = Grid(sizes, try count_points(sizes), impossible)
@@ -82,9 +82,9 @@ pub fn recover(
 }
 
 fn guess(grid: Grid, rules: [Rule], name: Str?, limit: Size, edit rng: Rng) -> List<Rule>? {
-  proved require every rule in rules { rule.cube.width() == grid.holders.size }
+  proved require every rule in rules { rule.cube.field_count() == grid.holders.size }
   claim if result is some(found) {
-    every rule in found { rule.cube.width() == grid.holders.size }
+    every rule in found { rule.cube.field_count() == grid.holders.size }
   }
 
   var undecided = copy grid.possible, given = Map<Text, BitSet>()

@@ -13,7 +13,7 @@ fn shrink_plainly(encoded: Encoded) -> List<outcomes.NewRule> {
 fn starting_rules(encoded: Encoded) -> List<Rule> {
   proved require outcomes.rules_line_up(encoded.rules, encoded.impossible)
     and encoded.is_consistent()
-  claim result.size <= encoded.rules.size and meaning.rules_keep_width(result, encoded.rules)
+  claim result.size <= encoded.rules.size and meaning.rules_keep_field_count(result, encoded.rules)
   claim meaning.agree_in_order(result, encoded.rules, encoded.impossible)
   claim encoded.is_ordered or result.size == shrink_plainly(encoded).size
   claim if encoded.is_ordered { identical(result, encoded.rules) }
@@ -27,7 +27,7 @@ fn starting_rules(encoded: Encoded) -> List<Rule> {
 }
 
 fn shortest_rules(table: Table, encoded: Encoded, start: [Rule]) -> List<Rule> {
-  proved require encoding.encodes(encoded, table) and rules_keep_width(start, encoded.rules)
+  proved require encoding.encodes(encoded, table) and rules_keep_field_count(start, encoded.rules)
   proved require agree_in_order(start, encoded.rules, encoded.impossible)
   claim result.size <= start.size and agree_in_order(result, encoded.rules, encoded.impossible)
   claim meaning.are_widest_in_order(result, result, encoded.impossible)

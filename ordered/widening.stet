@@ -15,7 +15,7 @@ pub fn widen_first(rules: [Rule], taken: [Cube]) -> Cube {
   require rules.size > 0
   proved require rules_line_up(rules, taken) and rules[0].cube.is_inhabited()
   claim result.includes(rules[0].cube) and fits(result, rules[0].outcome, rules, taken)
-  claim every field in 0..result.width() {
+  claim every field in 0..result.field_count() {
     every choice: Size {
       if could_take(result, field, choice, rules[0].outcome, rules, taken) {
         result.allows(field, choice)
@@ -59,7 +59,7 @@ pub fn widen_first(rules: [Rule], taken: [Cube]) -> Cube {
   }
 
   filled = fill(wide, reach, room)
-  prove every field in 0..filled.width() {
+  prove every field in 0..filled.field_count() {
     every choice: Size {
       if could_take(filled, field, choice, outcome, rules, taken) { filled.allows(field, choice) }
     }
@@ -76,7 +76,7 @@ pub fn widen_first(rules: [Rule], taken: [Cube]) -> Cube {
 fn fill(cube: Cube, reach: Cube, room: Room) -> Cube {
   proved require reach.includes(cube) and room.holds(cube)
   claim result.includes(cube) and reach.includes(result) and room.holds(result)
-  claim every field in 0..reach.width() {
+  claim every field in 0..reach.field_count() {
     every choice: Size {
       if reach.allows(field, choice) and room.could_add(result, field, choice) {
         result.allows(field, choice)
@@ -85,7 +85,7 @@ fn fill(cube: Cube, reach: Cube, room: Room) -> Cube {
   }
 
   var wide = cube
-  for field in 0..reach.width() {
+  for field in 0..reach.field_count() {
     invariant wide.includes(cube) and reach.includes(wide) and room.holds(wide)
 
     // One pass is enough, since a choice that had no room has none once the cube is wider.
@@ -121,7 +121,7 @@ fn Room.mismatch_in(self, cube: Cube) -> Cube? {
 // Returns the cube's choices for the field, and each offered one that it could add. It tries them
 // all at once, and each mismatch rules some out.
 fn Room.choices_for(self, cube: Cube, field: Size, offered: BitSet) -> BitSet {
-  require field < cube.width()
+  require field < cube.field_count()
   claim every choice: Size {
     result.has(choice)
       == (cube.allows(field, choice) or offered.has(choice) and @could_add(cube, field, choice))
@@ -187,7 +187,7 @@ pub spec fn could_take(
   rules: [Rule],
   taken: [Cube],
 ) -> Bool {
-  field < cube.width() and every point: Point {
+  field < cube.field_count() and every point: Point {
     if cube.has_apart_from(field, point) and point[field] == choice {
       not is_mismatch(point, outcome, rules, taken)
     }
@@ -210,7 +210,7 @@ spec fn Room.lacks_all(self, parts: [Cube]) -> Bool {
 
 proof fn narrower_could_add_more(wide: Cube, narrow: Cube, room: Room) {
   require wide.includes(narrow)
-  claim every field in 0..wide.width() {
+  claim every field in 0..wide.field_count() {
     every choice: Size {
       if room.could_add(wide, field, choice) { room.could_add(narrow, field, choice) }
     }

@@ -3,7 +3,7 @@
 part of gaps
 
 spec fn is_open(region: Cube, field: Int) -> Bool {
-  0 <= field < region.width() and any a: Size {
+  0 <= field < region.field_count() and any a: Size {
     any b: Size {
       a != b and region.allows(Size(field), a) and region.allows(Size(field), b)
     }

@@ -5,7 +5,7 @@ part of shrinker
 import ../encoding { Rule }
 import ../ordered/meaning {
   agree_in_order, are_in_range, first_match, is_mismatch, is_needed, is_widest_at, is_witness,
-  outcome_at, rules_keep_width, takes_what_is_left,
+  outcome_at, rules_keep_field_count, takes_what_is_left,
 }
 
 // Whether all the rules that have a possible point give it the same outcome.
@@ -34,7 +34,7 @@ proof fn order_is_immaterial(encoded: Encoded, plain: [NewRule], rules: [Rule]) 
   }
 
   claim agree_in_order(rules, encoded.rules, encoded.impossible)
-  claim rules_keep_width(rules, encoded.rules)
+  claim rules_keep_field_count(rules, encoded.rules)
   claim agree_with_each_other(rules, encoded.impossible) by {
     prove every point: Point {
       every rule in rules {
@@ -207,7 +207,7 @@ proof fn decoding_keeps_it_widest_in_order(
   row = short.rows[position]
   prove every witness: Point {
     if is_witness(witness, position, rules, encoded.impossible) {
-      cube.width() == table.fields.size and every at, field in table.fields {
+      cube.field_count() == table.fields.size and every at, field in table.fields {
         every choice: Size {
           if cube.allows(at, choice) { choice < field.choices.size }
         }

@@ -199,7 +199,7 @@ proof fn choices_are_in_range(fields: [Field], cube: cubes.Cube, witness: Point)
     if cube.has(point) { encoding.is_in_range(fields, point) }
   }
 
-  claim cube.width() == fields.size and every at, field in fields {
+  claim cube.field_count() == fields.size and every at, field in fields {
     every choice: Size {
       if cube.allows(at, choice) { choice < field.choices.size }
     }

@@ -62,9 +62,9 @@ proof fn holding_back(
     if is_left(point, rules, taken) { wide.has(point) }
   }
 
-  require field < spared.size, spared.size == wide.width() == held_back.cube.width()
+  require field < spared.size, spared.size == wide.field_count() == held_back.cube.field_count()
   require not rules[0].cube.allows(field, spared[field])
-  require every at in 0..wide.width() {
+  require every at in 0..wide.field_count() {
     every n: Size {
       held_back.cube.allows(at, n) == (wide.allows(at, n) and (at != field or n != spared[field]))
     }
@@ -72,7 +72,7 @@ proof fn holding_back(
 
   require again.includes(held_back.cube)
   require fits(again, held_back.outcome, [held_back] + rules[..rules.size - 1], taken)
-  require every at in 0..again.width() {
+  require every at in 0..again.field_count() {
     every n: Size {
       if could_take(again, at, n, held_back.outcome, [held_back] + rules[..rules.size - 1], taken) {
         again.allows(at, n)
@@ -100,7 +100,7 @@ proof fn holding_back(
     }
   }
 
-  prove every at in 0..again.width() {
+  prove every at in 0..again.field_count() {
     every n: Size {
       if could_take(again, at, n, outcome, rules, taken) {
         again.allows(at, n) or at == field and n == spared[field]
