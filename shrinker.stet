@@ -4,18 +4,12 @@ pub module
 
 must only panic explicitly
 
-part ordered/steps, proofs/shrinker, proofs/ordered
+part steps, results, proofs/shrinker, proofs/ordered
 
-import bitset { BitSet }
 import ./contradictions
 import ./encoding
 import ./flaws
 import ./obstacles
-import ./ordered/meaning
-import ./ordered/minimizing { is_ending_of, minimize_in_order, minimize_with_otherwise }
-import ./ordered/mismatches { taken_before }
-import ./ordered/pruning { find_witness }
-import ./outcomes
 import ./tables
 
 pub type Field = tables.Field
@@ -47,28 +41,6 @@ pub fn check(table: Table) fails Flaw | Contradiction {
   _ = encode_checked(table)
 }
 
-fn encode_checked(table: Table) -> Encoded {
-  claim succeeds == (table.is_well_formed() and table.is_consistent())
-  claim (fails Flaw(_)) == not table.is_well_formed()
-  claim if fails Flaw(found) { found.is_real(table) }
-  claim if fails Contradiction(found) { found.is_real(table) and found.is_first(table) }
-  claim if succeeds { encoding.encodes(result, table) and result.is_consistent() }
-  claim if succeeds { identical(result, encoding.encode(table)) }
-
-  flaws.check(table)
-  encoded = encoding.encode(table)
-  if not table.is_ordered { contradictions.check(table, encoded) }
-  prove every input: List<Text> {
-    if table.is_possible(input) {
-      any point: List<Size> { encoding.spells(table.fields, point, input) }
-    }
-  } by {
-    encoding.has_point(table, input)
-  }
-
-  encoded
-}
-
 pub data Shrunk {
   // The shorter table, with the same fields and impossible combinations as the original.
   table: Table,
@@ -83,84 +55,47 @@ pub data Shrunk {
   why_no_otherwise: Obstacle? = none,
 }
 
+// What every call that shrinks promises of its result.
+pub spec fn Shrunk.is_shrunk_from(self, original: Table) -> Bool {
+  // Every input keeps its outcome or its lack of one.
+  (every input: List<Text> { @table.outcome_of(input) == original.outcome_of(input) })
+    and @table.fields == original.fields
+    and @table.impossible == original.impossible
+    // It has no more rows, and needs them all.
+    and @table.rows.size <= original.rows.size
+    and @has_no_spare_row()
+    // It accounts for each original row.
+    and @has_sources_in(original)
+    and @lists_never_applying(original)
+    // It can be checked or shrunk again.
+    and @table.is_well_formed()
+    and @table.is_consistent()
+    and every row in @table.rows { tables.is_tidy(row.cells, original.fields) }
+}
+
+// The three calls open with the claims that they share, and then give their own. None of them can
+// reach the clock or a source of chance, so the same table always gives the same result.
+
 // Returns a table that treats every possible input the same, and has no row to spare. It's
 // ordered if the original is.
-// It can't reach the clock or a source of chance, so the same table always gives the same result.
 pub fn shrink(table: Table) -> Shrunk fails Flaw | Contradiction uses nothing {
   claim succeeds == (table.is_well_formed() and table.is_consistent())
   claim (fails Flaw(_)) == not table.is_well_formed()
   claim if fails Flaw(found) { found.is_real(table) }
   claim if fails Contradiction(found) { found.is_real(table) and found.is_first(table) }
-
-  // Every input keeps its outcome or its lack of one. In a plain result, that's so whichever of the
-  // new rows is read first.
-  claim if succeeds {
-    result.table.is_consistent()
-      and every input: List<Text> { result.table.outcome_of(input) == table.outcome_of(input) }
-  }
-
-  claim if succeeds {
-    result.table.fields == table.fields and result.table.impossible == table.impossible
-  }
-
-  claim if succeeds { result.table.is_ordered == table.is_ordered }
-
-  // With its consistency, this means that the result can be checked or shrunk again.
-  claim if succeeds { result.table.is_well_formed() }
-  claim if succeeds {
-    every row in result.table.rows { tables.is_tidy(row.cells, table.fields) }
-  }
-
-  claim if succeeds { result.table.rows.size <= table.rows.size }
-  claim if succeeds and not table.is_ordered {
-    result.table.rows.size == shrink_plainly(encoding.encode(table)).size
-  }
-
-  claim if succeeds { result.has_no_spare_row() }
-  claim if succeeds and not table.is_ordered {
-    every row in result.table.rows { table.is_widest(row) }
-  }
-
-  claim if succeeds and table.is_ordered {
-    every at in 0..result.table.rows.size {
-      result.table.is_widest_in_order(at, spares_last: false)
-    }
-  }
-
-  claim if succeeds {
-    result.has_sources_in(table) and result.lists_never_applying(table)
-  }
-
-  claim if succeeds and not table.is_ordered { result.table.is_grouped_like(table) }
+  claim if succeeds { result.is_shrunk_from(table) }
   claim terminates
   claim never panics except ["deep recursion"]
 
-  if table.is_ordered { return shrink_ordered(table) }
-
-  encoded = encode_checked(table)
-  rules = shrink_plainly(encoded)
-  proof witnesses_are_in_range(table, encoded, rules)
-  rows = rules.map(rule => Row {
-    cells: encoding.pattern_of(table.fields, rule.needed.cube),
-    outcome: rule.outcome,
-  })
-
-  sources = rules.map(rule => outcomes.sources_of(rule.needed.cube, encoded.impossible, encoded))
-  shrunk = Shrunk {
-    table: Table { fields: table.fields, rows, impossible: table.impossible },
-    sources,
-    examples: rules.map(rule => encoding.input_of(table.fields, rule.needed.witness)),
-    never_applying: rows_behind_none(sources, table.rows.size),
+  claim if succeeds and table.is_ordered { result.table.is_ordered_and_widest(spares_last: false) }
+  claim if succeeds and not table.is_ordered {
+    not result.table.is_ordered
+      and result.table.rows.size == shrink_plainly(encoding.encode(table)).size
+      and result.table.is_grouped_like(table)
+      and every row in result.table.rows { table.is_widest(row) }
   }
 
-  proof decoding_keeps_the_rules(table, encoded, rules, shrunk)
-  proof unlisted_rows_never_apply(table, shrunk)
-  proof decoding_keeps_the_groups(table, encoded, rules, shrunk.table)
-  prove every at, row in shrunk.table.rows { table.is_widest(row) } by {
-    decoding_keeps_it_widest(table, encoded, rules[at], row)
-  }
-
-  shrunk
+  if table.is_ordered { shrink_ordered(table) } else { plain_result(table, encode_checked(table)) }
 }
 
 // Does the same, but returns an ordered table even for a plain one, which is still refused if it
@@ -170,40 +105,15 @@ pub fn shrink_ordered(table: Table) -> Shrunk fails Flaw | Contradiction uses no
   claim (fails Flaw(_)) == not table.is_well_formed()
   claim if fails Flaw(found) { found.is_real(table) }
   claim if fails Contradiction(found) { found.is_real(table) and found.is_first(table) }
-  claim if succeeds {
-    result.table.is_ordered
-      and every input: List<Text> { result.table.outcome_of(input) == table.outcome_of(input) }
-  }
+  claim if succeeds { result.is_shrunk_from(table) }
+  claim terminates
+  claim never panics except ["deep recursion"]
 
-  claim if succeeds {
-    result.table.fields == table.fields and result.table.impossible == table.impossible
-  }
-
-  claim if succeeds { result.table.is_well_formed() }
-  claim if succeeds {
-    every row in result.table.rows { tables.is_tidy(row.cells, table.fields) }
-  }
-
-  claim if succeeds { result.table.rows.size <= table.rows.size }
-
-  // `shrink` claims that this is the size of the plain result.
+  // The result is ordered, and no longer than the plain one that `shrink` gives.
+  claim if succeeds { result.table.is_ordered_and_widest(spares_last: false) }
   claim if succeeds and not table.is_ordered {
     result.table.rows.size <= shrink_plainly(encoding.encode(table)).size
   }
-
-  claim if succeeds { result.has_no_spare_row() }
-  claim if succeeds {
-    every at in 0..result.table.rows.size {
-      result.table.is_widest_in_order(at, spares_last: false)
-    }
-  }
-
-  claim if succeeds {
-    result.has_sources_in(table) and result.lists_never_applying(table)
-  }
-
-  claim terminates
-  claim never panics except ["deep recursion"]
 
   encoded = encode_checked(table)
   start = starting_rules(encoded)
@@ -219,106 +129,39 @@ pub fn shrink_with_otherwise(table: Table, outcome: Str) -> Shrunk
   claim succeeds
     == (table.is_well_formed() and table.is_consistent() and table.has_row_for(outcome))
   claim (fails Flaw(_)) == not table.is_well_formed()
-  claim (fails Contradiction(_)) == (table.is_well_formed() and not table.is_consistent())
   claim if fails Flaw(found) { found.is_real(table) }
   claim if fails Contradiction(found) { found.is_real(table) and found.is_first(table) }
+  claim if succeeds { result.is_shrunk_from(table) }
+  claim terminates
+  claim never panics except ["deep recursion"]
+
+  // These are as in `shrink_ordered`, but a cell may stay narrow to spare the last row.
+  claim if succeeds {
+    result.table.is_ordered_and_widest(spares_last: result.why_no_otherwise is none)
+  }
+
+  claim if succeeds and not table.is_ordered {
+    result.table.rows.size <= shrink_plainly(encoding.encode(table)).size
+  }
+
+  // A name that no row gives is only reported if nothing else is wrong.
+  claim (fails Contradiction(_)) == (table.is_well_formed() and not table.is_consistent())
   claim if fails UnknownOutcome(found) { found.outcome == outcome }
+
+  // The result ends in the name or has a true reason, and a table can always keep its own ending.
   claim if succeeds {
     (result.why_no_otherwise is none) == result.table.has_otherwise(outcome)
   }
 
   claim if succeeds and result.why_no_otherwise is some(why) { why.is_real(table, outcome) }
-
-  // An ordered table can always keep its own "otherwise", if that decides something.
-  claim if succeeds
-      and table.is_ordered
-      and table.has_otherwise(outcome)
-      and table.last_row_applies() {
-    result.why_no_otherwise is none
-  }
-
-  claim if succeeds {
-    every at in 0..result.table.rows.size {
-      result.table.is_widest_in_order(at, spares_last: result.why_no_otherwise is none)
-    }
-  }
-
-  // The rest are the claims of `shrink_ordered`.
-  claim if succeeds {
-    result.table.is_ordered
-      and every input: List<Text> { result.table.outcome_of(input) == table.outcome_of(input) }
-  }
-
-  claim if succeeds {
-    result.table.fields == table.fields and result.table.impossible == table.impossible
-  }
-
-  claim if succeeds { result.table.is_well_formed() }
-  claim if succeeds {
-    every row in result.table.rows { tables.is_tidy(row.cells, table.fields) }
-  }
-
-  claim if succeeds { result.table.rows.size <= table.rows.size }
-
-  // `shrink` claims that this is the size of the plain result.
-  claim if succeeds and not table.is_ordered {
-    result.table.rows.size <= shrink_plainly(encoding.encode(table)).size
-  }
-
-  claim if succeeds { result.has_no_spare_row() }
-  claim if succeeds {
-    result.has_sources_in(table) and result.lists_never_applying(table)
-  }
-
-  claim terminates
-  claim never panics except ["deep recursion"]
+  claim if succeeds and table.has_own_otherwise(outcome) { result.why_no_otherwise is none }
 
   encoded = encode_checked(table)
   if not table.rows.any(row => row.outcome == outcome) { fail UnknownOutcome { outcome } }
-
-  start = starting_rules(encoded)
-  otherwise = Rule { cube: encoding.whole_cube(table.fields), outcome }
-  obstacle = obstacles.find_obstacle(table.fields, otherwise, start, encoded.impossible)
-  proof decoding_keeps_the_obstacle(table, encoded, otherwise, start)
-  proof own_otherwise_comes_last(table, encoded, outcome)
-  if obstacle is none and rules_ending_in(table, otherwise, start, encoded) is some(rules) {
-    ending = ordered_result(table, encoded, rules)
-    proof decoding_keeps_the_ending(table, encoded, rules, ending.table, otherwise)
-    return ending
-  }
-
-  // The search with no name may come upon an ending that the other one missed.
-  var shrunk = ordered_result(table, encoded, shortest_rules(table, encoded, start))
-  if not ends_in(shrunk.table, outcome) { shrunk.why_no_otherwise = obstacle else :too_long }
-  shrunk
+  named_result(table, encoded, outcome)
 }
 
-// An input that an original row decides is decided by some new row too, so the rows that never
-// apply are those that are behind none.
-fn rows_behind_none(sources: [List<Size>], row_count: Size) -> List<Size> {
-  claim are_positions(result, row_count)
-  claim every at in 0..row_count {
-    result.has(at) == not any positions in sources { positions.has(at) }
-  }
-
-  var behind = BitSet.new(), left = List<Size>()
-  for done, positions in sources {
-    invariant every at: Size {
-      behind.has(at) == any seen in sources[..done] { seen.has(at) }
-    }
-
-    behind.add_all(BitSet.of(positions))
-  }
-
-  for at in 0..row_count {
-    invariant are_positions(left, at)
-    invariant every done in 0..at { left.has(done) == not behind.has(done) }
-
-    if not behind.has(at) { left.push(at) }
-  }
-
-  left
-}
+// The claims are written in these terms, and in those of tables.stet.
 
 // Whether each row decides its example, which would lose its outcome without it.
 pub spec fn Shrunk.has_no_spare_row(self) -> Bool {

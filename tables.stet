@@ -204,6 +204,10 @@ pub spec fn Table.is_widest_in_order(self, position: Int, spares_last: Bool) -> 
   }
 }
 
+pub spec fn Table.is_ordered_and_widest(self, spares_last: Bool) -> Bool {
+  @is_ordered and every at in 0..@rows.size { @is_widest_in_order(at, spares_last) }
+}
+
 // Whether this choice for this field would make the row match every input that the last decides.
 pub spec fn Table.would_hide_last_row(self, row: Row, at: Size, choice: Str) -> Bool {
   at < @fields.size and every input: List<Text> {
@@ -246,6 +250,12 @@ pub spec fn Table.has_otherwise(self, outcome: Str) -> Bool {
 
 pub spec fn Table.last_row_applies(self) -> Bool {
   any input: List<Text> { @decides(@rows.size - 1, input) }
+}
+
+// Whether the table is ordered, and ends in an "otherwise" with this outcome that decides
+// something.
+pub spec fn Table.has_own_otherwise(self, outcome: Str) -> Bool {
+  @is_ordered and @has_otherwise(outcome) and @last_row_applies()
 }
 
 pub spec fn matches_apart_from(free: Size, pattern: [Cell], input: [Text]) -> Bool {
