@@ -5,7 +5,7 @@ import ./cubes { Cube, Point, covers, have_field_count, keep_field_count }
 import ./tables { Field }
 
 // A field with no more choices than this can't multiply the cubes by much.
-const short = 32
+const many_choices = 32
 
 pub fn merge_long_fields(fields: [Field], take cubes: List<Cube>) -> List<Cube> {
   proved require have_field_count(cubes, fields.size)
@@ -13,7 +13,7 @@ pub fn merge_long_fields(fields: [Field], take cubes: List<Cube>) -> List<Cube> 
   claim every point: Point { covers(result, point) == covers(old cubes, point) }
 
   for at, field in fields {
-    if field.choices.size > short { cubes = merge_along(at, cubes) }
+    if field.choices.size > many_choices { cubes = merge_along(at, cubes) }
   }
 
   cubes
