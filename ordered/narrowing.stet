@@ -1,11 +1,11 @@
 // Makes rules as small as they can be, which frees them to move and to widen in other directions.
 
-import bitset { BitSet }
 import ../cubes { Cube, Point }
 import ../encoding { Rule }
-import ../gaps { near }
+import ../stretching { stretch }
 import ./meaning { agree_in_order, is_mismatch, keep_outcomes, rules_keep_field_count }
-import ./mismatches { find_mismatch, fitting_beside, rules_near, taken_before }
+import ./mismatches { taken_before }
+import ./rooms { room_near }
 
 // Narrows each rule to where it makes a difference, and drops those that make none.
 pub fn narrow_all(take rules: List<Rule>, impossible: [Cube]) -> List<Rule> {
@@ -32,63 +32,24 @@ pub fn hull_of_mismatches(region: Cube, outcome: Str, rules: [Rule], taken: [Cub
     }
   }
 
-  near_rules = rules_near(region, rules)
-  near_taken = near(region, taken)
-  var hull = (try find_mismatch(region, outcome, near_rules, near_taken)).part
+  room = room_near(region, outcome, rules, taken)
+  var hull = try room.gap_in(region)
   known = hull.first_point()
   for field in 0..region.field_count() {
     invariant every point: Point {
-      if region.has(point) and is_mismatch(point, outcome, near_rules, near_taken) {
+      if region.has(point) and not room.has(point) {
         every done in 0..field { hull.allows(done, point[done]) }
       }
     }
 
     if hull.choices(field).has_all(region.choices(field)) { continue }
 
-    // Mismatches often lie right beside a known one, where they take no search to find.
-    fitting = fitting_beside(known, field, outcome, near_rules, near_taken)
+    // Mismatches often lie right beside a known one, where they take no search to find. Plain
+    // narrowing does without this, since its searches cost less.
+    fitting = room.choices_beside(known, field)
     spare = hull.lacking(field, region.choices(field)).filter(choice => fitting.has(choice))
-    hull = stretch(hull, field, spare, region, outcome, near_rules, near_taken)
+    hull = stretch(hull, field, spare, region, room)
   }
 
   hull
-}
-
-// Gives the hull all of the region's choices for the field, but for the spare ones that turn out to
-// have no mismatch. The mismatches that it finds stretch the other fields too.
-fn stretch(
-  take hull: Cube,
-  field: Size,
-  take spare: List<Size>,
-  region: Cube,
-  outcome: Str,
-  rules: [Rule],
-  taken: [Cube],
-) -> Cube {
-  require field < region.field_count()
-  proved require region.includes(hull) and every choice in spare { region.allows(field, choice) }
-  claim region.includes(result) and result.includes(old hull)
-  claim every point: Point {
-    if region.has(point) and is_mismatch(point, outcome, rules, taken) {
-      result.allows(field, point[field])
-    }
-  }
-
-  while not spare.is_empty() {
-    decreases spare.size
-    invariant region.includes(hull) and hull.includes(old hull)
-    invariant every choice in spare { region.allows(field, choice) }
-
-    rest = region.with_choices(field, BitSet.of(spare))
-    part = find_mismatch(rest, outcome, rules, taken)?.part else break
-    found = part.first_point()
-    fitting = fitting_beside(found, field, outcome, rules, taken)
-    prove spare.has(found[field]) and not fitting.has(found[field])
-    spare.retain(choice => fitting.has(choice))
-    hull = hull.hull(part)
-  }
-
-  var needed = copy region.choices(field)
-  needed.remove_all(BitSet.of(spare))
-  hull.hull(hull.with_choices(field, needed))
 }
