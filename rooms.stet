@@ -3,7 +3,10 @@
 
 import bitset { BitSet }
 import ./cubes { Cube, Point, covers, keep_field_count, moved }
-import ./gaps { covered_beside, find_gap }
+import ./encoding { Rule }
+import ./gaps { covered_beside, find_gap, near }
+import ./ordered/meaning { is_mismatch }
+import ./ordered/mismatches { find_mismatch, fitting_beside, rules_near }
 
 pub trait Room {
   spec has(self, point: [Size]) -> Bool
@@ -57,6 +60,41 @@ pub PlainRoom is Room {
   // A search costs more for each cube that the batch meets. In an export with many exceptions, a
   // large batch nearly always has a gap, and trying all the choices at once would double the work.
   fn first_batch(self) -> Int { 1 }
+}
+
+// The room of an ordered rule, which has the points that are taken, and those to which the rules
+// give this outcome. Its gaps are the mismatches.
+pub data OrderedRoom { outcome: Str, rules: List<Rule>, taken: List<Cube> }
+
+// Returns the room as far as it bears on the region.
+pub fn room_near(region: Cube, outcome: Str, rules: [Rule], taken: [Cube]) -> OrderedRoom {
+  claim every point: Point {
+    if region.has(point) {
+      result.has(point) == not is_mismatch(point, outcome, rules, taken)
+    }
+  }
+
+  OrderedRoom { outcome, rules: rules_near(region, rules), taken: near(region, taken) }
+}
+
+pub OrderedRoom is Room {
+  spec fn has(self, point: [Size]) -> Bool { not is_mismatch(point, @outcome, @rules, @taken) }
+
+  fn gap_in(self, region: Cube) -> Cube? { find_mismatch(region, @outcome, @rules, @taken)?.part }
+
+  fn choices_beside(self, point: Point, field: Size) -> BitSet {
+    fitting_beside(point, field, @outcome, @rules, @taken)
+  }
+
+  fn stand_in(edit self, cube: Cube) {
+    @rules.retain(rule => not cube.contains(rule.cube))
+    @taken.retain(part => not cube.contains(part))
+    @taken.push(cube)
+  }
+
+  // A search goes through the rules however small the batch is, so it's quicker to make few, and
+  // try all the choices at once.
+  fn first_batch(self) -> Int { Int.max_value() }
 }
 
 // The claims are written in these terms.

@@ -2,10 +2,10 @@
 
 import ../cubes { Cube, Point }
 import ../encoding { Rule }
+import ../rooms { room_near }
 import ../stretching { stretch }
 import ./meaning { agree_in_order, is_mismatch, keep_outcomes, rules_keep_field_count }
 import ./mismatches { taken_before }
-import ./rooms { room_near }
 
 // Narrows each rule to where it makes a difference, and drops those that make none.
 pub fn narrow_all(take rules: List<Rule>, impossible: [Cube]) -> List<Rule> {
@@ -45,7 +45,7 @@ pub fn hull_of_mismatches(region: Cube, outcome: Str, rules: [Rule], taken: [Cub
     if hull.choices(field).has_all(region.choices(field)) { continue }
 
     // Mismatches often lie right beside a known one, where they take no search to find. Plain
-    // narrowing does without this, since its searches cost less.
+    // narrowing can do without this, but a search here may look for a gap in each of the rules.
     fitting = room.choices_beside(known, field)
     spare = hull.lacking(field, region.choices(field)).filter(choice => fitting.has(choice))
     hull = stretch(hull, field, spare, region, room)
