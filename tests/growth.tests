@@ -2,7 +2,8 @@
 
 import random
 import shrinker { Cell, Row, Table, shrink, shrink_ordered }
-import ./samples { consistent_table, numbered_fields, random_policy, spelled_out }
+import ./support/builders { all_but, numbered_fields, only, spelled_out }
+import ./support/drawn { consistent_table, random_policy }
 
 // Whether a trip starts and ends in the same place, spelled out for every pair of places.
 fn round_trips(places: Size) -> Table {
@@ -81,12 +82,6 @@ fn shrink_lookup(seed: Int, codes: Size, is_ordered: Bool) -> Size {
 
 // Ways to say which country each city is in, which all make the same inputs impossible.
 type Spelling = by_country | by_city | by_city_and_speed | by_city_and_country
-
-fn only(choice: Int) -> Cell { :one_of(["{choice}"]) }
-
-fn all_but(size: Size, is_left_out: fn(Int) -> Bool) -> Cell {
-  :one_of(List.filled_by(size, n => n).filter(n => not is_left_out(n)).map(n => "{n}"))
-}
 
 // Cities in ten countries, with a row for each city and speed, which gives its country's zone.
 fn drawn_cities(seed: Int, count: Size, spelling: Spelling) -> Table {

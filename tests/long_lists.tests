@@ -2,10 +2,9 @@
 
 import random
 import shrinker { Cell, Row, Table, shrink_ordered, shrink_with_otherwise }
-import ./model { first_outcome, possible_inputs }
-import ./ordered { expect_rules_hold }
-import ./otherwise { expect_name_is_honored }
-import ./samples { numbered_fields, random_pattern, spelled_out_from }
+import ./support/builders { numbered_fields, spelled_out_from }
+import ./support/checks { expect_name_is_honored, expect_ordered_rules_hold, expect_same_outcomes }
+import ./support/drawn { random_pattern }
 
 fn ending_in_std(take policy: Table) -> Table {
   policy.rows.push(Row { cells: policy.fields.map(_ => Cell.anything), outcome: "std" })
@@ -44,9 +43,7 @@ fn rows_returned(policy: Table, names_std: Bool, is_ordered: Bool = false) -> Si
   shrunk = if names_std { shrink_with_otherwise(export, "std") } else { shrink_ordered(export) }
   rows = shrunk.table.rows
   expect not names_std or rows.last() == policy.rows.last()
-  for input in possible_inputs(policy) {
-    expect first_outcome(rows, input) == first_outcome(policy.rows, input)
-  }
+  expect_same_outcomes(shrunk.table, policy)
 
   rows.size
 }
@@ -119,6 +116,6 @@ test "the rules hold for small policies of that sort" (seed: Int) {
   }
 
   table = if rng.chance(0.7) { spelled_out_from(policy) } else { policy }
-  expect_rules_hold(table, shrink_ordered(table))
+  expect_ordered_rules_hold(table, shrink_ordered(table))
   if rng.choice(table.rows) is some(row) { expect_name_is_honored(table, row.outcome) }
 }

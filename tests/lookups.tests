@@ -2,8 +2,9 @@
 // themselves.
 
 import shrinker { Row, Table }
-import ./model { all_inputs, fits, possible_inputs }
-import ./samples { Shape, pattern, random_table, table_of }
+import ./support/builders { pattern, table_of }
+import ./support/drawn { Shape, random_table }
+import ./support/model { all_inputs, fits, possible_inputs }
 
 fn expect_refused(table: Table, input: [Text]) {
   expect not table.is_possible(input)

@@ -1,20 +1,15 @@
 // Results that end in the outcome that the caller names.
 
 import shrinker {
-  Cell, Contradiction, Flaw, Obstacle, Row, Shrunk, Table, UnknownOutcome, shrink, shrink_ordered,
-  shrink_with_otherwise,
+  Contradiction, Flaw, Obstacle, Table, UnknownOutcome, shrink_ordered, shrink_with_otherwise,
 }
-import ./model { first_outcome, possible_inputs }
-import ./ordered { expect_rules_hold }
-import ./policies {
-  exported, motor_insurance, nested_exceptions, overlapping, shipping, thirty_pairs, with_sources,
+import ./support/builders {
+  as_ordered, row_for_anything, spell, spelled_out_from, table_of, with_sources,
 }
-import ./samples {
-  Shape, as_ordered, consistent_table, random_table, spell, spelled_out_from, table_of,
-}
-
-fn row_for_anything(table: Table, outcome: Str) -> Row {
-  Row { cells: table.fields.map(_ => Cell.anything), outcome }
+import ./support/checks { expect_name_is_honored, expect_name_is_set_aside, expect_same_outcomes }
+import ./support/drawn { Shape, consistent_table, random_table }
+import ./support/samples {
+  exported, motor_insurance, nested_exceptions, overlapping, shipping, thirty_pairs,
 }
 
 fn free_is_charged() -> Table {
@@ -93,23 +88,14 @@ test "the named outcome can be an earlier row's too" {
 test "nine motor rules end in standard, even after they're spelled out" {
   policy = motor_insurance()
   (table, most) = each((policy, 9), (spelled_out_from(policy), 10))
-  rows = shrink_with_otherwise(table, "standard").table.rows
-  expect rows.size <= most and rows.last() == row_for_anything(policy, "standard")
-  for input in possible_inputs(policy) {
-    expect first_outcome(rows, input) == first_outcome(policy.rows, input)
-  }
+  short = shrink_with_otherwise(table, "standard").table
+  expect short.rows.size <= most and short.rows.last() == row_for_anything(policy, "standard")
+  expect_same_outcomes(short, policy)
 }
 
 test "thirty pairs keep their last outcome" {
   rows = shrink_with_otherwise(thirty_pairs(), "accept").table.rows
   expect rows.size <= 31 and rows.last() == row_for_anything(thirty_pairs(), "accept")
-}
-
-// Returns the sentence that says why.
-fn expect_name_is_set_aside(table: Table, name: Str) -> Text {
-  shrunk = shrink_with_otherwise(table, name)
-  expect Shrunk { ..shrunk, why_no_otherwise: none } == shrink_ordered(table)
-  "{shrunk.why_no_otherwise else panic("no reason")}"
 }
 
 test "an input that had no outcome doesn't get the named one" {
@@ -172,27 +158,6 @@ test "it lacks just one of several choices that are all alike" {
   expect shrink_with_otherwise(table, "a").table.rows[0].cells[3] is :one_of(listed)
     and listed.size == 3
   expect_name_is_honored(table, "a")
-}
-
-pub fn expect_name_is_honored(table: Table, name: Str) {
-  shrunk = shrink_with_otherwise(table, name)
-  expect_rules_hold(table, shrunk, ends_in_name: shrunk.why_no_otherwise is none)
-  expect shrunk == shrink_with_otherwise(table, name)
-  expect table.is_ordered or shrunk.table.rows.size <= shrink(table).table.rows.size
-  expect (shrunk.why_no_otherwise is none)
-    == (shrunk.table.rows.last() == row_for_anything(table, name))
-
-  inputs = possible_inputs(table)
-  undecided = inputs.filter(input => first_outcome(table.rows, input) is none)
-  is_given = inputs.any(input => first_outcome(table.rows, input) == name)
-  match shrunk.why_no_otherwise {
-    none => expect shrink_with_otherwise(shrunk.table, name).why_no_otherwise is none
-    some(:undecided(input)) => expect undecided.has(input)
-    some(:never_given) => expect undecided.is_empty() and not is_given
-    some(:too_long) => expect undecided.is_empty() and is_given and table.is_ordered
-  }
-
-  if shrunk.why_no_otherwise is not none { _ = expect_name_is_set_aside(table, name) }
 }
 
 fn expect_each_name_is_honored(table: Table) {

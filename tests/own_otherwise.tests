@@ -2,9 +2,8 @@
 
 import random
 import shrinker { Cell, Row, Table, shrink_with_otherwise }
-import ./model { first_outcome, possible_inputs }
-import ./otherwise { expect_name_is_honored }
-import ./samples { as_ordered, numbered_fields, spell, spelled_out_from, table_of }
+import ./support/builders { as_ordered, numbered_fields, spell, spelled_out_from, table_of }
+import ./support/checks { expect_name_is_honored, expect_same_outcomes }
 
 // It accepts the clean cases of all tiers but the last, refers their others, declines any case with
 // a flag set, and otherwise accepts. A clean case may have the last few flags set, if they're
@@ -27,9 +26,7 @@ fn expect_own_ending(policy: Table, table: Table, most: Size) {
   shrunk = shrink_with_otherwise(table, "accept")
   expect shrunk.why_no_otherwise is none and shrunk.table.rows.last() == policy.rows.last()
   expect shrunk.table.rows.size <= most
-  for input in possible_inputs(policy) {
-    expect first_outcome(shrunk.table.rows, input) == first_outcome(policy.rows, input)
-  }
+  expect_same_outcomes(shrunk.table, policy)
 }
 
 test "six rules keep their own otherwise" {

@@ -1,7 +1,7 @@
 // What's printed for a cell mustn't be taken for another cell, by a person or by `cells`.
 
 import shrinker { Cell, Field, Flaw, Row, Table, cells, check }
-import ./samples { odd_names }
+import ./support/drawn { odd_names }
 
 // Every cell that `shrink` could return for a field with the odd names as its choices.
 fn odd_cells() -> List<Cell> {

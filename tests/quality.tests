@@ -2,11 +2,9 @@
 
 import random
 import shrinker { Cell, Table, shrink, shrink_ordered, shrink_with_otherwise }
-import ./model { first_outcome, fits, outcomes, possible_inputs }
-import ./samples {
-  Shape, consistent_table, noisy_table, numbered_fields, random_pattern, random_policy, spelled_out,
-  spelled_out_from,
-}
+import ./support/builders { numbered_fields, spelled_out, spelled_out_from }
+import ./support/drawn { noisy_table, random_pattern, random_policy }
+import ./support/model { first_outcome, fits, outcomes, possible_inputs }
 
 // Every pattern that can be written for the table's fields.
 fn all_patterns(table: Table) -> List<List<Cell>> {
@@ -63,31 +61,6 @@ test "small tables come within 2% of their fewest rows, all told" {
   }
 
   expect fewest <= found and found * 100 <= fewest * 102
-}
-
-fn expect_no_cell_could_grow(table: Table) {
-  inputs = possible_inputs(table)
-  for row in shrink(table).table.rows {
-    for at, cell in row.cells {
-      :one_of(choices) = cell else continue
-      expect choices.size < table.fields[at].choices.size
-      for extra in table.fields[at].choices.filter(choice => not choices.has(choice)) {
-        var wider = copy row.cells
-        wider[at] = :one_of(choices + [extra])
-        expect inputs.any(
-          input => fits(wider, input) and not outcomes(table.rows, input).has(row.outcome)
-        )
-      }
-    }
-  }
-}
-
-test "no cell of the result could take another choice" (seed: Int) {
-  expect_no_cell_could_grow(consistent_table(seed, 16, each(Shape.all)))
-}
-
-test "nor could one that comes from a spelled-out table" (seed: Int) {
-  expect_no_cell_could_grow(noisy_table(seed, [2, 3, 4]))
 }
 
 // The search doesn't promise the fewest rows, so this has fixed seeds.

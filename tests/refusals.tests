@@ -1,9 +1,10 @@
 import shrinker {
   Contradiction, Field, Flaw, Shrunk, Table, check, shrink, shrink_ordered, shrink_with_otherwise,
 }
-import ./model { contradicting_pairs, fits, is_contradictory, possible_inputs }
-import ./policies { shipping, with_sources }
-import ./samples { Shape, random_table, table_of }
+import ./support/builders { table_of, with_sources }
+import ./support/drawn { Shape, random_table }
+import ./support/model { contradicting_pairs, fits, is_contradictory, possible_inputs }
+import ./support/samples { shipping }
 
 fn refusal<E: Shown>(call: fn() -> Shrunk fails E) -> Text {
   _ = call() catch problem { return "{problem}" }

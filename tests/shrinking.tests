@@ -1,44 +1,22 @@
 import shrinker { Contradiction, Field, Flaw, Row, Table, shrink }
-import ./model { expect_tidy, fits, outcomes, place_in_order, possible_inputs, rows_matching }
-import ./samples { Shape, consistent_table, noisy_table, spell, spelled_out, table_of }
-
-fn expect_rules_hold(table: Table) {
-  shrunk = shrink(table)
-  rows = shrunk.table.rows
-  inputs = possible_inputs(table)
-  expect shrunk.table.fields == table.fields and shrunk.table.impossible == table.impossible
-  expect not shrunk.table.is_ordered
-  expect rows.size <= table.rows.size
-  for input in inputs {
-    wanted = outcomes(table.rows, input)
-    expect outcomes(rows, input) == wanted
-    expect shrunk.table.outcome_of(input) == wanted.keys().first()
-  }
-
-  expect shrunk.examples.size == rows.size
-  for at, example in shrunk.examples {
-    expect inputs.has(example) and fits(rows[at].cells, example)
-    expect rows.count(row => fits(row.cells, example)) == 1
-  }
-
-  expect shrunk.sources
-    == rows.map(row => rows_matching(table.rows, inputs.filter(input => fits(row.cells, input))))
-
-  applying = rows_matching(table.rows, inputs)
-  expect shrunk.never_applying
-    == List.filled_by(table.rows.size, at => Size(at)).filter(at => not applying.has(at))
-
-  shrinker.check(shrunk.table)
-  for row in rows { expect_tidy(row, table.fields) }
-  expect rows.map(row => place_in_order(table, row)).is_sorted()
-}
+import ./support/builders { spell, spelled_out, table_of }
+import ./support/checks { expect_plain_cells_are_widest, expect_plain_rules_hold }
+import ./support/drawn { Shape, consistent_table, noisy_table }
 
 test "the rules hold for tables whose rows overlap" (seed: Int) {
-  expect_rules_hold(consistent_table(seed, 16, each(Shape.all)))
+  expect_plain_rules_hold(consistent_table(seed, 16, each(Shape.all)))
 }
 
 test "the rules hold for tables that spell out each input" (seed: Int) {
-  expect_rules_hold(noisy_table(seed, [2, 3, 4, 2]))
+  expect_plain_rules_hold(noisy_table(seed, [2, 3, 4, 2]))
+}
+
+test "no cell of the result could take another choice" (seed: Int) {
+  expect_plain_cells_are_widest(consistent_table(seed, 16, each(Shape.all)))
+}
+
+test "nor could one that comes from a spelled-out table" (seed: Int) {
+  expect_plain_cells_are_widest(noisy_table(seed, [2, 3, 4]))
 }
 
 test "a table that check refuses isn't shrunk" {
@@ -93,13 +71,13 @@ test "impossible choices in other words are used to merge rows" {
   rows: List<Text> = ["3|64 0 = yes", "3|199 1 = yes", "128 0 = no"]
   table = table_of([200, 2], rows, ["199 0", "63|64 1"])
   expect spell(shrink(table).table.rows) == ["3|64|199 * = yes", "128|199 0 = no"]
-  expect_rules_hold(table)
+  expect_plain_rules_hold(table)
 }
 
 test "narrowing escapes an arrangement in which no row can be widened or discarded" {
   table = table_of([2, 2, 2], ["0 0 * = yes", "0 * 0 = yes", "1 1 * = yes", "1 * 1 = yes"])
   expect shrink(table).table.rows.size == 3
-  expect_rules_hold(table)
+  expect_plain_rules_hold(table)
 }
 
 test "a table may have far more inputs than could be listed" {
@@ -133,7 +111,7 @@ test "rows are sorted by the positions of their choices, and not by their names"
 }
 
 test "a result can be shrunk again" (seed: Int) {
-  expect_rules_hold(shrink(noisy_table(seed, [2, 3, 4])).table)
+  expect_plain_rules_hold(shrink(noisy_table(seed, [2, 3, 4])).table)
 }
 
 test "a row for the choice * isn't printed like a row for any choice" {

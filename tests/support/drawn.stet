@@ -1,32 +1,9 @@
-// Tables for the tests to work on.
+// Tables that are drawn at random.
 
 import random { Rng }
-import shrinker { Cell, Field, Row, Table, cells }
-import ./model { all_inputs, disagree, first_outcome, possible_inputs }
-
-// Fields named f0, f1 and so on, whose choices are "0", "1" and so on.
-pub fn numbered_fields(sizes: [Size]) -> List<Field> {
-  List.filled_by(sizes.size, at => {
-    Field { name: "f{at}", choices: List.filled_by(sizes[at], n => "{n}") }
-  })
-}
-
-// Reads cells such as "0 * 1|2".
-pub fn pattern(text: Str) -> List<Cell> { cells(text.words().map(word => copy word)) }
-
-// Reads rows such as "0 * 1|2 = yes".
-pub fn table_of(sizes: [Size], rows: [Text], impossible: [Text] = []) -> Table {
-  Table {
-    fields: numbered_fields(sizes),
-    rows: rows.map(text => {
-      (before, after) = text.cut('=')
-      Row { cells: pattern(before), outcome: (after else panic("no outcome")).trim() }
-    }),
-    impossible: impossible.map(text => pattern(text)),
-  }
-}
-
-pub fn as_ordered(table: Table) -> Table { Table { ..table, is_ordered: true } }
+import shrinker { Cell, Field, Row, Table }
+import ./builders { numbered_fields, spelled_out }
+import ./model { disagree, possible_inputs }
 
 // `wideness` is the chance that a cell isn't just one choice.
 pub fn random_pattern(edit rng: Rng, fields: [Field], wideness: F64) -> List<Cell> {
@@ -79,7 +56,8 @@ fn random_cells(edit rng: Rng, fields: [Field], wideness: F64, shape: Shape) -> 
     }
 
     if shape is :odd and drawn[at] is :one_of(choices) and rng.chance(0.5) {
-      drawn[at] = :one_of(choices + rng.sample(choices, Size(rng.between(1, choices.size))))
+      repeats = rng.sample(choices, Size(rng.between(1, choices.size)))
+      drawn[at] = :one_of(copy choices + repeats)
     }
   }
 
@@ -116,19 +94,6 @@ pub fn consistent_table(seed: Int, max_rows: Size, shape: Shape) -> Table {
   table
 }
 
-// Spells rows as `table_of` reads them.
-pub fn spell(rows: [Row]) -> List<Text> {
-  rows.map(row => "{row.cells.map(cell => "{cell}").join(" ")} = {row.outcome}")
-}
-
-// A table that has a row for each input that `decide` gives an outcome, as a spreadsheet would.
-pub fn spelled_out(sizes: [Size], decide: fn([Text]) -> Text?) -> Table {
-  fields = numbered_fields(sizes)
-  rows =
-    all_inputs(fields).filter_map(input => Row { cells: cells(input), outcome: try decide(input) })
-  Table { fields, rows }
-}
-
 // A spelled-out table with no pattern to its outcomes, and with some inputs missing or impossible.
 pub fn noisy_table(seed: Int, sizes: [Size]) -> Table {
   var rng = random.new(seed)
@@ -141,16 +106,6 @@ pub fn noisy_table(seed: Int, sizes: [Size]) -> Table {
   table.impossible =
     List.filled_by(rng.between(0, 3), _ => random_pattern(edit rng, table.fields, 0.5))
   table
-}
-
-// A plain table with a row for each possible input that an ordered one gives an outcome.
-pub fn spelled_out_from(policy: Table) -> Table {
-  rows = possible_inputs(policy).filter_map(input => Row {
-    cells: input.map(choice => Cell.one_of([choice])),
-    outcome: try first_outcome(policy.rows, input),
-  })
-
-  Table { fields: policy.fields, rows, impossible: policy.impossible }
 }
 
 // Ordered rules that each ask something of two to four fields. The last is for anything.

@@ -78,12 +78,3 @@ pub fn deciders(table: Table, input: [Text]) -> List<Size> {
 pub fn first_outcome(rows: [Row], input: [Text]) -> Text? {
   rows.first_where(row => fits(row.cells, input))?.outcome
 }
-
-pub fn expect_tidy(row: Row, fields: [Field]) {
-  for at, cell in row.cells {
-    :one_of(listed) = cell else continue
-    positions = listed.map(choice => fields[at].choices.find(choice) else panic("unknown choice"))
-    expect 0 < positions.size < fields[at].choices.size
-    expect every next in 1..positions.size { positions[next - 1] < positions[next] }
-  }
-}
