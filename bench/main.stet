@@ -1,28 +1,19 @@
 // Times the package on tables of several shapes, and prints how far each one shrinks.
 
 import random { Rng }
-import shrinker { Cell, Field, Row, Table }
-
-fn numbered_fields(sizes: [Size]) -> List<Field> {
-  List.filled_by(sizes.size, at => Field {
-    name: "f{at}",
-    choices: List.filled_by(sizes[at], n => "{n}"),
-  })
+import shrinker { Cell, Row, Table, shrink, shrink_ordered, shrink_with_otherwise }
+import ../tests/support/builders {
+  as_ordered, ending_in, numbered_fields, only, spelled_out, spelled_out_from,
 }
+import ../tests/support/drawn { next_policy, random_lists }
+import ../tests/support/samples { cities, pairs, postcodes, price_bands, price_list }
 
-// A table with a row for every input.
-fn spelled_out(sizes: [Size], decide: fn([Int]) -> Int) -> Table {
-  var inputs: List<List<Int>> = [[]]
-  for size in sizes {
-    inputs = inputs.flat_map(start => List.filled_by(size, n => start + [n]))
-  }
-
-  rows = inputs.map(input => Row {
-    cells: input.map(n => Cell.one_of(["{n}"])),
-    outcome: "{decide(input)}",
+// A table with a row for every input, which `decide` is given as numbers.
+fn export_of(sizes: [Size], decide: fn([Int]) -> Int) -> Table {
+  spelled_out(sizes, input => {
+    numbers = input.map(choice => choice.to_int() else panic("the choices are numbered"))
+    "{decide(numbers)}"
   })
-
-  Table { fields: numbered_fields(sizes), rows }
 }
 
 // A few rules on the first four fields.
@@ -90,23 +81,6 @@ fn rising(field_count: Size) -> Table {
   Table { fields, rows, impossible }
 }
 
-// Ordered rules that each ask something of two to four fields. The last is for anything.
-fn drawn_rules(edit rng: Rng, sizes: [Size], count: Size, outcome_count: Int) -> Table {
-  fields = numbered_fields(sizes)
-  rows = List.filled_by(count, at => {
-    var cells = List.filled(fields.size, Cell.anything)
-    conditions = if at == count - 1 { 0 } else { min(rng.between(2, 4), fields.size) }
-    for field in rng.sample(List.filled_by(fields.size, n => n), Size(conditions)) {
-      choices = fields[field].choices
-      cells[field] = :one_of(rng.sample(choices, Size(rng.between(1, choices.size - 1))))
-    }
-
-    Row { cells, outcome: "{rng.below(outcome_count)}" }
-  })
-
-  Table { fields, rows, is_ordered: true }
-}
-
 // Cuts each cell down to fifty choices.
 fn with_short_lists(take table: Table) -> Table {
   for edit row in table.rows {
@@ -118,23 +92,9 @@ fn with_short_lists(take table: Table) -> Table {
   table
 }
 
-// A row for each pair of yes-or-no fields, which applies if both are set, and one for anything.
-fn any_pair(pairs: Size) -> Table {
-  rows = List.filled_by(pairs + 1, pair => Row {
-    cells: List.filled_by(2 * pairs, at => if at / 2 == pair {
-      Cell.one_of(["1"])
-    } else {
-      Cell.anything
-    }),
-    outcome: if pair < pairs { "review" } else { "accept" },
-  })
-
-  Table { fields: numbered_fields(List.filled(2 * pairs, Size(2))), rows, is_ordered: true }
-}
-
 fn time(label: Str, table: Table, wants_order: Bool = false) {
   start = Clock.monotonic()
-  shrunk = if wants_order { shrinker.shrink_ordered(table) } else { shrinker.shrink(table) }
+  shrunk = if wants_order { shrink_ordered(table) } else { shrink(table) }
   elapsed = Clock.monotonic() - start
   Console.print("{label}: {table.rows.size} rows to {shrunk.table.rows.size} in {elapsed.ms()} ms")
 }
@@ -143,22 +103,15 @@ fn time_drawn_rules(sizes: [Size], count: Size, outcome_count: Int) {
   var rng = random.new(1)
   time_policies(
     "{count} rules over {sizes} with {outcome_count} outcomes",
-    List.filled_by(100, _ => drawn_rules(edit rng, sizes, count, outcome_count)),
+    List.filled_by(100, _ => next_policy(edit rng, sizes, count, outcome_count)),
   )
 }
 
 // Rules that each list this many of every field's choices, and then `last` for anything.
 fn time_long_lists(sizes: [Size], count: Size, listed: Size, outcome_count: Int, last: Int) {
   var rng = random.new(1)
-  fields = numbered_fields(sizes)
   policies = List.filled_by(20, _ => {
-    var rows = List.filled_by(count - 1, _ => Row {
-      cells: fields.map(field => Cell.one_of(rng.sample(field.choices, listed))),
-      outcome: "{rng.below(outcome_count)}",
-    })
-
-    rows.push(Row { cells: fields.map(_ => Cell.anything), outcome: "{last}" })
-    Table { fields, rows, is_ordered: true }
+    ending_in("z{last}", random_lists(edit rng, sizes, count - 1, listed, outcome_count))
   })
 
   time_policies(
@@ -173,19 +126,14 @@ fn time_policies(label: Str, policies: [Table]) {
   var times = List<Int>(), named = List<Int>(), named_times = List<Int>()
   for rules in policies {
     count = rules.rows.size
-    export = spelled_out(rules.fields.map(field => field.choices.size), input => {
-      rules.outcome_of(input.map(n => "{n}"))?.to_int() else panic("no outcome")
-    })
-
-    applying.push(count - shrinker.shrink(rules).never_applying.size)
-    plain.push(shrinker.shrink(export).table.rows.size)
+    export = spelled_out_from(rules)
+    applying.push(count - shrink(rules).never_applying.size)
+    plain.push(shrink(export).table.rows.size)
     start = Clock.monotonic()
-    ordered.push(shrinker.shrink_ordered(export).table.rows.size)
+    ordered.push(shrink_ordered(export).table.rows.size)
     times.push((Clock.monotonic() - start).ms())
     restart = Clock.monotonic()
-    named.push(
-      shrinker.shrink_with_otherwise(export, rules.rows[count - 1].outcome).table.rows.size
-    )
+    named.push(shrink_with_otherwise(export, rules.rows[count - 1].outcome).table.rows.size)
     named_times.push((Clock.monotonic() - restart).ms())
   }
 
@@ -208,22 +156,22 @@ fn time_ordered() {
   }
 
   var rng = random.new(1)
-  time("30 pairs", any_pair(30))
-  time("60 pairs", any_pair(60))
-  time("20 rules over 40 fields", drawn_rules(edit rng, List.filled(40, Size(4)), 20, 4))
-  time("100 rules over 40 fields", drawn_rules(edit rng, List.filled(40, Size(4)), 100, 4))
-  time("20 rules and 4 long fields", drawn_rules(edit rng, List.filled(4, Size(1000)), 20, 4))
+  time("30 pairs", pairs(30))
+  time("60 pairs", pairs(60))
+  time("20 rules over 40 fields", next_policy(edit rng, List.filled(40, Size(4)), 20, 4))
+  time("100 rules over 40 fields", next_policy(edit rng, List.filled(40, Size(4)), 100, 4))
+  time("20 rules and 4 long fields", next_policy(edit rng, List.filled(4, Size(1000)), 20, 4))
   time(
     "20 rules and 40,000 choices",
-    with_short_lists(drawn_rules(edit rng, [40_000, 5, 5, 4], 20, 4)),
+    with_short_lists(next_policy(edit rng, [40_000, 5, 5, 4], 20, 4)),
   )
-  time("ordered noise", spelled_out([4, 4, 3, 4, 5], _ => rng.below(3)), wants_order: true)
-  time("ordered noise", spelled_out([4, 4, 3, 4, 5, 5, 2], _ => rng.below(3)), wants_order: true)
+  time("ordered noise", export_of([4, 4, 3, 4, 5], _ => rng.below(3)), wants_order: true)
+  time("ordered noise", export_of([4, 4, 3, 4, 5, 5, 2], _ => rng.below(3)), wants_order: true)
 }
 
 fn time_name(label: Str, table: Table, outcome: Str) {
   start = Clock.monotonic()
-  shrunk = shrinker.shrink_with_otherwise(table, outcome)
+  shrunk = shrink_with_otherwise(table, outcome)
   elapsed = Clock.monotonic() - start
   ending = if shrunk.why_no_otherwise is some(why) { "{why}" } else { "it ends in {outcome}" }
   Console.print(
@@ -232,12 +180,12 @@ fn time_name(label: Str, table: Table, outcome: Str) {
 }
 
 fn time_named() {
-  var rng = random.new(1), pairs = any_pair(30)
-  time_name("30 pairs", pairs, "accept")
-  time_name("30 pairs", pairs, "review")
-  pairs.rows.insert(0, Row { cells: List.filled(60, Cell.one_of(["1"])), outcome: "rare" })
-  time_name("30 pairs and one exception", pairs, "rare")
-  time_name("named noise", spelled_out([4, 4, 3, 4, 5, 5, 2], _ => rng.below(3)), "0")
+  var rng = random.new(1), table = pairs(30)
+  time_name("30 pairs", table, "accept")
+  time_name("30 pairs", table, "review")
+  table.rows.insert(0, Row { cells: List.filled(60, only(1)), outcome: "rare" })
+  time_name("30 pairs and one exception", table, "rare")
+  time_name("named noise", export_of([4, 4, 3, 4, 5, 5, 2], _ => rng.below(3)), "0")
 }
 
 fn time_many_choices() {
@@ -249,72 +197,42 @@ fn time_many_choices() {
   time_long_lists([50, 50], 20, 15, 2, last: 0)
   time(
     "20 nested tiers",
-    spelled_out([20, 20, 20], input => max(input[0], max(input[1], input[2])) % 3),
+    export_of([20, 20, 20], input => max(input[0], max(input[1], input[2])) % 3),
     wants_order: true,
   )
-}
-
-// A row for each city and speed, and an impossible combination for each city.
-fn cities(count: Size) -> Table {
-  fields = numbered_fields([50, count, 2])
-  rows = List.filled_by(2 * count, n => Row {
-    cells: shrinker.cells(["{n / 2 % 50}", "{n / 2}", "{n % 2}"]),
-    outcome: "{(n / 2 % 50 + n % 2) % 4}",
-  })
-
-  impossible: List<List<Cell>> = List.filled_by(count, city => {
-    abroad = fields[0].choices.filter(country => country != "{city % 50}")
-    [Cell.one_of(abroad), Cell.one_of(["{city}"]), Cell.anything]
-  })
-
-  Table { fields, rows, impossible }
-}
-
-fn bands(count: Size) -> Table {
-  fields = numbered_fields([count, 2])
-  rows = List.filled_by(count, n => Row {
-    cells: [:one_of(copy fields[0].choices[..n + 1]), :anything],
-    outcome: "{n}",
-  })
-
-  Table { fields, rows, is_ordered: true }
 }
 
 fn time_lookups() {
-  time("ordered postcodes", Table {
-    ..spelled_out([8000], input => input[0] % 3),
-    is_ordered: true,
-  })
-
+  time("ordered postcodes", postcodes(8000))
   time("cities", cities(3000))
   time("cities in order", cities(3000), wants_order: true)
-  prices = spelled_out([2000], input => input[0])
+  prices = price_list(2000)
   time("prices in order", prices, wants_order: true)
-  time_name("ordered prices", Table { ..prices, is_ordered: true }, "0")
+  time_name("ordered prices", as_ordered(prices), "p0")
   time(
     "shared prices in order",
-    spelled_out([1000, 2], input => input[0] + 5 * input[1]),
+    export_of([1000, 2], input => input[0] + 5 * input[1]),
     wants_order: true,
   )
-  time("bands", bands(2000))
+  time("bands", price_bands(2000))
 }
 
 fn time_plain() {
   var rng = random.new(1)
-  time("policy", spelled_out([4, 4, 3, 4, 5], policy))
-  time("noise", spelled_out([4, 4, 3, 4, 5], _ => rng.below(3)))
-  time("policy", spelled_out([4, 4, 3, 4, 5, 5, 2], policy))
-  time("noise", spelled_out([4, 4, 3, 4, 5, 5, 2], _ => rng.below(3)))
-  time("250 choices", spelled_out([250, 4, 3, 4], policy))
-  time("one field", spelled_out([3000], input => input[0] % 3))
-  time("parity", spelled_out(List.filled(12, Size(2)), input => input.sum() % 2))
+  time("policy", export_of([4, 4, 3, 4, 5], policy))
+  time("noise", export_of([4, 4, 3, 4, 5], _ => rng.below(3)))
+  time("policy", export_of([4, 4, 3, 4, 5, 5, 2], policy))
+  time("noise", export_of([4, 4, 3, 4, 5, 5, 2], _ => rng.below(3)))
+  time("250 choices", export_of([250, 4, 3, 4], policy))
+  time("one field", export_of([3000], input => input[0] % 3))
+  time("parity", export_of(List.filled(12, Size(2)), input => input.sum() % 2))
   time(
     "three to six of nine",
-    spelled_out(List.filled(9, Size(2)), input => Int(3 <= input.sum() <= 6)),
+    export_of(List.filled(9, Size(2)), input => Int(3 <= input.sum() <= 6)),
   )
   time("40 fields", sparse(edit rng, 40, 300, 5))
   time("40 fields", sparse(edit rng, 40, 300, 3))
-  time("exceptions", spelled_out([100, 100], _ => Int(rng.below(20) == 0)))
+  time("exceptions", export_of([100, 100], _ => Int(rng.below(20) == 0)))
   time("100 flags", any_flag(100))
   time("12 rising fields", rising(12))
   time("24 rising fields", rising(24))

@@ -1,6 +1,11 @@
 // Runs tables that are too large for an ordinary test through the built package.
 
-import shrinker { Cell, Contradiction, Field, Row, Shrunk, Table }
+import shrinker {
+  Cell, Contradiction, Row, Shrunk, Table, cells, check, shrink, shrink_ordered,
+  shrink_with_otherwise,
+}
+import ../tests/support/builders { as_ordered, numbered_fields, only, row_for_anything }
+import ../tests/support/samples { cities, pairs, postcodes, price_bands, price_list }
 
 type Wrong { what: Text }
 
@@ -8,16 +13,17 @@ Wrong is Shown {
   fn text(self) -> Text { @what }
 }
 
-fn numbered_fields(sizes: [Size]) -> List<Field> {
-  List.filled_by(sizes.size, at => Field {
-    name: "f{at}",
-    choices: List.filled_by(sizes[at], n => "{n}"),
-  })
+fn within_ten_seconds<E>(what: Str, call: fn() -> Shrunk fails E) -> Shrunk {
+  start = Clock.monotonic()
+  shrunk = call()
+  elapsed = Clock.monotonic() - start
+  if elapsed > 10s { fail Wrong { what: "{what} took {elapsed}" } }
+  shrunk
 }
 
 fn expect_ending(table: Table, otherwise: Text?) {
   outcome = otherwise else return
-  if table.rows.last() != Row { cells: table.fields.map(_ => Cell.anything), outcome } {
+  if table.rows.last() != row_for_anything(table, outcome) {
     fail Wrong { what: "the table doesn't end in {outcome}" }
   }
 }
@@ -27,21 +33,18 @@ fn check_long_export(is_ordered: Bool, wants_order: Bool, otherwise: Text? = non
   inputs: List<List<Text>> =
     List.filled_by(12_000, n => ["{n / 48}", "{n / 12 % 4}", "{n / 4 % 3}", "{n % 4}"])
   rows = List.filled_by(inputs.size, n => Row {
-    cells: shrinker.cells(inputs[n]),
+    cells: cells(inputs[n]),
     outcome: if n / 48 % 3 == 0 { "third" } else if n % 4 == n / 12 % 4 { "same" } else { "other" },
   })
 
-  impossible: List<List<Cell>> = [
-    shrinker.cells(["63|64|249", "*", "*", "*"]),
-    shrinker.cells(["*", "3", "*", "0"]),
-  ]
+  impossible: List<List<Cell>> = [cells(["63|64|249", "*", "*", "*"]), cells(["*", "3", "*", "0"])]
   table = Table { fields: numbered_fields([250, 4, 3, 4]), rows, impossible, is_ordered }
   short = if otherwise is some(name) {
-    shrinker.shrink_with_otherwise(table, name).table
+    shrink_with_otherwise(table, name).table
   } else if wants_order {
-    shrinker.shrink_ordered(table).table
+    shrink_ordered(table).table
   } else {
-    shrinker.shrink(table).table
+    shrink(table).table
   }
 
   // In order, it takes one rule for the thirds, four for the same choices and one for the rest.
@@ -70,7 +73,7 @@ fn staircase(depth: Size, outcomes: [Text]) -> Table {
 }
 
 fn check_deep_refusal() {
-  shrinker.check(staircase(1000, ["yes", "no"])) catch Contradiction(found) {
+  check(staircase(1000, ["yes", "no"])) catch Contradiction(found) {
     if found.input == List.filled(1000, Text("0")) { return }
   }
 
@@ -80,46 +83,24 @@ fn check_deep_refusal() {
 // Shrinking this takes time that grows with the cube of the depth, so it's shallower.
 fn check_deep_shrinking() {
   table = staircase(100, ["yes", "yes"])
-  shrunk = shrinker.shrink(table)
+  shrunk = shrink(table)
   if shrunk.table.rows != table.rows[..1] or shrunk.examples != [List.filled(100, Text("0"))] {
     fail Wrong { what: "the staircase didn't shrink to one row of stars" }
   }
 }
 
-// A row for each of 30 pairs of fields, and one for anything else, which is 2^30 plain rows.
 fn check_many_pairs(otherwise: Text?) {
-  rows = List.filled_by(31, pair => Row {
-    cells: List.filled_by(60, at => if at / 2 == pair {
-      Cell.one_of(["1"])
-    } else {
-      Cell.anything
-    }),
-    outcome: if pair < 30 { "review" } else { "accept" },
-  })
-
-  table = Table { fields: numbered_fields(List.filled(60, Size(2))), rows, is_ordered: true }
-  start = Clock.monotonic()
+  table = pairs(30)
   shrunk = if otherwise is some(name) {
-    shrinker.shrink_with_otherwise(table, name)
+    within_ten_seconds("the named pairs", () => shrink_with_otherwise(table, name))
   } else {
-    shrinker.shrink(table)
+    within_ten_seconds("the pairs", () => shrink(table))
   }
 
   expect_ending(shrunk.table, otherwise)
-  if Clock.monotonic() - start > 10s { fail Wrong { what: "the pairs took over ten seconds" } }
   if shrunk.table.rows.size > 31 or not shrunk.never_applying.is_empty() {
     fail Wrong { what: "the pairs came back as {shrunk.table.rows.size} rows" }
   }
-}
-
-fn only(choice: Int) -> Cell { :one_of(["{choice}"]) }
-
-fn within_ten_seconds<E>(what: Str, call: fn() -> Shrunk fails E) -> Shrunk {
-  start = Clock.monotonic()
-  shrunk = call()
-  elapsed = Clock.monotonic() - start
-  if elapsed > 10s { fail Wrong { what: "{what} took {elapsed}" } }
-  shrunk
 }
 
 // Fails unless each outcome has one row, which comes from exactly the original rows that give it.
@@ -138,9 +119,8 @@ fn expect_a_row_for_each_outcome(table: Table, shrunk: Shrunk) {
 }
 
 fn check_postcodes() {
-  rows = List.filled_by(8000, code => Row { cells: [only(code)], outcome: "z{code % 3}" })
-  table = Table { fields: numbered_fields([8000]), rows, is_ordered: true }
-  shrunk = within_ten_seconds("the postcodes", () => shrinker.shrink(table))
+  table = postcodes(8000)
+  shrunk = within_ten_seconds("the postcodes", () => shrink(table))
   expect_a_row_for_each_outcome(table, shrunk)
 }
 
@@ -148,37 +128,24 @@ fn check_blocked_codes() {
   var rows = List.filled_by(2000, n => Row { cells: [only(2 * n)], outcome: "block" })
   rows.push(Row { cells: [:anything], outcome: "allow" })
   table = Table { fields: numbered_fields([4000]), rows, is_ordered: true }
-  shrunk = within_ten_seconds("the blocked codes", () => shrinker.shrink(table))
+  shrunk = within_ten_seconds("the blocked codes", () => shrink(table))
   expect_a_row_for_each_outcome(table, shrunk)
 }
 
-// Each of 3,000 cities has an impossible combination, which lists the 49 countries that it isn't
-// in.
 fn check_cities() {
-  fields = numbered_fields([50, 3000, 2])
-  inputs: List<List<Text>> = List.filled_by(6000, n => ["{n / 2 % 50}", "{n / 2}", "{n % 2}"])
-  rows = List.filled_by(inputs.size, n => Row {
-    cells: shrinker.cells(inputs[n]),
-    outcome: "z{(n / 2 % 50 + n % 2) % 4}",
-  })
-
-  impossible: List<List<Cell>> = List.filled_by(3000, city => {
-    abroad = fields[0].choices.filter(country => country != "{city % 50}")
-    [Cell.one_of(abroad), only(city), Cell.anything]
-  })
-
-  table = Table { fields, rows, impossible }
-  plain = within_ten_seconds("the cities", () => shrinker.shrink(table)).table
-  ordered = within_ten_seconds("the cities in order", () => shrinker.shrink_ordered(table)).table
+  table = cities(3000)
+  plain = within_ten_seconds("the cities", () => shrink(table)).table
+  ordered = within_ten_seconds("the cities in order", () => shrink_ordered(table)).table
   if plain.rows.size != 8 or ordered.rows.size > 6 {
     fail Wrong { what: "the cities came back as {plain.rows.size} and {ordered.rows.size} rows" }
   }
 
   // A lookup goes through all of the impossible combinations, so this tries a sample.
-  for n in 0..inputs.size by 37 {
-    wanted = rows[n].outcome
-    if plain.outcome_of(inputs[n]) != wanted or ordered.outcome_of(inputs[n]) != wanted {
-      fail Wrong { what: "{inputs[n]} changed its outcome" }
+  for n in 0..table.rows.size by 37 {
+    input = table.rows[n].cells.map(cell => "{cell}")
+    wanted = table.rows[n].outcome
+    if plain.outcome_of(input) != wanted or ordered.outcome_of(input) != wanted {
+      fail Wrong { what: "{input} changed its outcome" }
     }
   }
 }
@@ -193,32 +160,24 @@ fn expect_own_prices(table: Table, shrunk: Shrunk) {
 }
 
 fn check_price_list() {
-  rows = List.filled_by(2000, n => Row { cells: [only(n)], outcome: "p{n}" })
-  table = Table { fields: numbered_fields([2000]), rows }
-  expect_own_prices(table, within_ten_seconds("the prices", () => shrinker.shrink_ordered(table)))
-  named = within_ten_seconds("naming a price", () => shrinker.shrink_with_otherwise(table, "p0"))
+  table = price_list(2000)
+  expect_own_prices(table, within_ten_seconds("the prices", () => shrink_ordered(table)))
+  named = within_ten_seconds("naming a price", () => shrink_with_otherwise(table, "p0"))
   expect_own_prices(table, named)
   expect_ending(named.table, "p0")
 }
 
 fn check_naming_the_first_ordered_price() {
-  rows = List.filled_by(2000, n => Row { cells: [only(n)], outcome: "p{n}" })
-  table = Table { fields: numbered_fields([2000]), rows, is_ordered: true }
-  named = within_ten_seconds("the first price", () => shrinker.shrink_with_otherwise(table, "p0"))
+  table = as_ordered(price_list(2000))
+  named = within_ten_seconds("the first price", () => shrink_with_otherwise(table, "p0"))
   expect_own_prices(table, named)
   expect_ending(named.table, "p0")
   if named.why_no_otherwise is some(why) { fail Wrong { what: "p0 was set aside: {why}" } }
 }
 
 fn check_price_bands() {
-  fields = numbered_fields([2000, 2])
-  rows = List.filled_by(2000, n => Row {
-    cells: [:one_of(copy fields[0].choices[..n + 1]), :anything],
-    outcome: "p{n}",
-  })
-
-  table = Table { fields, rows, is_ordered: true }
-  expect_own_prices(table, within_ten_seconds("the bands", () => shrinker.shrink(table)))
+  table = price_bands(2000)
+  expect_own_prices(table, within_ten_seconds("the bands", () => shrink(table)))
 }
 
 fn main() {

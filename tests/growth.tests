@@ -2,8 +2,9 @@
 
 import random
 import shrinker { Cell, Row, Table, shrink, shrink_ordered }
-import ./support/builders { all_but, numbered_fields, only, spelled_out }
+import ./support/builders { all_but, numbered_fields, spelled_out }
 import ./support/drawn { consistent_table, random_policy }
+import ./support/samples { Spelling, cities_in }
 
 // Whether a trip starts and ends in the same place, spelled out for every pair of places.
 fn round_trips(places: Size) -> Table {
@@ -80,33 +81,13 @@ fn shrink_lookup(seed: Int, codes: Size, is_ordered: Bool) -> Size {
   ordered_rows_left(Table { ..drawn_lookup(seed, codes), is_ordered })
 }
 
-// Ways to say which country each city is in, which all make the same inputs impossible.
-type Spelling = by_country | by_city | by_city_and_speed | by_city_and_country
-
 // Cities in ten countries, with a row for each city and speed, which gives its country's zone.
 fn drawn_cities(seed: Int, count: Size, spelling: Spelling) -> Table {
   var rng = random.new(seed)
-  countries = List.filled_by(count, _ => rng.below(10))
-  zones = List.filled_by(20, _ => "z{rng.below(4)}")
-  rows = List.filled_by(2 * count, n => Row {
-    cells: [only(countries[n / 2]), only(n / 2), only(n % 2)],
-    outcome: zones[2 * countries[n / 2] + n % 2],
-  })
-
-  abroad = countries.map(own => all_but(10, country => country == own))
-  var impossible: List<List<Cell>> = match spelling {
-    :by_country => List.filled_by(10, country => {
-      [only(country), all_but(count, city => countries[city] == country), Cell.anything]
-    })
-    :by_city => List.filled_by(count, city => [abroad[city], only(city), Cell.anything])
-    :by_city_and_speed => List.filled_by(2 * count, n => [abroad[n / 2], only(n / 2), only(n % 2)])
-    :by_city_and_country => List.filled_by(9 * count, n => {
-      [only((countries[n / 9] + 1 + n % 9) % 10), only(n / 9), Cell.anything]
-    })
-  }
-
-  rng.shuffle(edit impossible)
-  Table { fields: numbered_fields([10, count, 2]), rows, impossible }
+  homes = List.filled_by(count, _ => rng.below(10))
+  var table = cities_in(homes, List.filled_by(20, _ => "z{rng.below(4)}"), spelling)
+  rng.shuffle(edit table.impossible)
+  table
 }
 
 type PriceList = unmarked | marked | bands

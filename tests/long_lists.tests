@@ -2,14 +2,9 @@
 
 import random
 import shrinker { Cell, Row, Table, shrink_ordered, shrink_with_otherwise }
-import ./support/builders { numbered_fields, spelled_out_from }
+import ./support/builders { ending_in, numbered_fields, spelled_out_from }
 import ./support/checks { expect_name_is_honored, expect_ordered_rules_hold, expect_same_outcomes }
-import ./support/drawn { random_pattern }
-
-fn ending_in_std(take policy: Table) -> Table {
-  policy.rows.push(Row { cells: policy.fields.map(_ => Cell.anything), outcome: "std" })
-  policy
-}
+import ./support/drawn { random_lists, random_pattern }
 
 // Rules over origins and destinations, which each list this many of the places for both.
 fn routes(places: Size, count: Size, listed: Size, outcome_count: Int) -> Table {
@@ -22,19 +17,7 @@ fn routes(places: Size, count: Size, listed: Size, outcome_count: Int) -> Table 
     outcome: "z{rule % outcome_count}",
   })
 
-  ending_in_std(Table { fields: numbered_fields([places, places]), rows, is_ordered: true })
-}
-
-// Rules that each list this many of every field's choices.
-fn drawn_lists(seed: Int, sizes: [Size], count: Size, listed: Size, outcome_count: Int) -> Table {
-  var rng = random.new(seed)
-  fields = numbered_fields(sizes)
-  rows = List.filled_by(count, _ => Row {
-    cells: fields.map(field => Cell.one_of(rng.sample(field.choices, listed))),
-    outcome: "z{rng.below(outcome_count)}",
-  })
-
-  Table { fields, rows, is_ordered: true }
+  ending_in("std", Table { fields: numbered_fields([places, places]), rows, is_ordered: true })
 }
 
 // Spells the policy out, checks its ordered result, and returns how many rows that has.
@@ -62,7 +45,9 @@ test "so do twenty drawn ones, on average" {
   names_std = each(false, true)
   var total = 0
   for seed in 0..12 {
-    total += rows_returned(ending_in_std(drawn_lists(seed, [50, 50], 19, 15, 3)), names_std)
+    var rng = random.new(seed)
+    policy = ending_in("std", random_lists(edit rng, [50, 50], 19, 15, 3))
+    total += rows_returned(policy, names_std)
   }
 
   expect total <= 12 * 30
@@ -78,15 +63,16 @@ type Kind =
   | impossible
 
 fn drawn_policy(seed: Int, kind: Kind) -> Table {
+  var rng = random.new(seed)
   match kind {
-    :ten_rules => ending_in_std(drawn_lists(seed, [30, 30], 9, 11, 2))
-    :two_outcomes => ending_in_std(drawn_lists(seed, [40, 40], 15, 12, 2))
-    :five_outcomes => ending_in_std(drawn_lists(seed, [40, 40], 19, 10, 5))
-    :uneven_fields => ending_in_std(drawn_lists(seed, [25, 80], 15, 12, 3))
-    :three_fields => ending_in_std(drawn_lists(seed, [14, 14, 14], 15, 6, 2))
-    :gaps => drawn_lists(seed, [40, 40], 12, 12, 1)
+    :ten_rules => ending_in("std", random_lists(edit rng, [30, 30], 9, 11, 2))
+    :two_outcomes => ending_in("std", random_lists(edit rng, [40, 40], 15, 12, 2))
+    :five_outcomes => ending_in("std", random_lists(edit rng, [40, 40], 19, 10, 5))
+    :uneven_fields => ending_in("std", random_lists(edit rng, [25, 80], 15, 12, 3))
+    :three_fields => ending_in("std", random_lists(edit rng, [14, 14, 14], 15, 6, 2))
+    :gaps => random_lists(edit rng, [40, 40], 12, 12, 1)
     :impossible => {
-      var policy = ending_in_std(drawn_lists(seed, [40, 40], 17, 12, 3))
+      var policy = ending_in("std", random_lists(edit rng, [40, 40], 17, 12, 3))
       for _ in 0..2 { policy.impossible.push(policy.rows.remove(0).cells) }
       policy
     }
@@ -109,8 +95,10 @@ test "each kind of such a policy comes back at most a quarter longer, on average
 }
 
 test "the rules hold for small policies of that sort" (seed: Int) {
-  var rng = random.new(seed), policy = drawn_lists(seed, [9, 10], 8, 4, rng.between(1, 3))
-  if rng.chance(0.7) { policy = ending_in_std(policy) }
+  var rng = random.new(seed)
+  outcome_count = rng.between(1, 3)
+  var policy = random_lists(edit rng, [9, 10], 8, 4, outcome_count)
+  if rng.chance(0.7) { policy = ending_in("std", policy) }
   if rng.chance(0.5) {
     policy.impossible.push(random_pattern(edit rng, policy.fields, 0.5))
   }

@@ -1,8 +1,8 @@
 // The claims on `shrink` lean on `outcome_of` and `is_possible`, so these check the two by
 // themselves.
 
-import shrinker { Row, Table }
-import ./support/builders { pattern, table_of }
+import shrinker { Table }
+import ./support/builders { ending_in, pattern, table_of }
 import ./support/drawn { Shape, random_table }
 import ./support/model { all_inputs, fits, possible_inputs }
 
@@ -28,8 +28,7 @@ test "each input is looked up as the model says" (seed: Int) {
 }
 
 test "an input that's nearly a possible one has no outcome, even from a row of stars" (seed: Int) {
-  var table = random_table(seed, 0, each(Shape.all))
-  table.rows.push(Row { cells: table.fields.map(_ => :anything), outcome: "yes" })
+  table = ending_in("yes", random_table(seed, 0, each(Shape.all)))
   for input in possible_inputs(table).last_items(3) {
     expect table.outcome_of(input) == "yes"
     expect_refused(table, input + ["0"])

@@ -4,12 +4,12 @@ import shrinker {
   Contradiction, Flaw, Obstacle, Table, UnknownOutcome, shrink_ordered, shrink_with_otherwise,
 }
 import ./support/builders {
-  as_ordered, row_for_anything, spell, spelled_out_from, table_of, with_sources,
+  as_ordered, ending_in, row_for_anything, spell, spelled_out_from, table_of, with_sources,
 }
 import ./support/checks { expect_name_is_honored, expect_name_is_set_aside, expect_same_outcomes }
 import ./support/drawn { Shape, consistent_table, random_table }
 import ./support/samples {
-  exported, motor_insurance, nested_exceptions, overlapping, shipping, thirty_pairs,
+  exported, motor_insurance, nested_exceptions, overlapping, pairs, shipping,
 }
 
 fn free_is_charged() -> Table {
@@ -94,8 +94,8 @@ test "nine motor rules end in standard, even after they're spelled out" {
 }
 
 test "thirty pairs keep their last outcome" {
-  rows = shrink_with_otherwise(thirty_pairs(), "accept").table.rows
-  expect rows.size <= 31 and rows.last() == row_for_anything(thirty_pairs(), "accept")
+  rows = shrink_with_otherwise(pairs(30), "accept").table.rows
+  expect rows.size <= 31 and rows.last() == row_for_anything(pairs(30), "accept")
 }
 
 test "an input that had no outcome doesn't get the named one" {
@@ -172,9 +172,8 @@ test "the rules hold for drawn tables, whichever outcome is named" (seed: Int) {
 
 // Most drawn tables leave some input undecided.
 fn drawn_without_gaps(seed: Int, shape: Shape) -> Table {
-  var table = as_ordered(random_table(seed, 12, shape))
-  table.rows.push(row_for_anything(table, table.rows.first()?.outcome else "only"))
-  table
+  table = as_ordered(random_table(seed, 12, shape))
+  ending_in(table.rows.first()?.outcome else "only", table)
 }
 
 test "the rules hold for ordered tables that decide every input" (seed: Int) {

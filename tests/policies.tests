@@ -5,7 +5,7 @@ import ./support/builders { as_ordered, spell, spelled_out_from, with_sources }
 import ./support/checks { expect_same_outcomes }
 import ./support/model { fits }
 import ./support/samples {
-  exported, motor_insurance, nested_exceptions, overlapping, shipping, thirty_pairs,
+  exported, motor_insurance, nested_exceptions, overlapping, pairs, shipping,
 }
 
 test "an export comes back as its exception, and then everything else" {
@@ -88,12 +88,10 @@ test "nine motor rules come back as no more, even after they're spelled out" {
   expect_same_outcomes(short, policy)
 }
 
-fn answers(is_yes: fn(Int) -> Bool) -> List<Text> {
-  List.filled_by(60, at => if is_yes(at) { "yes" } else { "no" })
-}
+fn answers(is_yes: fn(Int) -> Bool) -> List<Text> { List.filled_by(60, at => "{Int(is_yes(at))}") }
 
 test "a short ordered table is shrunk even if a plain one would be vast" {
-  shrunk = shrink(thirty_pairs())
+  shrunk = shrink(pairs(30))
   expect shrunk.table.rows.size <= 31 and shrunk.never_applying.is_empty()
   expect shrunk.table.outcome_of(answers(_ => false)) == "accept"
   expect shrunk.table.outcome_of(answers(at => at % 2 == 0)) == "accept"

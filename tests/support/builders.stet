@@ -37,6 +37,11 @@ pub fn row_for_anything(table: Table, outcome: Str) -> Row {
   Row { cells: table.fields.map(_ => Cell.anything), outcome }
 }
 
+pub fn ending_in(outcome: Str, take table: Table) -> Table {
+  table.rows.push(row_for_anything(table, outcome))
+  table
+}
+
 // A table that has a row for each input that `decide` gives an outcome, as a spreadsheet would.
 pub fn spelled_out(sizes: [Size], decide: fn([Text]) -> Text?) -> Table {
   fields = numbered_fields(sizes)

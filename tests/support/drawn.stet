@@ -109,18 +109,39 @@ pub fn noisy_table(seed: Int, sizes: [Size]) -> Table {
 }
 
 // Ordered rules that each ask something of two to four fields. The last is for anything.
-pub fn random_policy(seed: Int, sizes: [Size], count: Size, outcome_count: Int) -> Table {
-  var rng = random.new(seed)
+pub fn next_policy(edit rng: Rng, sizes: [Size], count: Size, outcome_count: Int) -> Table {
   fields = numbered_fields(sizes)
   rows = List.filled_by(count, at => {
     var drawn = List.filled(fields.size, Cell.anything)
-    conditions = if at == count - 1 { 0 } else { rng.between(2, 4) }
+    conditions = if at == count - 1 { 0 } else { min(rng.between(2, 4), fields.size) }
     for field in rng.sample(List.filled_by(fields.size, n => n), Size(conditions)) {
       choices = fields[field].choices
       drawn[field] = :one_of(rng.sample(choices, Size(rng.between(1, choices.size - 1))))
     }
 
     Row { cells: drawn, outcome: "o{rng.below(outcome_count)}" }
+  })
+
+  Table { fields, rows, is_ordered: true }
+}
+
+pub fn random_policy(seed: Int, sizes: [Size], count: Size, outcome_count: Int) -> Table {
+  var rng = random.new(seed)
+  next_policy(edit rng, sizes, count, outcome_count)
+}
+
+// Ordered rules that each list this many of every field's choices.
+pub fn random_lists(
+  edit rng: Rng,
+  sizes: [Size],
+  count: Size,
+  listed: Size,
+  outcome_count: Int,
+) -> Table {
+  fields = numbered_fields(sizes)
+  rows = List.filled_by(count, _ => Row {
+    cells: fields.map(field => Cell.one_of(rng.sample(field.choices, listed))),
+    outcome: "z{rng.below(outcome_count)}",
   })
 
   Table { fields, rows, is_ordered: true }
