@@ -1,6 +1,7 @@
 // What's printed for a cell mustn't be taken for another cell, by a person or by `cells`.
 
-import shrinker { Cell, Field, Flaw, Row, Table, cells, check }
+import shrinker { Cell, Field, Flaw, Row, Table, cells, check, shrink }
+import ./support/builders { spell }
 import ./support/drawn { odd_names }
 
 // Every cell that `shrink` could return for a field with the odd names as its choices.
@@ -22,4 +23,13 @@ test "a printed cell is read back as itself, or else refused" {
     table = Table { fields: [Field { name: "odd", choices: odd_names }], rows: [row] }
     expect check(table) fails Flaw.unknown_choice(..)
   }
+}
+
+test "a row for the choice * isn't printed like a row for any choice" {
+  table = Table {
+    fields: [Field { name: "rating", choices: ["*", "**", "***"] }],
+    rows: [Row { cells: [:one_of(["*"])], outcome: "refund" }],
+  }
+
+  expect spell(shrink(table).table.rows) == ["'*' = refund"]
 }

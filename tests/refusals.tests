@@ -1,10 +1,13 @@
+// Which tables and names are refused, and what the failures say.
+
 import shrinker {
-  Contradiction, Field, Flaw, Shrunk, Table, check, shrink, shrink_ordered, shrink_with_otherwise,
+  Contradiction, Field, Flaw, Shrunk, Table, UnknownOutcome, check, shrink, shrink_ordered,
+  shrink_with_otherwise,
 }
-import ./support/builders { table_of, with_sources }
+import ./support/builders { as_ordered, table_of, with_sources }
 import ./support/drawn { Shape, random_table }
 import ./support/model { contradicting_pairs, fits, is_contradictory, possible_inputs }
-import ./support/samples { shipping }
+import ./support/samples { free_is_charged, overlapping, shipping }
 
 fn refusal<E: Shown>(call: fn() -> Shrunk fails E) -> Text {
   _ = call() catch problem { return "{problem}" }
@@ -17,6 +20,18 @@ test "each call refuses an impossible combination that lacks a cell" {
   expect refusal(() => shrink(table)) == message
   expect refusal(() => shrink_ordered(table)) == message
   expect refusal(() => shrink_with_otherwise(table, "waive")) == message
+}
+
+test "a table that check refuses isn't shrunk" {
+  expect shrink(table_of([2], ["0 0 = yes"])) fails Flaw.wrong_cell_count(:row(0), 1, 2)
+  expect shrink(table_of([2], ["* = yes", "1 = no"])) fails Contradiction { .. }
+}
+
+test "a flaw is refused even in a row that's hidden" {
+  var rows = copy overlapping
+  rows[1] = "por express = charge"
+  expect check(as_ordered(shipping(rows))) fails Flaw.unknown_choice(:row(1), "plan", "por")
+  expect shrink(as_ordered(shipping(rows))) fails Flaw.unknown_choice(:row(1), "plan", "por")
 }
 
 test "a flaw is reported before any contradiction" {
@@ -61,6 +76,15 @@ test "the first row to contradict an earlier one is reported, with the first tha
   expect check(table) fails Contradiction { first_row: 1, second_row: 3, .. }
 }
 
+test "a contradiction is refused even if an ordered result is asked for" {
+  expect shrink(shipping(overlapping)) fails Contradiction(found)
+    and (found.first_row, found.second_row) == (0, 1)
+    and found.input == ["pro", "express"]
+  expect shrink_ordered(shipping(overlapping)) fails Contradiction(again)
+    and (again.first_row, again.second_row) == (0, 1)
+    and again.input == ["pro", "express"]
+}
+
 test "rows may overlap where they agree, or where no input is possible" {
   check(table_of([2, 2], ["0 * = yes", "* 0 = yes", "0 * = yes"]))
   check(table_of([3, 2], ["1|2 * = yes", "* 1 = no"], ["1 1", "2 1"]))
@@ -98,4 +122,24 @@ test "a table is refused exactly when it's contradictory" (seed: Int) {
   }
 
   expect not is_contradictory(table)
+}
+
+test "a name that no row gives is refused" {
+  name = each("Charge", "charge ", "")
+  expect shrink_with_otherwise(free_is_charged(), name) fails UnknownOutcome(found)
+    and "{found}" == "no row gives \"{name}\", which is named for \"otherwise\""
+  expect shrink_with_otherwise(shipping([]), name) fails UnknownOutcome(_)
+}
+
+test "a flaw or a contradiction is reported before the name" {
+  expect shrink_with_otherwise(shipping(overlapping), "Charge") fails Contradiction {
+    first_row: 0,
+    second_row: 1,
+    ..,
+  }
+
+  expect shrink_with_otherwise(
+    shipping(overlapping + ["por * = waive"]),
+    "Charge",
+  ) fails Flaw.unknown_choice(:row(4), "plan", "por")
 }

@@ -1,7 +1,9 @@
 // Fixed tables that several tests, or the benchmark, work on.
 
 import shrinker { Cell, Field, Row, Table, cells }
-import ./builders { all_but, ending_in, numbered_fields, only, spelled_out, table_of }
+import ./builders {
+  all_but, as_ordered, ending_in, numbered_fields, only, spelled_out, spelled_out_from, table_of,
+}
 import ./model { all_inputs }
 
 pub fn shipping(rows: [Text], impossible: [Text] = []) -> Table {
@@ -10,6 +12,10 @@ pub fn shipping(rows: [Text], impossible: [Text] = []) -> Table {
     Field { name: "speed", choices: ["normal", "express"] },
   ]
   Table { ..table_of([], rows, impossible), fields }
+}
+
+pub fn free_is_charged() -> Table {
+  spelled_out_from(as_ordered(shipping(["free * = charge", "* * = waive"])))
 }
 
 pub const exported: List<Text> = [

@@ -1,4 +1,6 @@
-import shrinker { Contradiction, Field, Flaw, Row, Table, shrink }
+// Plain results.
+
+import shrinker { shrink }
 import ./support/builders { spell, spelled_out, table_of }
 import ./support/checks { expect_plain_cells_are_widest, expect_plain_rules_hold }
 import ./support/drawn { Shape, consistent_table, noisy_table }
@@ -17,11 +19,6 @@ test "no cell of the result could take another choice" (seed: Int) {
 
 test "nor could one that comes from a spelled-out table" (seed: Int) {
   expect_plain_cells_are_widest(noisy_table(seed, [2, 3, 4]))
-}
-
-test "a table that check refuses isn't shrunk" {
-  expect shrink(table_of([2], ["0 0 = yes"])) fails Flaw.wrong_cell_count(:row(0), 1, 2)
-  expect shrink(table_of([2], ["* = yes", "1 = no"])) fails Contradiction { .. }
 }
 
 test "a row that others cover is discarded" {
@@ -112,13 +109,4 @@ test "rows are sorted by the positions of their choices, and not by their names"
 
 test "a result can be shrunk again" (seed: Int) {
   expect_plain_rules_hold(shrink(noisy_table(seed, [2, 3, 4])).table)
-}
-
-test "a row for the choice * isn't printed like a row for any choice" {
-  table = Table {
-    fields: [Field { name: "rating", choices: ["*", "**", "***"] }],
-    rows: [Row { cells: [:one_of(["*"])], outcome: "refund" }],
-  }
-
-  expect spell(shrink(table).table.rows) == ["'*' = refund"]
 }
