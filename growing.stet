@@ -16,8 +16,9 @@ internal fn grow(cube: Cube, reach: Cube, others: [Cube], take room: any Room) -
   var targets = others.filter(other => reach.contains(other))
   targets.sort_by(other => other.count_fields_outside(cube))
   for target in targets {
-    invariant wide.includes(cube) and reach.includes(wide)
+    // Standing in never changes which points the room has, so the known gaps stay gaps.
     invariant room.holds(wide) and room.lacks_all(gaps)
+    invariant wide.includes(cube) and reach.includes(wide)
     invariant every point: Point { room.has(point) == (old room).has(point) }
 
     if wide.contains(target) { continue }

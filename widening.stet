@@ -63,7 +63,6 @@ fn widen(cube: Cube, allowed: [Cube], others: [Cube]) -> Cube {
     }
   } by {
     prove cube.could_take(field, choice, allowed)
-    prove reach.allows(field, choice)
     prove before.could_take(wide, field, choice)
   }
 

@@ -43,6 +43,7 @@ fn widen_each(take rules: List<Rule>, impossible: [Cube]) -> List<Rule> {
   var spared = find_witness(last, rules, impossible) else never
   var taken = copy impossible
   for at in 0..last {
+    // The rules above this one are done, the others are untouched, and `spared` reaches the last.
     invariant rules.size == last + 1
       and rules_line_up(rules, taken)
       and rules_keep_field_count(rules, old rules)

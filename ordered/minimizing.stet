@@ -200,7 +200,6 @@ fn attempt(
   var rounds_left = patience
   while rounds_left > 0 and repeats_an_outcome(rules) {
     decreases (rules.size, rounds_left)
-    invariant is_rewriting(rules, otherwise, old rules, impossible) and rules.size <= old rules.size
 
     size_before = rules.size
     rules = round(otherwise, rules, impossible, edit rng)

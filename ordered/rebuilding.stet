@@ -67,7 +67,6 @@ fn Progress.drop_first_if_hidden(edit self) -> Bool {
   claim @carries_on_from(old self)
 
   if not is_covered(@waiting[0].cube, @taken) { return false }
-  proof removing_one(@waiting, 0)
   @waiting.remove(0)
   true
 }
