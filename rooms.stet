@@ -8,6 +8,8 @@ import ./gaps { covered_beside, find_gap, near }
 import ./ordered/meaning { is_mismatch }
 import ./ordered/mismatches { find_mismatch, fitting_beside, rules_near }
 
+// A function that takes `any Room` can be `internal`, but not `pub`. The prover would then have to
+// allow for other rooms than these two, and couldn't prove its guards.
 pub trait Room {
   spec has(self, point: [Size]) -> Bool
 

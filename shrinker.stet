@@ -87,6 +87,7 @@ pub fn shrink(table: Table) -> Shrunk fails Flaw | Contradiction uses nothing {
   claim terminates
   claim never panics except ["deep recursion"]
 
+  // The result is of the same kind as the original, and none of its cells can be widened.
   claim if succeeds and table.is_ordered { result.table.is_ordered_and_widest(spares_last: false) }
   claim if succeeds and not table.is_ordered {
     not result.table.is_ordered

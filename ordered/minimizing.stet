@@ -286,6 +286,7 @@ spec fn is_rewriting(made: [Rule], otherwise: Rule?, original: [Rule], impossibl
     and if otherwise is some(last) { is_arranged(made, last, original, impossible) }
 }
 
+// Whether there's no name, or the rules already give it last, so that no rule has to be added.
 spec fn needs_no_hole(otherwise: Rule?, rules: [Rule], impossible: [Cube]) -> Bool {
   if otherwise is some(last) { comes_last(last.outcome, rules, impossible) }
 }

@@ -12,9 +12,10 @@ import ./meaning { agree_in_order, can_end_in, comes_last, first_match, is_neede
 import ./pruning { prune }
 import ./rebuilding { rebuild, widen_in_order }
 
-// If the last rules have the outcome and decide something, `otherwise` takes their place, which
-// adds no rule. That's why a table can always keep its own. Any other needs a hole, and is widened
-// first, so that there are fewer rules to cut.
+// If the last rules have the outcome and decide something, `otherwise` takes their place. That adds
+// no rule, which is why a table can always keep its own ending. Rules that end in another way need
+// a hole. They're widened first, so that there are fewer to cut, and only later attempts start from
+// another order.
 pub fn first_arrangement(
   otherwise: Rule,
   rules: [Rule],

@@ -67,7 +67,7 @@ spec fn stand_for(rules: [Rule], table: Table) -> Bool {
   }
 }
 
-// What `shrink_ordered` knows about the new rows, from the claims of the functions that it calls.
+// What `ordered_result` knows about the new rows, from the claims of the functions that it calls.
 spec fn is_decoded_in_order(table: Table, encoded: Encoded, rules: [Rule], short: Table) -> Bool {
   encoding.encodes(encoded, table)
     and agree_in_order(rules, encoded.rules, encoded.impossible)

@@ -6,7 +6,7 @@ import ../cubes { Point, covers }
 import ../encoding { Encoded, mirrors, spells }
 import ../outcomes { NewRule, have_witnesses, is_behind, new_rules_give, rules_give }
 
-// What `shrink` knows about the new rows, from the claims of the functions that it calls.
+// What `plain_result` knows about the new rows, from the claims of the functions that it calls.
 spec fn is_decoded(table: Table, encoded: Encoded, rules: [NewRule], rows: [Row]) -> Bool {
   encoding.encodes(encoded, table)
     and not encoded.is_ordered
